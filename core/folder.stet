@@ -1,0 +1,70 @@
+// A folder's names, on the disk and in an index in memory.
+//
+// On the disk each name is a record: the u32 head block of what it names, the name, and then a "/",
+// which no name can contain. Records are added at the end. Removing one only sets its head block to
+// 0, and the folder is written out afresh once those take more room than the rest.
+
+import ./disk { BlockDisk, Chain, blocks_for }
+
+const head_size = 4
+const removed_mark = [u8(0); head_size]
+
+// What a name refers to. `link` is its link in the graph, if it's a folder.
+pub data Target { node: u32, head: u32, link: u32? }
+
+pub type Entry { pub readonly target: Target, offset: Size }
+
+// `live_size` is the size of the records that haven't been removed.
+pub type Folder { pub readonly entries: Map<Text, Entry>, live_size: Size }
+
+pub fn is_valid_name(name: Str) -> Bool {
+  not name.is_empty() and name != "." and name != ".." and not name.has('/')
+}
+
+fn record_size(name: Str) -> Size { head_size + name.size + 1 }
+
+fn put_record(edit out: List<u8>, name: Str, head: u32) {
+  out.put_le32(head)
+  out.extend(name)
+  out.push('/')
+}
+
+pub fn Folder.new() -> Folder { Folder { entries: Map(), live_size: 0 } }
+
+// Returns how many more blocks the folder needs in order to add a name, after it has removed
+// `replaced`.
+pub fn Folder.blocks_to_add(self, chain: Chain, name: Str, replaced: Str? = none) -> Int {
+  size = @live_size + record_size(name) - (replaced.map(record_size) else 0)
+  max(blocks_for(size) - chain.block_count(), 0)
+}
+
+pub fn Folder.add(edit self, edit disk: BlockDisk, edit chain: Chain, name: Str, target: Target) {
+  require is_valid_name(name), not @entries.has(name)
+
+  if not disk.can_resize(chain, chain.size + record_size(name)) { @compact(edit disk, edit chain) }
+
+  var record = List<u8>()
+  record.reserve(record_size(name))
+  put_record(edit record, name, target.head)
+  @entries[name] = Entry { target, offset: chain.size }
+  @live_size += record.size
+  disk.write(edit chain, chain.size, record)
+}
+
+pub fn Folder.remove(edit self, edit disk: BlockDisk, edit chain: Chain, name: Str) -> Target {
+  entry = @entries.swap_remove(name) else panic("the caller has looked the name up")
+  disk.write(edit chain, entry.offset, removed_mark)
+  @live_size -= record_size(name)
+  if chain.size > 2 * @live_size { @compact(edit disk, edit chain) }
+  entry.target
+}
+
+fn Folder.compact(edit self, edit disk: BlockDisk, edit chain: Chain) {
+  var records = List<u8>()
+  for name, edit entry in @entries {
+    entry.offset = records.size
+    put_record(edit records, name, entry.target.head)
+  }
+
+  disk.rewrite(edit chain, records)
+}
