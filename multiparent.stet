@@ -3,5 +3,63 @@
 pub module
 
 import ./core/disk
+import ./core/problem
+import ./core/volume { Volume }
+import ./core/walk
 
 pub const block_size = disk.block_size
+
+pub type BlockCount = disk.BlockCount
+pub type Problem = problem.Problem
+
+pub type Kind = file | folder
+
+// One name in a folder.
+pub data Entry { name: Text, kind: Kind }
+
+// It's unique so that a whole disk is never copied by accident.
+pub unique type FileSystem { volume: Volume }
+
+// Makes a disk that has only an empty root folder.
+pub fn FileSystem.format(blocks: BlockCount) -> FileSystem {
+  FileSystem { volume: Volume.format(blocks) }
+}
+
+pub fn FileSystem.free_blocks(self) -> Size { @volume.disk.free_count() }
+
+// Makes a folder, inside one that already exists.
+pub fn FileSystem.make_folder(edit self, path: Str) fails Problem {
+  (parent, name) = @parent_and_name(path)
+  @volume.make_folder(parent, name)
+}
+
+// Makes a file, or replaces its contents under all of its names.
+pub fn FileSystem.write_file(edit self, path: Str, contents: [u8]) fails Problem {
+  (parent, name) = @parent_and_name(path)
+  @volume.write_file(parent, name, contents)
+}
+
+pub fn FileSystem.read_file(self, path: Str) -> List<u8> fails Problem {
+  @volume.read_file(@find(path))
+}
+
+// Returns what's in a folder, sorted by the bytes of the names.
+pub fn FileSystem.list(self, path: Str) -> List<Entry> fails Problem {
+  folder = @volume.folder(@find(path))
+  var entries = folder.entries.map((name, entry) => Entry { name, kind: @kind(entry.target.node) })
+  entries.sort_by(entry => entry.name[..])
+  entries
+}
+
+fn FileSystem.kind(self, id: u32) -> Kind {
+  if @volume.node(id).folder is none { :file } else { :folder }
+}
+
+fn FileSystem.find(self, path: Str) -> u32 { walk.follow(@volume, path).node() }
+
+fn FileSystem.parent_and_name(self, path: Str) -> (u32, Str) {
+  from path
+
+  (parent_path, name) = walk.split_last(path)
+  (@find(parent_path), name)
+}

@@ -1,0 +1,110 @@
+// The files and folders on a disk, which are its nodes. This layer knows them by id, and not by
+// path.
+//
+// Each node is one chain. A folder's tag is its rank in the order, and a file's tag is 0.
+
+import ./disk { BlockCount, BlockDisk, Chain, blocks_for }
+import ./folder { Folder, Target }
+import ./graph { Graph }
+import ./order
+import ./problem { Problem }
+
+pub const root: u32 = 1
+
+// `folder` is none for a file. `links` counts the names that refer to the node.
+pub type Node {
+  pub readonly chain: Chain,
+  pub readonly folder: Folder?,
+  pub readonly links: Size = 0,
+}
+
+// A node's id is its index in `nodes`, and is its id in the graph too.
+pub type Volume { pub readonly disk: BlockDisk, pub readonly graph: Graph, nodes: List<Node?> }
+
+pub fn Volume.format(blocks: BlockCount) -> Volume {
+  // The order keeps id 0 for itself.
+  var volume = Volume { disk: BlockDisk.format(blocks), graph: Graph.new(), nodes: [none] }
+  _ = volume.create_folder(order.ends)
+  volume
+}
+
+fn node_in(nodes: [Node?], id: u32) -> edit Node { nodes[id] else panic("the node has been freed") }
+
+pub fn Volume.node(self, id: u32) -> read Node { node_in(@nodes, id) }
+
+pub fn Volume.folder(self, id: u32) -> read Folder {
+  @node(id).folder else fail Problem.not_a_folder
+}
+
+// Returns the node that has this name in a folder.
+pub fn Volume.find(self, parent: u32, name: Str) -> u32? {
+  @folder(parent).entries.get(name)?.target.node
+}
+
+fn save_rank(edit disk: BlockDisk, nodes: [Node?], id: u32, rank: Int) {
+  disk.set_tag(node_in(nodes, id).chain, u64(rank))
+}
+
+fn Volume.add_node(edit self, take node: Node) -> u32 {
+  @nodes.push(node)
+  u32(@nodes.size - 1)
+}
+
+fn Volume.create_folder(edit self, anchor: u32) -> u32 {
+  id = @add_node(Node { chain: @disk.create(), folder: Folder.new() })
+  @graph.add_folder(id, anchor, (moved, rank) => save_rank(edit @disk, @nodes, moved, rank))
+  id
+}
+
+// Fails unless a folder can take a new name, and leave `other_blocks` free.
+fn Volume.check_new_name(self, parent: u32, name: Str, other_blocks: Int) {
+  folder = @folder(parent)
+  if folder.entries.has(name) { fail Problem.name_taken }
+  if folder.blocks_to_add(@node(parent).chain, name) + other_blocks > @disk.free_count() {
+    fail Problem.disk_full
+  }
+}
+
+fn Volume.add_name(edit self, parent: u32, name: Str, id: u32, link: u32?) {
+  node_in(edit @nodes, id).links += 1
+  target = Target { node: id, head: @node(id).chain.head, link }
+  edit node = node_in(edit @nodes, parent)
+  edit folder = node.folder else panic("the caller has checked that it's a folder")
+  folder.add(edit @disk, edit node.chain, name, target)
+}
+
+pub fn Volume.make_folder(edit self, parent: u32, name: Str) {
+  @check_new_name(parent, name, blocks_for(0))
+  id = @create_folder(parent)
+  @add_name(parent, name, id, @graph.add_link(parent, id))
+}
+
+// Makes a file, or replaces the contents of the one that has this name.
+pub fn Volume.write_file(edit self, parent: u32, name: Str, contents: [u8]) {
+  if @find(parent, name) is some(id) {
+    @check_file_size(id, contents.size)
+    @disk.rewrite(edit node_in(edit @nodes, id).chain, contents)
+    return
+  }
+
+  @check_new_name(parent, name, blocks_for(contents.size))
+  var chain = @disk.create()
+  @disk.rewrite(edit chain, contents)
+  @add_name(parent, name, @add_node(Node { chain, folder: none }), none)
+}
+
+fn Volume.file_chain(self, id: u32) -> read Chain {
+  node = @node(id)
+  if node.folder is not none { fail Problem.not_a_file }
+  node.chain
+}
+
+// Fails unless the node is a file that has room to be this long.
+fn Volume.check_file_size(self, id: u32, size: Size) {
+  if not @disk.can_resize(@file_chain(id), size) { fail Problem.disk_full }
+}
+
+pub fn Volume.read_file(self, id: u32) -> List<u8> {
+  chain = @file_chain(id)
+  @disk.read(chain, 0, chain.size)
+}
