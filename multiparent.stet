@@ -3,6 +3,7 @@
 pub module
 
 import ./core/disk
+import ./core/graph
 import ./core/problem
 import ./core/volume { Volume }
 import ./core/walk
@@ -10,12 +11,24 @@ import ./core/walk
 pub const block_size = disk.block_size
 
 pub type BlockCount = disk.BlockCount
+pub type LoopChecks = graph.LoopChecks
 pub type Problem = problem.Problem
 
 pub type Kind = file | folder
 
 // One name in a folder.
 pub data Entry { name: Text, kind: Kind }
+
+pub data Info {
+  kind: Kind,
+  // Two paths lead to the same thing exactly when they have the same id. Once a thing is freed, its
+  // id may be used again.
+  id: Int,
+  // The number of names that it has, in all of its parents.
+  links: Size,
+  // The length of a file, or the number of names in a folder.
+  size: Size,
+}
 
 // It's unique so that a whole disk is never copied by accident.
 pub unique type FileSystem { volume: Volume }
@@ -26,6 +39,8 @@ pub fn FileSystem.format(blocks: BlockCount) -> FileSystem {
 }
 
 pub fn FileSystem.free_blocks(self) -> Size { @volume.disk.free_count() }
+
+pub fn FileSystem.loop_checks(self) -> LoopChecks { @volume.graph.loop_checks }
 
 // Makes a folder, inside one that already exists.
 pub fn FileSystem.make_folder(edit self, path: Str) fails Problem {
@@ -41,6 +56,21 @@ pub fn FileSystem.write_file(edit self, path: Str, contents: [u8]) fails Problem
 
 pub fn FileSystem.read_file(self, path: Str) -> List<u8> fails Problem {
   @volume.read_file(@find(path))
+}
+
+// Gives the file or folder at `path` another name, and neither is the original. If that would put a
+// folder inside itself, it fails with :would_loop, even if the name is taken or the disk is full.
+pub fn FileSystem.link(edit self, path: Str, new_path: Str) fails Problem {
+  id = @find(path)
+  (parent, name) = @parent_and_name(new_path)
+  @volume.link(id, parent, name)
+}
+
+pub fn FileSystem.info(self, path: Str) -> Info fails Problem {
+  id = @find(path)
+  node = @volume.node(id)
+  size = node.folder?.entries.size else node.chain.size
+  Info { kind: @kind(id), id: node.chain.head, links: node.links, size }
 }
 
 // Returns what's in a folder, sorted by the bytes of the names.

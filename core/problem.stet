@@ -1,9 +1,17 @@
 // Why a call was refused. A refused call changes nothing on the disk.
-pub type Problem = missing | name_taken | not_a_folder | not_a_file | bad_path | disk_full
+pub type Problem =
+  | would_loop
+  | missing
+  | name_taken
+  | not_a_folder
+  | not_a_file
+  | bad_path
+  | disk_full
 
 Problem is Shown {
   fn text(self) -> Text {
     match self {
+      :would_loop => "that would put a folder inside itself"
       :missing => "no such file or folder"
       :name_taken => "that name is already taken"
       :not_a_folder => "not a folder"

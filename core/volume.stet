@@ -5,7 +5,7 @@
 
 import ./disk { BlockCount, BlockDisk, Chain, blocks_for }
 import ./folder { Folder, Target }
-import ./graph { Graph }
+import ./graph { Graph, Plan }
 import ./order
 import ./problem { Problem }
 
@@ -91,6 +91,31 @@ pub fn Volume.write_file(edit self, parent: u32, name: Str, contents: [u8]) {
   var chain = @disk.create()
   @disk.rewrite(edit chain, contents)
   @add_name(parent, name, @add_node(Node { chain, folder: none }), none)
+}
+
+// Returns the graph's plan for a new name of a folder, or none for a file, which can't make a loop.
+fn Volume.plan_link(edit self, parent: u32, id: u32) -> Plan? {
+  if @node(parent).folder is none { fail Problem.not_a_folder }
+  if @node(id).folder is none { return none }
+  @graph.plan_link(parent, id) else fail Problem.would_loop
+}
+
+fn Volume.add_planned_name(edit self, parent: u32, name: Str, id: u32, take plan: Plan?) {
+  link: u32? = match take plan {
+    none => none
+    some(steps) => @graph.add_planned_link(steps, (moved, rank) => {
+      save_rank(edit @disk, @nodes, moved, rank)
+    })
+  }
+
+  @add_name(parent, name, id, link)
+}
+
+// Gives a node one more name.
+pub fn Volume.link(edit self, id: u32, parent: u32, name: Str) {
+  plan = @plan_link(parent, id)
+  @check_new_name(parent, name, 0)
+  @add_planned_name(parent, name, id, plan)
 }
 
 fn Volume.file_chain(self, id: u32) -> read Chain {
