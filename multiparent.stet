@@ -66,6 +66,20 @@ pub fn FileSystem.link(edit self, path: Str, new_path: Str) fails Problem {
   @volume.link(id, parent, name)
 }
 
+// Moves or renames one name, and leaves any others that the file or folder has. It never replaces
+// what's at `new_path`, and it reports a loop as `link` does.
+pub fn FileSystem.move(edit self, path: Str, new_path: Str) fails Problem {
+  (parent, name) = @parent_and_name(path)
+  (new_parent, new_name) = @parent_and_name(new_path)
+  @volume.move(parent, name, new_parent, new_name)
+}
+
+// Removes one name. If it was a folder's last, that also frees all that only the folder held.
+pub fn FileSystem.unlink(edit self, path: Str) fails Problem {
+  (parent, name) = @parent_and_name(path)
+  @volume.unlink(parent, name)
+}
+
 pub fn FileSystem.info(self, path: Str) -> Info fails Problem {
   id = @find(path)
   node = @volume.node(id)

@@ -89,7 +89,8 @@ pub fn Graph.remove_folder(edit self, id: u32) {
   @order.remove(id)
 }
 
-// Returns none if `parent` is `child` or is inside it. The plan holds until the graph next changes.
+// Returns none if `parent` is `child` or is inside it. The plan holds until the order
+// changes or another link is added.
 pub fn Graph.plan_link(edit self, parent: u32, child: u32) -> Plan? {
   @loop_checks.checks += 1
   if parent == child { return none }

@@ -18,8 +18,14 @@ pub type Node {
   pub readonly links: Size = 0,
 }
 
-// A node's id is its index in `nodes`, and is its id in the graph too.
-pub type Volume { pub readonly disk: BlockDisk, pub readonly graph: Graph, nodes: List<Node?> }
+// A node's id is its index in `nodes`, and is its id in the graph too. `vacant` lists the ids of
+// freed nodes.
+pub type Volume {
+  pub readonly disk: BlockDisk,
+  pub readonly graph: Graph,
+  nodes: List<Node?>,
+  vacant: List<u32> = [],
+}
 
 pub fn Volume.format(blocks: BlockCount) -> Volume {
   // The order keeps id 0 for itself.
@@ -46,6 +52,11 @@ fn save_rank(edit disk: BlockDisk, nodes: [Node?], id: u32, rank: Int) {
 }
 
 fn Volume.add_node(edit self, take node: Node) -> u32 {
+  if @vacant.pop() is some(id) {
+    @nodes[id] = node
+    return id
+  }
+
   @nodes.push(node)
   u32(@nodes.size - 1)
 }
@@ -56,11 +67,12 @@ fn Volume.create_folder(edit self, anchor: u32) -> u32 {
   id
 }
 
-// Fails unless a folder can take a new name, and leave `other_blocks` free.
-fn Volume.check_new_name(self, parent: u32, name: Str, other_blocks: Int) {
+// Fails unless a folder can take a new name, perhaps in place of another, and leave `other_blocks`
+// free.
+fn Volume.check_new_name(self, parent: u32, name: Str, other_blocks: Int, replaced: Str? = none) {
   folder = @folder(parent)
   if folder.entries.has(name) { fail Problem.name_taken }
-  if folder.blocks_to_add(@node(parent).chain, name) + other_blocks > @disk.free_count() {
+  if folder.blocks_to_add(@node(parent).chain, name, replaced) + other_blocks > @disk.free_count() {
     fail Problem.disk_full
   }
 }
@@ -116,6 +128,59 @@ pub fn Volume.link(edit self, id: u32, parent: u32, name: Str) {
   plan = @plan_link(parent, id)
   @check_new_name(parent, name, 0)
   @add_planned_name(parent, name, id, plan)
+}
+
+// Moves one of a node's names, and leaves its others alone.
+pub fn Volume.move(edit self, parent: u32, name: Str, new_parent: u32, new_name: Str) {
+  id = @find(parent, name) else fail Problem.missing
+
+  // The old link can stay for the check. It leads into the folder, so no way out of it uses that
+  // link.
+  plan = @plan_link(new_parent, id)
+  @check_new_name(new_parent, new_name, 0, replaced: if new_parent == parent { name } else { none })
+  @remove_name(parent, name)
+  @add_planned_name(new_parent, new_name, id, plan)
+}
+
+pub fn Volume.unlink(edit self, parent: u32, name: Str) {
+  id = @find(parent, name) else fail Problem.missing
+  @remove_name(parent, name)
+  @free_if_unused(id)
+}
+
+fn Volume.remove_name(edit self, parent: u32, name: Str) {
+  edit node = node_in(edit @nodes, parent)
+  edit folder = node.folder else panic("the caller has checked that it's a folder")
+  @drop_link(folder.remove(edit @disk, edit node.chain, name))
+}
+
+fn Volume.drop_link(edit self, target: Target) {
+  node_in(edit @nodes, target.node).links -= 1
+  if target.link is some(link) { @graph.remove_link(link) }
+}
+
+fn Volume.is_unused(self, id: u32) -> Bool { id != root and @node(id).links == 0 }
+
+// Frees a node if nothing refers to it, and then all that only it referred to. Counting is enough
+// for that, since there are no loops.
+fn Volume.free_if_unused(edit self, first: u32) {
+  if not @is_unused(first) { return }
+
+  var unused: List<u32> = [first]
+  while unused.pop() is some(id) {
+    node = @nodes[id].take() else panic("a node was about to be freed twice")
+    if node.folder is some(folder) {
+      for _, entry in folder.entries {
+        @drop_link(entry.target)
+        if @is_unused(entry.target.node) { unused.push(entry.target.node) }
+      }
+
+      @graph.remove_folder(id)
+    }
+
+    @disk.destroy(node.chain)
+    @vacant.push(id)
+  }
 }
 
 fn Volume.file_chain(self, id: u32) -> read Chain {

@@ -73,3 +73,37 @@ test "few of a studio's links need a search, whichever folders were made first" 
 
   expect fs.loop_checks().checks == 1000 and fs.loop_checks().searches <= 20
 }
+
+test "a move changes one of a folder's parents and keeps the rest" {
+  var fs = with_folders(["/one", "/one/bo", "/two", "/three"])
+  fs.link("/one/bo", "/two/bo")
+  fs.move("/one/bo", "/three/hero")
+  expect names(fs, "/one") == "" and fs.info("/two/bo") == fs.info("/three/hero")
+  expect fs.info("/two/bo").links == 2
+}
+
+test "a move is refused for a loop only while there would be one" {
+  var fs = with_folders(["/a", "/a/b", "/c"])
+  fs.link("/c", "/a/b/c")
+  expect fs.move("/a", each("/a/x", "/a/b/x", "/c/x")) fails :would_loop
+
+  fs.move("/a/b", "/b")
+  fs.move("/a", "/c/a")
+  expect names(fs, "/b/c") == "a"
+  expect fs.move("/b", "/c/a/b") fails :would_loop
+}
+
+test "a move never replaces anything" {
+  var fs = with_folders(["/a", "/b"])
+  expect fs.move("/a", each("/a", "/b")) fails :name_taken
+  expect fs.move("/c", "/d") fails :missing
+  expect fs.move("/", "/d") fails :bad_path
+  expect names(fs, "/") == "a b"
+}
+
+test "a full disk allows a rename that fits" {
+  var fs = with_folders(["a".repeat(491)], blocks: 4)
+  expect fs.move("a".repeat(491), "b".repeat(492)) fails :disk_full
+  fs.move("a".repeat(491), "b".repeat(491))
+  expect names(fs, "/") == "b".repeat(491)
+}
