@@ -1,16 +1,21 @@
 // A file system on a simulated disk, in which a folder can have several parents.
+//
+// A path that starts with "/" is followed from the root. Any other is followed from the handle
+// that's passed as `base`, or from the root if there's none.
 
 pub module
 
 import ./core/disk
 import ./core/graph
 import ./core/problem
+import ./core/routes { Routes }
 import ./core/volume { Volume }
 import ./core/walk
 
 pub const block_size = disk.block_size
 
 pub type BlockCount = disk.BlockCount
+pub type Handle = routes.Handle
 pub type LoopChecks = graph.LoopChecks
 pub type Problem = problem.Problem
 
@@ -31,7 +36,7 @@ pub data Info {
 }
 
 // It's unique so that a whole disk is never copied by accident.
-pub unique type FileSystem { volume: Volume }
+pub unique type FileSystem { volume: Volume, routes: Routes = Routes.new() }
 
 // Makes a disk that has only an empty root folder.
 pub fn FileSystem.format(blocks: BlockCount) -> FileSystem {
@@ -43,67 +48,119 @@ pub fn FileSystem.free_blocks(self) -> Size { @volume.disk.free_count() }
 pub fn FileSystem.loop_checks(self) -> LoopChecks { @volume.graph.loop_checks }
 
 // Makes a folder, inside one that already exists.
-pub fn FileSystem.make_folder(edit self, path: Str) fails Problem {
-  (parent, name) = @parent_and_name(path)
+pub fn FileSystem.make_folder(edit self, path: Str, base: Handle? = none) fails Problem {
+  (parent, name) = @parent_and_name(path, base)
   @volume.make_folder(parent, name)
 }
 
 // Makes a file, or replaces its contents under all of its names.
-pub fn FileSystem.write_file(edit self, path: Str, contents: [u8]) fails Problem {
-  (parent, name) = @parent_and_name(path)
+pub fn FileSystem.write_file(edit self, path: Str, contents: [u8], base: Handle? = none)
+    fails Problem {
+  (parent, name) = @parent_and_name(path, base)
   @volume.write_file(parent, name, contents)
 }
 
-pub fn FileSystem.read_file(self, path: Str) -> List<u8> fails Problem {
-  @volume.read_file(@find(path))
+pub fn FileSystem.read_file(self, path: Str, base: Handle? = none) -> List<u8> fails Problem {
+  @volume.read_file(@find(path, base))
 }
 
 // Gives the file or folder at `path` another name, and neither is the original. If that would put a
 // folder inside itself, it fails with :would_loop, even if the name is taken or the disk is full.
-pub fn FileSystem.link(edit self, path: Str, new_path: Str) fails Problem {
-  id = @find(path)
-  (parent, name) = @parent_and_name(new_path)
+// Both paths start at `base`, unless `new_path` is given a `new_base`.
+pub fn FileSystem.link(
+  edit self,
+  path: Str,
+  new_path: Str,
+  base: Handle? = none,
+  new_base: Handle? = none,
+) fails Problem {
+  id = @find(path, base)
+  (parent, name) = @parent_and_name(new_path, new_base else base)
   @volume.link(id, parent, name)
 }
 
 // Moves or renames one name, and leaves any others that the file or folder has. It never replaces
-// what's at `new_path`, and it reports a loop as `link` does.
-pub fn FileSystem.move(edit self, path: Str, new_path: Str) fails Problem {
-  (parent, name) = @parent_and_name(path)
-  (new_parent, new_name) = @parent_and_name(new_path)
+// what's at `new_path`, and it treats loops and bases as `link` does.
+pub fn FileSystem.move(
+  edit self,
+  path: Str,
+  new_path: Str,
+  base: Handle? = none,
+  new_base: Handle? = none,
+) fails Problem {
+  (parent, name) = @parent_and_name(path, base)
+  (new_parent, new_name) = @parent_and_name(new_path, new_base else base)
   @volume.move(parent, name, new_parent, new_name)
 }
 
-// Removes one name. If it was a folder's last, that also frees all that only the folder held.
-pub fn FileSystem.unlink(edit self, path: Str) fails Problem {
-  (parent, name) = @parent_and_name(path)
+// Removes one name. A folder that has no name and no handle left is freed, with all that only it
+// held.
+pub fn FileSystem.unlink(edit self, path: Str, base: Handle? = none) fails Problem {
+  (parent, name) = @parent_and_name(path, base)
   @volume.unlink(parent, name)
 }
 
-pub fn FileSystem.info(self, path: Str) -> Info fails Problem {
-  id = @find(path)
+pub fn FileSystem.info(self, path: Str, base: Handle? = none) -> Info fails Problem {
+  id = @find(path, base)
   node = @volume.node(id)
   size = node.folder?.entries.size else node.chain.size
   Info { kind: @kind(id), id: node.chain.head, links: node.links, size }
 }
 
 // Returns what's in a folder, sorted by the bytes of the names.
-pub fn FileSystem.list(self, path: Str) -> List<Entry> fails Problem {
-  folder = @volume.folder(@find(path))
+pub fn FileSystem.list(self, path: Str, base: Handle? = none) -> List<Entry> fails Problem {
+  folder = @volume.folder(@find(path, base))
   var entries = folder.entries.map((name, entry) => Entry { name, kind: @kind(entry.target.node) })
   entries.sort_by(entry => entry.name[..])
   entries
+}
+
+// Opens a file or a folder. The handle's route is that of `base`, if the path starts there, and
+// then the path's. Nothing on that route is freed while the handle is on it.
+pub fn FileSystem.open(edit self, path: Str, base: Handle? = none) -> Handle fails Problem {
+  way = @follow(path, base)
+  for step in way.steps { @volume.hold(step.node) }
+  @routes.open(way.start, way.steps)
+}
+
+// Moves a handle along a path, as cd does. If that fails, the handle stays where it was.
+pub fn FileSystem.go(edit self, handle: Handle, path: Str) fails Problem {
+  way = @follow(path, handle)
+
+  // The new route is held first, since the old one may be all that keeps part of it alive.
+  for step in way.steps { @volume.hold(step.node) }
+  for id in @routes.reroute(handle, way.start, way.steps) { @volume.release(id) }
+}
+
+// Takes a handle back to the folder that it came from, even if that has since been moved or
+// unlinked. A handle at the start of its route stays at the root.
+pub fn FileSystem.up(edit self, handle: Handle) fails Problem { @go(handle, "..") }
+
+// Returns the route by which a handle arrived, with the names as they were then.
+pub fn FileSystem.route(self, handle: Handle) -> Text fails Problem {
+  @routes.path(@routes.of(handle))
+}
+
+pub fn FileSystem.close(edit self, handle: Handle) fails Problem {
+  for id in @routes.close(handle) { @volume.release(id) }
 }
 
 fn FileSystem.kind(self, id: u32) -> Kind {
   if @volume.node(id).folder is none { :file } else { :folder }
 }
 
-fn FileSystem.find(self, path: Str) -> u32 { walk.follow(@volume, path).node() }
+fn FileSystem.follow(self, path: Str, base: Handle?) -> walk.Walk {
+  from path
 
-fn FileSystem.parent_and_name(self, path: Str) -> (u32, Str) {
+  route = if base is some(handle) { @routes.of(handle) } else { none }
+  walk.follow(@volume, @routes, route, path)
+}
+
+fn FileSystem.find(self, path: Str, base: Handle?) -> u32 { @follow(path, base).node(@routes) }
+
+fn FileSystem.parent_and_name(self, path: Str, base: Handle?) -> (u32, Str) {
   from path
 
   (parent_path, name) = walk.split_last(path)
-  (@find(parent_path), name)
+  (@find(parent_path, base), name)
 }

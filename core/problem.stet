@@ -7,6 +7,7 @@ pub type Problem =
   | not_a_file
   | bad_path
   | disk_full
+  | closed_handle
 
 Problem is Shown {
   fn text(self) -> Text {
@@ -18,6 +19,7 @@ Problem is Shown {
       :not_a_file => "not a file"
       :bad_path => "the path is empty, or has to end in a name"
       :disk_full => "the disk is full"
+      :closed_handle => "the handle has been closed"
     }
   }
 }

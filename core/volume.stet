@@ -11,11 +11,13 @@ import ./problem { Problem }
 
 pub const root: u32 = 1
 
-// `folder` is none for a file. `links` counts the names that refer to the node.
+// `folder` is none for a file. `links` counts the names that refer to the node, and `holds` counts
+// the steps of handles' routes that do.
 pub type Node {
   pub readonly chain: Chain,
   pub readonly folder: Folder?,
   pub readonly links: Size = 0,
+  holds: Size = 0,
 }
 
 // A node's id is its index in `nodes`, and is its id in the graph too. `vacant` lists the ids of
@@ -159,7 +161,17 @@ fn Volume.drop_link(edit self, target: Target) {
   if target.link is some(link) { @graph.remove_link(link) }
 }
 
-fn Volume.is_unused(self, id: u32) -> Bool { id != root and @node(id).links == 0 }
+// Keeps a node from being freed, until it's released.
+pub fn Volume.hold(edit self, id: u32) { node_in(edit @nodes, id).holds += 1 }
+
+pub fn Volume.release(edit self, id: u32) {
+  node_in(edit @nodes, id).holds -= 1
+  @free_if_unused(id)
+}
+
+fn Volume.is_unused(self, id: u32) -> Bool {
+  id != root and @node(id).links == 0 and @node(id).holds == 0
+}
 
 // Frees a node if nothing refers to it, and then all that only it referred to. Counting is enough
 // for that, since there are no loops.

@@ -2,22 +2,31 @@
 
 import ./folder { is_valid_name }
 import ./problem { Problem }
+import ./routes { NewStep, Route, Routes }
 import ./volume { Volume, root }
 
-// The nodes that a path has led through, from the root.
-pub type Walk { nodes: List<u32> }
+// Where a path leads, and how: by a route that a handle already has, and then by new steps.
+pub data Walk { start: Route, steps: List<NewStep> }
 
-pub fn Walk.node(self) -> u32 { @nodes.last() else root }
+pub fn Walk.node(self, routes: Routes) -> u32 {
+  @steps.last()?.node else routes.end_of(@start) else root
+}
 
-pub fn follow(volume: Volume, path: Str) -> Walk {
+// A path that starts with "/" is followed from the root, and any other from the end of `base`.
+pub fn follow(volume: Volume, routes: Routes, base: Route, path: Str) -> Walk {
+  from path
+
   if path.is_empty() { fail Problem.bad_path }
 
-  var walk = Walk { nodes: [] }
+  var walk = Walk { start: if path.starts_with("/") { none } else { base }, steps: [] }
   for name in path.split('/') {
     match name {
       "" | "." => {}
-      ".." => walk.nodes.pop()
-      else => walk.nodes.push(volume.find(walk.node(), name) else fail Problem.missing)
+      ".." => if walk.steps.pop() is none { walk.start = routes.above(walk.start) }
+      else => {
+        node = volume.find(walk.node(routes), name) else fail Problem.missing
+        walk.steps.push(NewStep { node, name })
+      }
     }
   }
 

@@ -35,3 +35,53 @@ test "a folder gives back its own blocks as its names go" {
   for n in 0..300 { fs.unlink("/name {n}") }
   expect fs.free_blocks() == free and names(fs, "/") == "first"
 }
+
+test "a folder keeps its blocks until its last handle is gone too" {
+  var fs = with_folders(["/bo"])
+  fs.write_file("/bo/ears", filler(1000))
+  handles = [fs.open("/bo"), fs.open("/bo")]
+  free = fs.free_blocks()
+
+  fs.unlink("/bo")
+  fs.close(handles[0])
+  expect fs.free_blocks() == free and fs.read_file("ears", handles[1]) == filler(1000)
+
+  fs.close(handles[1])
+  expect fs.free_blocks() == free + 3
+}
+
+test "an unlinked folder is freed when a handle leaves it, and not when one comes back" {
+  var fs = with_folders(["/a", "/a/b"])
+  handle = fs.open("/a/b")
+  free = fs.free_blocks()
+  fs.unlink("/a")
+
+  fs.go(handle, "../b")
+  fs.up(handle)
+  expect fs.free_blocks() == free
+
+  fs.up(handle)
+  expect fs.free_blocks() == free + 2
+}
+
+test "a folder that only a handle keeps can be linked back" {
+  var fs = with_folders(["/bo", "/bo/poses"])
+  handle = fs.open("/bo")
+  fs.unlink("/bo")
+  expect fs.link(".", "poses/bo", handle) fails :would_loop
+
+  fs.link(".", "/rescued", handle)
+  fs.close(handle)
+  expect names(fs, "/rescued") == "poses"
+}
+
+test "the root can be linked into a folder that it no longer holds, and outlives it" {
+  var fs = with_folders(["/out", "/kept"])
+  handle = fs.open("/out")
+  fs.unlink("/out")
+  fs.link("/", "root", handle)
+  expect fs.link(".", "/kept/out", handle) fails :would_loop
+
+  fs.close(handle)
+  expect names(fs, "/") == "kept" and fs.info("/").links == 0
+}
