@@ -141,6 +141,22 @@ pub fn FileSystem.route(self, handle: Handle) -> Text fails Problem {
   @routes.path(@routes.of(handle))
 }
 
+// Returns `limit` bytes of an open file, or fewer if it ends first.
+pub fn FileSystem.read(self, handle: Handle, offset: Size, limit: Size) -> List<u8> fails Problem {
+  @volume.read(@find(".", handle), offset, limit)
+}
+
+// Writes all of `contents` to an open file, or none of it. A gap before `offset` is filled with
+// zeros.
+pub fn FileSystem.write(edit self, handle: Handle, offset: Size, contents: [u8]) fails Problem {
+  @volume.write(@find(".", handle), offset, contents)
+}
+
+// Cuts an open file short, or adds zeros to its end.
+pub fn FileSystem.resize(edit self, handle: Handle, size: Size) fails Problem {
+  @volume.resize(@find(".", handle), size)
+}
+
 pub fn FileSystem.close(edit self, handle: Handle) fails Problem {
   for id in @routes.close(handle) { @volume.release(id) }
 }

@@ -210,3 +210,23 @@ pub fn Volume.read_file(self, id: u32) -> List<u8> {
   chain = @file_chain(id)
   @disk.read(chain, 0, chain.size)
 }
+
+pub fn Volume.read(self, id: u32, offset: Size, limit: Size) -> List<u8> {
+  @disk.read(@file_chain(id), offset, limit)
+}
+
+pub fn Volume.write(edit self, id: u32, offset: Size, contents: [u8]) {
+  // As in POSIX, writing nothing doesn't make a file longer.
+  if contents.is_empty() {
+    _ = @file_chain(id)
+    return
+  }
+
+  @check_file_size(id, Size.of(offset + contents.size) else fail Problem.disk_full)
+  @disk.write(edit node_in(edit @nodes, id).chain, offset, contents)
+}
+
+pub fn Volume.resize(edit self, id: u32, size: Size) {
+  @check_file_size(id, size)
+  @disk.resize(edit node_in(edit @nodes, id).chain, size)
+}

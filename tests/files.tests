@@ -62,3 +62,35 @@ test "a new name needs room as well as what it names" {
   fs.make_folder("n".repeat(491))
   expect fs.free_blocks() == 0
 }
+
+test "part of an open file can be read, written or cut off" {
+  var fs = FileSystem.format(8)
+  fs.write_file("/a", "round ears")
+  file = fs.open("/a")
+  fs.write(file, 6, "nose!")
+  expect text_of(fs, "/a") == "round nose!" and fs.read(file, 6, 4).utf8() == "nose"
+  expect fs.read(file, 10, 99).utf8() == "!" and fs.read(file, 99, 1).is_empty()
+
+  fs.resize(file, 1)
+  fs.write(file, 3, "x")
+  fs.write(file, 900, "")
+  fs.resize(file, 5)
+  expect fs.read_file("/a") == ['r', 0, 0, 'x', 0]
+}
+
+test "the largest offsets and sizes are refused, and change nothing" {
+  var fs = FileSystem.format(8)
+  fs.write_file("/a", "kept")
+  file = fs.open("/a")
+  expect fs.write(file, each(1 << 56, (1 << 56) - 1, 3000), "x") fails :disk_full
+  expect fs.resize(file, 1 << 56) fails :disk_full
+  expect fs.read(file, 1 << 56, 1 << 56).is_empty() and fs.read(file, 0, 1 << 56).utf8() == "kept"
+}
+
+test "a folder's bytes can't be reached through a handle" {
+  var fs = FileSystem.format(8)
+  root = fs.open("/")
+  expect fs.read(root, 0, 1) fails :not_a_file
+  expect fs.write(root, 0, each("", "x")) fails :not_a_file
+  expect fs.resize(root, 0) fails :not_a_file
+}
