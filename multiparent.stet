@@ -9,6 +9,7 @@ import ./core/disk
 import ./core/graph
 import ./core/problem
 import ./core/routes { Routes }
+import ./core/usage
 import ./core/volume { Volume }
 import ./core/walk
 
@@ -18,6 +19,7 @@ pub type BlockCount = disk.BlockCount
 pub type Handle = routes.Handle
 pub type LoopChecks = graph.LoopChecks
 pub type Problem = problem.Problem
+pub type Usage = usage.Usage
 
 pub type Kind = file | folder
 
@@ -105,6 +107,11 @@ pub fn FileSystem.info(self, path: Str, base: Handle? = none) -> Info fails Prob
   node = @volume.node(id)
   size = node.folder?.entries.size else node.chain.size
   Info { kind: @kind(id), id: node.chain.head, links: node.links, size }
+}
+
+// Adds up all that's at a path or inside it, and counts what's shared only once.
+pub fn FileSystem.usage(self, path: Str, base: Handle? = none) -> Usage fails Problem {
+  usage.measure(@volume, @find(path, base))
 }
 
 // Returns what's in a folder, sorted by the bytes of the names.

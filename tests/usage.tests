@@ -1,0 +1,34 @@
+import multiparent { Usage }
+import ./helpers { filler, with_folders }
+
+test "what's shared counts once in each report that it's part of" {
+  var fs = with_folders(["/one", "/one/bo", "/two"])
+  fs.write_file("/one/bo/ears", filler(1000))
+  fs.write_file("/two/script", filler(30))
+  fs.link("/one/bo", "/two/bo")
+  fs.link("/one/bo/ears", "/two/ears")
+
+  expect fs.usage("/two/ears") == Usage { folders: 0, files: 1, bytes: 1000, blocks: 2 }
+  expect fs.usage("/one") == Usage { folders: 2, files: 1, bytes: 1000, blocks: 4 }
+  expect fs.usage("/two") == Usage { folders: 2, files: 2, bytes: 1030, blocks: 5 }
+  expect fs.usage("/") == Usage { folders: 4, files: 2, bytes: 1030, blocks: 7 }
+}
+
+test "equal files that aren't linked each count" {
+  var fs = with_folders([])
+  for name in ["a", "b"] { fs.write_file(name, "same") }
+  expect fs.usage("/").bytes == 8
+}
+
+test "a file with 2^100 paths is counted once, and quickly" {
+  var fs = with_folders([], blocks: 128)
+  handle = fs.open("/")
+  for _ in 0..100 {
+    fs.make_folder("left", handle)
+    fs.link("left", "right", handle)
+    fs.go(handle, "right")
+  }
+
+  fs.write_file("ears", "round", handle)
+  expect fs.usage("/") == Usage { folders: 101, files: 1, bytes: 5, blocks: 102 }
+}
