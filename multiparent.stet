@@ -16,6 +16,7 @@ import ./core/walk
 pub const block_size = disk.block_size
 
 pub type BlockCount = disk.BlockCount
+pub type Damage = problem.Damage
 pub type Handle = routes.Handle
 pub type LoopChecks = graph.LoopChecks
 pub type Problem = problem.Problem
@@ -44,6 +45,15 @@ pub unique type FileSystem { volume: Volume, routes: Routes = Routes.new() }
 pub fn FileSystem.format(blocks: BlockCount) -> FileSystem {
   FileSystem { volume: Volume.format(blocks) }
 }
+
+// Starts from bytes that `image` returned. Handles don't carry over, so what only they kept is
+// freed.
+pub fn FileSystem.mount(take image: List<u8>) -> FileSystem fails Damage {
+  FileSystem { volume: Volume.mount(image) }
+}
+
+// Returns the whole disk, which has every change so far.
+pub fn FileSystem.image(self) -> [u8] { @volume.disk.bytes }
 
 pub fn FileSystem.free_blocks(self) -> Size { @volume.disk.free_count() }
 

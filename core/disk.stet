@@ -6,6 +6,9 @@
 //
 // Numbers are little-endian. Every change is written through, so the bytes are always up to date.
 
+import bitset { BitSet }
+import ./problem { Damage }
+
 pub const block_size = 512
 
 const magic = "multiparent fs 1"
@@ -176,4 +179,47 @@ pub fn BlockDisk.read(self, chain: Chain, offset: Size, limit: Size) -> List<u8>
   }
 
   out
+}
+
+// A disk that's being mounted. It has no free blocks until every chain has been claimed.
+pub type Loader { pub readonly disk: BlockDisk, claimed: BitSet }
+
+pub fn Loader.new(take bytes: List<u8>) -> Loader {
+  if not bytes.starts_with(magic) { fail Damage.not_a_disk }
+  stated = bytes.le32(magic.size) else fail Damage.wrong_size
+  blocks = BlockCount.of(stated) else fail Damage.wrong_size
+  if bytes.size != blocks * block_size { fail Damage.wrong_size }
+  Loader { disk: BlockDisk { bytes, free: [] }, claimed: BitSet.new() }
+}
+
+// The root is the first chain that a new disk makes.
+pub fn Loader.root_head(self) -> u32 { u32(first_chain_block(@disk.block_count())) }
+
+// Fails unless the chain has just the blocks that its size calls for, and shares none of them.
+pub fn Loader.claim_chain(edit self, head: u32) -> Chain {
+  var tail = List<u32>(), block = head
+  loop {
+    is_chain_block = @root_head() <= block < @disk.block_count()
+    if not is_chain_block or not @claimed.add(block) { fail Damage.bad_chain(head) }
+    block = @disk.mark(block)
+    if block == last_mark { break }
+    tail.push(block)
+  }
+
+  size = Size.of(@disk.bytes.load_le64(start_of(head))) else fail Damage.bad_chain(head)
+  if blocks_for(size) != 1 + tail.size { fail Damage.bad_chain(head) }
+  Chain { head, tail, size }
+}
+
+// Frees every block that no chain has claimed.
+pub fn Loader.finish(take self) -> BlockDisk {
+  Loader { disk, claimed } = take self
+  var finished = disk
+  for block in reverse first_chain_block(finished.block_count())..finished.block_count() {
+    if claimed.has(block) { continue }
+    finished.set_mark(u32(block), free_mark)
+    finished.free.push(u32(block))
+  }
+
+  finished
 }

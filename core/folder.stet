@@ -5,6 +5,7 @@
 // 0, and the folder is written out afresh once those take more room than the rest.
 
 import ./disk { BlockDisk, Chain, blocks_for }
+import ./problem { Damage }
 
 const head_size = 4
 const removed_mark = [u8(0); head_size]
@@ -67,4 +68,33 @@ fn Folder.compact(edit self, edit disk: BlockDisk, edit chain: Chain) {
   }
 
   disk.rewrite(edit chain, records)
+}
+
+// A name as it's read from the disk.
+pub type Record { pub readonly name: Text, pub readonly head: u32, offset: Size }
+
+// Returns the records that haven't been removed.
+pub fn read_records(disk: BlockDisk, chain: Chain) -> List<Record> {
+  bytes = disk.read(chain, 0, chain.size)
+  damage = Damage.bad_folder(chain.head)
+  var records = List<Record>(), offset = 0
+  while offset < bytes.size {
+    head = bytes.le32(offset) else fail damage
+    (spelling, rest) = bytes[offset + head_size..].cut('/')
+    name = spelling.utf8() else fail damage
+    if rest is none or not is_valid_name(name) { fail damage }
+    if head != 0 { records.push(Record { name, head, offset }) }
+    offset += record_size(name)
+  }
+
+  records
+}
+
+// Adds a name that's already on the disk to the index.
+pub fn Folder.restore(edit self, take record: Record, node: u32, link: u32?) {
+  require not @entries.has(record.name)
+
+  @live_size += record_size(record.name)
+  entry = Entry { target: Target { node, head: record.head, link }, offset: record.offset }
+  @entries.put(take record.name, entry)
 }

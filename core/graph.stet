@@ -83,6 +83,16 @@ pub fn Graph.add_folder(edit self, id: u32, anchor: u32, ranked: fn(u32, Int)) {
   @order.insert_after(anchor, [id], ranked)
 }
 
+// Adds a folder with no links and a saved rank, which has to be the highest so far.
+pub fn Graph.restore_folder(edit self, id: u32, rank: Int) {
+  @vertices.grow_to(Int(id) + 1, Vertex {})
+  @order.restore(id, rank)
+}
+
+pub fn Graph.is_in_order(self, parent: u32, child: u32) -> Bool {
+  @order.rank(parent) < @order.rank(child)
+}
+
 pub fn Graph.remove_folder(edit self, id: u32) {
   require @vertices[id].first == [no_link, no_link]
 
@@ -94,7 +104,7 @@ pub fn Graph.remove_folder(edit self, id: u32) {
 pub fn Graph.plan_link(edit self, parent: u32, child: u32) -> Plan? {
   @loop_checks.checks += 1
   if parent == child { return none }
-  if @order.rank(parent) < @order.rank(child) { return Plan { parent, child, repairs: [] } }
+  if @is_in_order(parent, child) { return Plan { parent, child, repairs: [] } }
 
   @loop_checks.searches += 1
   var searches = [@start_search(down, child, parent), @start_search(up, parent, child)]
@@ -187,7 +197,7 @@ fn Graph.move_to_barrier(edit self, take search: Search, ranked: fn(u32, Int)) {
 
 // Adds a link that agrees with the order, and returns its id.
 pub fn Graph.add_link(edit self, parent: u32, child: u32) -> u32 {
-  require @order.rank(parent) < @order.rank(child)
+  require @is_in_order(parent, child)
 
   id = @vacant_links.pop() else {
     @links.push(Link {})

@@ -51,6 +51,13 @@ pub fn Order.insert_after(edit self, anchor: u32, ids: [u32], ranked: fn(u32, In
   if high - low > run.count { @spread(run, low, high, ranked) } else { @make_room(run, ranked) }
 }
 
+// Adds an id at the end, with a rank that it was given before.
+pub fn Order.restore(edit self, id: u32, rank: Int) {
+  require @rank(@previous(ends)) < rank < rank_limit
+
+  @splice(@previous(ends), id, rank)
+}
+
 fn Order.splice(edit self, previous: u32, id: u32, rank: Int) {
   require id != ends
 

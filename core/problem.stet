@@ -23,3 +23,19 @@ Problem is Shown {
     }
   }
 }
+
+// Why a disk's bytes couldn't be mounted. The number is the head block of the file or folder at
+// fault.
+pub type Damage = not_a_disk | wrong_size | bad_chain(u32) | bad_folder(u32) | bad_order(u32)
+
+Damage is Shown {
+  fn text(self) -> Text {
+    match self {
+      :not_a_disk => "these bytes aren't a multiparent disk"
+      :wrong_size => "the disk isn't the size that it was formatted with"
+      :bad_chain(head) => "the chain of blocks that starts at block {head} is damaged"
+      :bad_folder(head) => "the folder at block {head} is damaged"
+      :bad_order(head) => "the folder at block {head} is out of order, or is inside itself"
+    }
+  }
+}

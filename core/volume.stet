@@ -3,11 +3,13 @@
 //
 // Each node is one chain. A folder's tag is its rank in the order, and a file's tag is 0.
 
-import ./disk { BlockCount, BlockDisk, Chain, blocks_for }
-import ./folder { Folder, Target }
+part mounting
+
+import ./disk { BlockCount, BlockDisk, Chain, Loader, blocks_for }
+import ./folder { Folder, Record, Target, read_records }
 import ./graph { Graph, Plan }
 import ./order
-import ./problem { Problem }
+import ./problem { Damage, Problem }
 
 pub const root: u32 = 1
 
