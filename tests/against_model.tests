@@ -1,0 +1,208 @@
+// Makes the same random calls on a FileSystem and on the plain model, and compares them after each.
+
+import multiparent { FileSystem, Handle, Problem, Usage }
+import random { Rng }
+import ./model { Model, Node, Place, end_of }
+
+type Call =
+  | make_folder(Place)
+  | write_file(Place, List<u8>)
+  | link(Place, Place)
+  | move(Place, Place)
+  | unlink(Place)
+  | open(Place)
+  | go(Int, Text)
+  | up(Int)
+  | write(Int, Size, List<u8>)
+  | close(Int)
+  | remount
+
+// `handles` is in the same order as the model's.
+type Real { fs: FileSystem, handles: List<Handle> = [] }
+
+fn Real.base(self, place: Place) -> Handle? { @handles[try place.base] }
+
+fn Real.call(edit self, call: Call) fails Problem {
+  match call {
+    :make_folder(a) => @fs.make_folder(a.path, @base(a))
+    :write_file(a, contents) => @fs.write_file(a.path, contents, @base(a))
+    :link(a, b) => @fs.link(a.path, b.path, @base(a), @base(b))
+    :move(a, b) => @fs.move(a.path, b.path, @base(a), @base(b))
+    :unlink(a) => @fs.unlink(a.path, @base(a))
+    :open(a) => @handles.push(@fs.open(a.path, @base(a)))
+    :go(handle, path) => @fs.go(@handles[handle], path)
+    :up(handle) => @fs.up(@handles[handle])
+    :write(handle, offset, contents) => @fs.write(@handles[handle], offset, contents)
+    :close(handle) => @fs.close(@handles.remove(handle))
+    :remount => {
+      @fs = FileSystem.mount(@fs.image()) catch e { panic("a sound disk wasn't mounted: {e}") }
+      @handles.clear()
+    }
+  }
+}
+
+fn call_model(edit model: Model, call: Call) fails Problem {
+  match call {
+    :make_folder(a) => model.make(a, Node { is_folder: true })
+    :write_file(a, contents) => model.make(a, Node { is_folder: false, contents })
+    :link(a, b) => model.link(a, b)
+    :move(a, b) => model.move(a, b)
+    :unlink(a) => model.unlink(a)
+    :open(a) => model.handles.push(model.follow(a))
+    :go(handle, path) => model.handles[handle] = model.follow(Place { path, base: handle })
+    :up(handle) => model.handles[handle].pop()
+    :write(handle, offset, contents) => model.write(handle, offset, contents)
+    :close(handle) => model.handles.remove(handle)
+    :remount => model.handles.clear()
+  }
+}
+
+// Wanders through what exists. With `is_new`, it ends with any name, which may or may not be taken.
+fn random_place(edit rng: Rng, model: Model, names: [Text], base: Int?, is_new: Bool) -> Place {
+  var place = Place { path: if base is none { "/." } else { "." }, base }
+  for _ in 0..rng.between(if is_new { 0 } else { 1 }, 4) {
+    node = model.nodes[end_of(model.follow(place))]
+    name = if rng.chance(0.1) { ".." } else { rng.choice(node.names.keys()) else break }
+    place.path += "/{name}"
+  }
+
+  if is_new or rng.chance(0.05) { place.path += "/{names[rng.below(names.size)]}" }
+  place
+}
+
+fn random_handle(edit rng: Rng, model: Model) -> Int? {
+  if model.handles.is_empty() or rng.chance(0.4) { none } else { rng.below(model.handles.size) }
+}
+
+fn random_call(edit rng: Rng, model: Model, names: [Text]) -> Call {
+  handle = random_handle(edit rng, model)
+  place = random_place(edit rng, model, names, handle, false)
+  new_place = random_place(edit rng, model, names, random_handle(edit rng, model), true)
+  contents = rng.bytes(rng.below(700))
+  match (rng.below(40), handle) {
+    (0..=7, _) => :make_folder(new_place)
+    (8..=10, _) => :write_file(new_place, contents)
+    (11..=18, _) => :link(place, new_place)
+    (19..=23, _) => :move(place, new_place)
+    (24..=28, _) => :unlink(place)
+    (29..=30, some(i)) => :go(i, place.path)
+    (31..=32, some(i)) => :up(i)
+    (33..=34, some(i)) => :write(i, rng.below(700), contents)
+    (35..=37, some(i)) => :close(i)
+    (38, none) => :remount
+    else => :open(place)
+  }
+}
+
+// Compares what's at a place, and all that's inside it. `ids` has the real ids of the nodes so far.
+fn compare(real: Real, model: Model, place: Place, edit ids: Map<Int, Int>) {
+  id = end_of(model.follow(place))
+  node = model.nodes[id]
+  info = real.fs.info(place.path, real.base(place))
+  if ids.get(id) is some(known) {
+    expect info.id == known
+    return
+  }
+
+  expect not ids.values().has(info.id)
+  ids[id] = info.id
+  expect info.links == model.alive()
+    .keys()
+    .sum(parent => { model.nodes[parent].names.count((_, child) => child == id) })
+
+  inside = model.reach([id]).map(each_id => model.nodes[each_id])
+  usage = real.fs.usage(place.path, real.base(place))
+  expect usage.folders == inside.count(item => item.is_folder)
+  expect usage.files == inside.count(item => not item.is_folder)
+  expect usage.bytes == inside.sum(item => item.contents.size)
+  expect is_right_block_count(inside, usage.blocks)
+
+  if not node.is_folder {
+    expect real.fs.read_file(place.path, real.base(place)) == node.contents
+    return
+  }
+
+  listed = real.fs.list(place.path, real.base(place))
+  expect listed.map(entry => entry.name) == node.names.keys().sorted()
+  for name, _ in node.names {
+    compare(real, model, Place { ..place, path: "{place.path}/{name}" }, edit ids)
+  }
+}
+
+// Removed names may double a folder's bytes. With short names that's never a block, so this is
+// exact.
+fn is_right_block_count(nodes: [Node], blocks: Int) -> Bool {
+  nodes.sum(node => blocks_of(node, 1)) <= blocks <= nodes.sum(node => blocks_of(node, 2))
+}
+
+fn blocks_of(node: Node, slack: Int) -> Int {
+  (16 + node.contents.size + slack * node.names.keys().sum(name => name.size + 5)).ceil_div(512)
+}
+
+fn compare_all(real: Real, model: Model, capacity: Int) {
+  var ids = Map<Int, Int>()
+  compare(real, model, Place { path: "/.", base: none }, edit ids)
+  for handle, route in model.handles {
+    expect real.fs.route(real.handles[handle]) == "/" + route.map(((name, _)) => name).join("/")
+    for ups in 0..=route.size {
+      compare(real, model, Place { path: "." + "/..".repeat(ups), base: handle }, edit ids)
+    }
+  }
+
+  alive = model.alive().map(id => model.nodes[id])
+  expect is_right_block_count(alive, capacity - real.fs.free_blocks())
+}
+
+fn problem_of(action: fn() fails Problem) -> Problem? {
+  action() catch problem { return problem }
+  none
+}
+
+fn run(seed: u32, blocks: multiparent.BlockCount, names: [Text]) {
+  var rng = random.new(seed), model = Model {}, real = Real { fs: FileSystem.format(blocks) }
+  capacity = real.fs.free_blocks() + 1
+  for _ in 0..120 {
+    call = random_call(edit rng, model, names)
+    before = copy real.fs.image()
+    var next = copy model
+    expected = problem_of(() => call_model(edit next, call))
+    problem = problem_of(() => real.call(call))
+
+    // The model has no disk, so it only checks that what was asked for needed more than was free.
+    if problem == :disk_full {
+      expect expected is none and blocks_added(model, next) > real.fs.free_blocks()
+    } else {
+      expect problem == expected
+    }
+
+    if problem is none { model = next } else { expect real.fs.image() == before }
+    compare_all(real, model, capacity)
+  }
+
+  for handle in real.handles { real.fs.close(handle) }
+  for entry in real.fs.list("/") { real.fs.unlink(entry.name) }
+  expect real.fs.free_blocks() == capacity - 1
+}
+
+// Adds up the growth of each node that grew.
+fn blocks_added(before: Model, after: Model) -> Int {
+  var total = 0
+  for id, node in after.nodes {
+    total += max(
+      blocks_of(node, 1) - (before.nodes.get(id).map(was => blocks_of(was, 1)) else 0),
+      0,
+    )
+  }
+
+  total
+}
+
+test "it agrees with the model" (seed: u32) {
+  set_time_limit(120s)
+  run(seed, 128, ["a", "b", "c", "d"])
+}
+
+test "it agrees with the model when names are long and the disk keeps filling" (seed: u32) {
+  set_time_limit(120s)
+  run(seed, 14, ["a", "b".repeat(150), "c".repeat(250), "d".repeat(330), "e".repeat(600)])
+}

@@ -1,0 +1,108 @@
+// A plain file system, written from SPEC.md's words. It has no disk, no order and no counts. It
+// finds loops, sizes and what's alive by looking at everything.
+
+import multiparent { Problem }
+
+pub data Node { is_folder: Bool, contents: List<u8> = [], names: Map<Text, Int> = Map() }
+
+// The names that were followed from the root, and the node that each led to.
+pub type Route = List<(Text, Int)>
+
+// The root is node 0, and no node is ever removed.
+pub data Model { nodes: List<Node> = [Node { is_folder: true }], handles: List<Route> = [] }
+
+// A path, and the position in `handles` of the handle that it starts from.
+pub data Place { path: Text, base: Int? }
+
+pub fn end_of(route: Route) -> Int { route.last()?.1 else 0 }
+
+pub fn Model.follow(self, place: Place) -> Route fails Problem {
+  var route: Route = []
+  if place.base is some(base) and not place.path.starts_with("/") { route = @handles[base] }
+  for name in place.path.split('/') {
+    if name == ".." {
+      route.pop()
+    } else if name != "" and name != "." {
+      node = @nodes[end_of(route)]
+      if not node.is_folder { fail :not_a_folder }
+      route.push((name, node.names.get(name) else fail :missing))
+    }
+  }
+
+  route
+}
+
+fn Model.parent_and_name(self, place: Place) -> (Int, Text) fails Problem {
+  var parts = place.path.split('/').list()
+  name = parts.pop() else ""
+  if name is "" | "." | ".." { fail :bad_path }
+  parts.push(".")
+  (end_of(@follow(Place { ..place, path: parts.join("/") })), name)
+}
+
+// Returns these nodes and all that's inside them.
+pub fn Model.reach(self, tops: [Int]) -> Set<Int> {
+  var reached = Set.of(tops), done = 0
+  while done < reached.size {
+    for _, child in @nodes[reached.key_at(done)].names { reached.add(child) }
+    done += 1
+  }
+
+  reached
+}
+
+pub fn Model.alive(self) -> Set<Int> {
+  @reach([0] + @handles.flat_map(route => route.map(((_, node)) => node)))
+}
+
+fn Model.named(self, parent: Int, name: Str) -> Int? fails Problem {
+  if not @nodes[parent].is_folder { fail :not_a_folder }
+  @nodes[parent].names.get(name)
+}
+
+fn Model.add_name(edit self, parent: Int, name: Str, node: Int) fails Problem {
+  is_taken = @named(parent, name) is not none
+  if @reach([node]).has(parent) { fail :would_loop }
+  if is_taken { fail :name_taken }
+  @nodes[parent].names[name] = node
+}
+
+pub fn Model.make(edit self, place: Place, take node: Node) fails Problem {
+  (parent, name) = @parent_and_name(place)
+  if not node.is_folder and @named(parent, name) is some(existing) {
+    if @nodes[existing].is_folder { fail :not_a_file }
+    @nodes[existing] = node
+    return
+  }
+
+  @nodes.push(node)
+  @add_name(parent, name, @nodes.size - 1)
+}
+
+pub fn Model.link(edit self, place: Place, new_place: Place) fails Problem {
+  node = end_of(@follow(place))
+  (parent, name) = @parent_and_name(new_place)
+  @add_name(parent, name, node)
+}
+
+pub fn Model.move(edit self, place: Place, new_place: Place) fails Problem {
+  (parent, name) = @parent_and_name(place)
+  (new_parent, new_name) = @parent_and_name(new_place)
+  @add_name(new_parent, new_name, @named(parent, name) else fail :missing)
+  @nodes[parent].names.swap_remove(name)
+}
+
+pub fn Model.unlink(edit self, place: Place) fails Problem {
+  (parent, name) = @parent_and_name(place)
+  if @named(parent, name) is none { fail :missing }
+  @nodes[parent].names.swap_remove(name)
+}
+
+pub fn Model.write(edit self, handle: Int, offset: Int, contents: [u8]) fails Problem {
+  edit node = @nodes[end_of(@handles[handle])]
+  if node.is_folder { fail :not_a_file }
+  for i, byte in contents {
+    node.contents.grow_to(offset + i + 1, 0)
+    node.contents[offset + i] = byte
+  }
+}
