@@ -41,6 +41,7 @@ pub fn Folder.blocks_to_add(self, chain: Chain, name: Str, replaced: Str? = none
 
 pub fn Folder.add(edit self, edit disk: BlockDisk, edit chain: Chain, name: Str, target: Target) {
   require is_valid_name(name), not @entries.has(name)
+  require @blocks_to_add(chain, name) <= disk.free_count()
 
   if not disk.can_resize(chain, chain.size + record_size(name)) { @compact(edit disk, edit chain) }
 
@@ -53,7 +54,10 @@ pub fn Folder.add(edit self, edit disk: BlockDisk, edit chain: Chain, name: Str,
 }
 
 pub fn Folder.remove(edit self, edit disk: BlockDisk, edit chain: Chain, name: Str) -> Target {
-  entry = @entries.swap_remove(name) else panic("the caller has looked the name up")
+  require @entries.has(name)
+
+  entry = @entries[name]
+  @entries.swap_remove(name)
   disk.write(edit chain, entry.offset, removed_mark)
   @live_size -= record_size(name)
   if chain.size > 2 * @live_size { @compact(edit disk, edit chain) }
