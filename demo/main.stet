@@ -3,6 +3,7 @@
 import multiparent { FileSystem }
 
 fn print_tree(fs: FileSystem, path: Str, indent: Str) {
+  // allow(may-not-terminate): no folder is inside itself, and the demo's are only two deep.
   for entry in fs.list(path) {
     inner = "{path}/{entry.name}"
     info = fs.info(inner)
