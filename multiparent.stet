@@ -8,7 +8,7 @@ pub module
 import ./core/disk
 import ./core/graph
 import ./core/problem
-import ./core/routes { Routes }
+import ./core/routes { Routes, root_route }
 import ./core/usage
 import ./core/volume { Volume }
 import ./core/walk
@@ -185,7 +185,7 @@ fn FileSystem.kind(self, id: u32) -> Kind {
 fn FileSystem.follow(self, path: Str, base: Handle?) -> walk.Walk {
   from path
 
-  route = if base is some(handle) { @routes.of(handle) } else { none }
+  route = if base is some(handle) { @routes.of(handle) } else { root_route }
   walk.follow(@volume, @routes, route, path)
 }
 

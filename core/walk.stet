@@ -2,15 +2,13 @@
 
 import ./folder { is_valid_name }
 import ./problem { Problem }
-import ./routes { NewStep, Route, Routes }
-import ./volume { Volume, root }
+import ./routes { NewStep, Route, Routes, root_route }
+import ./volume { Volume }
 
 // Where a path leads, and how: by a route that a handle already has, and then by new steps.
 pub data Walk { start: Route, steps: List<NewStep> }
 
-pub fn Walk.node(self, routes: Routes) -> u32 {
-  @steps.last()?.node else routes.end_of(@start) else root
-}
+pub fn Walk.node(self, routes: Routes) -> u32 { @steps.last()?.node else routes.end_of(@start) }
 
 // A path that starts with "/" is followed from the root, and any other from the end of `base`.
 pub fn follow(volume: Volume, routes: Routes, base: Route, path: Str) -> Walk {
@@ -18,7 +16,7 @@ pub fn follow(volume: Volume, routes: Routes, base: Route, path: Str) -> Walk {
 
   if path.is_empty() { fail Problem.bad_path }
 
-  var walk = Walk { start: if path.starts_with("/") { none } else { base }, steps: [] }
+  var walk = Walk { start: if path.starts_with("/") { root_route } else { base }, steps: [] }
   for name in path.split('/') {
     match name {
       "" | "." => {}
