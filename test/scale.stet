@@ -1,0 +1,135 @@
+// Times the package on large and awkward shapes, and panics if an answer is wrong.
+
+import multiparent { FileSystem }
+import random
+
+fn timed<E>(count: Int, what: Str, work: fn() fails E) {
+  start = Clock.monotonic()
+  work()
+  spent = Clock.monotonic() - start
+  rate = if count > 1 { ", {spent.micros() * 1000 / count} ns each" } else { "" }
+  Console.print("  {count} {what}: {spent.ms()} ms{rate}")
+}
+
+fn check(is_right: Bool, what: Str) {
+  if not is_right { panic("wrong: {what}") }
+}
+
+fn print_checks(fs: FileSystem) {
+  cost = fs.loop_checks()
+  Console.print(
+    "  {cost.searches} of {cost.checks} checks searched, following {cost.links_followed} links"
+  )
+}
+
+fn is_refused_for_looping(edit fs: FileSystem, path: Str, new_path: Str) -> Bool {
+  fs.link(path, new_path) catch :would_loop { return true }
+  false
+}
+
+fn make_with_parts(edit fs: FileSystem, path: Str, parts: Int) {
+  fs.make_folder(path)
+  for part in 0..parts { fs.make_folder("{path}/{part}") }
+}
+
+// Every character starts out before every episode in the order, which is the wrong way round.
+fn studio() {
+  Console.print("A studio of 1,000 characters and 10,000 episodes")
+  var fs = FileSystem.format(400_000), rng = random.new(1)
+  timed(211_000, "folders and files made", () => {
+    for top in ["/episodes", "/cast"] { fs.make_folder(top) }
+    for episode in 0..10_000 { make_with_parts(edit fs, "/episodes/{episode}", 10) }
+    for character in 0..1000 {
+      make_with_parts(edit fs, "/cast/{character}", 50)
+      for part in 0..50 { fs.write_file("/cast/{character}/{part}/pose", "0123456789") }
+    }
+  })
+
+  timed(1_000_000, "characters linked into scenes", () => {
+    for n in 0..1_000_000 {
+      fs.link("/cast/{rng.below(1000)}", "/episodes/{n / 100}/{n / 10 % 10}/role {n % 10}")
+    }
+  })
+
+  print_checks(fs)
+  check(fs.loop_checks().searches <= 10_000, "at most one link in a hundred needs a search")
+  timed(1, "size report", () => check(fs.usage("/episodes").bytes == 500_000, "the episodes' size"))
+  timed(1, "mount", () => { fs = FileSystem.mount(fs.image()) })
+  timed(1, "unlink of every episode", () => fs.unlink("/episodes"))
+  check(fs.usage("/").folders == 51_002, "the characters outlive the episodes")
+}
+
+fn deep() {
+  Console.print("A million folders, each inside the last")
+  var fs = FileSystem.format(1_010_000)
+  free = fs.free_blocks()
+  handle = fs.open("/")
+  timed(1_000_000, "made and entered", () => {
+    for _ in 0..1_000_000 {
+      fs.make_folder("in", handle)
+      fs.go(handle, "in")
+    }
+  })
+
+  timed(1, "loop refused", () => {
+    check(is_refused_for_looping(edit fs, "/in", fs.route(handle) + "/top"), "the longest loop")
+  })
+
+  timed(1, "mount and size report", () => {
+    check(FileSystem.mount(fs.image()).usage("/in").folders == 1_000_000, "the depth")
+  })
+
+  fs.unlink("/in")
+  timed(500_000, "steps up", () => for _ in 0..500_000 { fs.up(handle) })
+  check(fs.free_blocks() == free - 1_000_000, "a handle keeps its route")
+  timed(1, "close that frees them all", () => fs.close(handle))
+  check(fs.free_blocks() == free, "every block comes back")
+}
+
+fn wide() {
+  Console.print("A million folders side by side")
+  var fs = FileSystem.format(1_100_000)
+  free = fs.free_blocks()
+  timed(1_000_000, "made", () => for n in 0..1_000_000 { fs.make_folder("{n}") })
+  timed(1, "listing", () => check(fs.list("/").size == 1_000_000, "the listing"))
+  timed(1_000_000, "renamed", () => for n in 0..1_000_000 { fs.move("{n}", "x{n}") })
+  timed(1_000_000, "unlinked", () => for n in 0..1_000_000 { fs.unlink("x{n}") })
+  check(fs.free_blocks() == free, "every block comes back")
+}
+
+// With no pattern to learn, the order can only be right about half of the time.
+fn tangle() {
+  Console.print("20,000 folders linked at random")
+  var fs = FileSystem.format(30_000), rng = random.new(2), loops = 0
+  make_with_parts(edit fs, "/all", 20_000)
+  timed(100_000, "links tried", () => {
+    for n in 0..100_000 {
+      (child, parent) = (rng.below(20_000), rng.below(20_000))
+      loops += Int(is_refused_for_looping(edit fs, "/all/{child}", "/all/{parent}/{n}"))
+    }
+  })
+
+  print_checks(fs)
+  Console.print("  {loops} were loops")
+  check(FileSystem.mount(fs.image()).usage("/all").folders == 20_001, "the tangle mounts")
+}
+
+fn large_file() {
+  Console.print("A file of 256 MiB")
+  var fs = FileSystem.format(540_000), rng = random.new(3)
+  piece = rng.bytes(1 << 20)
+  fs.write_file("/film", "")
+  film = fs.open("/film")
+  timed(256, "MiB written", () => for n in 0..256 { fs.write(film, n << 20, piece) })
+  timed(256, "MiB read", () => {
+    for n in 0..256 { check(fs.read(film, n << 20, 1 << 20) == piece, "the film") }
+  })
+}
+
+fn main() {
+  studio()
+  deep()
+  wide()
+  tangle()
+  large_file()
+}
