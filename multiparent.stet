@@ -61,6 +61,8 @@ pub fn FileSystem.loop_checks(self) -> LoopChecks { @volume.graph.loop_checks }
 
 // Makes a folder, inside one that already exists.
 pub fn FileSystem.make_folder(edit self, path: Str, base: Handle? = none) fails Problem {
+  claim if fails { @is_unchanged_from(old self) }
+
   (parent, name) = @parent_and_name(path, base)
   @volume.make_folder(parent, name)
 }
@@ -68,6 +70,8 @@ pub fn FileSystem.make_folder(edit self, path: Str, base: Handle? = none) fails 
 // Makes a file, or replaces its contents under all of its names.
 pub fn FileSystem.write_file(edit self, path: Str, contents: [u8], base: Handle? = none)
     fails Problem {
+  claim if fails { @is_unchanged_from(old self) }
+
   (parent, name) = @parent_and_name(path, base)
   @volume.write_file(parent, name, contents)
 }
@@ -86,6 +90,8 @@ pub fn FileSystem.link(
   base: Handle? = none,
   new_base: Handle? = none,
 ) fails Problem {
+  claim if fails { @is_unchanged_from(old self) }
+
   id = @find(path, base)
   (parent, name) = @parent_and_name(new_path, new_base else base)
   @volume.link(id, parent, name)
@@ -100,6 +106,8 @@ pub fn FileSystem.move(
   base: Handle? = none,
   new_base: Handle? = none,
 ) fails Problem {
+  claim if fails { @is_unchanged_from(old self) }
+
   (parent, name) = @parent_and_name(path, base)
   (new_parent, new_name) = @parent_and_name(new_path, new_base else base)
   @volume.move(parent, name, new_parent, new_name)
@@ -108,6 +116,8 @@ pub fn FileSystem.move(
 // Removes one name. A folder that has no name and no handle left is freed, with all that only it
 // held.
 pub fn FileSystem.unlink(edit self, path: Str, base: Handle? = none) fails Problem {
+  claim if fails { @is_unchanged_from(old self) }
+
   (parent, name) = @parent_and_name(path, base)
   @volume.unlink(parent, name)
 }
@@ -135,6 +145,8 @@ pub fn FileSystem.list(self, path: Str, base: Handle? = none) -> List<Entry> fai
 // Opens a file or a folder. The handle's route is that of `base`, if the path starts there, and
 // then the path's. Nothing on that route is freed while the handle is on it.
 pub fn FileSystem.open(edit self, path: Str, base: Handle? = none) -> Handle fails Problem {
+  claim if fails { @is_unchanged_from(old self) }
+
   way = @follow(path, base)
   for step in way.steps { @volume.hold(step.node) }
   @routes.open(way.start, way.steps)
@@ -142,6 +154,8 @@ pub fn FileSystem.open(edit self, path: Str, base: Handle? = none) -> Handle fai
 
 // Moves a handle along a path, as cd does. If that fails, the handle stays where it was.
 pub fn FileSystem.go(edit self, handle: Handle, path: Str) fails Problem {
+  claim if fails { @is_unchanged_from(old self) }
+
   way = @follow(path, handle)
 
   // The new route is held first, since the old one may be all that keeps part of it alive.
@@ -151,7 +165,11 @@ pub fn FileSystem.go(edit self, handle: Handle, path: Str) fails Problem {
 
 // Takes a handle back to the folder that it came from, even if that has since been moved or
 // unlinked. A handle at the start of its route stays at the root.
-pub fn FileSystem.up(edit self, handle: Handle) fails Problem { @go(handle, "..") }
+pub fn FileSystem.up(edit self, handle: Handle) fails Problem {
+  claim if fails { @is_unchanged_from(old self) }
+
+  @go(handle, "..")
+}
 
 // Returns the route by which a handle arrived, with the names as they were then.
 pub fn FileSystem.route(self, handle: Handle) -> Text fails Problem {
@@ -166,15 +184,21 @@ pub fn FileSystem.read(self, handle: Handle, offset: Size, limit: Size) -> List<
 // Writes all of `contents` to an open file, or none of it. A gap before `offset` is filled with
 // zeros.
 pub fn FileSystem.write(edit self, handle: Handle, offset: Size, contents: [u8]) fails Problem {
+  claim if fails { @is_unchanged_from(old self) }
+
   @volume.write(@find(".", handle), offset, contents)
 }
 
 // Cuts an open file short, or adds zeros to its end.
 pub fn FileSystem.resize(edit self, handle: Handle, size: Size) fails Problem {
+  claim if fails { @is_unchanged_from(old self) }
+
   @volume.resize(@find(".", handle), size)
 }
 
 pub fn FileSystem.close(edit self, handle: Handle) fails Problem {
+  claim if fails { @is_unchanged_from(old self) }
+
   for id in @routes.close(handle) { @volume.release(id) }
 }
 
@@ -196,4 +220,9 @@ fn FileSystem.parent_and_name(self, path: Str, base: Handle?) -> (u32, Str) {
 
   (parent_path, name) = walk.split_last(path)
   (@find(parent_path, base), name)
+}
+
+// Only the counts of loop checks, and their scratch marks, may differ after a refused call.
+pub spec fn FileSystem.is_unchanged_from(self, before: FileSystem) -> Bool {
+  @volume.has_same_contents(before.volume) and identical(@routes, before.routes)
 }

@@ -232,3 +232,8 @@ pub fn Volume.resize(edit self, id: u32, size: Size) {
   @check_file_size(id, size)
   @disk.resize(edit node_in(edit @nodes, id).chain, size)
 }
+
+// Whether the disk's bytes, its free blocks and all the nodes are the same.
+pub spec fn Volume.has_same_contents(self, other: Volume) -> Bool {
+  identical(@disk, other.disk) and identical(@nodes, other.nodes)
+}
