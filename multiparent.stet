@@ -40,6 +40,9 @@ pub data Info {
 
 // It's unique so that a whole disk is never copied by accident.
 pub unique type FileSystem { volume: Volume, routes: Routes = Routes.new() }
+  claim @routes.is_sound(root_route)
+  // However folders are linked, moved or unlinked, every handle keeps its route.
+  claim every pub method except [open, go, up, close] { identical(@routes, old @routes) }
 
 // Makes a disk that has only an empty root folder.
 pub fn FileSystem.format(blocks: BlockCount) -> FileSystem {
@@ -146,6 +149,10 @@ pub fn FileSystem.list(self, path: Str, base: Handle? = none) -> List<Entry> fai
 // then the path's. Nothing on that route is freed while the handle is on it.
 pub fn FileSystem.open(edit self, path: Str, base: Handle? = none) -> Handle fails Problem {
   claim if fails { @is_unchanged_from(old self) }
+  claim if succeeds { @routes.changes_only(result, old @routes) }
+  claim if succeeds {
+    (old self).trail(result) is none and @trail(result) is not none
+  }
 
   way = @follow(path, base)
   for step in way.steps { @volume.hold(step.node) }
@@ -155,6 +162,7 @@ pub fn FileSystem.open(edit self, path: Str, base: Handle? = none) -> Handle fai
 // Moves a handle along a path, as cd does. If that fails, the handle stays where it was.
 pub fn FileSystem.go(edit self, handle: Handle, path: Str) fails Problem {
   claim if fails { @is_unchanged_from(old self) }
+  claim @routes.changes_only(handle, old @routes)
 
   way = @follow(path, handle)
 
@@ -167,8 +175,14 @@ pub fn FileSystem.go(edit self, handle: Handle, path: Str) fails Problem {
 // unlinked. A handle at the start of its route stays at the root.
 pub fn FileSystem.up(edit self, handle: Handle) fails Problem {
   claim if fails { @is_unchanged_from(old self) }
+  claim @routes.changes_only(handle, old @routes)
+  claim fails == ((old self).trail(handle) is none)
+  claim if (old self).trail(handle) is some(trail) {
+    @trail(handle) == some(routes.without_last(trail))
+  }
 
-  @go(handle, "..")
+  route = @routes.above(@routes.of(handle))
+  for id in @routes.reroute(handle, route, []) { @volume.release(id) }
 }
 
 // Returns the route by which a handle arrived, with the names as they were then.
@@ -198,6 +212,7 @@ pub fn FileSystem.resize(edit self, handle: Handle, size: Size) fails Problem {
 
 pub fn FileSystem.close(edit self, handle: Handle) fails Problem {
   claim if fails { @is_unchanged_from(old self) }
+  claim @routes.changes_only(handle, old @routes) and @trail(handle) is none
 
   for id in @routes.close(handle) { @volume.release(id) }
 }
@@ -226,3 +241,6 @@ fn FileSystem.parent_and_name(self, path: Str, base: Handle?) -> (u32, Str) {
 pub spec fn FileSystem.is_unchanged_from(self, before: FileSystem) -> Bool {
   @volume.has_same_contents(before.volume) and identical(@routes, before.routes)
 }
+
+// Returns the nodes that a handle came through after the root, or none if it isn't open.
+pub spec fn FileSystem.trail(self, handle: Handle) -> [u32]? { @routes.trail_of(handle) }

@@ -13,7 +13,8 @@ pub type Route = Size
 pub const root_route: Route = 0
 
 // `users` counts the handles that are at this step, and the steps that come straight after it.
-type Step { node: u32, name: Text, previous: Route, users: Size = 0 }
+// `trail` is for the proofs, and lists the nodes of the whole route after the root.
+type Step { node: u32, name: Text, previous: Route, users: Size, trail: ProofOnly<List<u32>> }
 
 // A step that a path has taken, and that no handle has kept yet.
 pub data NewStep { node: u32, name: Str }
@@ -27,23 +28,41 @@ pub Handle is Equal
 // `vacant` lists the steps that have been dropped. An IdMap would do that job, but a development
 // build checks all of one at each call, which makes a deep route take quadratic time.
 pub type Routes {
-  steps: List<Step> = [Step { node: root, name: "", previous: root_route }],
+  steps: List<Step> = [
+    Step { node: root, name: "", previous: root_route, users: 0, trail: proof_only([]) },
+  ],
   vacant: List<Route> = [],
   handles: Map<Handle, Route> = Map(),
   handles_opened: Int = 0,
 }
 
-pub fn Routes.new() -> Routes { Routes {} }
+pub fn Routes.new() -> Routes {
+  claim result.is_sound(root_route)
+
+  Routes {}
+}
 
 pub fn Routes.of(self, handle: Handle) -> Route {
+  claim if succeeds and @is_sound(root_route) { @is_live(result) }
+
   @handles.get(handle) else fail Problem.closed_handle
 }
 
 // Returns the node where a route ends.
-pub fn Routes.end_of(self, route: Route) -> u32 { @steps[route].node }
+pub fn Routes.end_of(self, route: Route) -> u32 {
+  claim if @is_sound(root_route) and @is_live(route) { result == (@trail(route).last() else root) }
+
+  @steps[route].node
+}
 
 // Returns a route without its last step. The root's stays as it is.
-pub fn Routes.above(self, route: Route) -> Route { @steps[route].previous }
+pub fn Routes.above(self, route: Route) -> Route {
+  claim if @is_sound(root_route) and @is_live(route) {
+    @is_live(result) and @trail(result) == without_last(@trail(route))
+  }
+
+  @steps[route].previous
+}
 
 pub fn Routes.path(self, route: Route) -> Text {
   var names = List<Str>(), rest = route
@@ -56,19 +75,39 @@ pub fn Routes.path(self, route: Route) -> Text {
   "/" + names.join("/")
 }
 
-// Adds steps to a route, and counts a handle as a user of the result.
+// Adds steps to a route, and counts one user of the result.
 fn Routes.extend(edit self, start: Route, new_steps: [NewStep]) -> Route {
+  proved require @is_sound(root_route) and @is_live(start)
+  claim @is_sound(result) and @keeps_live_routes_of(old self)
+  claim @trail(result) == (old self).trail(start) + new_steps.map(step => step.node)
+
+  if start != root_route { @steps[start].users += 1 }
   var route = start
-  for step in new_steps {
-    @add_user(route)
-    route = @add_step(Step { node: step.node, name: step.name, previous: route })
+  for done, step in new_steps {
+    invariant @is_sound(route) and @keeps_live_routes_of(old self)
+    invariant @trail(route) == (old self).trail(start) + new_steps[..done].map(each => each.node)
+
+    route = @add_step(route, step)
   }
 
-  @add_user(route)
   route
 }
 
-fn Routes.add_step(edit self, take step: Step) -> Route {
+// The new step takes the caller's place as a user of `previous`, and the caller uses the new step.
+fn Routes.add_step(edit self, previous: Route, new_step: NewStep) -> Route {
+  proved require @is_sound(previous)
+  claim @is_sound(result) and @keeps_live_routes_of(old self)
+  claim @trail(result) == (old self).trail(previous) + [new_step.node]
+
+  spec trail = @trail(previous) + [new_step.node]
+  step = Step {
+    node: new_step.node,
+    name: new_step.name,
+    previous,
+    users: 1,
+    trail: proof_only(trail),
+  }
+
   if @vacant.pop() is some(route) {
     @steps[route] = step
     return route
@@ -78,19 +117,22 @@ fn Routes.add_step(edit self, take step: Step) -> Route {
   @steps.size - 1
 }
 
-fn Routes.add_user(edit self, route: Route) {
-  if route != root_route { @steps[route].users += 1 }
-}
-
 // Drops the steps that are left with no user, from the last one back, and returns their nodes.
 fn Routes.drop_user(edit self, route: Route) -> List<u32> {
+  proved require @is_sound(route)
+  claim @is_sound(root_route) and @steps.size == old @steps.size
+  claim every i in 0..@steps.size { @trail(i) == (old self).trail(i) }
+
   var nodes = List<u32>(), rest = route
   while rest != root_route {
+    invariant @is_sound(rest) and @steps.size == old @steps.size
+    invariant every i in 0..@steps.size { @trail(i) == (old self).trail(i) }
+
     @steps[rest].users -= 1
     if @steps[rest].users > 0 { break }
-    nodes.push(@end_of(rest))
+    nodes.push(@steps[rest].node)
     @vacant.push(rest)
-    rest = @above(rest)
+    rest = @steps[rest].previous
   }
 
   nodes
@@ -98,6 +140,11 @@ fn Routes.drop_user(edit self, route: Route) -> List<u32> {
 
 // Opens a handle whose route is `start` and then the new steps.
 pub fn Routes.open(edit self, start: Route, new_steps: [NewStep]) -> Handle {
+  proved require @is_sound(root_route) and @is_live(start)
+  claim @is_sound(root_route) and @changes_only(result, old self)
+  claim (old self).trail_of(result) is none
+  claim @trail_of(result) == some((old self).trail(start) + new_steps.map(step => step.node))
+
   route = @extend(start, new_steps)
   handle = Handle { number: @handles_opened }
   @handles_opened += 1
@@ -107,6 +154,12 @@ pub fn Routes.open(edit self, start: Route, new_steps: [NewStep]) -> Handle {
 
 // Gives a handle another route, and returns the nodes of the steps that this drops.
 pub fn Routes.reroute(edit self, handle: Handle, start: Route, new_steps: [NewStep]) -> List<u32> {
+  proved require @is_sound(root_route) and @is_live(start)
+  claim @is_sound(root_route) and @changes_only(handle, old self)
+  claim if succeeds {
+    @trail_of(handle) == some((old self).trail(start) + new_steps.map(step => step.node))
+  }
+
   old_route = @of(handle)
   route = @extend(start, new_steps)
   @handles[handle] = route
@@ -115,6 +168,61 @@ pub fn Routes.reroute(edit self, handle: Handle, start: Route, new_steps: [NewSt
 
 // Returns the nodes of the steps that this drops.
 pub fn Routes.close(edit self, handle: Handle) -> List<u32> {
+  proved require @is_sound(root_route)
+  claim @is_sound(root_route) and @changes_only(handle, old self) and @trail_of(handle) is none
+
   route = @handles.swap_remove(handle) else fail Problem.closed_handle
   @drop_user(route)
+}
+
+// The claims are written in terms of these definitions.
+
+pub spec fn Routes.trail(self, route: Int) -> [u32] {
+  if 0 <= route < @steps.size { @steps[route].trail } else { [] }
+}
+
+// Returns the nodes that a handle came through after the root, or none if it isn't open.
+pub spec fn Routes.trail_of(self, handle: Handle) -> [u32]? { @trail(try @handles.get(handle)) }
+
+pub spec fn without_last(trail: [u32]) -> [u32] { trail[..max(trail.size - 1, 0)] }
+
+pub spec fn Routes.is_live(self, route: Int) -> Bool {
+  0 <= route < @steps.size and (route == root_route or @steps[route].users > 0)
+}
+
+pub spec fn Routes.changes_only(self, handle: Handle, before: Routes) -> Bool {
+  every other: Handle {
+    other == handle or @trail_of(other) == before.trail_of(other)
+  }
+}
+
+spec fn Routes.keeps_live_routes_of(self, before: Routes) -> Bool {
+  every i in 0..before.steps.size {
+    if before.is_live(i) { @is_live(i) and @trail(i) == before.trail(i) }
+  }
+}
+
+// Every step's count of users is right, given that the caller is one more user of `held`. So a step
+// isn't reused while a route runs through it.
+pub spec fn Routes.is_sound(self, held: Int) -> Bool {
+  @is_live(held)
+    and @steps[root_route].node == root
+    and @steps[root_route].previous == root_route
+    and @trail(root_route).size == 0
+    and (every handle, route in @handles { handle.number < @handles_opened and @is_live(route) })
+    and (every route in @vacant { route < @steps.size and not @is_live(route) })
+    and (every j in 0..@vacant.size {
+      every i in 0..j { @vacant[i] != @vacant[j] }
+    })
+    and (every i in 1..@steps.size {
+      if @steps[i].users > 0 {
+        @is_live(@steps[i].previous) and @trail(i) == @trail(@steps[i].previous) + [@steps[i].node]
+      }
+    })
+    and every i in 1..@steps.size {
+      @steps[i].users
+        == Int(i == held)
+          + @steps.count(step => step.users > 0 and step.previous == i)
+          + @handles.values().count(route => route == i)
+    }
 }

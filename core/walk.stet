@@ -13,11 +13,15 @@ pub fn Walk.node(self, routes: Routes) -> u32 { @steps.last()?.node else routes.
 // A path that starts with "/" is followed from the root, and any other from the end of `base`.
 pub fn follow(volume: Volume, routes: Routes, base: Route, path: Str) -> Walk {
   from path
+  proved require routes.is_sound(root_route) and routes.is_live(base)
+  claim if succeeds { routes.is_live(result.start) }
 
   if path.is_empty() { fail Problem.bad_path }
 
   var walk = Walk { start: if path.starts_with("/") { root_route } else { base }, steps: [] }
   for name in path.split('/') {
+    invariant routes.is_live(walk.start)
+
     match name {
       "" | "." => {}
       ".." => if walk.steps.pop() is none { walk.start = routes.above(walk.start) }
