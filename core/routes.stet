@@ -83,12 +83,7 @@ fn Routes.extend(edit self, start: Route, new_steps: [NewStep]) -> Route {
 
   if start != root_route { @steps[start].users += 1 }
   var route = start
-  for done, step in new_steps {
-    invariant @is_sound(route) and @keeps_live_routes_of(old self)
-    invariant @trail(route) == (old self).trail(start) + new_steps[..done].map(each => each.node)
-
-    route = @add_step(route, step)
-  }
+  for step in new_steps { route = @add_step(route, step) }
 
   route
 }

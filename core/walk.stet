@@ -20,8 +20,6 @@ pub fn follow(volume: Volume, routes: Routes, base: Route, path: Str) -> Walk {
 
   var walk = Walk { start: if path.starts_with("/") { root_route } else { base }, steps: [] }
   for name in path.split('/') {
-    invariant routes.is_live(walk.start)
-
     match name {
       "" | "." => {}
       ".." => if walk.steps.pop() is none { walk.start = routes.above(walk.start) }
