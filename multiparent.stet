@@ -39,20 +39,23 @@ pub data Info {
 }
 
 // It's unique so that a whole disk is never copied by accident.
-pub unique type FileSystem { volume: Volume, routes: Routes = Routes.new() }
+pub unique type FileSystem { volume: Volume, routes: Routes }
   claim @routes.is_sound(root_route)
   // However folders are linked, moved or unlinked, every handle keeps its route.
   claim every pub method except [open, go, up, close] { identical(@routes, old @routes) }
 
 // Makes a disk that has only an empty root folder.
-pub fn FileSystem.format(blocks: BlockCount) -> FileSystem {
-  FileSystem { volume: Volume.format(blocks) }
-}
+pub fn FileSystem.format(blocks: BlockCount) -> FileSystem { FileSystem.on(Volume.format(blocks)) }
 
 // Starts from bytes that `image` returned. Handles don't carry over, so what only they kept is
 // freed.
 pub fn FileSystem.mount(take image: List<u8>) -> FileSystem fails Damage {
-  FileSystem { volume: Volume.mount(image) }
+  FileSystem.on(Volume.mount(image))
+}
+
+fn FileSystem.on(take volume: Volume) -> FileSystem {
+  no_handles = Routes.new(volume.disk.mount_count())
+  FileSystem { volume, routes: no_handles }
 }
 
 // Returns the whole disk, which has every change so far.

@@ -1,6 +1,6 @@
 // The simulated disk, and the chains of blocks that hold each file's or folder's bytes.
 //
-//   block 0       the magic text, and then the number of blocks
+//   block 0       the magic text, the u32 number of blocks, and the u64 number of mounts
 //   blocks 1..n   the table, with a u32 for each block: free, last of its chain, or the next block
 //   the rest      chains. Each starts with its size and a tag, both u64, and then has its bytes
 //
@@ -12,6 +12,7 @@ import ./problem { Damage }
 pub const block_size = 512
 
 const magic = "multiparent fs 1"
+const mount_count_offset = magic.size + 4
 const table_entry_size = 4
 const free_mark: u32 = 0
 const last_mark: u32 = 0xffff_ffff
@@ -63,6 +64,8 @@ pub fn BlockDisk.format(blocks: BlockCount) -> BlockDisk {
 }
 
 pub fn BlockDisk.block_count(self) -> Int { @bytes.size / block_size }
+
+pub fn BlockDisk.mount_count(self) -> u64 { @bytes.load_le64(mount_count_offset) }
 
 pub fn BlockDisk.free_count(self) -> Size { @free.size }
 
@@ -211,10 +214,13 @@ pub fn Loader.claim_chain(edit self, head: u32) -> Chain {
   Chain { head, tail, size }
 }
 
-// Frees every block that no chain has claimed.
+// Counts the mount, and frees every block that no chain has claimed.
 pub fn Loader.finish(take self) -> BlockDisk {
   Loader { disk, claimed } = take self
   var finished = disk
+
+  // The count only has to differ from recent ones, so it may wrap.
+  finished.bytes.store_le64(mount_count_offset, finished.mount_count() +% 1)
   for block in reverse first_chain_block(finished.block_count())..finished.block_count() {
     if claimed.has(block) { continue }
     finished.set_mark(u32(block), free_mark)

@@ -19,15 +19,16 @@ type Step { node: u32, name: Text, previous: Route, users: Size, trail: ProofOnl
 // A step that a path has taken, and that no handle has kept yet.
 pub data NewStep { node: u32, name: Str }
 
-// An open file or folder. Once it's closed, every call refuses it. Nothing ties it to one file
-// system, so use it only with the one that opened it.
-pub type Handle { number: Int }
+// An open file or folder. Once it's closed, or its disk has been mounted again, every call refuses
+// it. Nothing ties it to one disk, so use it only with the one that opened it.
+pub type Handle { mount: u64, number: Int }
 
 pub Handle is Equal
 
 // `vacant` lists the steps that have been dropped. An IdMap would do that job, but a development
 // build checks all of one at each call, which makes a deep route take quadratic time.
 pub type Routes {
+  mount: u64,
   steps: List<Step> = [
     Step { node: root, name: "", previous: root_route, users: 0, trail: proof_only([]) },
   ],
@@ -36,10 +37,10 @@ pub type Routes {
   handles_opened: Int = 0,
 }
 
-pub fn Routes.new() -> Routes {
+pub fn Routes.new(mount: u64) -> Routes {
   claim result.is_sound(root_route)
 
-  Routes {}
+  Routes { mount }
 }
 
 pub fn Routes.of(self, handle: Handle) -> Route {
@@ -141,7 +142,7 @@ pub fn Routes.open(edit self, start: Route, new_steps: [NewStep]) -> Handle {
   claim @trail_of(result) == some((old self).trail(start) + new_steps.map(step => step.node))
 
   route = @extend(start, new_steps)
-  handle = Handle { number: @handles_opened }
+  handle = Handle { mount: @mount, number: @handles_opened }
   @handles_opened += 1
   @handles[handle] = route
   handle

@@ -71,3 +71,13 @@ test "a closed handle is refused, even after another takes its place" {
   expect fs.route(closed) fails :closed_handle
   expect fs.close(closed) fails :closed_handle
 }
+
+test "a handle from before a mount isn't mistaken for a new one" {
+  var fs = two_episodes()
+  for _ in 0..2 {
+    stale = fs.open("/one")
+    fs = FileSystem.mount(fs.image())
+    for _ in 0..3 { _ = fs.open("/two") }
+    expect fs.list(".", stale) fails :closed_handle
+  }
+}

@@ -27,7 +27,9 @@ fn mount_with(offset: Int, bytes: [u8]) -> FileSystem {
 
 test "a mounted disk has the same files, links and order" {
   var fs = FileSystem.mount(sample().image())
-  expect fs.image() == sample().image() and fs.free_blocks() == 1
+  var expected = copy sample().image()
+  expected[20] = 1  // This is the count of mounts.
+  expect fs.image() == expected and fs.free_blocks() == 1
   expect names(fs, "/") == "a b" and fs.read_file("/a/b/ears") == filler(600)
   expect fs.info("/b").links == 2
 
