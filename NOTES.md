@@ -17,3 +17,21 @@
 5. What I wrote is what I read, by any of its names, and after the disk is mounted again.
 6. A call that's refused changes nothing on the disk.
 7. Most new links need no walk through the folders.
+
+## Other rules
+- A loop is reported before a taken name or a full disk.
+- A link or a move never replaces anything. Even moving a name onto itself fails with `:name_taken`.
+- A folder may have several names in one parent.
+- A name is any text without a "/", apart from "", "." and "..". It has no limit on its length, and
+  names are compared and listed by their bytes.
+- Repeated and trailing slashes are ignored. ".." at the root stays there, and ".." after a file goes to
+  the folder that it was reached by.
+- A route has the names as they were when the handle passed, so its text may no longer be a valid path.
+- A folder that only a handle keeps can still be read, changed and linked back. The root may be linked
+  into such a folder, since that's no loop.
+- Mounting frees what only handles kept, and refuses those handles. A handle isn't tied to one disk, so
+  another disk, or a second mount of the same bytes, may take it for one of its own.
+- Each file and folder takes at least one block. A file has no holes, so a gap takes blocks too.
+- A write that doesn't fit writes nothing. Writing no bytes doesn't make a file longer.
+- Removed names may take up to half of a folder's bytes, and until then only that folder reuses them.
+- A move to another folder needs room for the new name before the old one is given up.
