@@ -126,10 +126,57 @@ fn large_file() {
   })
 }
 
+fn tiny() {
+  Console.print("Disks of 16 blocks")
+  timed(100_000, "formatted, used and mounted", () => {
+    for _ in 0..100_000 {
+      var fs = FileSystem.format(16)
+      for path in ["/a", "/b", "/a/c"] { fs.make_folder(path) }
+      fs.write_file("/a/c/d", "pose")
+      fs.link("/a/c", "/b/c")
+      fs.close(fs.open("/b/c/d"))
+      check(FileSystem.mount(fs.image()).usage("/b").bytes == 4, "the tiny disk's size")
+    }
+  })
+}
+
+// Every folder is made by the same path, and then renamed.
+fn drafts() {
+  Console.print("200,000 drafts with long names")
+  var fs = FileSystem.format(500_000)
+  free = fs.free_blocks()
+  title = "the otter and the very long afternoon, take"
+  timed(200_000, "made and renamed", () => {
+    for n in 0..200_000 {
+      fs.make_folder("/draft")
+      fs.write_file("/draft/{title}", "pose")
+      fs.move("/draft", "/{title} {n}")
+    }
+  })
+
+  timed(200_000, "read by a roundabout path", () => {
+    for n in 0..200_000 {
+      check(
+        fs.read_file("{title} {n}/../{title} {n * 7919 % 200_000}/./{title}").size == 4,
+        "a draft",
+      )
+    }
+  })
+
+  timed(200_000, "measured", () => {
+    for n in 0..200_000 { check(fs.usage("/{title} {n}").bytes == 4, "a draft's size") }
+  })
+
+  timed(200_000, "unlinked", () => for n in 0..200_000 { fs.unlink("/{title} {n}") })
+  check(fs.free_blocks() == free, "every block comes back")
+}
+
 fn main() {
   studio()
   deep()
   wide()
   tangle()
   large_file()
+  tiny()
+  drafts()
 }
