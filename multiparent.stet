@@ -49,7 +49,13 @@ pub fn FileSystem.format(blocks: BlockCount) -> FileSystem { FileSystem.on(Volum
 
 // Starts from bytes that `image` returned. Handles don't carry over, so what only they kept is
 // freed.
-pub fn FileSystem.mount(take image: List<u8>) -> FileSystem fails Damage {
+pub fn FileSystem.mount(image: [u8]) -> FileSystem fails Damage {
+  FileSystem.mount_in_place(disk.sparse_copy(image))
+}
+
+// Does what `mount` does, but makes the list itself the disk. That saves a copy if the caller has
+// no more use for it.
+pub fn FileSystem.mount_in_place(take image: List<u8>) -> FileSystem fails Damage {
   FileSystem.on(Volume.mount(image))
 }
 
@@ -67,7 +73,7 @@ pub fn FileSystem.loop_checks(self) -> LoopChecks { @volume.graph.loop_checks }
 
 // Makes a folder, inside one that already exists.
 pub fn FileSystem.make_folder(edit self, path: Str, base: Handle? = none) fails Problem {
-  claim if fails { @is_unchanged_from(old self) }
+  tested claim if fails { @is_unchanged_from(old self) }
 
   (parent, name) = @parent_and_name(path, base)
   @volume.make_folder(parent, name)
@@ -76,7 +82,7 @@ pub fn FileSystem.make_folder(edit self, path: Str, base: Handle? = none) fails 
 // Makes a file, or replaces its contents under all of its names.
 pub fn FileSystem.write_file(edit self, path: Str, contents: [u8], base: Handle? = none)
     fails Problem {
-  claim if fails { @is_unchanged_from(old self) }
+  tested claim if fails { @is_unchanged_from(old self) }
 
   (parent, name) = @parent_and_name(path, base)
   @volume.write_file(parent, name, contents)
@@ -96,7 +102,7 @@ pub fn FileSystem.link(
   base: Handle? = none,
   new_base: Handle? = none,
 ) fails Problem {
-  claim if fails { @is_unchanged_from(old self) }
+  tested claim if fails { @is_unchanged_from(old self) }
 
   id = @find(path, base)
   (parent, name) = @parent_and_name(new_path, new_base else base)
@@ -112,7 +118,7 @@ pub fn FileSystem.move(
   base: Handle? = none,
   new_base: Handle? = none,
 ) fails Problem {
-  claim if fails { @is_unchanged_from(old self) }
+  tested claim if fails { @is_unchanged_from(old self) }
 
   (parent, name) = @parent_and_name(path, base)
   (new_parent, new_name) = @parent_and_name(new_path, new_base else base)
@@ -122,7 +128,7 @@ pub fn FileSystem.move(
 // Removes one name. A folder that has no name and no handle left is freed, with all that only it
 // held.
 pub fn FileSystem.unlink(edit self, path: Str, base: Handle? = none) fails Problem {
-  claim if fails { @is_unchanged_from(old self) }
+  tested claim if fails { @is_unchanged_from(old self) }
 
   (parent, name) = @parent_and_name(path, base)
   @volume.unlink(parent, name)
@@ -151,7 +157,7 @@ pub fn FileSystem.list(self, path: Str, base: Handle? = none) -> List<Entry> fai
 // Opens a file or a folder. The handle's route is that of `base`, if the path starts there, and
 // then the path's. Nothing on that route is freed while the handle is on it.
 pub fn FileSystem.open(edit self, path: Str, base: Handle? = none) -> Handle fails Problem {
-  claim if fails { @is_unchanged_from(old self) }
+  tested claim if fails { @is_unchanged_from(old self) }
   claim if succeeds { @routes.changes_only(result, old @routes) }
   claim if succeeds {
     (old self).trail(result) is none and @trail(result) is not none
@@ -164,7 +170,7 @@ pub fn FileSystem.open(edit self, path: Str, base: Handle? = none) -> Handle fai
 
 // Moves a handle along a path, as cd does. If that fails, the handle stays where it was.
 pub fn FileSystem.go(edit self, handle: Handle, path: Str) fails Problem {
-  claim if fails { @is_unchanged_from(old self) }
+  tested claim if fails { @is_unchanged_from(old self) }
   claim @routes.changes_only(handle, old @routes)
 
   way = @follow(path, handle)
@@ -177,7 +183,7 @@ pub fn FileSystem.go(edit self, handle: Handle, path: Str) fails Problem {
 // Takes a handle back to the folder that it came from, even if that has since been moved or
 // unlinked. A handle at the start of its route stays at the root.
 pub fn FileSystem.up(edit self, handle: Handle) fails Problem {
-  claim if fails { @is_unchanged_from(old self) }
+  tested claim if fails { @is_unchanged_from(old self) }
   claim @routes.changes_only(handle, old @routes)
   claim fails == ((old self).trail(handle) is none)
   claim if (old self).trail(handle) is some(trail) {
@@ -201,20 +207,20 @@ pub fn FileSystem.read(self, handle: Handle, offset: Size, limit: Size) -> List<
 // Writes all of `contents` to an open file, or none of it. A gap before `offset` is filled with
 // zeros.
 pub fn FileSystem.write(edit self, handle: Handle, offset: Size, contents: [u8]) fails Problem {
-  claim if fails { @is_unchanged_from(old self) }
+  tested claim if fails { @is_unchanged_from(old self) }
 
   @volume.write(@find(".", handle), offset, contents)
 }
 
 // Cuts an open file short, or adds zeros to its end.
 pub fn FileSystem.resize(edit self, handle: Handle, size: Size) fails Problem {
-  claim if fails { @is_unchanged_from(old self) }
+  tested claim if fails { @is_unchanged_from(old self) }
 
   @volume.resize(@find(".", handle), size)
 }
 
 pub fn FileSystem.close(edit self, handle: Handle) fails Problem {
-  claim if fails { @is_unchanged_from(old self) }
+  tested claim if fails { @is_unchanged_from(old self) }
   claim @routes.changes_only(handle, old @routes) and @trail(handle) is none
 
   for id in @routes.close(handle) { @volume.release(id) }

@@ -18,33 +18,52 @@ const free_mark: u32 = 0
 const last_mark: u32 = 0xffff_ffff
 const tag_offset = 8
 const header_size = 16
+const short_tail_size = 3
+const empty_page = [u8(0); 4096]
 
 // The smallest disk has block 0, a table and the root folder. The largest uses every block number
 // that the table can hold.
 pub type BlockCount = Int where 3 <= it <= 0xffff_ffff
 
-// `free` is a stack of the blocks that the table marks as free.
-pub type BlockDisk { pub readonly bytes: List<u8>, free: List<u32> }
-
-// A chain's blocks are listed in memory too, so that any offset is found without following the
-// table. The head is kept apart, so that a chain of one block needs no list.
-pub type Chain { pub readonly head: u32, tail: List<u32>, pub readonly size: Size }
-
-// Returns how many blocks a chain needs to hold `size` bytes.
-pub fn blocks_for(size: Size) -> Int { (header_size + size).ceil_div(block_size) }
-
-pub fn Chain.block_count(self) -> Int { 1 + @tail.size }
-
-fn Chain.block(self, index: Int) -> u32 {
-  if index == 0 { @head } else { @tail[index - 1] }
+// The table marks as free the blocks on the stack `freed`, and all from `first_spare` on.
+pub type BlockDisk {
+  pub readonly bytes: List<u8>,
+  freed: List<u32> = [],
+  first_spare: Size,
+  long_tails: List<List<u32>> = [],
+  vacant_tails: List<u32> = [],
 }
 
-// Returns where one of the chain's bytes is on the disk, and how many of the `wanted` bytes from
-// there on are in the same block.
-fn Chain.span(self, offset: Int, wanted: Int) -> (Int, Int) {
+// A chain's blocks are listed in memory too, so that any offset is found without following the
+// table. If those after the head don't fit in `tail`, then `tail[0]` is their index in the disk's
+// `long_tails`.
+pub type Chain { pub readonly size: Size, pub readonly head: u32, tail: [u32; short_tail_size] }
+
+// Returns how many blocks a chain needs to hold `size` bytes.
+pub fn blocks_for(size: Size) -> Int { (header_size + size + block_size - 1) / block_size }
+
+pub fn Chain.block_count(self) -> Int { blocks_for(@size) }
+
+fn Chain.is_long(self) -> Bool { @block_count() > 1 + short_tail_size }
+
+inline fn BlockDisk.block(self, chain: Chain, index: Int) -> u32 {
+  if index == 0 { return chain.head }
+  if chain.is_long() { @long_tails[chain.tail[0]][index - 1] } else { chain.tail[index - 1] }
+}
+
+// Returns where one of a chain's bytes is on the disk, and how many of the `wanted` bytes from
+// there on are side by side.
+inline fn BlockDisk.span(self, chain: Chain, offset: Size, wanted: Int) -> (Int, Int) {
   position = header_size + offset
-  within = position % block_size
-  (start_of(@block(position / block_size)) + within, min(wanted, block_size - within))
+  (index, within) = (position / block_size, position % block_size)
+  first = @block(chain, index)
+  var blocks = 1
+  while blocks * block_size - within < wanted
+      and Int(@block(chain, index + blocks)) == Int(first) + blocks {
+    blocks += 1
+  }
+
+  (start_of(first) + within, min(wanted, blocks * block_size - within))
 }
 
 fn start_of(block: u32) -> Int { Int(block) * block_size }
@@ -57,17 +76,14 @@ pub fn BlockDisk.format(blocks: BlockCount) -> BlockDisk {
   var bytes = List.filled(blocks * block_size, u8(0))
   bytes[..magic.size].copy_from(magic)
   bytes.store_le32(magic.size, u32(blocks))
-
-  var free = List<u32>()
-  for block in reverse first_chain_block(blocks)..blocks { free.push(u32(block)) }
-  BlockDisk { bytes, free }
+  BlockDisk { bytes, first_spare: first_chain_block(blocks) }
 }
 
 pub fn BlockDisk.block_count(self) -> Int { @bytes.size / block_size }
 
 pub fn BlockDisk.mount_count(self) -> u64 { @bytes.load_le64(mount_count_offset) }
 
-pub fn BlockDisk.free_count(self) -> Size { @free.size }
+pub fn BlockDisk.free_count(self) -> Size { @freed.size + @block_count() - @first_spare }
 
 fn BlockDisk.mark(self, block: u32) -> u32 { @bytes.load_le32(table_entry_of(block)) }
 
@@ -76,7 +92,12 @@ fn BlockDisk.set_mark(edit self, block: u32, mark: u32) {
 }
 
 fn BlockDisk.allocate(edit self) -> u32 {
-  block = @free.pop() else panic("the caller checks that there's room")
+  block = @freed.pop() else {
+    if @first_spare == @block_count() { panic("the caller checks that there's room") }
+    @first_spare += 1
+    u32(@first_spare - 1)
+  }
+
   if @mark(block) != free_mark { panic("a block that's in use was about to be given out") }
   @set_mark(block, last_mark)
   block
@@ -85,7 +106,7 @@ fn BlockDisk.allocate(edit self) -> u32 {
 fn BlockDisk.release(edit self, block: u32) {
   if @mark(block) == free_mark { panic("a block was about to be freed twice") }
   @set_mark(block, free_mark)
-  @free.push(block)
+  @freed.push(block)
 }
 
 // Makes an empty chain, whose tag is 0.
@@ -94,13 +115,34 @@ pub fn BlockDisk.create(edit self) -> Chain {
 
   head = @allocate()
   @bytes[start_of(head)..start_of(head) + header_size].fill(0)
-  Chain { head, tail: [], size: 0 }
+  Chain { size: 0, head, tail: [0; short_tail_size] }
 }
 
-pub fn BlockDisk.destroy(edit self, take chain: Chain) {
+pub fn BlockDisk.destroy(edit self, chain: Chain) {
   // The stack gives them out again in ascending order if they're pushed in reverse.
-  for block in reverse chain.tail { @release(block) }
-  @release(chain.head)
+  for index in reverse 0..chain.block_count() { @release(@block(chain, index)) }
+  if chain.is_long() { _ = @take_long_tail(chain) }
+}
+
+// Returns what a chain keeps in place of the blocks after its head.
+fn BlockDisk.store_tail(edit self, take blocks: List<u32>) -> [u32; short_tail_size] {
+  var tail = [u32(0); short_tail_size]
+  if blocks.size <= short_tail_size {
+    tail[..blocks.size].copy_from(blocks)
+  } else if @vacant_tails.pop() is some(index) {
+    tail[0] = index
+    @long_tails[index] = blocks
+  } else {
+    tail[0] = u32(@long_tails.size)
+    @long_tails.push(blocks)
+  }
+
+  tail
+}
+
+fn BlockDisk.take_long_tail(edit self, chain: Chain) -> List<u32> {
+  @vacant_tails.push(chain.tail[0])
+  @long_tails[chain.tail[0]].take()
 }
 
 // The tag is a number that the disk keeps for the chain's owner.
@@ -113,7 +155,7 @@ pub fn BlockDisk.set_tag(edit self, chain: Chain, tag: u64) {
 }
 
 pub fn BlockDisk.can_resize(self, chain: Chain, size: Size) -> Bool {
-  blocks_for(size) - chain.block_count() <= @free.size
+  blocks_for(size) - chain.block_count() <= @free_count()
 }
 
 // Cuts a chain short, or adds zeros to its end.
@@ -123,7 +165,7 @@ pub fn BlockDisk.resize(edit self, edit chain: Chain, size: Size) {
   var offset = chain.size
   @set_size(edit chain, size)
   while offset < size {
-    (start, count) = chain.span(offset, size - offset)
+    (start, count) = @span(chain, offset, size - offset)
     @bytes[start..start + count].fill(0)
     offset += count
   }
@@ -132,20 +174,37 @@ pub fn BlockDisk.resize(edit self, edit chain: Chain, size: Size) {
 // The bytes that this adds are left over from the blocks' last owner, so the caller has to
 // overwrite them.
 fn BlockDisk.set_size(edit self, edit chain: Chain, size: Size) {
-  wanted = blocks_for(size)
-  while chain.block_count() < wanted {
-    block = @allocate()
-    @set_mark(chain.block(chain.tail.size), block)
-    chain.tail.push(block)
-  }
+  if size == chain.size { return }
 
-  while chain.block_count() > wanted and chain.tail.pop() is some(block) {
-    @release(block)
-    @set_mark(chain.block(chain.tail.size), last_mark)
+  (before, after) = (chain.block_count() - 1, blocks_for(size) - 1)
+  if before != after {
+    if max(before, after) <= short_tail_size {
+      @relink(chain.head, edit chain.tail, before, after)
+    } else {
+      var tail = if chain.is_long() { @take_long_tail(chain) } else { copy chain.tail[..before] }
+      tail.grow_to(after, 0)
+      @relink(chain.head, edit tail, before, after)
+      tail.truncate(after)
+      chain.tail = @store_tail(tail)
+    }
   }
 
   chain.size = size
   @bytes.store_le64(start_of(chain.head), u64(size))
+}
+
+// Changes the number of blocks that follow a head from `before` to `after`.
+inline fn BlockDisk.relink(edit self, head: u32, edit tail: [u32], before: Int, after: Int) {
+  kept = min(before, after)
+  var last = if kept == 0 { head } else { tail[kept - 1] }
+  for index in reverse kept..before { @release(tail[index]) }
+  for index in kept..after {
+    tail[index] = @allocate()
+    @set_mark(last, tail[index])
+    last = tail[index]
+  }
+
+  @set_mark(last, last_mark)
 }
 
 // Writes over a chain's bytes, and makes it longer if they run past its end.
@@ -157,7 +216,7 @@ pub fn BlockDisk.write(edit self, edit chain: Chain, offset: Size, contents: [u8
 
   var done = 0
   while done < contents.size {
-    (start, count) = chain.span(offset + done, contents.size - done)
+    (start, count) = @span(chain, offset + done, contents.size - done)
     @bytes[start..start + count].copy_from(contents[done..done + count])
     done += count
   }
@@ -177,11 +236,23 @@ pub fn BlockDisk.read(self, chain: Chain, offset: Size, limit: Size) -> List<u8>
   var out = List<u8>()
   out.reserve(total)
   while out.size < total {
-    (start, count) = chain.span(offset + out.size, total - out.size)
+    (start, count) = @span(chain, offset + out.size, total - out.size)
     out.extend(@bytes[start..start + count])
   }
 
   out
+}
+
+// Copies a disk's bytes. Memory that's never written isn't really there, so this skips the pages
+// that are all zeros, as they are where a disk has never been used.
+pub fn sparse_copy(image: [u8]) -> List<u8> {
+  var bytes = List.filled(image.size, u8(0))
+  for start in 0..image.size by empty_page.size {
+    page = image[start..].first_items(empty_page.size)
+    if page != empty_page[..] { bytes[start..start + page.size].copy_from(page) }
+  }
+
+  bytes
 }
 
 // A disk that's being mounted. It has no free blocks until every chain has been claimed.
@@ -192,7 +263,7 @@ pub fn Loader.new(take bytes: List<u8>) -> Loader {
   stated = bytes.le32(magic.size) else fail Damage.wrong_size
   blocks = BlockCount.of(stated) else fail Damage.wrong_size
   if bytes.size != blocks * block_size { fail Damage.wrong_size }
-  Loader { disk: BlockDisk { bytes, free: [] }, claimed: BitSet.new() }
+  Loader { disk: BlockDisk { bytes, first_spare: blocks }, claimed: BitSet.new() }
 }
 
 // The root is the first chain that a new disk makes.
@@ -211,7 +282,7 @@ pub fn Loader.claim_chain(edit self, head: u32) -> Chain {
 
   size = Size.of(@disk.bytes.load_le64(start_of(head))) else fail Damage.bad_chain(head)
   if blocks_for(size) != 1 + tail.size { fail Damage.bad_chain(head) }
-  Chain { head, tail, size }
+  Chain { size, head, tail: @disk.store_tail(tail) }
 }
 
 // Counts the mount, and frees every block that no chain has claimed.
@@ -221,10 +292,11 @@ pub fn Loader.finish(take self) -> BlockDisk {
 
   // The count only has to differ from recent ones, so it may wrap.
   finished.bytes.store_le64(mount_count_offset, finished.mount_count() +% 1)
+  finished.first_spare = (claimed.last() else panic("the root has been claimed")) + 1
   for block in reverse first_chain_block(finished.block_count())..finished.block_count() {
     if claimed.has(block) { continue }
-    finished.set_mark(u32(block), free_mark)
-    finished.free.push(u32(block))
+    if finished.mark(u32(block)) != free_mark { finished.set_mark(u32(block), free_mark) }
+    if block < finished.first_spare { finished.freed.push(u32(block)) }
   }
 
   finished

@@ -31,8 +31,15 @@ test "a block doesn't show what its last owner wrote" {
   expect disk.read(chain, 0, 5000) == List.filled(1999, u8(0)) + [1]
 }
 
+test "a sparse copy has every byte" {
+  var image = List.filled(each(1, 4095, 4096, 3 * 4096 + 512), u8(0))
+  expect sparse_copy(image) == image
+  image[each(0, image.size / 2, image.size - 1)] = 1
+  expect sparse_copy(image) == image
+}
+
 type Which = Int where 0 <= it < 3
-type Length = Int where 0 <= it <= 1600
+type Length = Int where 0 <= it <= 2800
 
 type Step =
   | write(Which, Length, Length)
@@ -41,7 +48,7 @@ type Step =
   | replace(Which)
 
 test "chains that share a small disk behave like separate lists" (steps: List<Step>) {
-  var disk = BlockDisk.format(11)
+  var disk = BlockDisk.format(16)
   var chains = [disk.create(), disk.create(), disk.create()]
   var lists = List.filled(3, List<u8>())
   for turn, step in steps {
@@ -73,7 +80,7 @@ test "chains that share a small disk behave like separate lists" (steps: List<St
       expect disk.read(chains[i], 490, 30) == list[min(490, list.size)..min(520, list.size)]
     }
 
-    expect disk.free_count() == 9 - lists.sum(list => (list.size + 16 + 511) / 512)
+    expect disk.free_count() == 14 - lists.sum(list => (list.size + 16 + 511) / 512)
   }
 }
 

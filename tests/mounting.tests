@@ -39,6 +39,12 @@ test "a mounted disk has the same files, links and order" {
   expect fs.link("/a", "/b/a") fails :would_loop
 }
 
+test "a list can be mounted in place" {
+  expect FileSystem.mount_in_place(sample().image()).image()
+    == FileSystem.mount(sample().image()).image()
+  expect FileSystem.mount_in_place([]) fails :not_a_disk
+}
+
 test "ranks that were spread out again are saved" {
   var fs = FileSystem.format(400)
   handle = fs.open("/")
