@@ -78,9 +78,9 @@ pub fn Graph.new() -> Graph {
 
 // Adds a folder with no links, straight after `anchor` in the order. With its parent as the anchor,
 // it's as early as it can be, so most older folders can be linked into it with no search.
-pub fn Graph.add_folder(edit self, id: u32, anchor: u32, ranked: fn(u32, Int)) {
+pub fn Graph.add_folder(edit self, id: u32, anchor: u32, siblings: Size, ranked: fn(u32, Int)) {
   @vertices.grow_to(Int(id) + 1, Vertex {})
-  @order.insert_after(anchor, [id], ranked)
+  @order.insert_sibling(anchor, id, siblings, ranked)
 }
 
 // Adds a folder with no links and a saved rank, which has to be the highest so far.

@@ -9,7 +9,7 @@ type Pair { graph: Graph, links: List<PlainLink> = [] }
 fn folders(count: Int) -> Pair {
   var graph = Graph.new()
   for id in 1..=count {
-    graph.add_folder(u32(id), u32(id - 1), (_, _) => {})
+    graph.add_folder(u32(id), u32(id - 1), 0, (_, _) => {})
   }
 
   Pair { graph }

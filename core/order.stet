@@ -11,6 +11,9 @@ pub const ends: u32 = 0
 // Every other id has a rank above 0 and below this.
 pub const rank_limit = 1 << 62
 
+// Ids that are put at the end are this far apart, so that millions more can follow them.
+const end_stride = 1 << 32
+
 type Slot { rank: Int = 0, previous: u32 = ends, next: u32 = ends }
 
 pub type Order { slots: List<Slot> }
@@ -20,6 +23,7 @@ type Run { first: u32, last: u32, count: Int }
 
 pub fn Order.new() -> Order { Order { slots: [Slot {}] } }
 
+// Returns 0 for an id that has been removed.
 pub fn Order.rank(self, id: u32) -> Int { @slots[id].rank }
 
 pub fn Order.previous(self, id: u32) -> u32 { @slots[id].previous }
@@ -30,6 +34,7 @@ pub fn Order.remove(edit self, id: u32) {
   slot = @slots[id]
   @slots[slot.previous].next = slot.next
   @slots[slot.next].previous = slot.previous
+  @slots[id].rank = 0
 }
 
 // Puts ids that aren't in the list straight after `anchor`, which is. It calls `ranked` with each
@@ -37,9 +42,11 @@ pub fn Order.remove(edit self, id: u32) {
 pub fn Order.insert_after(edit self, anchor: u32, ids: [u32], ranked: fn(u32, Int)) {
   require not ids.is_empty()
 
-  following = @slots[anchor].next
   low = @rank(anchor)
-  high = if following == ends { rank_limit } else { @rank(following) }
+  var high = @rank_after(anchor)
+  if high == rank_limit and (high - low) / end_stride > ids.size {
+    high = low + (ids.size + 1) * end_stride
+  }
 
   var last = anchor
   for id in ids {
@@ -49,6 +56,23 @@ pub fn Order.insert_after(edit self, anchor: u32, ids: [u32], ranked: fn(u32, In
 
   run = Run { first: ids[0], last, count: ids.size }
   if high - low > run.count { @spread(run, low, high, ranked) } else { @make_room(run, ranked) }
+}
+
+// Puts one id straight after an anchor that has had about `earlier` others put there. The more it
+// has had, the more are likely to come, so the less of the gap this one takes. A gap then lasts for
+// millions of ids, where halving would use it up in sixty.
+pub fn Order.insert_sibling(edit self, anchor: u32, id: u32, earlier: Size, ranked: fn(u32, Int)) {
+  high = @rank_after(anchor)
+  share = (high - @rank(anchor)) / (earlier + 2)
+  if share == 0 { return @insert_after(anchor, [id], ranked) }
+
+  @splice(anchor, id, high - share)
+  ranked(id, high - share)
+}
+
+fn Order.rank_after(self, id: u32) -> Int {
+  following = @slots[id].next
+  if following == ends { rank_limit } else { @rank(following) }
 }
 
 // Adds an id at the end, with a rank that it was given before.

@@ -67,3 +67,28 @@ test "crowding one spot changes only a few ranks for each insertion" {
 
   expect changes < 20_000 * 16
 }
+
+test "siblings, and ids at the end, change no other ranks" {
+  var order = Order.new(), changes = 0
+  order.insert_sibling(ends, 1, 0, (_, _) => {})
+  for earlier in 0..10_000 {
+    (sibling, last) = (u32(2 * earlier + 2), u32(2 * earlier + 3))
+    order.insert_sibling(1, sibling, earlier, (_, _) => { changes += 1 })
+    order.insert_after(order.previous(ends), [last], (_, _) => { changes += 1 })
+  }
+
+  expect changes == 20_000
+}
+
+test "ranks keep rising when siblings use up their gap" {
+  earlier = each(0, 3, 1000)
+  var pair = Pair {}
+  for id in 1..=200 {
+    pair.order.insert_sibling(u32(id - 1), u32(id), earlier, (moved, rank) => {
+      pair.reported[moved] = rank
+    })
+
+    pair.ids.push(u32(id))
+    expect pair.agrees()
+  }
+}

@@ -67,7 +67,13 @@ fn Volume.add_node(edit self, take node: Node) -> u32 {
 
 fn Volume.create_folder(edit self, anchor: u32) -> u32 {
   id = @add_node(Node { chain: @disk.create(), folder: Folder.new() })
-  @graph.add_folder(id, anchor, (moved, rank) => save_rank(edit @disk, @nodes, moved, rank))
+  siblings = @nodes[anchor]?.folder?.entries.size else 0
+  @graph.add_folder(
+    id,
+    anchor,
+    siblings,
+    (moved, rank) => save_rank(edit @disk, @nodes, moved, rank),
+  )
   id
 }
 
