@@ -137,7 +137,7 @@ pub fn FileSystem.unlink(edit self, path: Str, base: Handle? = none) fails Probl
 pub fn FileSystem.info(self, path: Str, base: Handle? = none) -> Info fails Problem {
   id = @find(path, base)
   node = @volume.node(id)
-  size = node.folder?.entries.size else node.chain.size
+  size = if node.folder is none { node.chain.size } else { @volume.graph.child_count(id) }
   Info { kind: @kind(id), id: node.chain.head, links: node.links, size }
 }
 
@@ -149,7 +149,7 @@ pub fn FileSystem.usage(self, path: Str, base: Handle? = none) -> Usage fails Pr
 // Returns what's in a folder, sorted by the bytes of the names.
 pub fn FileSystem.list(self, path: Str, base: Handle? = none) -> List<Entry> fails Problem {
   folder = @volume.folder(@find(path, base))
-  var entries = folder.entries.map((name, entry) => Entry { name, kind: @kind(entry.target.node) })
+  var entries = folder.map((name, entry) => Entry { name, kind: @kind(entry.node) })
   entries.sort_by(entry => entry.name[..])
   entries
 }

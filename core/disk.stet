@@ -189,6 +189,10 @@ fn BlockDisk.set_size(edit self, edit chain: Chain, size: Size) {
     }
   }
 
+  @store_size(edit chain, size)
+}
+
+fn BlockDisk.store_size(edit self, edit chain: Chain, size: Size) {
   chain.size = size
   @bytes.store_le64(start_of(chain.head), u64(size))
 }
@@ -222,6 +226,20 @@ pub fn BlockDisk.write(edit self, edit chain: Chain, offset: Size, contents: [u8
   }
 }
 
+// Makes a chain longer, and has `fill` write all of the new bytes.
+pub inline fn BlockDisk.append(edit self, edit chain: Chain, count: Size, fill: fn(edit [u8])) {
+  within = (header_size + chain.size - 1) % block_size + 1
+  if within + count <= block_size {
+    start = start_of(@block(chain, chain.block_count() - 1)) + within
+    fill(edit @bytes[start..start + count])
+    @store_size(edit chain, chain.size + count)
+  } else {
+    var added = List.filled(count, u8(0))
+    fill(edit added)
+    @write(edit chain, chain.size, added)
+  }
+}
+
 // Replaces all of a chain's bytes.
 pub fn BlockDisk.rewrite(edit self, edit chain: Chain, contents: [u8]) {
   require @can_resize(chain, contents.size)
@@ -241,6 +259,18 @@ pub fn BlockDisk.read(self, chain: Chain, offset: Size, limit: Size) -> List<u8>
   }
 
   out
+}
+
+// Shows `look` a chain's bytes from `offset` on, without copying them if they're in one block.
+pub fn BlockDisk.view<R: Owned, E>(
+  self,
+  chain: Chain,
+  offset: Size,
+  look: fn([u8]) -> R fails E,
+) -> R {
+  if chain.block_count() > 1 { return look(@read(chain, offset, chain.size)) }
+  start = start_of(chain.head) + header_size
+  look(@bytes[start + offset..start + chain.size])
 }
 
 // Copies a disk's bytes. Memory that's never written isn't really there, so this skips the pages

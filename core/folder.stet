@@ -1,104 +1,146 @@
-// A folder's names, on the disk and in an index in memory.
+// Folders' names, as they're stored on the disk.
 //
-// On the disk each name is a record: the u32 head block of what it names, the name, and then a "/",
-// which no name can contain. Records are added at the end. Removing one only sets its head block to
-// 0, and the folder is written out afresh once those take more room than the rest.
+// Each name is a record: the u32 head block of what it names, the name, and then a "/", which no
+// name can contain. Records are added at the end, and are known by their positions. Removing one
+// only sets its head block to 0, and the folder is written out afresh once those take more room
+// than the rest.
 
 import ./disk { BlockDisk, Chain, blocks_for }
-import ./problem { Damage }
 
 const head_size = 4
-const removed_mark = [u8(0); head_size]
 
-// What a name refers to. `link` is its link in the graph, if it's a folder.
-pub data Target { node: u32, head: u32, link: u32? }
+pub const removed_head: u32 = 0
 
-pub type Entry { pub readonly target: Target, offset: Size }
+// `removed_sizes` has the size of each folder's removed records, by its id. `offsets` says where a
+// large folder's records start, as far as removals have had to look.
+pub type Folders { removed_sizes: List<Size> = [], offsets: Map<u32, List<Size>> = Map() }
 
-// `live_size` is the size of the records that haven't been removed.
-pub type Folder { pub readonly entries: Map<Text, Entry>, live_size: Size }
+pub data Record { head: u32, name: [u8] }
 
-pub fn is_valid_name(name: Str) -> Bool {
+pub fn is_valid_name(name: [u8]) -> Bool {
   not name.is_empty() and name != "." and name != ".." and not name.has('/')
 }
 
-fn record_size(name: Str) -> Size { head_size + name.size + 1 }
+pub fn record_size(name: [u8]) -> Size { head_size + name.size + 1 }
 
-fn put_record(edit out: List<u8>, name: Str, head: u32) {
-  out.put_le32(head)
-  out.extend(name)
-  out.push('/')
+fn store_record(edit out: [u8], name: [u8], head: u32) {
+  out.store_le32(0, head)
+  out[head_size..head_size + name.size].copy_from(name)
+  out[head_size + name.size] = '/'
 }
 
-pub fn Folder.new() -> Folder { Folder { entries: Map(), live_size: 0 } }
+// Goes through a folder's bytes. It stops early if the last record is unfinished.
+pub type Records { pub readonly rest: [u8] }
 
-// Returns how many more blocks the folder needs in order to add a name, after it has removed
+pub fn records_in(bytes: [u8]) -> Records { Records { rest: bytes } }
+
+pub Records is Iterator {
+  fn next(edit self) -> Record? {
+    head = try @rest.le32(0)
+    (name, rest) = @rest[head_size..].cut('/')
+    @rest = try rest
+    Record { head, name }
+  }
+}
+
+pub fn Folders.new() -> Folders { Folders {} }
+
+// Makes room for the ids below `count`.
+pub fn Folders.grow_to(edit self, count: Size) { @removed_sizes.grow_to(count, 0) }
+
+pub fn Folders.prefetch(self, id: u32) { @removed_sizes.prefetch(id) }
+
+// Forgets a folder that's being freed.
+pub fn Folders.forget(edit self, id: u32, chain: Chain) {
+  @removed_sizes[id] = 0
+  if chain.block_count() > 1 { @offsets.swap_remove(id) }
+}
+
+// Counts a removed record that's already on the disk.
+pub fn Folders.count_removed(edit self, id: u32, name: [u8]) {
+  @removed_sizes[id] += record_size(name)
+}
+
+// Returns how many more blocks a folder needs in order to add a name, after it has removed
 // `replaced`.
-pub fn Folder.blocks_to_add(self, chain: Chain, name: Str, replaced: Str? = none) -> Int {
-  size = @live_size + record_size(name) - (replaced.map(record_size) else 0)
-  max(blocks_for(size) - chain.block_count(), 0)
+pub fn Folders.blocks_to_add(self, id: u32, chain: Chain, name: Str, replaced: Str? = none) -> Int {
+  freed = @removed_sizes[id] + (replaced.map(old_name => record_size(old_name)) else 0)
+  max(blocks_for(chain.size - freed + record_size(name)) - chain.block_count(), 0)
 }
 
-pub fn Folder.add(edit self, edit disk: BlockDisk, edit chain: Chain, name: Str, target: Target) {
-  require is_valid_name(name), not @entries.has(name)
-  require @blocks_to_add(chain, name) <= disk.free_count()
-
-  if not disk.can_resize(chain, chain.size + record_size(name)) { @compact(edit disk, edit chain) }
-
-  var record = List<u8>()
-  record.reserve(record_size(name))
-  put_record(edit record, name, target.head)
-  @entries[name] = Entry { target, offset: chain.size }
-  @live_size += record.size
-  disk.write(edit chain, chain.size, record)
+// Whether a name can be added without compacting the folder, and leave `other_blocks` free.
+pub fn can_append(disk: BlockDisk, chain: Chain, name: Str, other_blocks: Int = 0) -> Bool {
+  blocks_for(chain.size + record_size(name)) - chain.block_count() + other_blocks
+    <= disk.free_count()
 }
 
-pub fn Folder.remove(edit self, edit disk: BlockDisk, edit chain: Chain, name: Str) -> Target {
-  require @entries.has(name)
-
-  entry = @entries[name]
-  @entries.swap_remove(name)
-  disk.write(edit chain, entry.offset, removed_mark)
-  @live_size -= record_size(name)
-  if chain.size > 2 * @live_size { @compact(edit disk, edit chain) }
-  entry.target
+pub fn append(edit disk: BlockDisk, edit chain: Chain, name: Str, head: u32) {
+  disk.append(edit chain, record_size(name), (edit out) => store_record(edit out, name, head))
 }
 
-fn Folder.compact(edit self, edit disk: BlockDisk, edit chain: Chain) {
-  var records = List<u8>()
-  for name, edit entry in @entries {
-    entry.offset = records.size
-    put_record(edit records, name, entry.target.head)
+// Marks a record as removed, and returns whether the folder should now be compacted.
+pub fn Folders.remove(
+  edit self,
+  edit disk: BlockDisk,
+  id: u32,
+  edit chain: Chain,
+  position: u32,
+  name: Str,
+) -> Bool {
+  disk.write(edit chain, @offset_of(disk, id, chain, position), removed_head.le_bytes())
+  @count_removed(id, name)
+  2 * @removed_sizes[id] > chain.size
+}
+
+fn Folders.offset_of(edit self, disk: BlockDisk, id: u32, chain: Chain, position: u32) -> Size {
+  if chain.block_count() == 1 {
+    return disk.view(chain, 0, bytes => {
+      var records = records_in(bytes)
+      for _ in 0..position { _ = records.next() }
+      bytes.size - records.rest.size
+    })
   }
 
-  disk.rewrite(edit chain, records)
-}
-
-// A name as it's read from the disk.
-pub type Record { pub readonly name: Text, pub readonly head: u32, offset: Size }
-
-// Returns the records that haven't been removed.
-pub fn read_records(disk: BlockDisk, chain: Chain) -> List<Record> {
-  bytes = disk.read(chain, 0, chain.size)
-  damage = Damage.bad_folder(chain.head)
-  var records = List<Record>(), offset = 0
-  while offset < bytes.size {
-    head = bytes.le32(offset) else fail damage
-    (spelling, rest) = bytes[offset + head_size..].cut('/')
-    name = spelling.utf8() else fail damage
-    if rest is none or not is_valid_name(name) { fail damage }
-    if head != 0 { records.push(Record { name, head, offset }) }
-    offset += record_size(name)
+  // The last offset is where the folder ended when it was last looked at.
+  edit offsets = @offsets.get_or_insert_by(id, () => [0])
+  if position >= offsets.size {
+    var offset = offsets[offsets.size - 1]
+    disk.view(chain, offset, bytes => {
+      for record in records_in(bytes) {
+        offset += record_size(record.name)
+        offsets.push(offset)
+      }
+    })
   }
 
-  records
+  offsets[position]
 }
 
-// Adds a name that's already on the disk to the index.
-pub fn Folder.restore(edit self, take record: Record, node: u32, link: u32?) {
-  require not @entries.has(record.name)
+// Writes a folder out without its removed records, and calls `moved` with each name that gets a new
+// position.
+pub fn Folders.compact(
+  edit self,
+  edit disk: BlockDisk,
+  id: u32,
+  edit chain: Chain,
+  moved: fn([u8], u32),
+) {
+  var kept = List.filled(chain.size - @removed_sizes[id], u8(0))
+  disk.view(chain, 0, bytes => {
+    var offset = 0, position: u32 = 0, is_after_gap = false
+    for record in records_in(bytes) {
+      if record.head == removed_head {
+        is_after_gap = true
+        continue
+      }
 
-  @live_size += record_size(record.name)
-  entry = Entry { target: Target { node, head: record.head, link }, offset: record.offset }
-  @entries.put(take record.name, entry)
+      store_record(edit kept[offset..], record.name, record.head)
+      if is_after_gap { moved(record.name, position) }
+      offset += record_size(record.name)
+      position += 1
+    }
+  })
+
+  @forget(id, chain)
+  disk.rewrite(edit chain, kept)
 }

@@ -1,31 +1,46 @@
-// The links between folders, and an order in which every folder comes before all that's inside it.
+// What each folder holds, and an order in which every folder comes before all that's inside it.
 //
 // A new link that agrees with the order can't close a loop, so it needs no walk. For one that
 // doesn't, a loop could only run through the folders that are ranked between its two ends. Those
-// are searched from both ends in turn, and either the searches meet, or one of them runs out, and
-// what it found is moved past the link's other end.
+// are searched from both ends, and either the searches meet, or one of them runs out, and what it
+// found is moved past the link's other end.
+//
+// The search down goes first, and nearly always runs out before the other starts. So the links up
+// aren't even listed until a search needs them.
 
+import ./children { Children, gap }
 import ./order { Order, ends }
 
-// A search goes down from the link's child, and up from its parent. These index the pairs below.
-const down = 0
-const up = 1
+// How many links the search down follows before it's worth listing the links up.
+const head_start = 1024
 
-type Direction = Int where down <= it <= up
+// A search follows this many links at once, so that it waits for memory once for all of them.
+const batch_size = 32
+
+// A link up costs about as much to follow as this many links down.
+const up_cost = 4
 
 // Link 0 is never used, so that this can end a list.
 const no_link: u32 = 0
 
-// Both searches may follow at least this many links between them. See `allowance`.
-const least_allowance = 64
+// A search goes down from the link's child, and up from its parent.
+type Direction = down | up
 
-// A link is in two doubly linked lists: its parent's list of links down, and its child's list of
-// links up. `to[down]` is the child, and `to[up]` is the parent.
-type Link { to: [u32; 2] = [0; 2], next: [u32; 2] = [0; 2], previous: [u32; 2] = [0; 2] }
+// `gaps` counts the children that have been removed. `found_by` is only set during a check.
+// `misses` counts the searches from here that didn't finish. See `allowance`.
+type Vertex {
+  children: Children = Children.new(),
+  gaps: u32 = 0,
+  misses: u16 = 0,
+  found_by: Direction? = none,
+}
 
-// `visit` says which search last reached the folder, so that nothing has to be cleared between
-// them.
-type Vertex { first: [u32; 2] = [0; 2], visit: Int = 0 }
+type UpLink { parent: u32 = 0, position: u32 = 0, next: u32 = no_link }
+
+// Each folder's links up, as a linked list that starts in `first`. Removing a link doesn't touch
+// them, so one only counts while the parent has the child at that position. They're thrown away
+// when there are `limit` of them, since most may be stale by then.
+type Parents { first: List<u32>, links: List<UpLink> = [UpLink {}], limit: Size = 0 }
 
 // What the checks for loops have cost, since the disk was formatted or mounted.
 pub data LoopChecks {
@@ -39,148 +54,271 @@ pub data LoopChecks {
   folders_reordered: Int = 0,
 }
 
+// Files have ids here too, but aren't in the order.
 pub type Graph {
-  order: Order,
-  vertices: List<Vertex>,
-  links: List<Link>,
-  vacant_links: List<u32>,
-  pub readonly loop_checks: LoopChecks,
+  order: Order = Order.new(),
+  vertices: List<Vertex> = [],
+  parents: Parents? = none,
+  pub readonly loop_checks: LoopChecks = LoopChecks {},
 }
 
-// A link that closes no loop, and the searches whose folders have to move to make way for it.
-pub type Plan { parent: u32, child: u32, repairs: List<Search> }
+// The searches whose folders have to move, to make way for a link that closes no loop.
+pub type Plan { repairs: List<Search> }
 
-// A breadth-first search in one direction, which can be advanced a link at a time.
+// A breadth-first search in one direction, which can be advanced a few links at a time.
 type Search {
   direction: Direction,
-  visit: Int,
   // The link's other end. Folders beyond it are already in the right place.
   goal: u32,
   found: List<u32>,
-  // How many of those have had their links opened, and the next link of the last one.
-  opened: Int = 0,
-  link: u32 = no_link,
+  // How many of those have had all their links followed.
+  done: Size = 0,
+  // How far it is through the next one's. That's a position going down, and going up it's the last
+  // link that was followed.
+  cursor: u32 = 0,
+  links_followed: Int = 0,
   // The nearest folder beyond the goal that one of `found` is linked with.
   barrier: u32 = ends,
 }
 
-type Progress = searching | finished | met
+fn Search.is_finished(self) -> Bool { @done == @found.size }
 
-pub fn Graph.new() -> Graph {
-  Graph {
-    order: Order.new(),
-    vertices: [],
-    links: [Link {}],
-    vacant_links: [],
-    loop_checks: LoopChecks {},
-  }
+pub fn Graph.new() -> Graph { Graph {} }
+
+// Makes room for the ids below `count`.
+pub fn Graph.grow_to(edit self, count: Size) {
+  @vertices.grow_to(count, Vertex {})
+  @order.grow_to(count)
+  if edit @parents is some(parents) { parents.first.grow_to(count, no_link) }
 }
 
-// Adds a folder with no links, straight after `anchor` in the order. With its parent as the anchor,
+// Puts a folder with no links straight after `anchor` in the order. With its parent as the anchor,
 // it's as early as it can be, so most older folders can be linked into it with no search.
-pub fn Graph.add_folder(edit self, id: u32, anchor: u32, siblings: Size, ranked: fn(u32, Int)) {
-  @vertices.grow_to(Int(id) + 1, Vertex {})
-  @order.insert_sibling(anchor, id, siblings, ranked)
+pub fn Graph.add_folder(edit self, id: u32, anchor: u32, ranked: fn(u32, Int)) {
+  @order.insert_sibling(anchor, id, @children(anchor).size, ranked)
 }
 
 // Adds a folder with no links and a saved rank, which has to be the highest so far.
-pub fn Graph.restore_folder(edit self, id: u32, rank: Int) {
-  @vertices.grow_to(Int(id) + 1, Vertex {})
-  @order.restore(id, rank)
+pub fn Graph.restore_folder(edit self, id: u32, rank: Int) { @order.restore(id, rank) }
+
+// Removes a folder that has no parents, and its links to its children.
+pub fn Graph.remove_folder(edit self, id: u32) {
+  @vertices[id] = Vertex {}
+  @order.remove(id)
 }
+
+fn Graph.is_folder(self, id: u32) -> Bool { @order.rank(id) != 0 }
 
 pub fn Graph.is_in_order(self, parent: u32, child: u32) -> Bool {
   @order.rank(parent) < @order.rank(child)
 }
 
-pub fn Graph.remove_folder(edit self, id: u32) {
-  require @vertices[id].first == [no_link, no_link]
+// Returns what a folder holds, with a `gap` for each link that has been removed.
+pub fn Graph.children(self, id: u32) -> [u32] { @vertices[id].children.ids() }
 
-  @order.remove(id)
+pub fn Graph.child_count(self, id: u32) -> Size { @children(id).size - @vertices[id].gaps }
+
+pub fn Graph.prefetch_children(self, id: u32) { @vertices.prefetch(id) }
+
+pub fn Graph.prefetch_rank(self, id: u32) { @order.prefetch(id) }
+
+// Adds a link that agrees with the order, and returns its position among the parent's.
+pub fn Graph.add_link(edit self, parent: u32, child: u32) -> u32 {
+  require @is_in_order(parent, child) or not @is_folder(child)
+
+  position = u32(@children(parent).size)
+  @vertices[parent].children.push(child)
+  if edit @parents is some(parents) and @order.rank(child) != 0 {
+    parents.add(parent, position, child)
+    if parents.links.size >= parents.limit { @parents = none }
+  }
+
+  position
+}
+
+pub fn Graph.remove_link(edit self, parent: u32, position: u32) {
+  require @children(parent)[position] != gap
+
+  edit vertex = @vertices[parent]
+  vertex.children.ids()[position] = gap
+  vertex.gaps += 1
+}
+
+// Takes up a position, as a link that was added and then removed would.
+pub fn Graph.add_gap(edit self, parent: u32) {
+  @vertices[parent].children.push(gap)
+  @vertices[parent].gaps += 1
+}
+
+// Moves a folder's links forward over the gaps between them.
+pub fn Graph.close_gaps(edit self, parent: u32) {
+  children = replace(edit @vertices[parent].children, Children.new())
+  @vertices[parent].gaps = 0
+  for child in children.ids() {
+    if child != gap { _ = @add_link(parent, child) }
+  }
+}
+
+fn Parents.add(edit self, parent: u32, position: u32, child: u32) {
+  next = replace(edit @first[child], u32(@links.size))
+  @links.push(UpLink { parent, position, next })
+}
+
+fn Graph.list_parents(self) -> Parents {
+  var parents = Parents { first: List.filled(@vertices.size, no_link) }, work = @vertices.size
+  for parent, vertex in @vertices {
+    work += vertex.children.ids().size
+    for position, child in vertex.children.ids() {
+      if @is_folder(child) { parents.add(u32(parent), u32(position), child) }
+    }
+  }
+
+  // So the links that are added before the next listing pay for it.
+  parents.limit = parents.links.size + 2 * work
+  parents
 }
 
 // Returns none if `parent` is `child` or is inside it. The plan holds until the order
 // changes or another link is added.
-pub fn Graph.plan_link(edit self, parent: u32, child: u32) -> Plan? {
+pub inline fn Graph.plan_link(edit self, parent: u32, child: u32) -> Plan? {
   @loop_checks.checks += 1
-  if parent == child { return none }
-  if @is_in_order(parent, child) { return Plan { parent, child, repairs: [] } }
+  if @is_in_order(parent, child) { return Plan { repairs: [] } }
+  if parent == child { none } else { @search(parent, child) }
+}
 
+fn Graph.search(edit self, parent: u32, child: u32) -> Plan? {
+  var down = @start_search(:down, child, parent), up = @start_search(:up, parent, child)
+  have_met = @race(edit down, edit up)
   @loop_checks.searches += 1
-  var searches = [@start_search(down, child, parent), @start_search(up, parent, child)]
-  var is_finished = [false, false]
-  limit = @loop_checks.links_followed + allowance(@loop_checks.searches)
-  while is_finished != [true, true] {
-    if is_finished != [false, false] and @loop_checks.links_followed >= limit { break }
-    for direction in down..=up {
-      match @advance(edit searches[direction]) {
-        :searching => {}
-        :finished => is_finished[direction] = true
-        :met => return none
-      }
+  @loop_checks.links_followed += down.links_followed + up.links_followed
+
+  var repairs = List<Search>()
+  for search in take [down, up] {
+    for id in search.found { @vertices[id].found_by = none }
+    if search.is_finished() { repairs.push(search) }
+  }
+
+  if have_met { none } else { Plan { repairs } }
+}
+
+fn Graph.start_search(edit self, direction: Direction, start: u32, goal: u32) -> Search {
+  @vertices[start].found_by = direction
+  Search { direction, goal, found: [start] }
+}
+
+// Advances two searches until one finishes, and returns true if they meet instead.
+fn Graph.race(edit self, edit down: Search, edit up: Search) -> Bool {
+  lead = if @parents is none { head_start } else { batch_size }
+  while not down.is_finished() and not up.is_finished() {
+    is_down_next = down.links_followed < lead + up_cost * up.links_followed
+    if (if is_down_next { @advance(edit down) } else { @advance(edit up) }) { return true }
+  }
+
+  edit slower = if down.is_finished() { up } else { down }
+  edit misses = @vertices[slower.found[0]].misses
+  misses +%= 1  // The count only spaces out the longer searches, so it may start again.
+  limit = slower.links_followed + allowance(misses)
+  while not slower.is_finished() and slower.links_followed < limit {
+    if @advance(edit slower) { panic("the other search would have found the loop") }
+  }
+
+  false
+}
+
+// Returns how many more links a search may follow, after the other one has finished.
+//
+// Moving either side repairs the order, but sometimes it pays to move both. If only an episode
+// moves up, the next episode that links the same character needs a search too, and so does every
+// one after it. So a folder that keeps being left in place gets a longer search each time its count
+// doubles. It then moves before long, and each miss pays for a fixed number of links.
+fn allowance(misses: u16) -> Int {
+  if misses >= 8 and misses.is_power_of_two() { 128 * Int(misses) } else { 0 }
+}
+
+// Follows a few more links, and returns true if that meets the other search.
+fn Graph.advance(edit self, edit search: Search) -> Bool {
+  var batch = [gap; batch_size]
+  count = match search.direction {
+    :down => @next_children(edit search, edit batch)
+    :up => @next_parents(edit search, edit batch[..batch_size / up_cost])
+  }
+
+  search.links_followed += count
+  for id in batch[..count] {
+    if id == search.goal { return true }
+    @prefetch_rank(id)
+    @prefetch_children(id)
+  }
+
+  // With this sign, either search comes to lower ranks first.
+  sign = if search.direction is :down { 1 } else { -1 }
+  goal_rank = sign * @order.rank(search.goal)
+  for id in batch[..count] {
+    if not @is_folder(id) { continue }
+    rank = sign * @order.rank(id)
+    if rank > goal_rank {
+      if search.barrier == ends or rank < sign * @order.rank(search.barrier) { search.barrier = id }
+    } else if @vertices[id].found_by is some(direction) {
+      if direction != search.direction { return true }
+    } else {
+      @vertices[id].found_by = search.direction
+      search.found.push(id)
     }
   }
 
-  var repairs = List<Search>()
-  for search in take searches {
-    if is_finished[search.direction] { repairs.push(search) }
+  false
+}
+
+// Returns how much of the batch it filled.
+fn Graph.next_children(self, edit search: Search, edit batch: [u32]) -> Size {
+  var count = 0
+  while not search.is_finished() {
+    for child in @children(search.found[search.done])[search.cursor..] {
+      if count == batch.size { return count }
+      batch[count] = child
+      count += 1
+      search.cursor += 1
+    }
+
+    search.done += 1
+    search.cursor = 0
   }
 
-  Plan { parent, child, repairs }
+  count
 }
 
-// Returns how many links a check may follow before it settles for the search that finished first.
-//
-// Moving either side repairs the order, but it pays to move both. If only an episode moves up, the
-// next episode that links the same character needs a search too, and so does every one after it.
-// So every second check has twice the allowance, every fourth has four times, and so on. A large
-// folder that keeps being linked then moves before long, and the average stays logarithmic.
-fn allowance(search_number: Int) -> Int { least_allowance << u64(search_number).trailing_zeros() }
-
-fn Graph.start_search(edit self, direction: Direction, start: u32, goal: u32) -> Search {
-  visit = 2 * @loop_checks.searches + direction
-  @vertices[start].visit = visit
-  Search { direction, visit, goal, found: [start] }
-}
-
-// Whether a search in this direction comes to `a` before `b`.
-fn Graph.precedes(self, direction: Direction, a: u32, b: u32) -> Bool {
-  if direction == down { @order.rank(a) < @order.rank(b) } else { @order.rank(a) > @order.rank(b) }
-}
-
-// Follows one more link, if there is one.
-fn Graph.advance(edit self, edit search: Search) -> Progress {
-  direction = search.direction
-  while search.link == no_link {
-    if search.opened == search.found.size { return :finished }
-    search.link = @vertices[search.found[search.opened]].first[direction]
-    search.opened += 1
+// Returns how much of the batch it filled, and unlinks the stale links that it passes.
+fn Graph.next_parents(edit self, edit search: Search, edit batch: [u32]) -> Size {
+  if @parents is none { @parents = @list_parents() }
+  edit parents = @parents else panic("they've just been listed")
+  var count = 0
+  while count < batch.size and not search.is_finished() {
+    child = search.found[search.done]
+    id = parents.after(child, search.cursor)
+    link = parents.links[id]
+    if id == no_link {
+      search.done += 1
+      search.cursor = no_link
+    } else if @vertices[link.parent].children.ids().get(link.position) == child {
+      batch[count] = link.parent
+      count += 1
+      search.cursor = id
+    } else {
+      parents.after(child, search.cursor) = link.next
+    }
   }
 
-  @loop_checks.links_followed += 1
-  folder = @links[search.link].to[direction]
-  search.link = @links[search.link].next[direction]
-
-  // The two searches' numbers differ only in their last bit.
-  visit = @vertices[folder].visit
-  if visit == search.visit ^ 1 { return :met }
-  if visit == search.visit { return :searching }
-
-  if @precedes(direction, folder, search.goal) {
-    @vertices[folder].visit = search.visit
-    search.found.push(folder)
-  } else if search.barrier == ends or @precedes(direction, folder, search.barrier) {
-    search.barrier = folder
-  }
-
-  :searching
+  count
 }
 
-// Repairs the order as planned, adds the link and returns its id.
-pub fn Graph.add_planned_link(edit self, take plan: Plan, ranked: fn(u32, Int)) -> u32 {
-  Plan { parent, child, repairs } = take plan
-  for search in take repairs { @move_to_barrier(search, ranked) }
-  @add_link(parent, child)
+// Returns the link that follows another in a child's list, or its first.
+fn Parents.after(self, child: u32, link: u32) -> edit u32 {
+  if link == no_link { @first[child] } else { @links[link].next }
+}
+
+// Repairs the order as planned.
+pub inline fn Graph.make_way(edit self, take plan: Plan, ranked: fn(u32, Int)) {
+  for search in take plan.repairs { @move_to_barrier(search, ranked) }
 }
 
 // Moves what a search found as far as it can go, and not just past the goal, so that the next link
@@ -190,42 +328,7 @@ fn Graph.move_to_barrier(edit self, take search: Search, ranked: fn(u32, Int)) {
   moved.sort_by_int(id => @order.rank(id))
   for id in moved { @order.remove(id) }
 
-  anchor = if search.direction == down { @order.previous(search.barrier) } else { search.barrier }
+  anchor = if search.direction is :down { @order.previous(search.barrier) } else { search.barrier }
   @order.insert_after(anchor, moved, ranked)
   @loop_checks.folders_reordered += moved.size
-}
-
-// Adds a link that agrees with the order, and returns its id.
-pub fn Graph.add_link(edit self, parent: u32, child: u32) -> u32 {
-  require @is_in_order(parent, child)
-
-  id = @vacant_links.pop() else {
-    @links.push(Link {})
-    u32(@links.size - 1)
-  }
-
-  var link = Link { to: [child, parent] }
-  for direction, owner in [parent, child] {
-    next = replace(edit @vertices[owner].first[direction], id)
-    link.next[direction] = next
-    if next != no_link { @links[next].previous[direction] = id }
-  }
-
-  @links[id] = link
-  id
-}
-
-pub fn Graph.remove_link(edit self, id: u32) {
-  link = @links[id]
-  for direction, owner in [link.to[up], link.to[down]] {
-    (previous, next) = (link.previous[direction], link.next[direction])
-    if next != no_link { @links[next].previous[direction] = previous }
-    if previous == no_link {
-      @vertices[owner].first[direction] = next
-    } else {
-      @links[previous].next[direction] = next
-    }
-  }
-
-  @vacant_links.push(id)
 }

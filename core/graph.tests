@@ -1,6 +1,6 @@
 import random
 
-data PlainLink { parent: u32, child: u32, id: u32 }
+data PlainLink { parent: u32, child: u32, position: u32 }
 
 // A Graph beside a plain list of its links.
 type Pair { graph: Graph, links: List<PlainLink> = [] }
@@ -8,8 +8,9 @@ type Pair { graph: Graph, links: List<PlainLink> = [] }
 // Makes the folders from 1 to `count`, in that order and with no links.
 fn folders(count: Int) -> Pair {
   var graph = Graph.new()
+  graph.grow_to(count + 1)
   for id in 1..=count {
-    graph.add_folder(u32(id), u32(id - 1), 0, (_, _) => {})
+    graph.add_folder(u32(id), u32(id - 1), (_, _) => {})
   }
 
   Pair { graph }
@@ -30,8 +31,9 @@ fn is_inside(links: [PlainLink], inner: u32, outer: u32) -> Bool {
 
 fn Pair.link(edit self, parent: Int, child: Int) -> Bool {
   plan = @graph.plan_link(u32(parent), u32(child)) else return false
-  id = @graph.add_planned_link(plan, (_, _) => {})
-  @links.push(PlainLink { parent: u32(parent), child: u32(child), id })
+  @graph.make_way(plan, (_, _) => {})
+  position = @graph.add_link(u32(parent), u32(child))
+  @links.push(PlainLink { parent: u32(parent), child: u32(child), position })
   true
 }
 
@@ -44,6 +46,21 @@ fn Pair.checked_link(edit self, parent: Int, child: Int) {
 // Links the folders from `first` to `last`, each inside the one before.
 fn Pair.nest(edit self, first: Int, last: Int) {
   for id in first..last { expect @link(id, id + 1) }
+}
+
+// Removes a link, and sometimes closes the gaps in its parent.
+fn Pair.unlink(edit self, index: Int, closes_gaps: Bool) {
+  removed = @links.remove(index)
+  @graph.remove_link(removed.parent, removed.position)
+  if not closes_gaps { return }
+
+  @graph.close_gaps(removed.parent)
+  var position: u32 = 0
+  for edit link in @links {
+    if link.parent != removed.parent { continue }
+    link.position = position
+    position += 1
+  }
 }
 
 fn try_every_link(pair: Pair, depth: Int) {
@@ -66,25 +83,68 @@ test "random links are refused exactly when they loop, as others come and go" (s
   var pair = folders(count)
   for _ in 0..150 {
     if pair.links.size > 0 and rng.chance(0.25) {
-      pair.graph.remove_link(pair.links.swap_remove(rng.below(pair.links.size)).id)
+      pair.unlink(rng.below(pair.links.size), rng.chance(0.3))
     }
 
     pair.checked_link(1 + rng.below(count), 1 + rng.below(count))
   }
 }
 
+test "searches up are right too, as links come and go" (seed: u32) {
+  var rng = random.new(seed)
+  count = rng.between(2, 30)
+  var pair = folders(count + 1)
+  pair.graph.remove_folder(u32(count + 1))
+  pair.graph.parents = pair.graph.list_parents()
+
+  // Each folder starts with more links to a file than a search down follows at once.
+  for parent in 1..=count {
+    for _ in 0..rng.below(2 * batch_size) { _ = pair.graph.add_link(u32(parent), u32(count + 1)) }
+  }
+
+  for _ in 0..150 {
+    if pair.graph.parents is none and rng.chance(0.5) {
+      pair.graph.parents = pair.graph.list_parents()
+    }
+
+    if pair.links.size > 0 and rng.chance(0.4) { pair.unlink(rng.below(pair.links.size), false) }
+    pair.checked_link(1 + rng.below(count), 1 + rng.below(count))
+  }
+}
+
+test "a search up follows links that have moved, and not those that have gone" {
+  var pair = folders(1200)
+  pair.nest(1, 1197)
+  expect pair.link(1197, 1199) and pair.link(1197, 1200) and not pair.link(1200, 1)
+  expect pair.graph.parents is not none
+
+  pair.unlink(1196, true)
+  expect not pair.link(1200, 1) and pair.link(1199, 1)
+}
+
+test "stale links up don't pile up" {
+  var pair = folders(2)
+  pair.graph.parents = pair.graph.list_parents()
+  for _ in 0..100 {
+    expect pair.link(1, 2)
+    pair.unlink(0, true)
+  }
+
+  expect pair.graph.parents is none
+}
+
 test "the order stays right when only one search finishes" {
-  // One chain is far longer than the allowance. Which one decides the search that's cut short.
-  split = each(5, 295)
-  var pair = folders(300)
+  // One chain is far longer than the head start. Which one decides the search that's cut short.
+  split = each(5, 1295)
+  var pair = folders(1300)
   pair.nest(1, split)
-  pair.nest(split + 1, 300)
-  pair.checked_link(300, 1)
+  pair.nest(split + 1, 1300)
+  pair.checked_link(1300, 1)
   expect pair.graph.loop_checks.folders_reordered == 5
 
-  // The loop's far end is beyond the allowance too.
+  // The loop's far end is beyond the head start too.
   pair.checked_link(split, split + 1)
-  expect pair.links.size == 299
+  expect pair.links.size == 1299
 }
 
 test "a link that agrees with the order follows no links" {
@@ -99,15 +159,16 @@ test "a repair leaves alone the folders that aren't between the link's ends" {
   pair.nest(1, 100)
   pair.nest(103, 202)
   expect pair.link(100, 102) and pair.link(101, 103) and pair.link(102, 101)
-  expect pair.graph.loop_checks.links_followed == 2
-  expect pair.graph.loop_checks.folders_reordered == 2
+  expect pair.graph.loop_checks.links_followed == 1
+  expect pair.graph.loop_checks.folders_reordered == 1
 }
 
 test "a large folder that keeps being linked soon needs no more searches" {
-  var pair = folders(2000)
-  pair.nest(1, 1000)
-  for parent in 1001..=2000 { expect pair.link(parent, 1) }
-  expect pair.graph.loop_checks.searches <= 16
+  (size, most_searches) = each((1000, 16), (3000, 32))
+  var pair = folders(size + 1000)
+  pair.nest(1, size)
+  for parent in size + 1..=size + 1000 { expect pair.link(parent, 1) }
+  expect pair.graph.loop_checks.searches <= most_searches
 }
 
 test "a deep folder that keeps taking links soon needs no more searches" {

@@ -14,24 +14,53 @@ pub fn Volume.mount(take image: List<u8>) -> Volume {
   if node_in(found.nodes, root).folder is none { fail Damage.bad_folder(root_head) }
 
   // This comes to the nodes that it adds too. Each of those claims a block, so it ends.
-  var folders = List<(u32, List<Record>)>(), id = root
+  var folders = List<u32>(), id = root
   while id < found.nodes.size {
     if node_in(found.nodes, id).folder is not none {
-      records = read_records(loader.disk, node_in(found.nodes, id).chain)
-      for record in records { _ = found.load(edit loader, record.head) }
-      folders.push((id, records))
+      for head in heads_in(loader.disk, node_in(found.nodes, id).chain) {
+        _ = found.load(edit loader, head)
+      }
+
+      folders.push(id)
     }
 
     id += 1
   }
 
   var volume = Volume { disk: loader.finish(), graph: Graph.new(), nodes: take found.nodes }
-  volume.restore_order(folders.map(((folder, _)) => folder))
-  for (parent, records) in take folders {
-    for record in take records { volume.restore_name(parent, found.ids[record.head], record) }
+  volume.graph.grow_to(volume.nodes.size)
+  volume.folders.grow_to(volume.nodes.size)
+  volume.restore_order(folders)
+  for parent in folders {
+    chain = volume.node(parent).chain
+    for record in records_in(volume.disk.read(chain, 0, chain.size)) {
+      if record.head == removed_head {
+        volume.graph.add_gap(parent)
+        volume.folders.count_removed(parent, record.name)
+      } else {
+        volume.restore_name(parent, found.ids[record.head], record.name.utf8_lossy())
+      }
+    }
   }
 
   volume
+}
+
+// Checks a folder's records, and returns the head blocks of those that haven't been removed.
+fn heads_in(disk: BlockDisk, chain: Chain) -> List<u32> {
+  disk.view(chain, 0, bytes => {
+    var heads = List<u32>(), records = records_in(bytes)
+    while records.next() is some(record) {
+      if record.name.utf8() is none or not is_valid_name(record.name) {
+        fail Damage.bad_folder(chain.head)
+      }
+
+      if record.head != removed_head { heads.push(record.head) }
+    }
+
+    if not records.rest.is_empty() { fail Damage.bad_folder(chain.head) }
+    heads
+  })
 }
 
 // Returns the id of the node that starts at a block, and loads it if it's new.
@@ -39,7 +68,7 @@ fn Found.load(edit self, edit loader: Loader, head: u32) -> u32 {
   if @ids.get(head) is some(id) { return id }
 
   chain = loader.claim_chain(head)
-  folder = if loader.disk.tag(chain) == 0 { none } else { some(Folder.new()) }
+  folder = if loader.disk.tag(chain) == 0 { none } else { some(Folder()) }
   id = u32(@nodes.size)
   @nodes.push(Node { chain, folder })
   @ids[head] = id
@@ -56,17 +85,13 @@ fn Volume.restore_order(edit self, folders: [u32]) {
   }
 }
 
-fn Volume.restore_name(edit self, parent: u32, id: u32, take record: Record) {
-  var link: u32? = none
-  if @node(id).folder is not none {
-    // Ranks can't rise all the way around a loop, so this refuses any disk that has one.
-    if not @graph.is_in_order(parent, id) { fail Damage.bad_order(record.head) }
-    link = @graph.add_link(parent, id)
+fn Volume.restore_name(edit self, parent: u32, id: u32, name: Str) {
+  // Ranks can't rise all the way around a loop, so this refuses any disk that has one.
+  if @node(id).folder is not none and not @graph.is_in_order(parent, id) {
+    fail Damage.bad_order(@node(id).chain.head)
   }
 
+  if names_in(@nodes, parent).has(name) { fail Damage.bad_folder(@node(parent).chain.head) }
   node_in(edit @nodes, id).links += 1
-  edit node = node_in(edit @nodes, parent)
-  edit folder = node.folder else panic("only a folder has records")
-  if folder.entries.has(record.name) { fail Damage.bad_folder(node.chain.head) }
-  folder.restore(record, id, link)
+  names_in(edit @nodes, parent)[name] = Entry { node: id, position: @graph.add_link(parent, id) }
 }

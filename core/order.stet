@@ -23,7 +23,12 @@ type Run { first: u32, last: u32, count: Int }
 
 pub fn Order.new() -> Order { Order { slots: [Slot {}] } }
 
-// Returns 0 for an id that has been removed.
+// Makes room for the ids below `count`.
+pub fn Order.grow_to(edit self, count: Size) { @slots.grow_to(count, Slot {}) }
+
+pub fn Order.prefetch(self, id: u32) { @slots.prefetch(id) }
+
+// Returns 0 for an id that isn't in the list.
 pub fn Order.rank(self, id: u32) -> Int { @slots[id].rank }
 
 pub fn Order.previous(self, id: u32) -> u32 { @slots[id].previous }
@@ -85,7 +90,7 @@ pub fn Order.restore(edit self, id: u32, rank: Int) {
 fn Order.splice(edit self, previous: u32, id: u32, rank: Int) {
   require id != ends
 
-  @slots.grow_to(Int(id) + 1, Slot {})
+  @grow_to(Int(id) + 1)
   next = @slots[previous].next
   @slots[id] = Slot { rank, previous, next }
   @slots[previous].next = id

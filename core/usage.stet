@@ -24,7 +24,7 @@ pub fn measure(volume: Volume, top: u32) -> Usage {
     usage.blocks += node.chain.block_count()
     if node.folder is some(folder) {
       usage.folders += 1
-      for _, entry in folder.entries { waiting.push(entry.target.node) }
+      for _, entry in folder { waiting.push(entry.node) }
     } else {
       usage.files += 1
       usage.bytes += node.chain.size

@@ -5,13 +5,19 @@
 
 part mounting
 
+import ./children { gap }
 import ./disk { BlockCount, BlockDisk, Chain, Loader, blocks_for }
-import ./folder { Folder, Record, Target, read_records }
+import ./folder { Folders, is_valid_name, records_in, removed_head }
 import ./graph { Graph, Plan }
 import ./order
 import ./problem { Damage, Problem }
 
 pub const root: u32 = 1
+
+// What a name refers to, and the position of its record and of its link in the graph.
+pub data Entry { node: u32, position: u32 }
+
+pub type Folder = Map<Text, Entry>
 
 // `folder` is none for a file. `links` counts the names that refer to the node, and `holds` counts
 // the steps of handles' routes that do.
@@ -27,6 +33,7 @@ pub type Node {
 pub type Volume {
   pub readonly disk: BlockDisk,
   pub readonly graph: Graph,
+  folders: Folders = Folders.new(),
   nodes: List<Node?>,
   vacant: List<u32> = [],
 }
@@ -47,9 +54,7 @@ pub fn Volume.folder(self, id: u32) -> read Folder {
 }
 
 // Returns the node that has this name in a folder.
-pub fn Volume.find(self, parent: u32, name: Str) -> u32? {
-  @folder(parent).entries.get(name)?.target.node
-}
+pub fn Volume.find(self, parent: u32, name: Str) -> u32? { @folder(parent).get(name)?.node }
 
 fn save_rank(edit disk: BlockDisk, nodes: [Node?], id: u32, rank: Int) {
   disk.set_tag(node_in(nodes, id).chain, u64(rank))
@@ -62,43 +67,54 @@ fn Volume.add_node(edit self, take node: Node) -> u32 {
   }
 
   @nodes.push(node)
+  @graph.grow_to(@nodes.size)
+  @folders.grow_to(@nodes.size)
   u32(@nodes.size - 1)
 }
 
 fn Volume.create_folder(edit self, anchor: u32) -> u32 {
-  id = @add_node(Node { chain: @disk.create(), folder: Folder.new() })
-  siblings = @nodes[anchor]?.folder?.entries.size else 0
-  @graph.add_folder(
-    id,
-    anchor,
-    siblings,
-    (moved, rank) => save_rank(edit @disk, @nodes, moved, rank),
-  )
+  id = @add_node(Node { chain: @disk.create(), folder: Folder() })
+  @graph.add_folder(id, anchor, (moved, rank) => save_rank(edit @disk, @nodes, moved, rank))
   id
 }
 
 // Fails unless a folder can take a new name, perhaps in place of another, and leave `other_blocks`
 // free.
 fn Volume.check_new_name(self, parent: u32, name: Str, other_blocks: Int, replaced: Str? = none) {
-  folder = @folder(parent)
-  if folder.entries.has(name) { fail Problem.name_taken }
-  if folder.blocks_to_add(@node(parent).chain, name, replaced) + other_blocks > @disk.free_count() {
+  if @folder(parent).has(name) { fail Problem.name_taken }
+  chain = @node(parent).chain
+  if folder.can_append(@disk, chain, name, other_blocks) { return }
+  if @folders.blocks_to_add(parent, chain, name, replaced) + other_blocks > @disk.free_count() {
     fail Problem.disk_full
   }
 }
 
-fn Volume.add_name(edit self, parent: u32, name: Str, id: u32, link: u32?) {
+fn names_in(nodes: [Node?], id: u32) -> edit Folder {
+  node_in(edit nodes, id).folder else panic("the caller has checked that it's a folder")
+}
+
+fn Volume.add_name(edit self, parent: u32, name: Str, id: u32) {
+  if not folder.can_append(@disk, @node(parent).chain, name) { @compact(parent) }
   node_in(edit @nodes, id).links += 1
-  target = Target { node: id, head: @node(id).chain.head, link }
-  edit node = node_in(edit @nodes, parent)
-  edit folder = node.folder else panic("the caller has checked that it's a folder")
-  folder.add(edit @disk, edit node.chain, name, target)
+  head = @node(id).chain.head
+  folder.append(edit @disk, edit node_in(edit @nodes, parent).chain, name, head)
+  names_in(edit @nodes, parent)[name] = Entry { node: id, position: @graph.add_link(parent, id) }
+}
+
+fn Volume.compact(edit self, id: u32) {
+  var chain = @node(id).chain
+  @folders.compact(edit @disk, id, edit chain, (name, position) => {
+    names_in(edit @nodes, id)[name.utf8_lossy()].position = position
+  })
+
+  node_in(edit @nodes, id).chain = chain
+  @graph.close_gaps(id)
 }
 
 pub fn Volume.make_folder(edit self, parent: u32, name: Str) {
   @check_new_name(parent, name, blocks_for(0))
   id = @create_folder(parent)
-  @add_name(parent, name, id, @graph.add_link(parent, id))
+  @add_name(parent, name, id)
 }
 
 // Makes a file, or replaces the contents of the one that has this name.
@@ -112,7 +128,7 @@ pub fn Volume.write_file(edit self, parent: u32, name: Str, contents: [u8]) {
   @check_new_name(parent, name, blocks_for(contents.size))
   var chain = @disk.create()
   @disk.rewrite(edit chain, contents)
-  @add_name(parent, name, @add_node(Node { chain, folder: none }), none)
+  @add_name(parent, name, @add_node(Node { chain, folder: none }))
 }
 
 // Returns the graph's plan for a new name of a folder, or none for a file, which can't make a loop.
@@ -123,14 +139,11 @@ fn Volume.plan_link(edit self, parent: u32, id: u32) -> Plan? {
 }
 
 fn Volume.add_planned_name(edit self, parent: u32, name: Str, id: u32, take plan: Plan?) {
-  link: u32? = match take plan {
-    none => none
-    some(steps) => @graph.add_planned_link(steps, (moved, rank) => {
-      save_rank(edit @disk, @nodes, moved, rank)
-    })
+  if take plan is some(repairs) {
+    @graph.make_way(repairs, (moved, rank) => save_rank(edit @disk, @nodes, moved, rank))
   }
 
-  @add_name(parent, name, id, link)
+  @add_name(parent, name, id)
 }
 
 // Gives a node one more name.
@@ -159,14 +172,11 @@ pub fn Volume.unlink(edit self, parent: u32, name: Str) {
 }
 
 fn Volume.remove_name(edit self, parent: u32, name: Str) {
-  edit node = node_in(edit @nodes, parent)
-  edit folder = node.folder else panic("the caller has checked that it's a folder")
-  @drop_link(folder.remove(edit @disk, edit node.chain, name))
-}
-
-fn Volume.drop_link(edit self, target: Target) {
-  node_in(edit @nodes, target.node).links -= 1
-  if target.link is some(link) { @graph.remove_link(link) }
+  entry = names_in(edit @nodes, parent).swap_remove(name) else panic("the caller has found it")
+  node_in(edit @nodes, entry.node).links -= 1
+  @graph.remove_link(parent, entry.position)
+  edit chain = node_in(edit @nodes, parent).chain
+  if @folders.remove(edit @disk, parent, edit chain, entry.position, name) { @compact(parent) }
 }
 
 // Keeps a node from being freed, until it's released.
@@ -189,12 +199,14 @@ fn Volume.free_if_unused(edit self, first: u32) {
   var unused: List<u32> = [first]
   while unused.pop() is some(id) {
     node = @nodes[id].take() else panic("a node was about to be freed twice")
-    if node.folder is some(folder) {
-      for _, entry in folder.entries {
-        @drop_link(entry.target)
-        if @is_unused(entry.target.node) { unused.push(entry.target.node) }
+    if node.folder is not none {
+      for child in @graph.children(id) {
+        if child == gap { continue }
+        node_in(edit @nodes, child).links -= 1
+        if @is_unused(child) { unused.push(child) }
       }
 
+      @folders.forget(id, node.chain)
       @graph.remove_folder(id)
     }
 
