@@ -7,8 +7,10 @@ pub module
 
 import ./core/disk
 import ./core/graph
+import ./core/index { Place }
+import ./core/name { Name }
 import ./core/problem
-import ./core/routes { Routes, root_route }
+import ./core/routes { Route, Routes, root_route }
 import ./core/usage
 import ./core/volume { Volume }
 import ./core/walk
@@ -104,9 +106,10 @@ pub fn FileSystem.link(
 ) fails Problem {
   tested claim if fails { @is_unchanged_from(old self) }
 
-  id = @find(path, base)
-  (parent, name) = @parent_and_name(new_path, new_base else base)
-  @volume.link(id, parent, name)
+  @prefetch(new_path, new_base else base)
+  place = @find(path, base)
+  (parent, name) = @split(new_path, new_base else base)
+  @volume.link(place, parent, name)
 }
 
 // Moves or renames one name, and leaves any others that the file or folder has. It never replaces
@@ -120,8 +123,9 @@ pub fn FileSystem.move(
 ) fails Problem {
   tested claim if fails { @is_unchanged_from(old self) }
 
+  @prefetch(new_path, new_base else base)
   (parent, name) = @parent_and_name(path, base)
-  (new_parent, new_name) = @parent_and_name(new_path, new_base else base)
+  (new_parent, new_name) = @split(new_path, new_base else base)
   @volume.move(parent, name, new_parent, new_name)
 }
 
@@ -135,21 +139,24 @@ pub fn FileSystem.unlink(edit self, path: Str, base: Handle? = none) fails Probl
 }
 
 pub fn FileSystem.info(self, path: Str, base: Handle? = none) -> Info fails Problem {
-  id = @find(path, base)
-  node = @volume.node(id)
-  size = if node.folder is none { node.chain.size } else { @volume.graph.child_count(id) }
-  Info { kind: @kind(id), id: node.chain.head, links: node.links, size }
+  id = @find(path, base).node
+  node = @volume.nodes[id]
+  size = if node.is_folder() { @volume.graph.child_count(id) } else { node.chain.size }
+  Info { kind: kind_of(node.is_folder()), id: node.chain.head, links: node.links, size }
 }
 
 // Adds up all that's at a path or inside it, and counts what's shared only once.
 pub fn FileSystem.usage(self, path: Str, base: Handle? = none) -> Usage fails Problem {
-  usage.measure(@volume, @find(path, base))
+  usage.measure(@volume, @find(path, base).node)
 }
 
 // Returns what's in a folder, sorted by the bytes of the names.
 pub fn FileSystem.list(self, path: Str, base: Handle? = none) -> List<Entry> fails Problem {
-  folder = @volume.folder(@find(path, base))
-  var entries = folder.map((name, entry) => Entry { name, kind: @kind(entry.node) })
+  var entries = List<Entry>()
+  @volume.each_name(@find(path, base), (name, is_folder) => {
+    entries.push(Entry { name: name.utf8_lossy(), kind: kind_of(is_folder) })
+  })
+
   entries.sort_by(entry => entry.name[..])
   entries
 }
@@ -164,7 +171,7 @@ pub fn FileSystem.open(edit self, path: Str, base: Handle? = none) -> Handle fai
   }
 
   way = @follow(path, base)
-  for step in way.steps { @volume.hold(step.node) }
+  for step in way.steps { @volume.hold(step.place.node) }
   @routes.open(way.start, way.steps)
 }
 
@@ -176,7 +183,7 @@ pub fn FileSystem.go(edit self, handle: Handle, path: Str) fails Problem {
   way = @follow(path, handle)
 
   // The new route is held first, since the old one may be all that keeps part of it alive.
-  for step in way.steps { @volume.hold(step.node) }
+  for step in way.steps { @volume.hold(step.place.node) }
   for id in @routes.reroute(handle, way.start, way.steps) { @volume.release(id) }
 }
 
@@ -201,7 +208,7 @@ pub fn FileSystem.route(self, handle: Handle) -> Text fails Problem {
 
 // Returns `limit` bytes of an open file, or fewer if it ends first.
 pub fn FileSystem.read(self, handle: Handle, offset: Size, limit: Size) -> List<u8> fails Problem {
-  @volume.read(@find(".", handle), offset, limit)
+  @volume.read(@place_of(handle), offset, limit)
 }
 
 // Writes all of `contents` to an open file, or none of it. A gap before `offset` is filled with
@@ -209,14 +216,14 @@ pub fn FileSystem.read(self, handle: Handle, offset: Size, limit: Size) -> List<
 pub fn FileSystem.write(edit self, handle: Handle, offset: Size, contents: [u8]) fails Problem {
   tested claim if fails { @is_unchanged_from(old self) }
 
-  @volume.write(@find(".", handle), offset, contents)
+  @volume.write(@place_of(handle), offset, contents)
 }
 
 // Cuts an open file short, or adds zeros to its end.
 pub fn FileSystem.resize(edit self, handle: Handle, size: Size) fails Problem {
   tested claim if fails { @is_unchanged_from(old self) }
 
-  @volume.resize(@find(".", handle), size)
+  @volume.resize(@place_of(handle), size)
 }
 
 pub fn FileSystem.close(edit self, handle: Handle) fails Problem {
@@ -226,24 +233,50 @@ pub fn FileSystem.close(edit self, handle: Handle) fails Problem {
   for id in @routes.close(handle) { @volume.release(id) }
 }
 
-fn FileSystem.kind(self, id: u32) -> Kind {
-  if @volume.node(id).folder is none { :file } else { :folder }
+fn kind_of(is_folder: Bool) -> Kind {
+  if is_folder { :folder } else { :file }
 }
 
-fn FileSystem.follow(self, path: Str, base: Handle?) -> walk.Walk {
+inline fn FileSystem.place_of(self, handle: Handle) -> Place { @routes.end_of(@routes.of(handle)) }
+
+// Returns the route that a path starts from.
+inline fn FileSystem.start_of(self, path: Str, base: Handle?) -> Route {
+  route = if base is some(handle) { @routes.of(handle) } else { root_route }
+  if path.is_empty() { fail Problem.bad_path }
+  walk.start_of(path, route)
+}
+
+// Starts to fetch what following a path will need. If it's refused, that's reported later.
+inline fn FileSystem.prefetch(self, path: Str, base: Handle?) {
+  start = @start_of(path, base) catch _ { return }
+  walk.prefetch(@volume, @routes.end_of(start), path)
+}
+
+inline fn FileSystem.follow(self, path: Str, base: Handle?) -> walk.Walk {
   from path
 
-  route = if base is some(handle) { @routes.of(handle) } else { root_route }
-  walk.follow(@volume, @routes, route, path)
+  @prefetch(path, base)
+  walk.follow(@volume, @routes, @start_of(path, base), path)
 }
 
-fn FileSystem.find(self, path: Str, base: Handle?) -> u32 { @follow(path, base).node(@routes) }
+inline fn FileSystem.find(self, path: Str, base: Handle?) -> Place {
+  @prefetch(path, base)
+  walk.find(@volume, @routes, @start_of(path, base), path)
+}
 
-fn FileSystem.parent_and_name(self, path: Str, base: Handle?) -> (u32, Str) {
+inline fn FileSystem.parent_and_name(self, path: Str, base: Handle?) -> (Place, Name) {
+  from path
+
+  @prefetch(path, base)
+  @split(path, base)
+}
+
+// Does what `parent_and_name` does, for a path that's already being fetched.
+inline fn FileSystem.split(self, path: Str, base: Handle?) -> (Place, Name) {
   from path
 
   (parent_path, name) = walk.split_last(path)
-  (@find(parent_path, base), name)
+  (walk.find(@volume, @routes, @start_of(path, base), parent_path), name)
 }
 
 // Only the counts of loop checks, and their scratch marks, may differ after a refused call.

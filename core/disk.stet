@@ -39,6 +39,9 @@ pub type BlockDisk {
 // `long_tails`.
 pub type Chain { pub readonly size: Size, pub readonly head: u32, tail: [u32; short_tail_size] }
 
+// This fills a place that needs a Chain and has none.
+pub const no_chain = Chain { size: 0, head: 0, tail: [0; short_tail_size] }
+
 // Returns how many blocks a chain needs to hold `size` bytes.
 pub fn blocks_for(size: Size) -> Int { (header_size + size + block_size - 1) / block_size }
 
@@ -115,7 +118,7 @@ pub fn BlockDisk.create(edit self) -> Chain {
 
   head = @allocate()
   @bytes[start_of(head)..start_of(head) + header_size].fill(0)
-  Chain { size: 0, head, tail: [0; short_tail_size] }
+  Chain { ..no_chain, head }
 }
 
 pub fn BlockDisk.destroy(edit self, chain: Chain) {

@@ -63,18 +63,24 @@ pub fn Folders.count_removed(edit self, id: u32, name: [u8]) {
 
 // Returns how many more blocks a folder needs in order to add a name, after it has removed
 // `replaced`.
-pub fn Folders.blocks_to_add(self, id: u32, chain: Chain, name: Str, replaced: Str? = none) -> Int {
-  freed = @removed_sizes[id] + (replaced.map(old_name => record_size(old_name)) else 0)
+pub fn Folders.blocks_to_add(
+  self,
+  id: u32,
+  chain: Chain,
+  name: [u8],
+  replaced: [u8]? = none,
+) -> Int {
+  freed = @removed_sizes[id] + (replaced.map(record_size) else 0)
   max(blocks_for(chain.size - freed + record_size(name)) - chain.block_count(), 0)
 }
 
 // Whether a name can be added without compacting the folder, and leave `other_blocks` free.
-pub fn can_append(disk: BlockDisk, chain: Chain, name: Str, other_blocks: Int = 0) -> Bool {
+pub fn can_append(disk: BlockDisk, chain: Chain, name: [u8], other_blocks: Int = 0) -> Bool {
   blocks_for(chain.size + record_size(name)) - chain.block_count() + other_blocks
     <= disk.free_count()
 }
 
-pub fn append(edit disk: BlockDisk, edit chain: Chain, name: Str, head: u32) {
+pub fn append(edit disk: BlockDisk, edit chain: Chain, name: [u8], head: u32) {
   disk.append(edit chain, record_size(name), (edit out) => store_record(edit out, name, head))
 }
 
@@ -85,7 +91,7 @@ pub fn Folders.remove(
   id: u32,
   edit chain: Chain,
   position: u32,
-  name: Str,
+  name: [u8],
 ) -> Bool {
   disk.write(edit chain, @offset_of(disk, id, chain, position), removed_head.le_bytes())
   @count_removed(id, name)

@@ -65,6 +65,8 @@ pub type Graph {
 // The searches whose folders have to move, to make way for a link that closes no loop.
 pub type Plan { repairs: List<Search> }
 
+pub fn no_repairs() -> Plan { Plan { repairs: [] } }
+
 // A breadth-first search in one direction, which can be advanced a few links at a time.
 type Search {
   direction: Direction,
@@ -107,7 +109,7 @@ pub fn Graph.remove_folder(edit self, id: u32) {
   @order.remove(id)
 }
 
-fn Graph.is_folder(self, id: u32) -> Bool { @order.rank(id) != 0 }
+pub fn Graph.is_folder(self, id: u32) -> Bool { @order.rank(id) != 0 }
 
 pub fn Graph.is_in_order(self, parent: u32, child: u32) -> Bool {
   @order.rank(parent) < @order.rank(child)
@@ -182,7 +184,7 @@ fn Graph.list_parents(self) -> Parents {
 // changes or another link is added.
 pub inline fn Graph.plan_link(edit self, parent: u32, child: u32) -> Plan? {
   @loop_checks.checks += 1
-  if @is_in_order(parent, child) { return Plan { repairs: [] } }
+  if @is_in_order(parent, child) { return no_repairs() }
   if parent == child { none } else { @search(parent, child) }
 }
 

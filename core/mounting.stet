@@ -3,7 +3,7 @@
 part of volume
 
 // The nodes that have been found so far, and the id of each one's head block.
-type Found { nodes: List<Node?> = [none], ids: Map<u32, u32> = Map() }
+type Found { nodes: List<Node> = [Node { chain: disk.no_chain }], ids: Map<u32, u32> = Map() }
 
 // Only what the root leads to is loaded. The rest was kept by handles, which are gone, so it's
 // freed.
@@ -11,15 +11,13 @@ pub fn Volume.mount(take image: List<u8>) -> Volume {
   var loader = Loader.new(image), found = Found {}
   root_head = loader.root_head()
   _ = found.load(edit loader, root_head)
-  if node_in(found.nodes, root).folder is none { fail Damage.bad_folder(root_head) }
+  if loader.disk.tag(found.nodes[root.node].chain) == 0 { fail Damage.bad_folder(root_head) }
 
   // This comes to the nodes that it adds too. Each of those claims a block, so it ends.
-  var folders = List<u32>(), id = root
+  var folders = List<u32>(), id = root.node
   while id < found.nodes.size {
-    if node_in(found.nodes, id).folder is not none {
-      for head in heads_in(loader.disk, node_in(found.nodes, id).chain) {
-        _ = found.load(edit loader, head)
-      }
+    if loader.disk.tag(found.nodes[id].chain) != 0 {
+      for head in heads_in(loader.disk, found.nodes[id].chain) { _ = found.load(edit loader, head) }
 
       folders.push(id)
     }
@@ -27,18 +25,18 @@ pub fn Volume.mount(take image: List<u8>) -> Volume {
     id += 1
   }
 
-  var volume = Volume { disk: loader.finish(), graph: Graph.new(), nodes: take found.nodes }
-  volume.graph.grow_to(volume.nodes.size)
-  volume.folders.grow_to(volume.nodes.size)
+  var volume = Volume { disk: loader.finish(), nodes: take found.nodes }
+  volume.make_room_for_nodes()
+  volume.nodes[root.node].key = volume.index.add_folder(root.key)
   volume.restore_order(folders)
   for parent in folders {
-    chain = volume.node(parent).chain
+    chain = volume.nodes[parent].chain
     for record in records_in(volume.disk.read(chain, 0, chain.size)) {
       if record.head == removed_head {
         volume.graph.add_gap(parent)
         volume.folders.count_removed(parent, record.name)
       } else {
-        volume.restore_name(parent, found.ids[record.head], record.name.utf8_lossy())
+        volume.restore_name(parent, found.ids[record.head], name_at(record.name, 0))
       }
     }
   }
@@ -68,30 +66,36 @@ fn Found.load(edit self, edit loader: Loader, head: u32) -> u32 {
   if @ids.get(head) is some(id) { return id }
 
   chain = loader.claim_chain(head)
-  folder = if loader.disk.tag(chain) == 0 { none } else { some(Folder()) }
   id = u32(@nodes.size)
-  @nodes.push(Node { chain, folder })
+  @nodes.push(Node { chain })
   @ids[head] = id
   id
 }
 
 fn Volume.restore_order(edit self, folders: [u32]) {
-  var ranked = folders.map(id => (@disk.tag(@node(id).chain), id)), last_rank: u64 = 0
+  var ranked = folders.map(id => (@disk.tag(@nodes[id].chain), id)), last_rank: u64 = 0
   ranked.sort()
   for (rank, id) in ranked {
-    if rank == last_rank or rank >= order.rank_limit { fail Damage.bad_order(@node(id).chain.head) }
+    if rank == last_rank or rank >= order.rank_limit {
+      fail Damage.bad_order(@nodes[id].chain.head)
+    }
+
     @graph.restore_folder(id, Int(rank))
     last_rank = rank
   }
 }
 
-fn Volume.restore_name(edit self, parent: u32, id: u32, name: Str) {
-  // Ranks can't rise all the way around a loop, so this refuses any disk that has one.
-  if @node(id).folder is not none and not @graph.is_in_order(parent, id) {
-    fail Damage.bad_order(@node(id).chain.head)
+fn Volume.restore_name(edit self, parent: u32, id: u32, name: Name) {
+  folder_key = @nodes[parent].key
+  edit node = @nodes[id]
+  if @graph.is_folder(id) {
+    // Ranks can't rise all the way around a loop, so this refuses any disk that has one.
+    if not @graph.is_in_order(parent, id) { fail Damage.bad_order(node.chain.head) }
+    if node.key == no_key { node.key = @index.add_folder(likely_key(folder_key, name)) }
   }
 
-  if names_in(@nodes, parent).has(name) { fail Damage.bad_folder(@node(parent).chain.head) }
-  node_in(edit @nodes, id).links += 1
-  names_in(edit @nodes, parent)[name] = Entry { node: id, position: @graph.add_link(parent, id) }
+  node.links += 1
+  place = Place { node: id, key: node.key }
+  if @index.find(folder_key, name) is not none { fail Damage.bad_folder(@nodes[parent].chain.head) }
+  @index.add(folder_key, name, Entry { place, position: @graph.add_link(parent, id) })
 }

@@ -3,6 +3,8 @@
 // A route is a chain of steps, each pointing to the one before. Steps never change, so routes that
 // start alike can share them, and opening something from a deep handle copies nothing.
 
+import ./index { Place }
+import ./name { Name, SavedName }
 import ./problem { Problem }
 import ./volume { root }
 
@@ -14,10 +16,16 @@ pub const root_route: Route = 0
 
 // `users` counts the handles that are at this step, and the steps that come straight after it.
 // `trail` is for the proofs, and lists the nodes of the whole route after the root.
-type Step { node: u32, name: Text, previous: Route, users: Size, trail: ProofOnly<List<u32>> }
+type Step {
+  place: Place,
+  name: SavedName,
+  previous: Route,
+  users: Size,
+  trail: ProofOnly<List<u32>>,
+}
 
 // A step that a path has taken, and that no handle has kept yet.
-pub data NewStep { node: u32, name: Str }
+pub data NewStep { place: Place, name: Name }
 
 // An open file or folder. Once it's closed, or its disk has been mounted again, every call refuses
 // it. Nothing ties it to one disk, so use it only with the one that opened it.
@@ -30,7 +38,13 @@ pub Handle is Equal
 pub type Routes {
   mount: u64,
   steps: List<Step> = [
-    Step { node: root, name: "", previous: root_route, users: 0, trail: proof_only([]) },
+    Step {
+      place: root,
+      name: :packed(0, 0),
+      previous: root_route,
+      users: 0,
+      trail: proof_only([]),
+    },
   ],
   vacant: List<Route> = [],
   handles: Map<Handle, Route> = Map(),
@@ -49,11 +63,13 @@ pub fn Routes.of(self, handle: Handle) -> Route {
   @handles.get(handle) else fail Problem.closed_handle
 }
 
-// Returns the node where a route ends.
-pub fn Routes.end_of(self, route: Route) -> u32 {
-  claim if @is_sound(root_route) and @is_live(route) { result == (@trail(route).last() else root) }
+// Returns where a route ends.
+pub fn Routes.end_of(self, route: Route) -> Place {
+  claim if @is_sound(root_route) and @is_live(route) {
+    result.node == (@trail(route).last() else root.node)
+  }
 
-  @steps[route].node
+  @steps[route].place
 }
 
 // Returns a route without its last step. The root's stays as it is.
@@ -66,9 +82,9 @@ pub fn Routes.above(self, route: Route) -> Route {
 }
 
 pub fn Routes.path(self, route: Route) -> Text {
-  var names = List<Str>(), rest = route
+  var names = List<Text>(), rest = route
   while rest != root_route {
-    names.push(@steps[rest].name)
+    names.push(@steps[rest].name.bytes().into_text_lossy())
     rest = @above(rest)
   }
 
@@ -80,7 +96,7 @@ pub fn Routes.path(self, route: Route) -> Text {
 fn Routes.extend(edit self, start: Route, new_steps: [NewStep]) -> Route {
   proved require @is_sound(root_route) and @is_live(start)
   claim @is_sound(result) and @keeps_live_routes_of(old self)
-  claim @trail(result) == (old self).trail(start) + new_steps.map(step => step.node)
+  claim @trail(result) == (old self).trail(start) + new_steps.map(step => step.place.node)
 
   if start != root_route { @steps[start].users += 1 }
   var route = start
@@ -93,12 +109,12 @@ fn Routes.extend(edit self, start: Route, new_steps: [NewStep]) -> Route {
 fn Routes.add_step(edit self, previous: Route, new_step: NewStep) -> Route {
   proved require @is_sound(previous)
   claim @is_sound(result) and @keeps_live_routes_of(old self)
-  claim @trail(result) == (old self).trail(previous) + [new_step.node]
+  claim @trail(result) == (old self).trail(previous) + [new_step.place.node]
 
-  spec trail = @trail(previous) + [new_step.node]
+  spec trail = @trail(previous) + [new_step.place.node]
   step = Step {
-    node: new_step.node,
-    name: new_step.name,
+    place: new_step.place,
+    name: new_step.name.saved(),
     previous,
     users: 1,
     trail: proof_only(trail),
@@ -126,7 +142,7 @@ fn Routes.drop_user(edit self, route: Route) -> List<u32> {
 
     @steps[rest].users -= 1
     if @steps[rest].users > 0 { break }
-    nodes.push(@steps[rest].node)
+    nodes.push(@steps[rest].place.node)
     @vacant.push(rest)
     rest = @steps[rest].previous
   }
@@ -139,7 +155,7 @@ pub fn Routes.open(edit self, start: Route, new_steps: [NewStep]) -> Handle {
   proved require @is_sound(root_route) and @is_live(start)
   claim @is_sound(root_route) and @changes_only(result, old self)
   claim (old self).trail_of(result) is none
-  claim @trail_of(result) == some((old self).trail(start) + new_steps.map(step => step.node))
+  claim @trail_of(result) == some((old self).trail(start) + new_steps.map(step => step.place.node))
 
   route = @extend(start, new_steps)
   handle = Handle { mount: @mount, number: @handles_opened }
@@ -153,7 +169,7 @@ pub fn Routes.reroute(edit self, handle: Handle, start: Route, new_steps: [NewSt
   proved require @is_sound(root_route) and @is_live(start)
   claim @is_sound(root_route) and @changes_only(handle, old self)
   claim if succeeds {
-    @trail_of(handle) == some((old self).trail(start) + new_steps.map(step => step.node))
+    @trail_of(handle) == some((old self).trail(start) + new_steps.map(step => step.place.node))
   }
 
   old_route = @of(handle)
@@ -202,7 +218,7 @@ spec fn Routes.keeps_live_routes_of(self, before: Routes) -> Bool {
 // isn't reused while a route runs through it.
 pub spec fn Routes.is_sound(self, held: Int) -> Bool {
   @is_live(held)
-    and @steps[root_route].node == root
+    and @steps[root_route].place == root
     and @steps[root_route].previous == root_route
     and @trail(root_route).size == 0
     and (every handle, route in @handles { handle.number < @handles_opened and @is_live(route) })
@@ -212,7 +228,8 @@ pub spec fn Routes.is_sound(self, held: Int) -> Bool {
     })
     and (every i in 1..@steps.size {
       if @steps[i].users > 0 {
-        @is_live(@steps[i].previous) and @trail(i) == @trail(@steps[i].previous) + [@steps[i].node]
+        @is_live(@steps[i].previous)
+          and @trail(i) == @trail(@steps[i].previous) + [@steps[i].place.node]
       }
     })
     and every i in 1..@steps.size {

@@ -8,187 +8,201 @@ part mounting
 import ./children { gap }
 import ./disk { BlockCount, BlockDisk, Chain, Loader, blocks_for }
 import ./folder { Folders, is_valid_name, records_in, removed_head }
+import ./folder_keys { no_key }
 import ./graph { Graph, Plan }
+import ./index { Entry, Index, Place, likely_key }
+import ./name { Name, name_at }
 import ./order
 import ./problem { Damage, Problem }
 
-pub const root: u32 = 1
+pub const root = Place { node: 1, key: 1 }
 
-// What a name refers to, and the position of its record and of its link in the graph.
-pub data Entry { node: u32, position: u32 }
+// A node is half of a cache line. `links` counts the names that refer to it, and `key` is as in a
+// Place.
+pub type Node { pub readonly chain: Chain, pub readonly links: u32 = 0, key: u32 = no_key }
 
-pub type Folder = Map<Text, Entry>
+pub fn Node.is_folder(self) -> Bool { @key != no_key }
 
-// `folder` is none for a file. `links` counts the names that refer to the node, and `holds` counts
-// the steps of handles' routes that do.
-pub type Node {
-  pub readonly chain: Chain,
-  pub readonly folder: Folder?,
-  pub readonly links: Size = 0,
-  holds: Size = 0,
-}
-
-// A node's id is its index in `nodes`, and is its id in the graph too. `vacant` lists the ids of
-// freed nodes.
+// A node's id is its index in `nodes`, and is its id in the graph too. The order keeps id 0 for
+// itself. `vacant` lists the ids of freed nodes, and `holds` counts the steps of handles' routes
+// that refer to each node.
 pub type Volume {
   pub readonly disk: BlockDisk,
-  pub readonly graph: Graph,
+  pub readonly graph: Graph = Graph.new(),
+  pub readonly index: Index = Index.new(),
   folders: Folders = Folders.new(),
-  nodes: List<Node?>,
+  pub readonly nodes: List<Node> = [Node { chain: disk.no_chain }],
   vacant: List<u32> = [],
+  holds: List<Size> = [],
 }
 
 pub fn Volume.format(blocks: BlockCount) -> Volume {
-  // The order keeps id 0 for itself.
-  var volume = Volume { disk: BlockDisk.format(blocks), graph: Graph.new(), nodes: [none] }
-  _ = volume.create_folder(order.ends)
+  var volume = Volume { disk: BlockDisk.format(blocks) }
+  _ = volume.create_folder(order.ends, root.key)
   volume
 }
 
-fn node_in(nodes: [Node?], id: u32) -> edit Node { nodes[id] else panic("the node has been freed") }
-
-pub fn Volume.node(self, id: u32) -> read Node { node_in(@nodes, id) }
-
-pub fn Volume.folder(self, id: u32) -> read Folder {
-  @node(id).folder else fail Problem.not_a_folder
+// Returns what has this name in a folder.
+pub inline fn Volume.find(self, parent: Place, name: Name) -> Place? {
+  if not parent.is_folder() { fail Problem.not_a_folder }
+  @index.find(parent.key, name)?.place
 }
 
-// Returns the node that has this name in a folder.
-pub fn Volume.find(self, parent: u32, name: Str) -> u32? { @folder(parent).get(name)?.node }
-
-fn save_rank(edit disk: BlockDisk, nodes: [Node?], id: u32, rank: Int) {
-  disk.set_tag(node_in(nodes, id).chain, u64(rank))
+// Calls `visit` with each name in a folder, and whether that names a folder.
+pub fn Volume.each_name(self, parent: Place, visit: fn([u8], Bool)) {
+  if not parent.is_folder() { fail Problem.not_a_folder }
+  children = @graph.children(parent.node)
+  @disk.view(@nodes[parent.node].chain, 0, bytes => {
+    var position = 0
+    for record in records_in(bytes) {
+      if record.head != removed_head { visit(record.name, @nodes[children[position]].is_folder()) }
+      position += 1
+    }
+  })
 }
 
-fn Volume.add_node(edit self, take node: Node) -> u32 {
+fn save_rank(edit disk: BlockDisk, nodes: [Node], id: u32, rank: Int) {
+  disk.set_tag(nodes[id].chain, u64(rank))
+}
+
+fn Volume.add_node(edit self, node: Node) -> u32 {
   if @vacant.pop() is some(id) {
     @nodes[id] = node
     return id
   }
 
   @nodes.push(node)
-  @graph.grow_to(@nodes.size)
-  @folders.grow_to(@nodes.size)
+  @make_room_for_nodes()
   u32(@nodes.size - 1)
 }
 
-fn Volume.create_folder(edit self, anchor: u32) -> u32 {
-  id = @add_node(Node { chain: @disk.create(), folder: Folder() })
-  @graph.add_folder(id, anchor, (moved, rank) => save_rank(edit @disk, @nodes, moved, rank))
-  id
+fn Volume.make_room_for_nodes(edit self) {
+  @graph.grow_to(@nodes.size)
+  @folders.grow_to(@nodes.size)
+}
+
+fn Volume.create_folder(edit self, anchor: u32, wanted_key: u32) -> Place {
+  chain = @disk.create()
+  key = @index.add_folder(wanted_key)
+  node = @add_node(Node { chain, key })
+  @graph.add_folder(node, anchor, (moved, rank) => save_rank(edit @disk, @nodes, moved, rank))
+  Place { node, key }
 }
 
 // Fails unless a folder can take a new name, perhaps in place of another, and leave `other_blocks`
 // free.
-fn Volume.check_new_name(self, parent: u32, name: Str, other_blocks: Int, replaced: Str? = none) {
-  if @folder(parent).has(name) { fail Problem.name_taken }
-  chain = @node(parent).chain
-  if folder.can_append(@disk, chain, name, other_blocks) { return }
-  if @folders.blocks_to_add(parent, chain, name, replaced) + other_blocks > @disk.free_count() {
-    fail Problem.disk_full
-  }
+inline fn Volume.check_new_name(
+  self,
+  parent: Place,
+  name: Name,
+  other_blocks: Int,
+  replaced: [u8]? = none,
+) {
+  if @find(parent, name) is not none { fail Problem.name_taken }
+  chain = @nodes[parent.node].chain
+  if folder.can_append(@disk, chain, name.bytes, other_blocks) { return }
+  needed = @folders.blocks_to_add(parent.node, chain, name.bytes, replaced)
+  if needed + other_blocks > @disk.free_count() { fail Problem.disk_full }
 }
 
-fn names_in(nodes: [Node?], id: u32) -> edit Folder {
-  node_in(edit nodes, id).folder else panic("the caller has checked that it's a folder")
+// The caller counts the link.
+fn Volume.add_name(edit self, parent: Place, name: Name, place: Place) {
+  if not folder.can_append(@disk, @nodes[parent.node].chain, name.bytes) { @compact(parent) }
+  head = @nodes[place.node].chain.head
+  folder.append(edit @disk, edit @nodes[parent.node].chain, name.bytes, head)
+  position = @graph.add_link(parent.node, place.node)
+  @index.add(parent.key, name, Entry { place, position })
 }
 
-fn Volume.add_name(edit self, parent: u32, name: Str, id: u32) {
-  if not folder.can_append(@disk, @node(parent).chain, name) { @compact(parent) }
-  node_in(edit @nodes, id).links += 1
-  head = @node(id).chain.head
-  folder.append(edit @disk, edit node_in(edit @nodes, parent).chain, name, head)
-  names_in(edit @nodes, parent)[name] = Entry { node: id, position: @graph.add_link(parent, id) }
+fn Volume.remove_name(edit self, parent: Place, name: Name) {
+  position = @index.remove(parent.key, name).position
+  @graph.remove_link(parent.node, position)
+  edit chain = @nodes[parent.node].chain
+  if @folders.remove(edit @disk, parent.node, edit chain, position, name.bytes) { @compact(parent) }
 }
 
-fn Volume.compact(edit self, id: u32) {
-  var chain = @node(id).chain
-  @folders.compact(edit @disk, id, edit chain, (name, position) => {
-    names_in(edit @nodes, id)[name.utf8_lossy()].position = position
+fn Volume.compact(edit self, place: Place) {
+  @folders.compact(edit @disk, place.node, edit @nodes[place.node].chain, (name, position) => {
+    @index.set_position(place.key, name_at(name, 0), position)
   })
 
-  node_in(edit @nodes, id).chain = chain
-  @graph.close_gaps(id)
+  @graph.close_gaps(place.node)
 }
 
-pub fn Volume.make_folder(edit self, parent: u32, name: Str) {
+pub fn Volume.make_folder(edit self, parent: Place, name: Name) {
   @check_new_name(parent, name, blocks_for(0))
-  id = @create_folder(parent)
-  @add_name(parent, name, id)
+  place = @create_folder(parent.node, likely_key(parent.key, name))
+  @nodes[place.node].links = 1
+  @add_name(parent, name, place)
 }
 
 // Makes a file, or replaces the contents of the one that has this name.
-pub fn Volume.write_file(edit self, parent: u32, name: Str, contents: [u8]) {
-  if @find(parent, name) is some(id) {
-    @check_file_size(id, contents.size)
-    @disk.rewrite(edit node_in(edit @nodes, id).chain, contents)
+pub fn Volume.write_file(edit self, parent: Place, name: Name, contents: [u8]) {
+  if @find(parent, name) is some(file) {
+    @check_file_size(file, contents.size)
+    @disk.rewrite(edit @nodes[file.node].chain, contents)
     return
   }
 
   @check_new_name(parent, name, blocks_for(contents.size))
   var chain = @disk.create()
   @disk.rewrite(edit chain, contents)
-  @add_name(parent, name, @add_node(Node { chain, folder: none }))
+  @add_name(parent, name, Place { node: @add_node(Node { chain, links: 1 }), key: no_key })
 }
 
-// Returns the graph's plan for a new name of a folder, or none for a file, which can't make a loop.
-fn Volume.plan_link(edit self, parent: u32, id: u32) -> Plan? {
-  if @node(parent).folder is none { fail Problem.not_a_folder }
-  if @node(id).folder is none { return none }
-  @graph.plan_link(parent, id) else fail Problem.would_loop
+// Returns the graph's plan for a new name. A file can't make a loop.
+inline fn Volume.plan_link(edit self, parent: Place, place: Place) -> Plan {
+  if not parent.is_folder() { fail Problem.not_a_folder }
+  if not place.is_folder() { return graph.no_repairs() }
+  @graph.plan_link(parent.node, place.node) else fail Problem.would_loop
 }
 
-fn Volume.add_planned_name(edit self, parent: u32, name: Str, id: u32, take plan: Plan?) {
-  if take plan is some(repairs) {
-    @graph.make_way(repairs, (moved, rank) => save_rank(edit @disk, @nodes, moved, rank))
-  }
-
-  @add_name(parent, name, id)
+inline fn Volume.make_way(edit self, take plan: Plan) {
+  @graph.make_way(plan, (moved, rank) => save_rank(edit @disk, @nodes, moved, rank))
 }
 
 // Gives a node one more name.
-pub fn Volume.link(edit self, id: u32, parent: u32, name: Str) {
-  plan = @plan_link(parent, id)
+pub fn Volume.link(edit self, place: Place, parent: Place, name: Name) {
+  plan = @plan_link(parent, place)
   @check_new_name(parent, name, 0)
-  @add_planned_name(parent, name, id, plan)
+  @make_way(plan)
+  @nodes[place.node].links += 1
+  @add_name(parent, name, place)
 }
 
 // Moves one of a node's names, and leaves its others alone.
-pub fn Volume.move(edit self, parent: u32, name: Str, new_parent: u32, new_name: Str) {
-  id = @find(parent, name) else fail Problem.missing
+pub fn Volume.move(edit self, parent: Place, name: Name, new_parent: Place, new_name: Name) {
+  place = @find(parent, name) else fail Problem.missing
 
   // The old link can stay for the check. It leads into the folder, so no way out of it uses that
   // link.
-  plan = @plan_link(new_parent, id)
-  @check_new_name(new_parent, new_name, 0, replaced: if new_parent == parent { name } else { none })
+  plan = @plan_link(new_parent, place)
+  @check_new_name(new_parent, new_name, 0, if new_parent == parent { name.bytes } else { none })
   @remove_name(parent, name)
-  @add_planned_name(new_parent, new_name, id, plan)
+  @make_way(plan)
+  @add_name(new_parent, new_name, place)
 }
 
-pub fn Volume.unlink(edit self, parent: u32, name: Str) {
-  id = @find(parent, name) else fail Problem.missing
+pub fn Volume.unlink(edit self, parent: Place, name: Name) {
+  place = @find(parent, name) else fail Problem.missing
   @remove_name(parent, name)
-  @free_if_unused(id)
-}
-
-fn Volume.remove_name(edit self, parent: u32, name: Str) {
-  entry = names_in(edit @nodes, parent).swap_remove(name) else panic("the caller has found it")
-  node_in(edit @nodes, entry.node).links -= 1
-  @graph.remove_link(parent, entry.position)
-  edit chain = node_in(edit @nodes, parent).chain
-  if @folders.remove(edit @disk, parent, edit chain, entry.position, name) { @compact(parent) }
+  @nodes[place.node].links -= 1
+  @free_if_unused(place.node)
 }
 
 // Keeps a node from being freed, until it's released.
-pub fn Volume.hold(edit self, id: u32) { node_in(edit @nodes, id).holds += 1 }
+pub fn Volume.hold(edit self, id: u32) {
+  @holds.grow_to(Int(id) + 1, 0)
+  @holds[id] += 1
+}
 
 pub fn Volume.release(edit self, id: u32) {
-  node_in(edit @nodes, id).holds -= 1
+  @holds[id] -= 1
   @free_if_unused(id)
 }
 
 fn Volume.is_unused(self, id: u32) -> Bool {
-  id != root and @node(id).links == 0 and @node(id).holds == 0
+  @nodes[id].links == 0 and id != root.node and (id >= @holds.size or @holds[id] == 0)
 }
 
 // Frees a node if nothing refers to it, and then all that only it referred to. Counting is enough
@@ -198,16 +212,17 @@ fn Volume.free_if_unused(edit self, first: u32) {
 
   var unused: List<u32> = [first]
   while unused.pop() is some(id) {
-    node = @nodes[id].take() else panic("a node was about to be freed twice")
-    if node.folder is not none {
+    node = @nodes[id]
+    if node.is_folder() {
       for child in @graph.children(id) {
         if child == gap { continue }
-        node_in(edit @nodes, child).links -= 1
+        @nodes[child].links -= 1
         if @is_unused(child) { unused.push(child) }
       }
 
-      @folders.forget(id, node.chain)
       @graph.remove_folder(id)
+      @folders.forget(id, node.chain)
+      @index.remove_folder(node.key)
     }
 
     @disk.destroy(node.chain)
@@ -215,43 +230,46 @@ fn Volume.free_if_unused(edit self, first: u32) {
   }
 }
 
-fn Volume.file_chain(self, id: u32) -> read Chain {
-  node = @node(id)
-  if node.folder is not none { fail Problem.not_a_file }
-  node.chain
+inline fn Volume.file_chain(self, file: Place) -> read Chain {
+  if file.is_folder() { fail Problem.not_a_file }
+  @nodes[file.node].chain
 }
 
 // Fails unless the node is a file that has room to be this long.
-fn Volume.check_file_size(self, id: u32, size: Size) {
-  if not @disk.can_resize(@file_chain(id), size) { fail Problem.disk_full }
+inline fn Volume.check_file_size(self, file: Place, size: Size) {
+  if not @disk.can_resize(@file_chain(file), size) { fail Problem.disk_full }
 }
 
-pub fn Volume.read_file(self, id: u32) -> List<u8> {
-  chain = @file_chain(id)
+pub fn Volume.read_file(self, file: Place) -> List<u8> {
+  chain = @file_chain(file)
   @disk.read(chain, 0, chain.size)
 }
 
-pub fn Volume.read(self, id: u32, offset: Size, limit: Size) -> List<u8> {
-  @disk.read(@file_chain(id), offset, limit)
+pub fn Volume.read(self, file: Place, offset: Size, limit: Size) -> List<u8> {
+  @disk.read(@file_chain(file), offset, limit)
 }
 
-pub fn Volume.write(edit self, id: u32, offset: Size, contents: [u8]) {
+pub fn Volume.write(edit self, file: Place, offset: Size, contents: [u8]) {
   // As in POSIX, writing nothing doesn't make a file longer.
   if contents.is_empty() {
-    _ = @file_chain(id)
+    _ = @file_chain(file)
     return
   }
 
-  @check_file_size(id, Size.of(offset + contents.size) else fail Problem.disk_full)
-  @disk.write(edit node_in(edit @nodes, id).chain, offset, contents)
+  @check_file_size(file, Size.of(offset + contents.size) else fail Problem.disk_full)
+  @disk.write(edit @nodes[file.node].chain, offset, contents)
 }
 
-pub fn Volume.resize(edit self, id: u32, size: Size) {
-  @check_file_size(id, size)
-  @disk.resize(edit node_in(edit @nodes, id).chain, size)
+pub fn Volume.resize(edit self, file: Place, size: Size) {
+  @check_file_size(file, size)
+  @disk.resize(edit @nodes[file.node].chain, size)
 }
 
-// Whether the disk's bytes, its free blocks and all the nodes are the same.
+// Whether the disk's bytes, its free blocks, the nodes and their names are all the same.
 pub spec fn Volume.has_same_contents(self, other: Volume) -> Bool {
-  identical(@disk, other.disk) and identical(@nodes, other.nodes)
+  identical(@disk, other.disk)
+    and identical(@nodes, other.nodes)
+    and identical(@index, other.index)
+    and identical(@folders, other.folders)
+    and identical(@holds, other.holds)
 }
