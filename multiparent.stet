@@ -44,7 +44,7 @@ pub data Info {
 pub unique type FileSystem { volume: Volume, routes: Routes }
   claim @routes.is_sound(root_route)
   // However folders are linked, moved or unlinked, every handle keeps its route.
-  claim every pub method except [open, go, up, close] { identical(@routes, old @routes) }
+  claim every pub method except [open, go, up, close] { @routes.has_same_trails(old @routes) }
 
 // Makes a disk that has only an empty root folder.
 pub fn FileSystem.format(blocks: BlockCount) -> FileSystem { FileSystem.on(Volume.format(blocks)) }
@@ -135,7 +135,9 @@ pub fn FileSystem.unlink(edit self, path: Str, base: Handle? = none) fails Probl
   tested claim if fails { @is_unchanged_from(old self) }
 
   (parent, name) = @parent_and_name(path, base)
-  @volume.unlink(parent, name)
+  id = @volume.unlink(parent, name)
+  @hold_routes()
+  @volume.free_if_unused(id)
 }
 
 pub fn FileSystem.info(self, path: Str, base: Handle? = none) -> Info fails Problem {
@@ -171,7 +173,6 @@ pub fn FileSystem.open(edit self, path: Str, base: Handle? = none) -> Handle fai
   }
 
   way = @follow(path, base)
-  for step in way.steps { @volume.hold(step.place.node) }
   @routes.open(way.start, way.steps)
 }
 
@@ -181,10 +182,7 @@ pub fn FileSystem.go(edit self, handle: Handle, path: Str) fails Problem {
   claim @routes.changes_only(handle, old @routes)
 
   way = @follow(path, handle)
-
-  // The new route is held first, since the old one may be all that keeps part of it alive.
-  for step in way.steps { @volume.hold(step.place.node) }
-  for id in @routes.reroute(handle, way.start, way.steps) { @volume.release(id) }
+  @release(@routes.reroute(handle, way.start, way.steps))
 }
 
 // Takes a handle back to the folder that it came from, even if that has since been moved or
@@ -198,7 +196,7 @@ pub fn FileSystem.up(edit self, handle: Handle) fails Problem {
   }
 
   route = @routes.above(@routes.of(handle))
-  for id in @routes.reroute(handle, route, []) { @volume.release(id) }
+  @release(@routes.reroute(handle, route, []))
 }
 
 // Returns the route by which a handle arrived, with the names as they were then.
@@ -230,7 +228,19 @@ pub fn FileSystem.close(edit self, handle: Handle) fails Problem {
   tested claim if fails { @is_unchanged_from(old self) }
   claim @routes.changes_only(handle, old @routes) and @trail(handle) is none
 
-  for id in @routes.close(handle) { @volume.release(id) }
+  @release(@routes.close(handle))
+}
+
+// Has every handle hold all of its route. This has to come before anything that may free a node.
+fn FileSystem.hold_routes(edit self) {
+  for id in @routes.take_hold() { @volume.hold(id) }
+}
+
+inline fn FileSystem.release(edit self, nodes: [u32]) {
+  if nodes.is_empty() { return }
+
+  @hold_routes()
+  for id in nodes { @volume.release(id) }
 }
 
 fn kind_of(is_folder: Bool) -> Kind {

@@ -108,7 +108,9 @@ pub inline fn Index.find(self, folder: u32, name: Name) -> Entry? {
   if @overflow.is_empty() { none } else { @find_in_overflow(folder, name.bytes) }
 }
 
-fn Index.find_in_overflow(self, folder: u32, name: [u8]) -> Entry? { @overflow.get((folder, name)) }
+fn Index.find_in_overflow(self, folder: u32, name: [u8]) -> Entry? {
+  @overflow.get((folder, copy name))
+}
 
 // Adds a name that the folder doesn't have.
 pub fn Index.add(edit self, folder: u32, name: Name, entry: Entry) {
@@ -160,14 +162,15 @@ pub fn Index.set_position(edit self, folder: u32, name: Name, position: u32) {
   if @locate(folder, name) is some(at) {
     @slots[at].entry.position = position
   } else {
-    @overflow[(folder, name.bytes)].position = position
+    @overflow[(folder, copy name.bytes)].position = position
   }
 }
 
 // Removes a name that the folder has.
 pub fn Index.remove(edit self, folder: u32, name: Name) -> Entry {
   var hole = @locate(folder, name) else {
-    return @overflow.swap_remove((folder, name.bytes)) else panic("the caller has found the name")
+    return @overflow.swap_remove((folder, copy name.bytes))
+      else panic("the caller has found the name")
   }
 
   entry = @slots[hole].entry

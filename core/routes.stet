@@ -2,6 +2,9 @@
 //
 // A route is a chain of steps, each pointing to the one before. Steps never change, so routes that
 // start alike can share them, and opening something from a deep handle copies nothing.
+//
+// A step has to keep its node from being freed, but most are dropped before anything is. So new
+// steps are only listed, and take hold of their nodes when something is about to be freed.
 
 import ./index { Place }
 import ./name { Name, SavedName }
@@ -24,14 +27,22 @@ type Step {
   trail: ProofOnly<List<u32>>,
 }
 
+// Whether the step at some index holds its node. If it doesn't, the index may be in `unheld`.
+type Grip = loose | listed | holding
+
 // A step that a path has taken, and that no handle has kept yet.
 pub data NewStep { place: Place, name: Name }
 
 // An open file or folder. Once it's closed, or its disk has been mounted again, every call refuses
 // it. Nothing ties it to one disk, so use it only with the one that opened it.
-pub type Handle { mount: u64, number: Int }
+pub type Handle { mount: u64, number: Size, seat: Size }
 
 pub Handle is Equal
+
+// Where an open handle is. `number` is that handle's, or `no_handle` if the seat is empty.
+type Seat { number: Int, route: Route }
+
+const no_handle = -1
 
 // `vacant` lists the steps that have been dropped. An IdMap would do that job, but a development
 // build checks all of one at each call, which makes a deep route take quadratic time.
@@ -47,8 +58,11 @@ pub type Routes {
     },
   ],
   vacant: List<Route> = [],
-  handles: Map<Handle, Route> = Map(),
-  handles_opened: Int = 0,
+  grips: List<Grip> = [:loose],
+  unheld: List<Route> = [],
+  seats: List<Seat> = [],
+  empty_seats: List<Size> = [],
+  handles_opened: Size = 0,
 }
 
 pub fn Routes.new(mount: u64) -> Routes {
@@ -57,10 +71,17 @@ pub fn Routes.new(mount: u64) -> Routes {
   Routes { mount }
 }
 
-pub fn Routes.of(self, handle: Handle) -> Route {
+inline fn Routes.is_open(self, handle: Handle) -> Bool {
+  handle.mount == @mount
+    and handle.seat < @seats.size
+    and @seats[handle.seat].number == handle.number
+}
+
+pub inline fn Routes.of(self, handle: Handle) -> Route {
   claim if succeeds and @is_sound(root_route) { @is_live(result) }
 
-  @handles.get(handle) else fail Problem.closed_handle
+  if not @is_open(handle) { fail Problem.closed_handle }
+  @seats[handle.seat].route
 }
 
 // Returns where a route ends.
@@ -122,14 +143,36 @@ fn Routes.add_step(edit self, previous: Route, new_step: NewStep) -> Route {
 
   if @vacant.pop() is some(route) {
     @steps[route] = step
+    @list_unheld(route)
     return route
   }
 
   @steps.push(step)
+  @grips.push(:loose)
+  @list_unheld(@steps.size - 1)
   @steps.size - 1
 }
 
-// Drops the steps that are left with no user, from the last one back, and returns their nodes.
+inline fn Routes.list_unheld(edit self, route: Route) {
+  if @grips[route] is :listed { return }
+  @grips[route] = :listed
+  @unheld.push(route)
+}
+
+// Returns the nodes of the steps that don't hold them yet, which the caller then holds for them.
+pub fn Routes.take_hold(edit self) -> List<u32> {
+  var nodes = List<u32>()
+  while @unheld.pop() is some(route) {
+    is_live = @steps[route].users > 0
+    @grips[route] = if is_live { :holding } else { :loose }
+    if is_live { nodes.push(@steps[route].place.node) }
+  }
+
+  nodes
+}
+
+// Drops the steps that are left with no user, from the last one back, and returns the nodes that
+// they held.
 fn Routes.drop_user(edit self, route: Route) -> List<u32> {
   proved require @is_sound(route)
   claim @is_sound(root_route) and @steps.size == old @steps.size
@@ -142,7 +185,11 @@ fn Routes.drop_user(edit self, route: Route) -> List<u32> {
 
     @steps[rest].users -= 1
     if @steps[rest].users > 0 { break }
-    nodes.push(@steps[rest].place.node)
+    if @grips[rest] is :holding {
+      @grips[rest] = :loose
+      nodes.push(@steps[rest].place.node)
+    }
+
     @vacant.push(rest)
     rest = @steps[rest].previous
   }
@@ -158,13 +205,17 @@ pub fn Routes.open(edit self, start: Route, new_steps: [NewStep]) -> Handle {
   claim @trail_of(result) == some((old self).trail(start) + new_steps.map(step => step.place.node))
 
   route = @extend(start, new_steps)
-  handle = Handle { mount: @mount, number: @handles_opened }
+  seat = @empty_seats.pop() else {
+    @seats.push(Seat { number: no_handle, route: root_route })
+    @seats.size - 1
+  }
+
+  @seats[seat] = Seat { number: @handles_opened, route }
   @handles_opened += 1
-  @handles[handle] = route
-  handle
+  Handle { mount: @mount, number: @seats[seat].number, seat }
 }
 
-// Gives a handle another route, and returns the nodes of the steps that this drops.
+// Gives a handle another route, and returns the nodes that its dropped steps held.
 pub fn Routes.reroute(edit self, handle: Handle, start: Route, new_steps: [NewStep]) -> List<u32> {
   proved require @is_sound(root_route) and @is_live(start)
   claim @is_sound(root_route) and @changes_only(handle, old self)
@@ -174,16 +225,18 @@ pub fn Routes.reroute(edit self, handle: Handle, start: Route, new_steps: [NewSt
 
   old_route = @of(handle)
   route = @extend(start, new_steps)
-  @handles[handle] = route
+  @seats[handle.seat].route = route
   @drop_user(old_route)
 }
 
-// Returns the nodes of the steps that this drops.
+// Returns the nodes that the handle's dropped steps held.
 pub fn Routes.close(edit self, handle: Handle) -> List<u32> {
   proved require @is_sound(root_route)
   claim @is_sound(root_route) and @changes_only(handle, old self) and @trail_of(handle) is none
 
-  route = @handles.swap_remove(handle) else fail Problem.closed_handle
+  route = @of(handle)
+  @seats[handle.seat] = Seat { number: no_handle, route: root_route }
+  @empty_seats.push(handle.seat)
   @drop_user(route)
 }
 
@@ -194,7 +247,9 @@ pub spec fn Routes.trail(self, route: Int) -> [u32] {
 }
 
 // Returns the nodes that a handle came through after the root, or none if it isn't open.
-pub spec fn Routes.trail_of(self, handle: Handle) -> [u32]? { @trail(try @handles.get(handle)) }
+pub spec fn Routes.trail_of(self, handle: Handle) -> [u32]? {
+  if @is_open(handle) { @trail(@seats[handle.seat].route) } else { none }
+}
 
 pub spec fn without_last(trail: [u32]) -> [u32] { trail[..max(trail.size - 1, 0)] }
 
@@ -206,6 +261,10 @@ pub spec fn Routes.changes_only(self, handle: Handle, before: Routes) -> Bool {
   every other: Handle {
     other == handle or @trail_of(other) == before.trail_of(other)
   }
+}
+
+pub spec fn Routes.has_same_trails(self, before: Routes) -> Bool {
+  every handle: Handle { @trail_of(handle) == before.trail_of(handle) }
 }
 
 spec fn Routes.keeps_live_routes_of(self, before: Routes) -> Bool {
@@ -221,7 +280,13 @@ pub spec fn Routes.is_sound(self, held: Int) -> Bool {
     and @steps[root_route].place == root
     and @steps[root_route].previous == root_route
     and @trail(root_route).size == 0
-    and (every handle, route in @handles { handle.number < @handles_opened and @is_live(route) })
+    and (every seat in @seats { seat.number < @handles_opened and @is_live(seat.route) })
+    and (every seat in @empty_seats {
+      seat < @seats.size and @seats[seat] == Seat { number: no_handle, route: root_route }
+    })
+    and (every j in 0..@empty_seats.size {
+      every i in 0..j { @empty_seats[i] != @empty_seats[j] }
+    })
     and (every route in @vacant { route < @steps.size and not @is_live(route) })
     and (every j in 0..@vacant.size {
       every i in 0..j { @vacant[i] != @vacant[j] }
@@ -236,6 +301,6 @@ pub spec fn Routes.is_sound(self, held: Int) -> Bool {
       @steps[i].users
         == Int(i == held)
           + @steps.count(step => step.users > 0 and step.previous == i)
-          + @handles.values().count(route => route == i)
+          + @seats.count(seat => seat.route == i)
     }
 }

@@ -183,11 +183,12 @@ pub fn Volume.move(edit self, parent: Place, name: Name, new_parent: Place, new_
   @add_name(new_parent, new_name, place)
 }
 
-pub fn Volume.unlink(edit self, parent: Place, name: Name) {
+// Removes a name, and returns its node, for the caller to pass to `free_if_unused`.
+pub fn Volume.unlink(edit self, parent: Place, name: Name) -> u32 {
   place = @find(parent, name) else fail Problem.missing
   @remove_name(parent, name)
   @nodes[place.node].links -= 1
-  @free_if_unused(place.node)
+  place.node
 }
 
 // Keeps a node from being freed, until it's released.
@@ -207,7 +208,7 @@ fn Volume.is_unused(self, id: u32) -> Bool {
 
 // Frees a node if nothing refers to it, and then all that only it referred to. Counting is enough
 // for that, since there are no loops.
-fn Volume.free_if_unused(edit self, first: u32) {
+pub fn Volume.free_if_unused(edit self, first: u32) {
   if not @is_unused(first) { return }
 
   var unused: List<u32> = [first]

@@ -64,6 +64,20 @@ test "an unlinked folder is freed when a handle leaves it, and not when one come
   expect fs.free_blocks() == free + 2
 }
 
+test "a handle that came after the last unlink keeps what another handle lets go of" {
+  var fs = with_folders(["/a", "/a/b", "/a/b/c"])
+  first = fs.open("/a")
+  fs.unlink("/a")
+  free = fs.free_blocks()
+
+  second = fs.open("b/c", first)
+  fs.close(first)
+  expect fs.free_blocks() == free and names(fs, "/") == "" and fs.info("..", second).size == 1
+
+  fs.close(second)
+  expect fs.free_blocks() == free + 3
+}
+
 test "a folder that only a handle keeps can be linked back" {
   var fs = with_folders(["/bo", "/bo/poses"])
   handle = fs.open("/bo")
