@@ -88,6 +88,11 @@ pub fn BlockDisk.mount_count(self) -> u64 { @bytes.load_le64(mount_count_offset)
 
 pub fn BlockDisk.free_count(self) -> Size { @freed.size + @block_count() - @first_spare }
 
+// Returns how many blocks the chains have.
+pub fn BlockDisk.used_count(self) -> Size {
+  @first_spare - first_chain_block(@block_count()) - @freed.size
+}
+
 fn BlockDisk.mark(self, block: u32) -> u32 { @bytes.load_le32(table_entry_of(block)) }
 
 fn BlockDisk.set_mark(edit self, block: u32, mark: u32) {

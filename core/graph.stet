@@ -103,10 +103,10 @@ pub fn Graph.add_folder(edit self, id: u32, anchor: u32, ranked: fn(u32, Int)) {
 // Adds a folder with no links and a saved rank, which has to be the highest so far.
 pub fn Graph.restore_folder(edit self, id: u32, rank: Int) { @order.restore(id, rank) }
 
-// Removes a folder that has no parents, and its links to its children.
-pub fn Graph.remove_folder(edit self, id: u32) {
-  @vertices[id] = Vertex {}
+// Removes a folder that has no parents, and returns what it held.
+pub fn Graph.remove_folder(edit self, id: u32) -> Children {
   @order.remove(id)
+  replace(edit @vertices[id], Vertex {}).children
 }
 
 pub fn Graph.is_folder(self, id: u32) -> Bool { @order.rank(id) != 0 }

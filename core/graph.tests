@@ -94,7 +94,7 @@ test "searches up are right too, as links come and go" (seed: u32) {
   var rng = random.new(seed)
   count = rng.between(2, 30)
   var pair = folders(count + 1)
-  pair.graph.remove_folder(u32(count + 1))
+  _ = pair.graph.remove_folder(u32(count + 1))
   pair.graph.parents = pair.graph.list_parents()
 
   // Each folder starts with more links to a file than a search down follows at once.

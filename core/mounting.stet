@@ -41,6 +41,7 @@ pub fn Volume.mount(take image: List<u8>) -> Volume {
     }
   }
 
+  for node in volume.nodes[1..] { volume.totals.count(node, 1) }
   volume
 }
 

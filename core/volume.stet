@@ -23,6 +23,19 @@ pub type Node { pub readonly chain: Chain, pub readonly links: u32 = 0, key: u32
 
 pub fn Node.is_folder(self) -> Bool { @key != no_key }
 
+// Counts of all the nodes on the disk. An orphan has no name, and only handles keep it. The root is
+// never one.
+pub data Totals { folders: Size = 0, files: Size = 0, file_bytes: Size = 0, orphans: Size = 0 }
+
+fn Totals.count(edit self, node: Node, change: Int) {
+  if node.is_folder() {
+    @folders += change
+  } else {
+    @files += change
+    @file_bytes += change * node.chain.size
+  }
+}
+
 // A node's id is its index in `nodes`, and is its id in the graph too. The order keeps id 0 for
 // itself. `vacant` lists the ids of freed nodes, and `holds` counts the steps of handles' routes
 // that refer to each node.
@@ -34,6 +47,7 @@ pub type Volume {
   pub readonly nodes: List<Node> = [Node { chain: disk.no_chain }],
   vacant: List<u32> = [],
   holds: List<Size> = [],
+  pub readonly totals: Totals = Totals {},
 }
 
 pub fn Volume.format(blocks: BlockCount) -> Volume {
@@ -61,11 +75,18 @@ pub fn Volume.each_name(self, parent: Place, visit: fn([u8], Bool)) {
   })
 }
 
+// Starts to fetch a node and the ids of its children.
+pub fn Volume.prefetch_contents(self, id: u32) {
+  @nodes.prefetch(id)
+  @graph.prefetch_children(id)
+}
+
 fn save_rank(edit disk: BlockDisk, nodes: [Node], id: u32, rank: Int) {
   disk.set_tag(nodes[id].chain, u64(rank))
 }
 
 fn Volume.add_node(edit self, node: Node) -> u32 {
+  @totals.count(node, 1)
   if @vacant.pop() is some(id) {
     @nodes[id] = node
     return id
@@ -139,7 +160,7 @@ pub fn Volume.make_folder(edit self, parent: Place, name: Name) {
 // Makes a file, or replaces the contents of the one that has this name.
 pub fn Volume.write_file(edit self, parent: Place, name: Name, contents: [u8]) {
   if @find(parent, name) is some(file) {
-    @check_file_size(file, contents.size)
+    @prepare_size(file, contents.size)
     @disk.rewrite(edit @nodes[file.node].chain, contents)
     return
   }
@@ -166,6 +187,7 @@ pub fn Volume.link(edit self, place: Place, parent: Place, name: Name) {
   plan = @plan_link(parent, place)
   @check_new_name(parent, name, 0)
   @make_way(plan)
+  if @is_orphan(place.node) { @totals.orphans -= 1 }
   @nodes[place.node].links += 1
   @add_name(parent, name, place)
 }
@@ -187,9 +209,16 @@ pub fn Volume.move(edit self, parent: Place, name: Name, new_parent: Place, new_
 pub fn Volume.unlink(edit self, parent: Place, name: Name) -> u32 {
   place = @find(parent, name) else fail Problem.missing
   @remove_name(parent, name)
-  @nodes[place.node].links -= 1
+  @drop_link(place.node)
   place.node
 }
+
+inline fn Volume.drop_link(edit self, id: u32) {
+  @nodes[id].links -= 1
+  @totals.orphans += Int(@is_orphan(id))
+}
+
+fn Volume.is_orphan(self, id: u32) -> Bool { @nodes[id].links == 0 and id != root.node }
 
 // Keeps a node from being freed, until it's released.
 pub fn Volume.hold(edit self, id: u32) {
@@ -203,7 +232,7 @@ pub fn Volume.release(edit self, id: u32) {
 }
 
 fn Volume.is_unused(self, id: u32) -> Bool {
-  @nodes[id].links == 0 and id != root.node and (id >= @holds.size or @holds[id] == 0)
+  @is_orphan(id) and (id >= @holds.size or @holds[id] == 0)
 }
 
 // Frees a node if nothing refers to it, and then all that only it referred to. Counting is enough
@@ -215,17 +244,19 @@ pub fn Volume.free_if_unused(edit self, first: u32) {
   while unused.pop() is some(id) {
     node = @nodes[id]
     if node.is_folder() {
-      for child in @graph.children(id) {
+      children = @graph.remove_folder(id)
+      for child in children.ids() {
         if child == gap { continue }
-        @nodes[child].links -= 1
+        @drop_link(child)
         if @is_unused(child) { unused.push(child) }
       }
 
-      @graph.remove_folder(id)
       @folders.forget(id, node.chain)
       @index.remove_folder(node.key)
     }
 
+    @totals.count(node, -1)
+    @totals.orphans -= 1
     @disk.destroy(node.chain)
     @vacant.push(id)
   }
@@ -236,9 +267,11 @@ inline fn Volume.file_chain(self, file: Place) -> read Chain {
   @nodes[file.node].chain
 }
 
-// Fails unless the node is a file that has room to be this long.
-inline fn Volume.check_file_size(self, file: Place, size: Size) {
-  if not @disk.can_resize(@file_chain(file), size) { fail Problem.disk_full }
+// Fails unless the node is a file that has room to be this long, and otherwise counts its new size.
+inline fn Volume.prepare_size(edit self, file: Place, size: Size) {
+  chain = @file_chain(file)
+  if not @disk.can_resize(chain, size) { fail Problem.disk_full }
+  @totals.file_bytes += size - chain.size
 }
 
 pub fn Volume.read_file(self, file: Place) -> List<u8> {
@@ -257,12 +290,13 @@ pub fn Volume.write(edit self, file: Place, offset: Size, contents: [u8]) {
     return
   }
 
-  @check_file_size(file, Size.of(offset + contents.size) else fail Problem.disk_full)
+  end = Size.of(offset + contents.size) else fail Problem.disk_full
+  @prepare_size(file, max(end, @file_chain(file).size))
   @disk.write(edit @nodes[file.node].chain, offset, contents)
 }
 
 pub fn Volume.resize(edit self, file: Place, size: Size) {
-  @check_file_size(file, size)
+  @prepare_size(file, size)
   @disk.resize(edit @nodes[file.node].chain, size)
 }
 
@@ -273,4 +307,5 @@ pub spec fn Volume.has_same_contents(self, other: Volume) -> Bool {
     and identical(@index, other.index)
     and identical(@folders, other.folders)
     and identical(@holds, other.holds)
+    and @totals == other.totals
 }

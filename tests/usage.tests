@@ -14,6 +14,18 @@ test "what's shared counts once in each report that it's part of" {
   expect fs.usage("/") == Usage { folders: 4, files: 2, bytes: 1030, blocks: 7 }
 }
 
+test "a report of the whole disk leaves out what only a handle keeps" {
+  var fs = with_folders(["/bo", "/kept"])
+  fs.write_file("/bo/ears", filler(1000))
+  bo = fs.open("/bo")
+  whole = fs.usage("/")
+
+  fs.unlink("/bo")
+  expect fs.usage("/") == Usage { folders: 2, files: 0, bytes: 0, blocks: 2 }
+  fs.link(".", "/kept/bo", bo)
+  expect fs.usage("/") == whole
+}
+
 test "equal files that aren't linked each count" {
   var fs = with_folders([])
   for name in ["a", "b"] { fs.write_file(name, "same") }
