@@ -19,6 +19,7 @@ const last_mark: u32 = 0xffff_ffff
 const tag_offset = 8
 const header_size = 16
 const short_tail_size = 3
+const cache_line = 64
 const empty_page = [u8(0); 4096]
 
 // The smallest disk has block 0, a table and the root folder. The largest uses every block number
@@ -269,6 +270,20 @@ pub fn BlockDisk.read(self, chain: Chain, offset: Size, limit: Size) -> List<u8>
   out
 }
 
+// Borrows the bytes of a chain that has only one block.
+pub fn BlockDisk.head_bytes(self, chain: Chain) -> [u8] {
+  require chain.block_count() == 1
+
+  @bytes[start_of(chain.head) + header_size..][..chain.size]
+}
+
+// Starts to fetch a chain's header, its first bytes and its first entry in the table.
+pub fn BlockDisk.prefetch_head(self, head: u32) {
+  @bytes.prefetch(start_of(head))
+  @bytes.prefetch(start_of(head) + cache_line)
+  @bytes.prefetch(table_entry_of(head))
+}
+
 // Shows `look` a chain's bytes from `offset` on, without copying them if they're in one block.
 pub fn BlockDisk.view<R: Owned, E>(
   self,
@@ -277,8 +292,7 @@ pub fn BlockDisk.view<R: Owned, E>(
   look: fn([u8]) -> R fails E,
 ) -> R {
   if chain.block_count() > 1 { return look(@read(chain, offset, chain.size)) }
-  start = start_of(chain.head) + header_size
-  look(@bytes[start + offset..start + chain.size])
+  look(@head_bytes(chain)[offset..])
 }
 
 // Copies a disk's bytes. Memory that's never written isn't really there, so this skips the pages

@@ -6,6 +6,7 @@
 // than the rest.
 
 import ./disk { BlockDisk, Chain, blocks_for }
+import ./name { Name, name_at }
 
 const head_size = 4
 
@@ -15,11 +16,7 @@ pub const removed_head: u32 = 0
 // large folder's records start, as far as removals have had to look.
 pub type Folders { removed_sizes: List<Size> = [], offsets: Map<u32, List<Size>> = Map() }
 
-pub data Record { head: u32, name: [u8] }
-
-pub fn is_valid_name(name: [u8]) -> Bool {
-  not name.is_empty() and name != "." and name != ".." and not name.has('/')
-}
+pub data Record { head: u32, name: Name }
 
 pub fn record_size(name: [u8]) -> Size { head_size + name.size + 1 }
 
@@ -35,10 +32,10 @@ pub type Records { pub readonly rest: [u8] }
 pub fn records_in(bytes: [u8]) -> Records { Records { rest: bytes } }
 
 pub Records is Iterator {
-  fn next(edit self) -> Record? {
+  inline fn next(edit self) -> Record? {
     head = try @rest.le32(0)
-    (name, rest) = @rest[head_size..].cut('/')
-    @rest = try rest
+    name = name_at(@rest, head_size)
+    @rest = try @rest.slice(record_size(name.bytes), @rest.size)
     Record { head, name }
   }
 }
@@ -100,11 +97,9 @@ pub fn Folders.remove(
 
 fn Folders.offset_of(edit self, disk: BlockDisk, id: u32, chain: Chain, position: u32) -> Size {
   if chain.block_count() == 1 {
-    return disk.view(chain, 0, bytes => {
-      var records = records_in(bytes)
-      for _ in 0..position { _ = records.next() }
-      bytes.size - records.rest.size
-    })
+    var records = records_in(disk.head_bytes(chain))
+    for _ in 0..position { _ = records.next() }
+    return chain.size - records.rest.size
   }
 
   // The last offset is where the folder ended when it was last looked at.
@@ -113,7 +108,7 @@ fn Folders.offset_of(edit self, disk: BlockDisk, id: u32, chain: Chain, position
     var offset = offsets[offsets.size - 1]
     disk.view(chain, offset, bytes => {
       for record in records_in(bytes) {
-        offset += record_size(record.name)
+        offset += record_size(record.name.bytes)
         offsets.push(offset)
       }
     })
@@ -129,7 +124,7 @@ pub fn Folders.compact(
   edit disk: BlockDisk,
   id: u32,
   edit chain: Chain,
-  moved: fn([u8], u32),
+  moved: fn(Name, u32),
 ) {
   var kept = List.filled(chain.size - @removed_sizes[id], u8(0))
   disk.view(chain, 0, bytes => {
@@ -140,9 +135,9 @@ pub fn Folders.compact(
         continue
       }
 
-      store_record(edit kept[offset..], record.name, record.head)
+      store_record(edit kept[offset..], record.name.bytes, record.head)
       if is_after_gap { moved(record.name, position) }
-      offset += record_size(record.name)
+      offset += record_size(record.name.bytes)
       position += 1
     }
   })

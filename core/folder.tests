@@ -1,3 +1,9 @@
+import ./name { name_at }
+
+fn is_valid_name(text: Str) -> Bool {
+  name_at(text, 0).is_valid() and name_at(text, 0).bytes == text
+}
+
 test is_valid_name {
   "bo"  => true
   "..." => true
@@ -24,7 +30,7 @@ test "a removed name is marked, and goes once most of the records are removed" {
     == concat([[0, 0, 0, 0], "a/", [8, 0, 0, 0], "b/", [9, 0, 0, 0], "c/"])
 
   expect folders.remove(edit disk, 0, edit chain, 1, "b")
-  folders.compact(edit disk, 0, edit chain, (name, to) => moves.push((name.utf8_lossy(), to)))
+  folders.compact(edit disk, 0, edit chain, (name, to) => moves.push((name.bytes.utf8_lossy(), to)))
   expect disk.read(chain, 0, 99) == concat([[9, 0, 0, 0], "c/"]) and moves == [("c", 0)]
 
   expect folders.remove(edit disk, 0, edit chain, 0, "c")

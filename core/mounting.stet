@@ -2,101 +2,208 @@
 
 part of volume
 
-// The nodes that have been found so far, and the id of each one's head block.
-type Found { nodes: List<Node> = [Node { chain: disk.no_chain }], ids: Map<u32, u32> = Map() }
+// How many chains, or names, are fetched before the first of them is needed.
+const lookahead = 24
+
+// What the root leads to. `heads` has the head blocks in the order that they were found, and
+// `chains` has the chains of those that have been claimed. `large` has the bytes of each folder
+// that has several blocks.
+type Survey {
+  heads: List<u32> = [],
+  seen: BitSet = BitSet.new(),
+  chains: List<Chain> = [],
+  folders: List<FoundFolder> = [],
+  large: List<List<u8>> = [],
+  name_count: Size = 0,
+}
+
+type FoundFolder { rank: u64, head: u32 }
+
+// Numbers the nodes in the order of their head blocks, so that what was made together is together
+// in memory. `before` has the number of heads before each word of `bits`.
+type Ids { bits: List<u64>, before: List<u32> }
+
+// The parts of a volume that are built from the folders' records.
+type Tables { nodes: List<Node>, graph: Graph, index: Index, folders: Folders }
+
+// A record that's waiting for what it needs from memory. `child` is `gap` if it has been removed.
+type Pending { parent: u32, child: u32, name: Name }
 
 // Only what the root leads to is loaded. The rest was kept by handles, which are gone, so it's
 // freed.
 pub fn Volume.mount(take image: List<u8>) -> Volume {
-  var loader = Loader.new(image), found = Found {}
-  root_head = loader.root_head()
-  _ = found.load(edit loader, root_head)
-  if loader.disk.tag(found.nodes[root.node].chain) == 0 { fail Damage.bad_folder(root_head) }
+  var loader = Loader.new(image)
+  Survey { seen, chains, folders: found, large, name_count, .. } = Survey.of(edit loader)
+  mounted = loader.finish()
+  ids = Ids.of(seen)
 
-  // This comes to the nodes that it adds too. Each of those claims a block, so it ends.
-  var folders = List<u32>(), id = root.node
-  while id < found.nodes.size {
-    if loader.disk.tag(found.nodes[id].chain) != 0 {
-      for head in heads_in(loader.disk, found.nodes[id].chain) { _ = found.load(edit loader, head) }
+  var tables = Tables.new(chains, ids, name_count)
+  tables.restore_order(found, ids)
+  tables.restore_names(mounted, found, large, ids)
 
-      folders.push(id)
+  Tables { nodes, graph, index, folders } = take tables
+  var totals = Totals {}
+  for node in nodes[root.node..] { totals.count(node, 1) }
+  Volume { disk: mounted, graph, index, folders, nodes, totals }
+}
+
+fn Survey.of(edit loader: Loader) -> Survey {
+  var survey = Survey {}
+  survey.add_head(loader.root_head(), loader.disk)
+
+  // This comes to the heads that it adds too. Each of those claims a block, so it ends.
+  while survey.chains.size < survey.heads.size {
+    if survey.heads.get(survey.chains.size + lookahead) is some(soon) {
+      loader.disk.prefetch_head(soon)
     }
 
-    id += 1
+    chain = loader.claim_chain(survey.heads[survey.chains.size])
+    survey.chains.push(chain)
+    rank = loader.disk.tag(chain)
+    if rank == 0 { continue }
+
+    survey.folders.push(FoundFolder { rank, head: chain.head })
+    earlier = survey.heads.size
+    if not survey.add_folder(loader.disk, chain) {
+      // Damage to a chain that was found before this folder was read is reported first.
+      for head in survey.heads[survey.chains.size..earlier] { _ = loader.claim_chain(head) }
+      fail Damage.bad_folder(chain.head)
+    }
   }
 
-  var volume = Volume { disk: loader.finish(), nodes: take found.nodes }
-  volume.make_room_for_nodes()
-  volume.nodes[root.node].key = volume.index.add_folder(root.key)
-  volume.restore_order(folders)
-  for parent in folders {
-    chain = volume.nodes[parent].chain
-    for record in records_in(volume.disk.read(chain, 0, chain.size)) {
-      if record.head == removed_head {
-        volume.graph.add_gap(parent)
-        volume.folders.count_removed(parent, record.name)
-      } else {
-        volume.restore_name(parent, found.ids[record.head], name_at(record.name, 0))
-      }
-    }
+  if survey.folders.is_empty() { fail Damage.bad_folder(loader.root_head()) }
+  survey
+}
+
+// A head that's beyond the disk is refused when it's claimed.
+inline fn Survey.add_head(edit self, head: u32, from: BlockDisk) {
+  if head >= from.block_count() or @seen.add(head) { @heads.push(head) }
+}
+
+// Returns false if the folder's records are damaged.
+fn Survey.add_folder(edit self, from: BlockDisk, chain: Chain) -> Bool {
+  if chain.block_count() == 1 { return @add_records(from, from.head_bytes(chain)) }
+
+  bytes = from.read(chain, 0, chain.size)
+  is_sound = @add_records(from, bytes)
+  @large.push(bytes)
+  is_sound
+}
+
+fn Survey.add_records(edit self, from: BlockDisk, bytes: [u8]) -> Bool {
+  var records = records_in(bytes)
+  while records.next() is some(record) {
+    if not record.name.is_valid() { return false }
+    if record.head == removed_head { continue }
+    @add_head(record.head, from)
+    @name_count += 1
   }
 
-  for node in volume.nodes[1..] { volume.totals.count(node, 1) }
-  volume
+  records.rest.is_empty()
 }
 
-// Checks a folder's records, and returns the head blocks of those that haven't been removed.
-fn heads_in(disk: BlockDisk, chain: Chain) -> List<u32> {
-  disk.view(chain, 0, bytes => {
-    var heads = List<u32>(), records = records_in(bytes)
-    while records.next() is some(record) {
-      if record.name.utf8() is none or not is_valid_name(record.name) {
-        fail Damage.bad_folder(chain.head)
-      }
+fn Ids.of(heads: BitSet) -> Ids {
+  var before = List<u32>(), count = 0
+  for word in heads.key() {
+    before.push(u32(count))
+    count += word.count_ones()
+  }
 
-      if record.head != removed_head { heads.push(record.head) }
-    }
-
-    if not records.rest.is_empty() { fail Damage.bad_folder(chain.head) }
-    heads
-  })
+  Ids { bits: heads.key(), before }
 }
 
-// Returns the id of the node that starts at a block, and loads it if it's new.
-fn Found.load(edit self, edit loader: Loader, head: u32) -> u32 {
-  if @ids.get(head) is some(id) { return id }
-
-  chain = loader.claim_chain(head)
-  id = u32(@nodes.size)
-  @nodes.push(Node { chain })
-  @ids[head] = id
-  id
+// The root has the lowest head.
+inline fn Ids.at(self, head: u32) -> u32 {
+  lower = @bits[head / 64] & ((u64(1) << (head % 64)) - 1)
+  root.node + @before[head / 64] + u32(lower.count_ones())
 }
 
-fn Volume.restore_order(edit self, folders: [u32]) {
-  var ranked = folders.map(id => (@disk.tag(@nodes[id].chain), id)), last_rank: u64 = 0
-  ranked.sort()
-  for (rank, id) in ranked {
-    if rank == last_rank or rank >= order.rank_limit {
-      fail Damage.bad_order(@nodes[id].chain.head)
-    }
+fn Tables.new(take chains: List<Chain>, ids: Ids, name_count: Size) -> Tables {
+  var nodes = List.filled(root.node + chains.size, Node { chain: disk.no_chain })
+  for chain in take chains { nodes[ids.at(chain.head)].chain = chain }
 
-    @graph.restore_folder(id, Int(rank))
+  var tables = Tables {
+    nodes,
+    graph: Graph.new(),
+    index: Index.new(name_count),
+    folders: Folders.new(),
+  }
+
+  tables.graph.grow_to(tables.nodes.size)
+  tables.folders.grow_to(tables.nodes.size)
+  tables.nodes[root.node].key = tables.index.add_folder(root.key)
+  tables
+}
+
+fn Tables.restore_order(edit self, found: [FoundFolder], ids: Ids) {
+  var ranked = copy found, last_rank: u64 = 0
+  ranked.sort_by_int(it => Int(i128(it.rank) + Int.min_value()))
+  for FoundFolder { rank, head } in ranked {
+    if rank == last_rank or rank >= order.rank_limit { fail Damage.bad_order(head) }
+    @graph.restore_folder(ids.at(head), Int(rank))
     last_rank = rank
   }
 }
 
-fn Volume.restore_name(edit self, parent: u32, id: u32, name: Name) {
+fn Tables.restore_names(
+  edit self,
+  from: BlockDisk,
+  found: [FoundFolder],
+  large: [List<u8>],
+  ids: Ids,
+) {
+  var pending = List<Pending>(), large_count = 0
+  for i, it in found {
+    if found.get(i + lookahead) is some(soon) {
+      from.prefetch_head(soon.head)
+      @nodes.prefetch(ids.at(soon.head))
+    }
+
+    parent = ids.at(it.head)
+    (chain, key) = (@nodes[parent].chain, @nodes[parent].key)
+    @graph.prefetch_children(parent)
+    @graph.prefetch_rank(parent)
+    bytes = if chain.block_count() == 1 {
+      from.head_bytes(chain)
+    } else {
+      large_count += 1
+      large[large_count - 1][..]
+    }
+
+    for Record { head, name } in records_in(bytes) {
+      child = if head == removed_head { gap } else { ids.at(head) }
+      @index.prefetch(key, name)
+      @nodes.prefetch(child)
+      @graph.prefetch_rank(child)
+      pending.push(Pending { parent, child, name })
+      if pending.size == 2 * lookahead {
+        for waiting in pending[..lookahead] { @restore_name(waiting) }
+        pending.remove_range(0, lookahead)
+      }
+    }
+  }
+
+  for waiting in pending { @restore_name(waiting) }
+}
+
+inline fn Tables.restore_name(edit self, record: Pending) {
+  Pending { parent, child, name } = record
+  if child == gap {
+    @graph.add_gap(parent)
+    @folders.count_removed(parent, name.bytes)
+    return
+  }
+
   folder_key = @nodes[parent].key
-  edit node = @nodes[id]
-  if @graph.is_folder(id) {
+  edit node = @nodes[child]
+  if @graph.is_folder(child) {
     // Ranks can't rise all the way around a loop, so this refuses any disk that has one.
-    if not @graph.is_in_order(parent, id) { fail Damage.bad_order(node.chain.head) }
+    if not @graph.is_in_order(parent, child) { fail Damage.bad_order(node.chain.head) }
     if node.key == no_key { node.key = @index.add_folder(likely_key(folder_key, name)) }
   }
 
   node.links += 1
-  place = Place { node: id, key: node.key }
+  place = Place { node: child, key: node.key }
   if @index.find(folder_key, name) is not none { fail Damage.bad_folder(@nodes[parent].chain.head) }
-  @index.add(folder_key, name, Entry { place, position: @graph.add_link(parent, id) })
+  @index.add(folder_key, name, Entry { place, position: @graph.add_link(parent, child) })
 }

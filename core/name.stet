@@ -16,6 +16,12 @@ pub inline fn Name.is_dots(self) -> Bool {
   @bytes.size <= 2 and @low == (low_bits & 0xffff) >> (16 - 8 * @bytes.size)
 }
 
+// Whether a folder can have it.
+pub inline fn Name.is_valid(self) -> Bool {
+  is_ascii = not @is_long() and (@low | @high) & (low_bits << 7) == 0
+  not @is_dots() and (is_ascii or @bytes.utf8() is not none)
+}
+
 // Returns the name that starts at `start` in a path, and runs to the next "/" or the end.
 pub inline fn name_at(path: [u8], start: Size) -> Name {
   low = word_at(path, start)

@@ -8,6 +8,7 @@ fn expect_plain_cut(path: [u8]) {
     (name, plain) = (name_at(path, start), path[start..].cut('/').0)
     expect name.bytes == plain and name.saved().bytes() == plain
     expect name.is_dots() == (plain == "" or plain == "." or plain == "..")
+    expect name.is_valid() == (not name.is_dots() and plain.utf8() is not none)
 
     // What's around a name makes no difference to its words.
     alone = name_at(plain, 0)

@@ -5,13 +5,14 @@
 
 part mounting
 
+import bitset { BitSet }
 import ./children { gap }
 import ./disk { BlockCount, BlockDisk, Chain, Loader, blocks_for }
-import ./folder { Folders, is_valid_name, records_in, removed_head }
+import ./folder { Folders, Record, records_in, removed_head }
 import ./folder_keys { no_key }
 import ./graph { Graph, Plan }
 import ./index { Entry, Index, Place, likely_key }
-import ./name { Name, name_at }
+import ./name { Name }
 import ./order
 import ./problem { Damage, Problem }
 
@@ -69,7 +70,10 @@ pub fn Volume.each_name(self, parent: Place, visit: fn([u8], Bool)) {
   @disk.view(@nodes[parent.node].chain, 0, bytes => {
     var position = 0
     for record in records_in(bytes) {
-      if record.head != removed_head { visit(record.name, @nodes[children[position]].is_folder()) }
+      if record.head != removed_head {
+        visit(record.name.bytes, @nodes[children[position]].is_folder())
+      }
+
       position += 1
     }
   })
@@ -93,13 +97,9 @@ fn Volume.add_node(edit self, node: Node) -> u32 {
   }
 
   @nodes.push(node)
-  @make_room_for_nodes()
-  u32(@nodes.size - 1)
-}
-
-fn Volume.make_room_for_nodes(edit self) {
   @graph.grow_to(@nodes.size)
   @folders.grow_to(@nodes.size)
+  u32(@nodes.size - 1)
 }
 
 fn Volume.create_folder(edit self, anchor: u32, wanted_key: u32) -> Place {
@@ -144,7 +144,7 @@ fn Volume.remove_name(edit self, parent: Place, name: Name) {
 
 fn Volume.compact(edit self, place: Place) {
   @folders.compact(edit @disk, place.node, edit @nodes[place.node].chain, (name, position) => {
-    @index.set_position(place.key, name_at(name, 0), position)
+    @index.set_position(place.key, name, position)
   })
 
   @graph.close_gaps(place.node)

@@ -82,6 +82,18 @@ test "a folder is refused if a name is repeated, invalid or unfinished" {
   expect mount_with(rank_field(2), [0; 8]) fails :bad_folder(2)
 }
 
+test "a damaged chain is reported before a damaged folder that was found with it" {
+  var image = copy sample().image()
+  image[size_field(3)] = 3
+  image[table_entry(4)] = 0
+  expect FileSystem.mount(image) fails :bad_chain(4)
+}
+
+test "a name that leads beyond the disk is refused" {
+  head = each<u32>(8, 0xffff_ffff)
+  expect mount_with(first_record(3), head.le_bytes()) fails :bad_chain(_)
+}
+
 test "a disk is refused if it has a loop or a bad rank" {
   expect mount_with(first_record(3), [3]) fails :bad_order(3)
   expect mount_with(first_record(3), [2]) fails :bad_order(2)
