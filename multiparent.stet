@@ -108,6 +108,7 @@ pub fn FileSystem.link(
 
   @prefetch(new_path, new_base else base)
   place = @find(path, base)
+  @volume.prefetch_child(place)
   (parent, name) = @split(new_path, new_base else base)
   @volume.link(place, parent, name)
 }
@@ -286,7 +287,9 @@ inline fn FileSystem.split(self, path: Str, base: Handle?) -> (Place, Name) {
   from path
 
   (parent_path, name) = walk.split_last(path)
-  (walk.find(@volume, @routes, @start_of(path, base), parent_path), name)
+  parent = walk.find(@volume, @routes, @start_of(path, base), parent_path)
+  @volume.prefetch_parent(parent)
+  (parent, name)
 }
 
 // Only the counts of loop checks, and their scratch marks, may differ after a refused call.

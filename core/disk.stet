@@ -284,6 +284,14 @@ pub fn BlockDisk.prefetch_head(self, head: u32) {
   @bytes.prefetch(table_entry_of(head))
 }
 
+// Starts to fetch all of a short chain.
+pub fn BlockDisk.prefetch(self, chain: Chain) {
+  if chain.is_long() { return }
+  for line in 0..(header_size + chain.size + cache_line - 1) / cache_line {
+    @bytes.prefetch(start_of(@block(chain, line / 8)) + line % 8 * cache_line)
+  }
+}
+
 // Shows `look` a chain's bytes from `offset` on, without copying them if they're in one block.
 pub fn BlockDisk.view<R: Owned, E>(
   self,

@@ -191,6 +191,8 @@ pub fn Index.remove(edit self, folder: u32, name: Name) -> Entry {
   entry
 }
 
+pub fn Index.prefetch_key(self, wanted: u32) { @keys.prefetch(wanted) }
+
 // Returns the key of a new folder. See `likely_key`.
 pub fn Index.add_folder(edit self, wanted: u32) -> u32 { @keys.issue(wanted) }
 

@@ -173,6 +173,7 @@ fn Tables.restore_names(
     for Record { head, name } in records_in(bytes) {
       child = if head == removed_head { gap } else { ids.at(head) }
       @index.prefetch(key, name)
+      @index.prefetch_key(likely_key(key, name))
       @nodes.prefetch(child)
       @graph.prefetch_rank(child)
       pending.push(Pending { parent, child, name })

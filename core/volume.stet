@@ -85,6 +85,24 @@ pub fn Volume.prefetch_contents(self, id: u32) {
   @graph.prefetch_children(id)
 }
 
+// Starts to fetch the nodes that were made just after a folder, which are often inside it.
+pub fn Volume.prefetch_after(self, folder: Place) {
+  for step in 0..4 { @nodes.prefetch(Int(folder.node) + 2 * step) }
+}
+
+// Starts to fetch what a new link to a node will need.
+pub fn Volume.prefetch_child(self, place: Place) {
+  @nodes.prefetch(place.node)
+  @graph.prefetch_rank(place.node)
+}
+
+// Starts to fetch what a change to a folder's names will need.
+pub fn Volume.prefetch_parent(self, place: Place) {
+  @prefetch_contents(place.node)
+  @graph.prefetch_rank(place.node)
+  @folders.prefetch(place.node)
+}
+
 fn save_rank(edit disk: BlockDisk, nodes: [Node], id: u32, rank: Int) {
   disk.set_tag(nodes[id].chain, u64(rank))
 }
@@ -151,8 +169,10 @@ fn Volume.compact(edit self, place: Place) {
 }
 
 pub fn Volume.make_folder(edit self, parent: Place, name: Name) {
+  key = likely_key(parent.key, name)
+  @index.prefetch_key(key)
   @check_new_name(parent, name, blocks_for(0))
-  place = @create_folder(parent.node, likely_key(parent.key, name))
+  place = @create_folder(parent.node, key)
   @nodes[place.node].links = 1
   @add_name(parent, name, place)
 }
@@ -160,6 +180,7 @@ pub fn Volume.make_folder(edit self, parent: Place, name: Name) {
 // Makes a file, or replaces the contents of the one that has this name.
 pub fn Volume.write_file(edit self, parent: Place, name: Name, contents: [u8]) {
   if @find(parent, name) is some(file) {
+    @disk.prefetch_head(@nodes[file.node].chain.head)
     @prepare_size(file, contents.size)
     @disk.rewrite(edit @nodes[file.node].chain, contents)
     return
@@ -195,6 +216,8 @@ pub fn Volume.link(edit self, place: Place, parent: Place, name: Name) {
 // Moves one of a node's names, and leaves its others alone.
 pub fn Volume.move(edit self, parent: Place, name: Name, new_parent: Place, new_name: Name) {
   place = @find(parent, name) else fail Problem.missing
+  @prefetch_child(place)
+  for changed in [parent, new_parent] { @disk.prefetch_head(@nodes[changed.node].chain.head) }
 
   // The old link can stay for the check. It leads into the folder, so no way out of it uses that
   // link.
@@ -245,6 +268,7 @@ pub fn Volume.free_if_unused(edit self, first: u32) {
     node = @nodes[id]
     if node.is_folder() {
       children = @graph.remove_folder(id)
+      for child in children.ids() { @prefetch_contents(child) }
       for child in children.ids() {
         if child == gap { continue }
         @drop_link(child)
@@ -290,6 +314,7 @@ pub fn Volume.write(edit self, file: Place, offset: Size, contents: [u8]) {
     return
   }
 
+  @disk.prefetch_head(@file_chain(file).head)
   end = Size.of(offset + contents.size) else fail Problem.disk_full
   @prepare_size(file, max(end, @file_chain(file).size))
   @disk.write(edit @nodes[file.node].chain, offset, contents)

@@ -24,6 +24,7 @@ pub fn start_of(path: [u8], base: Route) -> Route {
 // Starts to fetch what a path from a folder will need, guessing that each folder on it is where it
 // was made.
 pub fn prefetch(volume: Volume, from: Place, path: [u8]) {
+  volume.prefetch_after(from)
   var key = from.key, at = Int(path.first() == '/')
   for _ in 0..lookahead {
     if at >= path.size { return }
@@ -65,6 +66,7 @@ pub fn follow(volume: Volume, routes: Routes, start: Route, path: [u8]) -> Walk 
     }
   }
 
+  if not place.is_folder() { volume.disk.prefetch(volume.nodes[place.node].chain) }
   walk
 }
 
