@@ -219,7 +219,7 @@ fn Graph.race(edit self, edit down: Search, edit up: Search) -> Bool {
   edit slower = if down.is_finished() { up } else { down }
   edit misses = @vertices[slower.found[0]].misses
   misses +%= 1  // The count only spaces out the longer searches, so it may start again.
-  limit = slower.links_followed + allowance(misses)
+  limit = slower.links_followed + allowance(slower.direction, misses)
   while not slower.is_finished() and slower.links_followed < limit {
     if @advance(edit slower) { panic("the other search would have found the loop") }
   }
@@ -233,8 +233,10 @@ fn Graph.race(edit self, edit down: Search, edit up: Search) -> Bool {
 // moves up, the next episode that links the same character needs a search too, and so does every
 // one after it. So a folder that keeps being left in place gets a longer search each time its count
 // doubles. It then moves before long, and each miss pays for a fixed number of links.
-fn allowance(misses: u16) -> Int {
-  if misses >= 8 and misses.is_power_of_two() { 128 * Int(misses) } else { 0 }
+fn allowance(direction: Direction, misses: u16) -> Int {
+  // A search up waits longer, since it may have to list all the links up first.
+  fewest = if direction is :up { 8 } else { 1 }
+  if misses >= fewest and misses.is_power_of_two() { 128 * Int(misses) } else { 0 }
 }
 
 // Follows a few more links, and returns true if that meets the other search.

@@ -171,6 +171,14 @@ test "a large folder that keeps being linked soon needs no more searches" {
   expect pair.graph.loop_checks.searches <= most_searches
 }
 
+test "a folder a little larger than a batch moves at its first search, once the links up are listed" {
+  var pair = folders(200)
+  pair.nest(1, 100)
+  pair.graph.parents = pair.graph.list_parents()
+  for parent in 101..=200 { expect pair.link(parent, 1) }
+  expect pair.graph.loop_checks.searches == 1
+}
+
 test "a deep folder that keeps taking links soon needs no more searches" {
   var pair = folders(2000)
   pair.nest(1001, 2000)

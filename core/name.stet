@@ -88,10 +88,17 @@ pub inline fn Name.saved(self) -> SavedName {
   if @is_long() { :long(@bytes) } else { :packed(@low, @high) }
 }
 
-pub fn SavedName.bytes(self) -> List<u8> {
+pub fn SavedName.append_to(self, edit out: List<u8>) {
   match self {
-    :packed(low, high) =>
-      concat([(low ^ slashes).le_bytes(), (high ^ slashes).le_bytes()]).cut('/').0
-    :long(bytes) => bytes
+    :long(bytes) => out.extend(bytes)
+    :packed(low, high) => {
+      for word in [low, high] { out.extend((word ^ slashes).le_bytes()[..first_zero(word)]) }
+    }
   }
+}
+
+pub fn SavedName.bytes(self) -> List<u8> {
+  var out = List<u8>()
+  @append_to(edit out)
+  out
 }

@@ -103,14 +103,20 @@ pub fn Routes.above(self, route: Route) -> Route {
 }
 
 pub fn Routes.path(self, route: Route) -> Text {
-  var names = List<Text>(), rest = route
+  if route == root_route { return "/" }
+
+  var trail = List<Route>(), rest = route, path = List<u8>()
   while rest != root_route {
-    names.push(@steps[rest].name.bytes().into_text_lossy())
+    trail.push(rest)
     rest = @above(rest)
   }
 
-  names.reverse()
-  "/" + names.join("/")
+  for step in reverse trail {
+    path.push('/')
+    @steps[step].name.append_to(edit path)
+  }
+
+  path.into_text() else panic("every name was cut from a text")
 }
 
 // Adds steps to a route, and counts one user of the result.
