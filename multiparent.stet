@@ -75,7 +75,7 @@ pub fn FileSystem.loop_checks(self) -> LoopChecks { @volume.graph.loop_checks }
 
 // Makes a folder, inside one that already exists.
 pub fn FileSystem.make_folder(edit self, path: Str, base: Handle? = none) fails Problem {
-  tested claim if fails { @is_unchanged_from(old self) }
+  claim if fails { @is_unchanged_from(old self) }
 
   (parent, name) = @parent_and_name(path, base)
   @volume.make_folder(parent, name)
@@ -84,7 +84,7 @@ pub fn FileSystem.make_folder(edit self, path: Str, base: Handle? = none) fails 
 // Makes a file, or replaces its contents under all of its names.
 pub fn FileSystem.write_file(edit self, path: Str, contents: [u8], base: Handle? = none)
     fails Problem {
-  tested claim if fails { @is_unchanged_from(old self) }
+  claim if fails { @is_unchanged_from(old self) }
 
   (parent, name) = @parent_and_name(path, base)
   @volume.write_file(parent, name, contents)
@@ -104,7 +104,7 @@ pub fn FileSystem.link(
   base: Handle? = none,
   new_base: Handle? = none,
 ) fails Problem {
-  tested claim if fails { @is_unchanged_from(old self) }
+  claim if fails { @is_unchanged_from(old self) }
 
   @prefetch(new_path, new_base else base)
   place = @find(path, base)
@@ -122,7 +122,7 @@ pub fn FileSystem.move(
   base: Handle? = none,
   new_base: Handle? = none,
 ) fails Problem {
-  tested claim if fails { @is_unchanged_from(old self) }
+  claim if fails { @is_unchanged_from(old self) }
 
   @prefetch(new_path, new_base else base)
   (parent, name) = @parent_and_name(path, base)
@@ -133,7 +133,7 @@ pub fn FileSystem.move(
 // Removes one name. A folder that has no name and no handle left is freed, with all that only it
 // held.
 pub fn FileSystem.unlink(edit self, path: Str, base: Handle? = none) fails Problem {
-  tested claim if fails { @is_unchanged_from(old self) }
+  claim if fails { @is_unchanged_from(old self) }
 
   (parent, name) = @parent_and_name(path, base)
   id = @volume.unlink(parent, name)
@@ -167,7 +167,7 @@ pub fn FileSystem.list(self, path: Str, base: Handle? = none) -> List<Entry> fai
 // Opens a file or a folder. The handle's route is that of `base`, if the path starts there, and
 // then the path's. Nothing on that route is freed while the handle is on it.
 pub fn FileSystem.open(edit self, path: Str, base: Handle? = none) -> Handle fails Problem {
-  tested claim if fails { @is_unchanged_from(old self) }
+  claim if fails { @is_unchanged_from(old self) }
   claim if succeeds { @routes.changes_only(result, old @routes) }
   claim if succeeds {
     (old self).trail(result) is none and @trail(result) is not none
@@ -179,7 +179,7 @@ pub fn FileSystem.open(edit self, path: Str, base: Handle? = none) -> Handle fai
 
 // Moves a handle along a path, as cd does. If that fails, the handle stays where it was.
 pub fn FileSystem.go(edit self, handle: Handle, path: Str) fails Problem {
-  tested claim if fails { @is_unchanged_from(old self) }
+  claim if fails { @is_unchanged_from(old self) }
   claim @routes.changes_only(handle, old @routes)
 
   way = @follow(path, handle)
@@ -189,7 +189,7 @@ pub fn FileSystem.go(edit self, handle: Handle, path: Str) fails Problem {
 // Takes a handle back to the folder that it came from, even if that has since been moved or
 // unlinked. A handle at the start of its route stays at the root.
 pub fn FileSystem.up(edit self, handle: Handle) fails Problem {
-  tested claim if fails { @is_unchanged_from(old self) }
+  claim if fails { @is_unchanged_from(old self) }
   claim @routes.changes_only(handle, old @routes)
   claim fails == ((old self).trail(handle) is none)
   claim if (old self).trail(handle) is some(trail) {
@@ -213,20 +213,20 @@ pub fn FileSystem.read(self, handle: Handle, offset: Size, limit: Size) -> List<
 // Writes all of `contents` to an open file, or none of it. A gap before `offset` is filled with
 // zeros.
 pub fn FileSystem.write(edit self, handle: Handle, offset: Size, contents: [u8]) fails Problem {
-  tested claim if fails { @is_unchanged_from(old self) }
+  claim if fails { @is_unchanged_from(old self) }
 
   @volume.write(@place_of(handle), offset, contents)
 }
 
 // Cuts an open file short, or adds zeros to its end.
 pub fn FileSystem.resize(edit self, handle: Handle, size: Size) fails Problem {
-  tested claim if fails { @is_unchanged_from(old self) }
+  claim if fails { @is_unchanged_from(old self) }
 
   @volume.resize(@place_of(handle), size)
 }
 
 pub fn FileSystem.close(edit self, handle: Handle) fails Problem {
-  tested claim if fails { @is_unchanged_from(old self) }
+  claim if fails { @is_unchanged_from(old self) }
   claim @routes.changes_only(handle, old @routes) and @trail(handle) is none
 
   @release(@routes.close(handle))
