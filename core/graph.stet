@@ -183,12 +183,16 @@ fn Graph.list_parents(self) -> Parents {
 // Returns none if `parent` is `child` or is inside it. The plan holds until the order
 // changes or another link is added.
 pub inline fn Graph.plan_link(edit self, parent: u32, child: u32) -> Plan? {
+  claim @has_same_links(old self)
+
   @loop_checks.checks += 1
   if @is_in_order(parent, child) { return no_repairs() }
   if parent == child { none } else { @search(parent, child) }
 }
 
 fn Graph.search(edit self, parent: u32, child: u32) -> Plan? {
+  claim @has_same_links(old self)
+
   var down = @start_search(:down, child, parent), up = @start_search(:up, parent, child)
   have_met = @race(edit down, edit up)
   @loop_checks.searches += 1
@@ -204,12 +208,16 @@ fn Graph.search(edit self, parent: u32, child: u32) -> Plan? {
 }
 
 fn Graph.start_search(edit self, direction: Direction, start: u32, goal: u32) -> Search {
+  claim @has_same_links(old self)
+
   @vertices[start].found_by = direction
   Search { direction, goal, found: [start] }
 }
 
 // Advances two searches until one finishes, and returns true if they meet instead.
 fn Graph.race(edit self, edit down: Search, edit up: Search) -> Bool {
+  claim @has_same_links(old self)
+
   lead = if @parents is none { head_start } else { batch_size }
   while not down.is_finished() and not up.is_finished() {
     is_down_next = down.links_followed < lead + up_cost * up.links_followed
@@ -241,6 +249,8 @@ fn allowance(direction: Direction, misses: u16) -> Int {
 
 // Follows a few more links, and returns true if that meets the other search.
 fn Graph.advance(edit self, edit search: Search) -> Bool {
+  claim @has_same_links(old self)
+
   var batch = [gap; batch_size]
   count = match search.direction {
     :down => @next_children(edit search, edit batch)
@@ -335,4 +345,14 @@ fn Graph.move_to_barrier(edit self, take search: Search, ranked: fn(u32, Int)) {
   anchor = if search.direction is :down { @order.previous(search.barrier) } else { search.barrier }
   @order.insert_after(anchor, moved, ranked)
   @loop_checks.folders_reordered += moved.size
+}
+
+// Whether the order is the same, and every folder holds the same things.
+pub spec fn Graph.has_same_links(self, other: Graph) -> Bool {
+  identical(@order, other.order)
+    and @vertices.size == other.vertices.size
+    and every id in 0..@vertices.size {
+      identical(@vertices[id].children, other.vertices[id].children)
+        and @vertices[id].gaps == other.vertices[id].gaps
+    }
 }

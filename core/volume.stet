@@ -325,12 +325,14 @@ pub fn Volume.resize(edit self, file: Place, size: Size) {
   @disk.resize(edit @nodes[file.node].chain, size)
 }
 
-// Whether the disk's bytes, its free blocks, the nodes and their names are all the same.
+// Whether the disk's bytes, its free blocks, the nodes, their names and their links are all the
+// same.
 pub spec fn Volume.has_same_contents(self, other: Volume) -> Bool {
   identical(@disk, other.disk)
     and identical(@nodes, other.nodes)
     and identical(@index, other.index)
     and identical(@folders, other.folders)
     and identical(@holds, other.holds)
+    and @graph.has_same_links(other.graph)
     and @totals == other.totals
 }
