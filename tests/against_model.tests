@@ -14,6 +14,7 @@ type Call =
   | go(Int, Text)
   | up(Int)
   | write(Int, Size, List<u8>)
+  | resize(Int, Size)
   | close(Int)
   | remount
 
@@ -33,6 +34,7 @@ fn Real.call(edit self, call: Call) fails Problem {
     :go(handle, path) => @fs.go(@handles[handle], path)
     :up(handle) => @fs.up(@handles[handle])
     :write(handle, offset, contents) => @fs.write(@handles[handle], offset, contents)
+    :resize(handle, size) => @fs.resize(@handles[handle], size)
     :close(handle) => @fs.close(@handles.remove(handle))
     :remount => {
       @fs = FileSystem.mount(@fs.image()) catch e { panic("a sound disk wasn't mounted: {e}") }
@@ -52,6 +54,7 @@ fn call_model(edit model: Model, call: Call) fails Problem {
     :go(handle, path) => model.handles[handle] = model.follow(Place { path, base: handle })
     :up(handle) => model.handles[handle].pop()
     :write(handle, offset, contents) => model.write(handle, offset, contents)
+    :resize(handle, size) => model.resize(handle, size)
     :close(handle) => model.handles.remove(handle)
     :remount => model.handles.clear()
   }
@@ -79,7 +82,7 @@ fn random_call(edit rng: Rng, model: Model, names: [Text]) -> Call {
   place = random_place(edit rng, model, names, handle, false)
   new_place = random_place(edit rng, model, names, random_handle(edit rng, model), true)
   contents = rng.bytes(rng.below(700))
-  match (rng.below(40), handle) {
+  match (rng.below(42), handle) {
     (0..=7, _) => :make_folder(new_place)
     (8..=10, _) => :write_file(new_place, contents)
     (11..=18, _) => :link(place, new_place)
@@ -90,6 +93,7 @@ fn random_call(edit rng: Rng, model: Model, names: [Text]) -> Call {
     (33..=34, some(i)) => :write(i, rng.below(700), contents)
     (35..=37, some(i)) => :close(i)
     (38, none) => :remount
+    (39..=40, some(i)) => :resize(i, rng.below(2600))
     else => :open(place)
   }
 }
@@ -205,4 +209,34 @@ test "it agrees with the model" (seed: u32) {
 test "it agrees with the model when names are long and the disk keeps filling" (seed: u32) {
   set_time_limit(120s)
   run(seed, 14, ["a", "b".repeat(150), "c".repeat(250), "d".repeat(330), "e".repeat(600)])
+}
+
+test "it agrees with the model when names are about as long as can be packed" (seed: u32) {
+  set_time_limit(120s)
+  run(seed, 128, [7, 8, 15, 16, 17].map(size => "n".repeat(size)) + ["n".repeat(7) + "\u{0}"])
+}
+
+test "a large folder agrees with a plain map, as its names come and go" (seed: u32) {
+  var rng = random.new(seed), fs = FileSystem.format(256), plain = Map<Text, Text>()
+  for turn in 0..400 {
+    (name, other) = ("drawing number {rng.below(120)}", "drawing number {rng.below(120)}")
+    if not plain.has(name) {
+      fs.write_file(name, "{turn}")
+      plain[name] = "{turn}"
+    } else if plain.has(other) {
+      fs.unlink(name)
+      plain.swap_remove(name)
+    } else {
+      fs.move(name, other)
+      plain[other] = plain.swap_remove(name) else panic("it's there")
+    }
+
+    if rng.chance(0.01) { fs = FileSystem.mount(fs.image()) }
+  }
+
+  for mounted in [FileSystem.mount(fs.image()), fs] {
+    expect mounted.list("/").map(entry => entry.name) == plain.keys().sorted()
+    expect mounted.info("/").size == plain.size
+    for name, text in plain { expect mounted.read_file(name) == text.bytes }
+  }
 }

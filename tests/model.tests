@@ -106,3 +106,10 @@ pub fn Model.write(edit self, handle: Int, offset: Int, contents: [u8]) fails Pr
     node.contents[offset + i] = byte
   }
 }
+
+pub fn Model.resize(edit self, handle: Int, size: Size) fails Problem {
+  edit node = @nodes[end_of(@handles[handle])]
+  if node.is_folder { fail :not_a_file }
+  node.contents.grow_to(size, 0)
+  node.contents.truncate(size)
+}
