@@ -44,7 +44,7 @@ pub data Info {
 pub unique type FileSystem { volume: Volume, routes: Routes }
   claim @routes.is_sound(root_route)
   // However folders are linked, moved or unlinked, every handle keeps its route.
-  claim every pub method except [open, go, up, close] { @routes.has_same_trails(old @routes) }
+  claim every pub method except [open, go, up, close] { @routes.has_same_routes(old @routes) }
 
 // Makes a disk that has only an empty root folder.
 pub fn FileSystem.format(blocks: BlockCount) -> FileSystem { FileSystem.on(Volume.format(blocks)) }
@@ -292,7 +292,8 @@ inline fn FileSystem.split(self, path: Str, base: Handle?) -> (Place, Name) {
   (parent, name)
 }
 
-// Only the counts of loop checks, and their scratch marks, may differ after a refused call.
+// Only what the checks for loops keep for themselves may differ after a refused call, which is
+// their counts, their marks and their list of links up.
 pub spec fn FileSystem.is_unchanged_from(self, before: FileSystem) -> Bool {
   @volume.has_same_contents(before.volume) and identical(@routes, before.routes)
 }

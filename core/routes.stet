@@ -27,7 +27,8 @@ type Step {
   trail: ProofOnly<List<u32>>,
 }
 
-// Whether the step at some index holds its node. If it doesn't, the index may be in `unheld`.
+// Whether the step at some index holds its node. It's `listed` while the index is in `unheld`, and
+// only a step that has been dropped is `loose`, apart from the root's.
 type Grip = loose | listed | holding
 
 // A step that a path has taken, and that no handle has kept yet.
@@ -269,8 +270,9 @@ pub spec fn Routes.changes_only(self, handle: Handle, before: Routes) -> Bool {
   }
 }
 
-pub spec fn Routes.has_same_trails(self, before: Routes) -> Bool {
-  every handle: Handle { @trail_of(handle) == before.trail_of(handle) }
+// Whether the same handles are open, with the same steps and names.
+pub spec fn Routes.has_same_routes(self, before: Routes) -> Bool {
+  @mount == before.mount and identical(@seats, before.seats) and identical(@steps, before.steps)
 }
 
 spec fn Routes.keeps_live_routes_of(self, before: Routes) -> Bool {
