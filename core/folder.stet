@@ -9,6 +9,7 @@ import ./disk { BlockDisk, Chain, blocks_for }
 import ./name { Name, name_at }
 
 const head_size = 4
+const batch_size = 32
 
 pub const removed_head: u32 = 0
 
@@ -117,18 +118,18 @@ fn Folders.offset_of(edit self, disk: BlockDisk, id: u32, chain: Chain, position
   offsets[position]
 }
 
-// Writes a folder out without its removed records, and calls `moved` with each name that gets a new
-// position.
+// Writes a folder out without its removed records, and calls `moved` with the names that get new
+// positions, a few at a time.
 pub fn Folders.compact(
   edit self,
   edit disk: BlockDisk,
   id: u32,
   edit chain: Chain,
-  moved: fn(Name, u32),
+  moved: fn([(Name, u32)]),
 ) {
   var kept = List.filled(chain.size - @removed_sizes[id], u8(0))
   disk.view(chain, 0, bytes => {
-    var offset = 0, position: u32 = 0, is_after_gap = false
+    var offset = 0, position: u32 = 0, is_after_gap = false, batch = List<(Name, u32)>()
     for record in records_in(bytes) {
       if record.head == removed_head {
         is_after_gap = true
@@ -136,10 +137,16 @@ pub fn Folders.compact(
       }
 
       store_record(edit kept[offset..], record.name.bytes, record.head)
-      if is_after_gap { moved(record.name, position) }
+      if is_after_gap { batch.push((record.name, position)) }
       offset += record_size(record.name.bytes)
       position += 1
+      if batch.size == batch_size {
+        moved(batch)
+        batch.clear()
+      }
     }
+
+    moved(batch)
   })
 
   @forget(id, chain)

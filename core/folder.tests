@@ -30,11 +30,14 @@ test "a removed name is marked, and goes once most of the records are removed" {
     == concat([[0, 0, 0, 0], "a/", [8, 0, 0, 0], "b/", [9, 0, 0, 0], "c/"])
 
   expect folders.remove(edit disk, 0, edit chain, 1, "b")
-  folders.compact(edit disk, 0, edit chain, (name, to) => moves.push((name.bytes.utf8_lossy(), to)))
+  folders.compact(edit disk, 0, edit chain, moved => {
+    for (name, to) in moved { moves.push((name.bytes.utf8_lossy(), to)) }
+  })
+
   expect disk.read(chain, 0, 99) == concat([[9, 0, 0, 0], "c/"]) and moves == [("c", 0)]
 
   expect folders.remove(edit disk, 0, edit chain, 0, "c")
-  folders.compact(edit disk, 0, edit chain, (_, _) => {})
+  folders.compact(edit disk, 0, edit chain, _ => {})
   expect chain.size == 0
 }
 
@@ -46,7 +49,7 @@ test "on a full disk, a new name takes the room of a removed one" {
 
   _ = folders.remove(edit disk, 0, edit chain, 0, "a".repeat(119))
   expect folders.blocks_to_add(0, chain, "e") == 0 and not can_append(disk, chain, "e")
-  folders.compact(edit disk, 0, edit chain, (_, _) => {})
+  folders.compact(edit disk, 0, edit chain, _ => {})
   append(edit disk, edit chain, "e", 7)
   expect chain.size == 3 * 124 + 6
 }

@@ -161,8 +161,9 @@ fn Volume.remove_name(edit self, parent: Place, name: Name) {
 }
 
 fn Volume.compact(edit self, place: Place) {
-  @folders.compact(edit @disk, place.node, edit @nodes[place.node].chain, (name, position) => {
-    @index.set_position(place.key, name, position)
+  @folders.compact(edit @disk, place.node, edit @nodes[place.node].chain, moved => {
+    for (name, _) in moved { @index.prefetch(place.key, name) }
+    for (name, position) in moved { @index.set_position(place.key, name, position) }
   })
 
   @graph.close_gaps(place.node)
