@@ -31,6 +31,9 @@
   into such a folder, since that's no loop.
 - Mounting frees what only handles kept, and refuses those handles. A handle isn't tied to one disk, so
   another disk, or a second mount of the same bytes, may take it for one of its own.
+- An id says only whether two things are the same. Which id a new thing gets isn't promised, and
+  neither is what a check for a loop costs.
+- Names are counted in 32 bits, so one folder can hold, and one thing can have, about four billion.
 - Each file and folder takes at least one block. A file has no holes, so a gap takes blocks too.
 - A write that doesn't fit writes nothing. Writing no bytes doesn't make a file longer.
 - Removed names may take up to half of a folder's bytes, and until then only that folder reuses them.
