@@ -79,6 +79,8 @@ pub fn can_append(disk: BlockDisk, chain: Chain, name: [u8], other_blocks: Int =
 }
 
 pub fn append(edit disk: BlockDisk, edit chain: Chain, name: [u8], head: u32) {
+  require can_append(disk, chain, name)
+
   disk.append(edit chain, record_size(name), (edit out) => store_record(edit out, name, head))
 }
 
