@@ -326,11 +326,12 @@ pub fn Volume.resize(edit self, file: Place, size: Size) {
   @disk.resize(edit @nodes[file.node].chain, size)
 }
 
-// Whether the disk's bytes, its free blocks, the nodes, their names and their links are all the
-// same.
+// Whether the disk's bytes, its free blocks, the nodes, the vacant ids, the names and the links are
+// all the same.
 pub spec fn Volume.has_same_contents(self, other: Volume) -> Bool {
   identical(@disk, other.disk)
     and identical(@nodes, other.nodes)
+    and @vacant == other.vacant
     and identical(@index, other.index)
     and identical(@folders, other.folders)
     and identical(@holds, other.holds)
