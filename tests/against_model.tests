@@ -13,6 +13,7 @@ type Call =
   | open(Place)
   | go(Int, Text)
   | up(Int)
+  | read(Int, Size, Size)
   | write(Int, Size, List<u8>)
   | resize(Int, Size)
   | close(Int)
@@ -23,7 +24,8 @@ type Real { fs: FileSystem, handles: List<Handle> = [] }
 
 fn Real.base(self, place: Place) -> Handle? { @handles[try place.base] }
 
-fn Real.call(edit self, call: Call) fails Problem {
+// Returns the bytes that the call read, if any.
+fn Real.call(edit self, call: Call) -> List<u8> fails Problem {
   match call {
     :make_folder(a) => @fs.make_folder(a.path, @base(a))
     :write_file(a, contents) => @fs.write_file(a.path, contents, @base(a))
@@ -33,6 +35,7 @@ fn Real.call(edit self, call: Call) fails Problem {
     :open(a) => @handles.push(@fs.open(a.path, @base(a)))
     :go(handle, path) => @fs.go(@handles[handle], path)
     :up(handle) => @fs.up(@handles[handle])
+    :read(handle, offset, limit) => return @fs.read(@handles[handle], offset, limit)
     :write(handle, offset, contents) => @fs.write(@handles[handle], offset, contents)
     :resize(handle, size) => @fs.resize(@handles[handle], size)
     :close(handle) => @fs.close(@handles.remove(handle))
@@ -41,9 +44,11 @@ fn Real.call(edit self, call: Call) fails Problem {
       @handles.clear()
     }
   }
+
+  []
 }
 
-fn call_model(edit model: Model, call: Call) fails Problem {
+fn call_model(edit model: Model, call: Call) -> List<u8> fails Problem {
   match call {
     :make_folder(a) => model.make(a, Node { is_folder: true })
     :write_file(a, contents) => model.make(a, Node { is_folder: false, contents })
@@ -53,11 +58,14 @@ fn call_model(edit model: Model, call: Call) fails Problem {
     :open(a) => model.handles.push(model.follow(a))
     :go(handle, path) => model.handles[handle] = model.follow(Place { path, base: handle })
     :up(handle) => model.handles[handle].pop()
+    :read(handle, offset, limit) => return model.read(handle, offset, limit)
     :write(handle, offset, contents) => model.write(handle, offset, contents)
     :resize(handle, size) => model.resize(handle, size)
     :close(handle) => model.handles.remove(handle)
     :remount => model.handles.clear()
   }
+
+  []
 }
 
 // Wanders through what exists. With `is_new`, it ends with any name, which may or may not be taken.
@@ -82,7 +90,7 @@ fn random_call(edit rng: Rng, model: Model, names: [Text]) -> Call {
   place = random_place(edit rng, model, names, handle, false)
   new_place = random_place(edit rng, model, names, random_handle(edit rng, model), true)
   contents = rng.bytes(rng.below(700))
-  match (rng.below(42), handle) {
+  match (rng.below(45), handle) {
     (0..=7, _) => :make_folder(new_place)
     (8..=10, _) => :write_file(new_place, contents)
     (11..=18, _) => :link(place, new_place)
@@ -94,6 +102,7 @@ fn random_call(edit rng: Rng, model: Model, names: [Text]) -> Call {
     (35..=37, some(i)) => :close(i)
     (38, none) => :remount
     (39..=40, some(i)) => :resize(i, rng.below(2600))
+    (42..=44, some(i)) => :read(i, rng.below(1200), rng.below(1200))
     else => :open(place)
   }
 }
@@ -123,6 +132,7 @@ fn compare(real: Real, model: Model, place: Place, edit ids: Map<Int, Int>) {
 
   if not node.is_folder {
     expect real.fs.read_file(place.path, real.base(place)) == node.contents
+    compare_reads(real, model, id)
     return
   }
 
@@ -130,6 +140,17 @@ fn compare(real: Real, model: Model, place: Place, edit ids: Map<Int, Int>) {
   expect listed.map(entry => entry.name) == node.names.keys().sorted()
   for name, _ in node.names {
     compare(real, model, Place { ..place, path: "{place.path}/{name}" }, edit ids)
+  }
+}
+
+// Reads parts of a file by each handle that's on it, on both sides of a block's end and of its own.
+fn compare_reads(real: Real, model: Model, id: Int) {
+  size = model.nodes[id].contents.size
+  for handle, route in model.handles {
+    if end_of(route) != id { continue }
+    for (offset, limit) in [(495, 2), (size / 3, size / 2), (max(size - 1, 0), 2), (size + 1, 1)] {
+      expect real.fs.read(real.handles[handle], offset, limit) == model.read(handle, offset, limit)
+    }
   }
 }
 
@@ -157,9 +178,11 @@ fn compare_all(real: Real, model: Model, capacity: Int) {
   expect is_right_block_count(alive, capacity - real.fs.free_blocks())
 }
 
-fn problem_of(action: fn() fails Problem) -> Problem? {
-  action() catch problem { return problem }
-  none
+data Outcome { problem: Problem? = none, bytes: List<u8> = [] }
+
+fn outcome_of(action: fn() -> List<u8> fails Problem) -> Outcome {
+  bytes = action() catch problem { return Outcome { problem } }
+  Outcome { bytes }
 }
 
 fn run(seed: u32, blocks: multiparent.BlockCount, names: [Text]) {
@@ -169,17 +192,17 @@ fn run(seed: u32, blocks: multiparent.BlockCount, names: [Text]) {
     call = random_call(edit rng, model, names)
     before = copy real.fs.image()
     var next = copy model
-    expected = problem_of(() => call_model(edit next, call))
-    problem = problem_of(() => real.call(call))
+    expected = outcome_of(() => call_model(edit next, call))
+    outcome = outcome_of(() => real.call(call))
 
     // The model has no disk, so it only checks that what was asked for needed more than was free.
-    if problem == :disk_full {
-      expect expected is none and blocks_added(model, next) > real.fs.free_blocks()
+    if outcome.problem == :disk_full {
+      expect expected.problem is none and blocks_added(model, next) > real.fs.free_blocks()
     } else {
-      expect problem == expected
+      expect outcome == expected
     }
 
-    if problem is none { model = next } else { expect real.fs.image() == before }
+    if outcome.problem is none { model = next } else { expect real.fs.image() == before }
     compare_all(real, model, capacity)
   }
 

@@ -98,6 +98,12 @@ pub fn Model.unlink(edit self, place: Place) fails Problem {
   @nodes[parent].names.swap_remove(name)
 }
 
+pub fn Model.read(self, handle: Int, offset: Int, limit: Int) -> List<u8> fails Problem {
+  node = @nodes[end_of(@handles[handle])]
+  if node.is_folder { fail :not_a_file }
+  node.contents[min(offset, node.contents.size)..min(offset + limit, node.contents.size)]
+}
+
 pub fn Model.write(edit self, handle: Int, offset: Int, contents: [u8]) fails Problem {
   edit node = @nodes[end_of(@handles[handle])]
   if node.is_folder { fail :not_a_file }
