@@ -122,6 +122,23 @@ test "a search up follows links that have moved, and not those that have gone" {
   expect not pair.link(1200, 1) and pair.link(1199, 1)
 }
 
+test "a search up doesn't take a new folder for the freed one whose id it has" {
+  var pair = folders(1200)
+  pair.nest(1, 1197)
+  expect pair.link(1197, 1199) and pair.link(1199, 1200) and not pair.link(1200, 1)
+  expect pair.graph.parents is not none
+
+  pair.unlink(1196, false)
+  _ = pair.graph.remove_folder(1199)
+  pair.links.pop()
+
+  // The link up from 1200 is still listed, and only counts if the new 1199 holds 1200 too.
+  held = each(1198, 1200)
+  pair.graph.add_folder(1199, 1197, (_, _) => {})
+  expect pair.link(1197, 1199) and pair.link(1199, held)
+  expect pair.link(1200, 1) == (held != 1200)
+}
+
 test "stale links up don't pile up" {
   var pair = folders(2)
   pair.graph.parents = pair.graph.list_parents()

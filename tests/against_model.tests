@@ -107,8 +107,9 @@ fn random_call(edit rng: Rng, model: Model, names: [Text]) -> Call {
   }
 }
 
-// Compares what's at a place, and all that's inside it. `ids` has the real ids of the nodes so far.
-fn compare(real: Real, model: Model, place: Place, edit ids: Map<Int, Int>) {
+// Compares what's at a place, and all that's inside it. `links` counts each node's names, and `ids`
+// has the real ids of the nodes so far.
+fn compare(real: Real, model: Model, links: Map<Int, Int>, place: Place, edit ids: Map<Int, Int>) {
   id = end_of(model.follow(place))
   node = model.nodes[id]
   info = real.fs.info(place.path, real.base(place))
@@ -119,9 +120,7 @@ fn compare(real: Real, model: Model, place: Place, edit ids: Map<Int, Int>) {
 
   expect not ids.values().has(info.id)
   ids[id] = info.id
-  expect info.links == model.alive()
-    .keys()
-    .sum(parent => { model.nodes[parent].names.count((_, child) => child == id) })
+  expect info.links == (links.get(id) else 0)
 
   inside = model.reach([id]).map(each_id => model.nodes[each_id])
   usage = real.fs.usage(place.path, real.base(place))
@@ -139,7 +138,7 @@ fn compare(real: Real, model: Model, place: Place, edit ids: Map<Int, Int>) {
   listed = real.fs.list(place.path, real.base(place))
   expect listed.map(entry => entry.name) == node.names.keys().sorted()
   for name, _ in node.names {
-    compare(real, model, Place { ..place, path: "{place.path}/{name}" }, edit ids)
+    compare(real, model, links, Place { ..place, path: "{place.path}/{name}" }, edit ids)
   }
 }
 
@@ -165,12 +164,16 @@ fn blocks_of(node: Node, slack: Int) -> Int {
 }
 
 fn compare_all(real: Real, model: Model, capacity: Int) {
-  var ids = Map<Int, Int>()
-  compare(real, model, Place { path: "/.", base: none }, edit ids)
+  var ids = Map<Int, Int>(), links = Map<Int, Int>()
+  for parent in model.alive() {
+    for _, child in model.nodes[parent].names { links.increment(child) }
+  }
+
+  compare(real, model, links, Place { path: "/.", base: none }, edit ids)
   for handle, route in model.handles {
     expect real.fs.route(real.handles[handle]) == "/" + route.map(((name, _)) => name).join("/")
     for ups in 0..=route.size {
-      compare(real, model, Place { path: "." + "/..".repeat(ups), base: handle }, edit ids)
+      compare(real, model, links, Place { path: "." + "/..".repeat(ups), base: handle }, edit ids)
     }
   }
 
@@ -262,4 +265,82 @@ test "a large folder agrees with a plain map, as its names come and go" (seed: u
     expect mounted.info("/").size == plain.size
     for name, text in plain { expect mounted.read_file(name) == text.bytes }
   }
+}
+
+// A disk that never fills, so that the model needn't be copied and a run can be long.
+type Pair { real: Real, model: Model = Model {}, capacity: Int }
+
+fn Pair.new(blocks: multiparent.BlockCount) -> Pair {
+  fs = FileSystem.format(blocks)
+  Pair { capacity: fs.free_blocks() + 1, real: Real { fs } }
+}
+
+fn Pair.call(edit self, call: Call) -> ignorable Problem? {
+  outcome = outcome_of(() => @real.call(call))
+  expect outcome == outcome_of(() => call_model(edit @model, call))
+  outcome.problem
+}
+
+fn Pair.compare_all(self) { compare_all(@real, @model, @capacity) }
+
+fn at(path: Str) -> Place { Place { path, base: none } }
+
+// Makes a folder with this many names for the file "/prop".
+fn Pair.make_crowded(edit self, path: Str, names: Int) {
+  expect @call(:make_folder(at(path))) is none
+  for n in 0..names { @call(:link(at("/prop"), at("{path}/prop {n}"))) }
+}
+
+test "it agrees with the model over a long run, with many names and long files" (seed: u32) {
+  set_time_limit(120s)
+  var rng = random.new(seed), pair = Pair.new(8192)
+  names = List.filled_by(90, n => "{n}".pad_end(n % 30, '-'))
+  for top in names[..12] {
+    pair.call(:make_folder(at(top)))
+    for n, name in names {
+      place = at("{top}/{name}")
+      pair.call(if n % 3 == 0 { :write_file(place, name.bytes) } else { :make_folder(place) })
+    }
+  }
+
+  for turn in 1..=1500 {
+    var call = random_call(edit rng, pair.model, names)
+    if edit call is :write_file(_, contents) { contents = contents.repeat(rng.below(8)) }
+    if call is :open(_) and pair.model.handles.size > 8 { call = :close(rng.below(8)) }
+
+    // A mount starts the tables afresh, so most are left out to let those age.
+    if call is not :remount or rng.chance(0.1) { pair.call(call) }
+    if turn % 500 == 0 { pair.compare_all() }
+  }
+}
+
+test "searches up agree with the model, as folders are freed and their ids used again" (seed: u32) {
+  set_time_limit(120s)
+  var rng = random.new(seed), pair = Pair.new(1024)
+  pair.call(:write_file(at("/prop"), []))
+
+  // The links up are listed once a search down has followed about a thousand, and from then on a
+  // few dozen are enough to start a search up.
+  for n in 0..12 { pair.make_crowded("/{n}", rng.between(30, 70)) }
+  pair.make_crowded("/crowd", 1200)
+  expect pair.call(:link(at("/crowd"), at("/0/crowd"))) is none
+  expect pair.real.fs.loop_checks().links_followed > 1024
+  expect pair.real.fs.loop_checks().links_followed < 1200
+  for path in ["/crowd", "/0/crowd"] { pair.call(:unlink(at(path))) }
+
+  for _ in 0..300 {
+    (a, b, c) = (rng.below(12), rng.below(12), rng.below(12))
+    match rng.below(10) {
+      0..=5 => pair.call(:link(at("/{a}"), at("/{b}/{a}")))
+      6..=7 => pair.call(:move(at("/{b}/{a}"), at("/{c}/{a}")))
+      8 => pair.call(:unlink(at("/{b}/{a}")))
+      else => {
+        for parent in 0..12 { pair.call(:unlink(at("/{parent}/{a}"))) }
+        pair.call(:unlink(at("/{a}")))
+        pair.make_crowded("/{a}", rng.between(30, 70))
+      }
+    }
+  }
+
+  pair.compare_all()
 }

@@ -44,3 +44,16 @@ test "a file with 2^100 paths is counted once, and quickly" {
   fs.write_file("ears", "round", handle)
   expect fs.usage("/") == Usage { folders: 101, files: 1, bytes: 5, blocks: 102 }
 }
+
+test "a small report on a disk of many things counts what's shared once" {
+  // With this many nodes, a report remembers its first two shared things in a set.
+  var fs = with_folders(["/extras", "/one", "/one/a"], blocks: 70_000)
+  for n in 0..1 << 16 { fs.write_file("/extras/{n}", "") }
+
+  for shared in 1..=4 {
+    fs.write_file("/one/{shared}", "round")
+    fs.link("/one/{shared}", "/one/a/{shared}")
+    expect fs.usage("/one")
+      == Usage { folders: 2, files: shared, bytes: 5 * shared, blocks: 2 + shared }
+  }
+}
