@@ -5,8 +5,10 @@ pub const gap: u32 = 0
 
 const few_size = 7
 
+type FewCount = u8 where it <= few_size
+
 // Most folders hold only a few things, and those need no list of their own.
-pub type Children = few(u8, [u32; few_size]) | many(List<u32>)
+pub type Children = few(FewCount, [u32; few_size]) | many(List<u32>)
 
 pub fn Children.new() -> Children { :few(0, [gap; few_size]) }
 
@@ -18,6 +20,8 @@ pub fn Children.ids(self) -> edit [u32] {
 }
 
 pub fn Children.push(edit self, id: u32) {
+  claim @ids() == (old self).ids() + [id]
+
   match edit self {
     :many(ids) => ids.push(id)
     :few(count, ids) if count < few_size => {

@@ -8,7 +8,10 @@
 // The search down goes first, and nearly always runs out before the other starts. So the links up
 // aren't even listed until a search needs them.
 
+part graph_rules
+
 import ./children { Children, gap }
+import ./links { Links, has_link }
 import ./order { Order, ends }
 
 // How many links the search down follows before it's worth listing the links up.
@@ -35,7 +38,13 @@ type Vertex {
   found_by: Direction? = none,
 }
 
-type UpLink { parent: u32 = 0, position: u32 = 0, next: u32 = no_link }
+// `child` is for the proofs. It says whose list the link is in, and is `gap` if it's in none.
+type UpLink {
+  parent: u32 = 0,
+  position: u32 = 0,
+  next: u32 = no_link,
+  child: ProofOnly<u32> = proof_only(gap),
+}
 
 // Each folder's links up, as a linked list that starts in `first`. Removing a link doesn't touch
 // them, so one only counts while the parent has the child at that position. They're thrown away
@@ -54,10 +63,12 @@ pub data LoopChecks {
   folders_reordered: Int = 0,
 }
 
-// Files have ids here too, but aren't in the order.
+// Files have ids here too, but aren't in the order. `links` is for the proofs, and has just the
+// vertices' children.
 pub type Graph {
   order: Order = Order.new(),
   vertices: List<Vertex> = [],
+  pub readonly links: ProofOnly<Links> = proof_only([]),
   parents: Parents? = none,
   pub readonly loop_checks: LoopChecks = LoopChecks {},
 }
@@ -85,11 +96,21 @@ type Search {
 
 fn Search.is_finished(self) -> Bool { @done == @found.size }
 
-pub fn Graph.new() -> Graph { Graph {} }
+pub fn Graph.new() -> Graph {
+  claim result.is_sound() and result.links.size == 0
+
+  Graph {}
+}
 
 // Makes room for the ids below `count`.
 pub fn Graph.grow_to(edit self, count: Size) {
+  require count <= 1 << 32
+  proved require @is_sound()
+  claim @is_sound() and @has_same_folders(old self)
+  claim @links == links.grown_to(old @links, count)
+
   @vertices.grow_to(count, Vertex {})
+  @links = proof_only(links.grown_to(@links, count))
   @order.grow_to(count)
   if edit @parents is some(parents) { parents.first.grow_to(count, no_link) }
 }
@@ -97,26 +118,58 @@ pub fn Graph.grow_to(edit self, count: Size) {
 // Puts a folder with no links straight after `anchor` in the order. With its parent as the anchor,
 // it's as early as it can be, so most older folders can be linked into it with no search.
 pub fn Graph.add_folder(edit self, id: u32, anchor: u32, ranked: fn(u32, Int)) {
+  proved require @is_sound() and @is_blank(id) and (anchor == ends or @has_folder(anchor))
+  claim @is_sound() and @links == old @links
+  claim every other: u32 {
+    @has_folder(other) == (other == id or (old self).has_folder(other))
+  }
+
   @order.insert_sibling(anchor, id, @children(anchor).size, ranked)
 }
 
 // Adds a folder with no links and a saved rank, which has to be the highest so far.
-pub fn Graph.restore_folder(edit self, id: u32, rank: Int) { @order.restore(id, rank) }
+pub fn Graph.restore_folder(edit self, id: u32, rank: Int) {
+  proved require @is_sound() and @is_blank(id)
+  claim @is_sound() and @links == old @links
+  claim every other: u32 {
+    @has_folder(other) == (other == id or (old self).has_folder(other))
+  }
+
+  @order.restore(id, rank)
+}
 
 // Removes a folder that has no parents, and returns what it held.
 pub fn Graph.remove_folder(edit self, id: u32) -> Children {
+  proved require @is_sound() and @has_folder(id)
+  claim @is_sound() and result.ids() == (old @links)[id]
+  claim @links == (old @links).with_item_at(id, [])
+  claim every other: u32 {
+    @has_folder(other) == (other != id and (old self).has_folder(other))
+  }
+
   @order.remove(id)
+  @links = proof_only(@links.with_item_at(id, []))
   replace(edit @vertices[id], Vertex {}).children
 }
 
-pub fn Graph.is_folder(self, id: u32) -> Bool { @order.rank(id) != 0 }
+pub fn Graph.is_folder(self, id: u32) -> Bool {
+  claim result == @has_folder(id)
+
+  @order.rank(id) != 0
+}
 
 pub fn Graph.is_in_order(self, parent: u32, child: u32) -> Bool {
+  claim if result { @agrees_with(parent, child) }
+
   @order.rank(parent) < @order.rank(child)
 }
 
 // Returns what a folder holds, with a `gap` for each link that has been removed.
-pub fn Graph.children(self, id: u32) -> [u32] { @vertices[id].children.ids() }
+pub fn Graph.children(self, id: u32) -> [u32] {
+  claim if @is_sound() { id < @links.size and result == @links[id] }
+
+  @vertices[id].children.ids()
+}
 
 pub fn Graph.child_count(self, id: u32) -> Size { @children(id).size - @vertices[id].gaps }
 
@@ -127,9 +180,14 @@ pub fn Graph.prefetch_rank(self, id: u32) { @order.prefetch(id) }
 // Adds a link that agrees with the order, and returns its position among the parent's.
 pub fn Graph.add_link(edit self, parent: u32, child: u32) -> u32 {
   require @is_in_order(parent, child) or not @is_folder(child)
+  proved require @is_sound() and @has_folder(parent) and child != gap and child < @links.size
+  proved require @agrees_with(parent, child)
+  claim @is_sound() and identical(@order, old @order)
+  claim @links == (old @links).with_item_at(parent, (old @links)[parent] + [child])
 
   position = u32(@children(parent).size)
   @vertices[parent].children.push(child)
+  @links = proof_only(@links.with_item_at(parent, @links[parent] + [child]))
   if edit @parents is some(parents) and @order.rank(child) != 0 {
     parents.add(parent, position, child)
     if parents.links.size >= parents.limit { @parents = none }
@@ -140,37 +198,68 @@ pub fn Graph.add_link(edit self, parent: u32, child: u32) -> u32 {
 
 pub fn Graph.remove_link(edit self, parent: u32, position: u32) {
   require @children(parent)[position] != gap
+  proved require @is_sound()
+  claim @is_sound() and identical(@order, old @order)
+  claim @links
+    == (old @links).with_item_at(parent, (old @links)[parent].with_item_at(position, gap))
 
   edit vertex = @vertices[parent]
   vertex.children.ids()[position] = gap
   vertex.gaps += 1
+  @links = proof_only(@links.with_item_at(parent, @links[parent].with_item_at(position, gap)))
 }
 
 // Takes up a position, as a link that was added and then removed would.
 pub fn Graph.add_gap(edit self, parent: u32) {
+  proved require @is_sound()
+  claim @is_sound() and identical(@order, old @order)
+  claim @links == (old @links).with_item_at(parent, (old @links)[parent] + [gap])
+
   @vertices[parent].children.push(gap)
   @vertices[parent].gaps += 1
+  @links = proof_only(@links.with_item_at(parent, @links[parent] + [gap]))
 }
 
 // Moves a folder's links forward over the gaps between them.
 pub fn Graph.close_gaps(edit self, parent: u32) {
+  proved require @is_sound()
+  claim @is_sound() and identical(@order, old @order)
+  claim @links == (old @links).with_item_at(parent, (old @links)[parent].filter(id => id != gap))
+
   children = replace(edit @vertices[parent].children, Children.new())
   @vertices[parent].gaps = 0
-  for child in children.ids() {
+  @links = proof_only(@links.with_item_at(parent, []))
+  for at, child in children.ids() {
+    invariant @is_sound() and identical(@order, old @order)
+    invariant @links
+      == (old @links).with_item_at(parent, children.ids()[..at].filter(id => id != gap))
+
     if child != gap { _ = @add_link(parent, child) }
   }
 }
 
 fn Parents.add(edit self, parent: u32, position: u32, child: u32) {
+  proved require @is_linked() and child != gap
+  claim @is_linked() and @lists(parent, position, child)
+  claim @first.size == old @first.size and (old @links).is_prefix_of(@links)
+
   next = replace(edit @first[child], u32(@links.size))
-  @links.push(UpLink { parent, position, next })
+  @links.push(UpLink { parent, position, next, child: proof_only(child) })
 }
 
 fn Graph.list_parents(self) -> Parents {
+  proved require @is_in_order_throughout()
+  claim result.is_linked() and result.lists_all(@links, @order)
+
   var parents = Parents { first: List.filled(@vertices.size, no_link) }, work = @vertices.size
   for parent, vertex in @vertices {
+    invariant parents.is_linked() and parents.lists_all(@links[..parent], @order)
+
     work += vertex.children.ids().size
     for position, child in vertex.children.ids() {
+      invariant parents.is_linked() and parents.lists_all(@links[..parent], @order)
+      invariant parents.lists_row(parent, @links[parent][..position], @order)
+
       if @is_folder(child) { parents.add(u32(parent), u32(position), child) }
     }
   }
@@ -345,14 +434,4 @@ fn Graph.move_to_barrier(edit self, take search: Search, ranked: fn(u32, Int)) {
   anchor = if search.direction is :down { @order.previous(search.barrier) } else { search.barrier }
   @order.insert_after(anchor, moved, ranked)
   @loop_checks.folders_reordered += moved.size
-}
-
-// Whether the order is the same, and every folder holds the same things.
-pub spec fn Graph.has_same_links(self, other: Graph) -> Bool {
-  identical(@order, other.order)
-    and @vertices.size == other.vertices.size
-    and every id in 0..@vertices.size {
-      identical(@vertices[id].children, other.vertices[id].children)
-        and @vertices[id].gaps == other.vertices[id].gaps
-    }
 }

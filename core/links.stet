@@ -1,0 +1,103 @@
+// What the claims mean by a link, and by one thing being inside another. None of this is compiled,
+// and it knows nothing of ranks or searches.
+
+import ./children { gap }
+
+// The ids that each id holds, with a `gap` for each link that has been removed.
+pub type Links = List<List<u32>>
+
+spec data Path { ids: List<u32> }
+
+pub spec fn has_link(links: Links, parent: u32, child: u32) -> Bool {
+  parent < links.size and child != gap and links[parent].has(child)
+}
+
+// Whether `inner` is `outer`, or some links lead down to it from there.
+pub spec fn is_inside(links: Links, inner: u32, outer: u32) -> Bool {
+  opaque
+  any path: Path { leads(links, path, outer, inner) }
+}
+
+spec fn leads(links: Links, path: Path, first: u32, last: u32) -> Bool {
+  path.ids.size > 0
+    and path.ids[0] == first
+    and path.ids[path.ids.size - 1] == last
+    and every i in 1..path.ids.size { has_link(links, path.ids[i - 1], path.ids[i]) }
+}
+
+pub spec fn grown_to(links: Links, count: Int) -> Links {
+  claim result.size == max(count, links.size) and links.is_prefix_of(result)
+  claim every id in links.size..count { result[id].size == 0 }
+
+  links + range_list(links.size, max(count, links.size)).map(_ => [])
+}
+
+// Whether every link is one of `more`'s too.
+pub spec fn are_among(links: Links, more: Links) -> Bool {
+  every parent: u32 {
+    every child: u32 {
+      if has_link(links, parent, child) { has_link(more, parent, child) }
+    }
+  }
+}
+
+pub proof fn is_inside_itself(links: Links, id: u32) {
+  claim is_inside(links, id, id)
+
+  path_shows(links, Path { ids: [id] }, id, id)
+}
+
+pub proof fn link_is_inside(links: Links, parent: u32, child: u32) {
+  require has_link(links, parent, child)
+  claim is_inside(links, child, parent)
+
+  path_shows(links, Path { ids: [parent, child] }, parent, child)
+}
+
+pub proof fn inside_is_transitive(links: Links, inner: u32, middle: u32, outer: u32) {
+  require is_inside(links, inner, middle), is_inside(links, middle, outer)
+  claim is_inside(links, inner, outer)
+
+  prove every upper: Path {
+    every lower: Path {
+      if leads(links, upper, outer, middle) and leads(links, lower, middle, inner) {
+        is_inside(links, inner, outer)
+      }
+    }
+  } by {
+    paths_join(links, upper, lower, outer, middle, inner)
+  }
+}
+
+// What's true of a thing, and is passed down by every link, is true of all that's inside it.
+pub proof fn is_passed_down(links: Links, inner: u32, outer: u32, test: fn(u32) -> Bool) {
+  require test(outer)
+  require every parent: u32 {
+    every child: u32 {
+      if test(parent) and has_link(links, parent, child) { test(child) }
+    }
+  }
+
+  claim if is_inside(links, inner, outer) { test(inner) }
+
+  prove every path: Path {
+    if leads(links, path, outer, inner) { test(inner) }
+  } by {
+    prove every i in 0..path.ids.size { test(path.ids[i]) }
+  }
+}
+
+proof fn path_shows(links: Links, path: Path, outer: u32, inner: u32) {
+  require leads(links, path, outer, inner)
+  claim is_inside(links, inner, outer)
+}
+
+proof fn paths_join(links: Links, upper: Path, lower: Path, outer: u32, middle: u32, inner: u32) {
+  claim if leads(links, upper, outer, middle) and leads(links, lower, middle, inner) {
+    is_inside(links, inner, outer)
+  }
+
+  if leads(links, upper, outer, middle) and leads(links, lower, middle, inner) {
+    path_shows(links, Path { ids: upper.ids + lower.ids[1..] }, outer, inner)
+  }
+}
