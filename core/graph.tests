@@ -17,7 +17,7 @@ fn folders(count: Int) -> Pair {
 }
 
 // The plain answer, which knows nothing of the order.
-fn is_inside(links: [PlainLink], inner: u32, outer: u32) -> Bool {
+fn plainly_inside(links: [PlainLink], inner: u32, outer: u32) -> Bool {
   var reached = Set.of([outer]), size = 0
   while reached.size > size {
     size = reached.size
@@ -38,7 +38,7 @@ fn Pair.link(edit self, parent: Int, child: Int) -> Bool {
 }
 
 fn Pair.checked_link(edit self, parent: Int, child: Int) {
-  would_loop = is_inside(@links, u32(parent), u32(child))
+  would_loop = plainly_inside(@links, u32(parent), u32(child))
   expect @link(parent, child) == not would_loop
   expect @links.all(link => @graph.order.rank(link.parent) < @graph.order.rank(link.child))
 }

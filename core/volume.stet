@@ -196,7 +196,7 @@ pub fn Volume.write_file(edit self, parent: Place, name: Name, contents: [u8]) {
 // Returns the graph's plan for a new name. A file can't make a loop.
 inline fn Volume.plan_link(edit self, parent: Place, place: Place) -> Plan {
   if not parent.is_folder() { fail Problem.not_a_folder }
-  if not place.is_folder() { return graph.no_repairs() }
+  if not place.is_folder() { return graph.no_repairs(parent.node, place.node) }
   @graph.plan_link(parent.node, place.node) else fail Problem.would_loop
 }
 
