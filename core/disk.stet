@@ -34,6 +34,7 @@ pub type BlockDisk {
   long_tails: List<List<u32>> = [],
   vacant_tails: List<u32> = [],
 }
+  claim every pub method { @bytes.size == old @bytes.size }
 
 // A chain's blocks are listed in memory too, so that any offset is found without following the
 // table. If those after the head don't fit in `tail`, then `tail[0]` is their index in the disk's
@@ -77,6 +78,8 @@ fn table_entry_of(block: u32) -> Int { block_size + Int(block) * table_entry_siz
 fn first_chain_block(blocks: Int) -> Int { 1 + (blocks * table_entry_size).ceil_div(block_size) }
 
 pub fn BlockDisk.format(blocks: BlockCount) -> BlockDisk {
+  claim result.used() == 0
+
   var bytes = List.filled(blocks * block_size, u8(0))
   bytes[..magic.size].copy_from(magic)
   bytes.store_le32(magic.size, u32(blocks))
@@ -87,10 +90,16 @@ pub fn BlockDisk.block_count(self) -> Int { @bytes.size / block_size }
 
 pub fn BlockDisk.mount_count(self) -> u64 { @bytes.load_le64(mount_count_offset) }
 
-pub fn BlockDisk.free_count(self) -> Size { @freed.size + @block_count() - @first_spare }
+pub fn BlockDisk.free_count(self) -> Size {
+  claim result == @capacity() - @used()
+
+  @freed.size + @block_count() - @first_spare
+}
 
 // Returns how many blocks the chains have.
 pub fn BlockDisk.used_count(self) -> Size {
+  claim result == @used()
+
   @first_spare - first_chain_block(@block_count()) - @freed.size
 }
 
@@ -121,6 +130,7 @@ fn BlockDisk.release(edit self, block: u32) {
 // Makes an empty chain, whose tag is 0.
 pub fn BlockDisk.create(edit self) -> Chain {
   require @free_count() > 0
+  claim result.size == 0 and @used() == (old self).used() + 1
 
   head = @allocate()
   @bytes[start_of(head)..start_of(head) + header_size].fill(0)
@@ -128,6 +138,8 @@ pub fn BlockDisk.create(edit self) -> Chain {
 }
 
 pub fn BlockDisk.destroy(edit self, chain: Chain) {
+  claim @used() == (old self).used() - chain.blocks()
+
   // The stack gives them out again in ascending order if they're pushed in reverse.
   for index in reverse 0..chain.block_count() { @release(@block(chain, index)) }
   if chain.is_long() { _ = @take_long_tail(chain) }
@@ -160,6 +172,8 @@ pub fn BlockDisk.tag(self, chain: Chain) -> u64 {
 }
 
 pub fn BlockDisk.set_tag(edit self, chain: Chain, tag: u64) {
+  claim @used() == (old self).used()
+
   @bytes.store_le64(start_of(chain.head) + tag_offset, tag)
 }
 
@@ -170,6 +184,8 @@ pub fn BlockDisk.can_resize(self, chain: Chain, size: Size) -> Bool {
 // Cuts a chain short, or adds zeros to its end.
 pub fn BlockDisk.resize(edit self, edit chain: Chain, size: Size) {
   require @can_resize(chain, size)
+  claim chain.size == size
+  claim @used() - chain.blocks() == (old self).used() - (old chain).blocks()
 
   var offset = chain.size
   @set_size(edit chain, size)
@@ -183,6 +199,9 @@ pub fn BlockDisk.resize(edit self, edit chain: Chain, size: Size) {
 // The bytes that this adds are left over from the blocks' last owner, so the caller has to
 // overwrite them.
 fn BlockDisk.set_size(edit self, edit chain: Chain, size: Size) {
+  claim chain.size == size and @bytes.size == old @bytes.size
+  claim @used() - chain.blocks() == (old self).used() - (old chain).blocks()
+
   if size == chain.size { return }
 
   (before, after) = (chain.block_count() - 1, blocks_for(size) - 1)
@@ -208,6 +227,8 @@ fn BlockDisk.store_size(edit self, edit chain: Chain, size: Size) {
 
 // Changes the number of blocks that follow a head from `before` to `after`.
 inline fn BlockDisk.relink(edit self, head: u32, edit tail: [u32], before: Int, after: Int) {
+  claim @bytes.size == old @bytes.size and @used() == (old self).used() + after - before
+
   kept = min(before, after)
   var last = if kept == 0 { head } else { tail[kept - 1] }
   for index in reverse kept..before { @release(tail[index]) }
@@ -223,6 +244,8 @@ inline fn BlockDisk.relink(edit self, head: u32, edit tail: [u32], before: Int, 
 // Writes over a chain's bytes, and makes it longer if they run past its end.
 pub fn BlockDisk.write(edit self, edit chain: Chain, offset: Size, contents: [u8]) {
   require @can_resize(chain, offset + contents.size)
+  claim chain.size == max(old chain.size, offset + contents.size)
+  claim @used() - chain.blocks() == (old self).used() - (old chain).blocks()
 
   if offset > chain.size { @resize(edit chain, offset) }
   if offset + contents.size > chain.size { @set_size(edit chain, offset + contents.size) }
@@ -237,6 +260,8 @@ pub fn BlockDisk.write(edit self, edit chain: Chain, offset: Size, contents: [u8
 
 // Makes a chain longer, and has `fill` write all of the new bytes.
 pub inline fn BlockDisk.append(edit self, edit chain: Chain, count: Size, fill: fn(edit [u8])) {
+  claim @used() - chain.blocks() == (old self).used() - (old chain).blocks()
+
   within = (header_size + chain.size - 1) % block_size + 1
   if within + count <= block_size {
     start = start_of(@block(chain, chain.block_count() - 1)) + within
@@ -252,6 +277,8 @@ pub inline fn BlockDisk.append(edit self, edit chain: Chain, count: Size, fill: 
 // Replaces all of a chain's bytes.
 pub fn BlockDisk.rewrite(edit self, edit chain: Chain, contents: [u8]) {
   require @can_resize(chain, contents.size)
+  claim chain.size == contents.size
+  claim @used() - chain.blocks() == (old self).used() - (old chain).blocks()
 
   @set_size(edit chain, contents.size)
   @write(edit chain, 0, contents)
@@ -360,4 +387,17 @@ pub fn Loader.finish(take self) -> BlockDisk {
   }
 
   finished
+}
+
+// The claims are written in terms of these definitions, which count blocks.
+
+pub spec fn Chain.blocks(self) -> Int { (header_size + @size).ceil_div(block_size) }
+
+// The blocks that are left for chains, after block 0 and the table.
+pub spec fn BlockDisk.capacity(self) -> Int { @bytes.size / block_size - @reserved() }
+
+pub spec fn BlockDisk.used(self) -> Int { @first_spare - @reserved() - @freed.size }
+
+spec fn BlockDisk.reserved(self) -> Int {
+  1 + (@bytes.size / block_size * table_entry_size).ceil_div(block_size)
 }

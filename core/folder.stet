@@ -80,6 +80,7 @@ pub fn can_append(disk: BlockDisk, chain: Chain, name: [u8], other_blocks: Int =
 
 pub fn append(edit disk: BlockDisk, edit chain: Chain, name: [u8], head: u32) {
   require can_append(disk, chain, name)
+  claim disk.used() - chain.blocks() == (old disk).used() - (old chain).blocks()
 
   disk.append(edit chain, record_size(name), (edit out) => store_record(edit out, name, head))
 }
@@ -93,6 +94,8 @@ pub fn Folders.remove(
   position: u32,
   name: [u8],
 ) -> Bool {
+  claim disk.used() - chain.blocks() == (old disk).used() - (old chain).blocks()
+
   disk.write(edit chain, @offset_of(disk, id, chain, position), removed_head.le_bytes())
   @count_removed(id, name)
   2 * @removed_sizes[id] > chain.size
@@ -129,6 +132,8 @@ pub fn Folders.compact(
   edit chain: Chain,
   moved: fn([(Name, u32)]),
 ) {
+  claim disk.used() - chain.blocks() == (old disk).used() - (old chain).blocks()
+
   var kept = List.filled(chain.size - @removed_sizes[id], u8(0))
   disk.view(chain, 0, bytes => {
     var offset = 0, position: u32 = 0, is_after_gap = false, batch = List<(Name, u32)>()
