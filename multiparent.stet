@@ -42,6 +42,7 @@ pub data Info {
 
 // It's unique so that a whole disk is never copied by accident.
 pub unique type FileSystem { volume: Volume, routes: Routes }
+  claim @volume.is_sound()
   claim @routes.is_sound(root_route)
   // However folders are linked, moved or unlinked, every handle keeps its route.
   claim every pub method except [open, go, up, close] { @routes.has_same_routes(old @routes) }
@@ -62,6 +63,8 @@ pub fn FileSystem.mount_in_place(take image: List<u8>) -> FileSystem fails Damag
 }
 
 fn FileSystem.on(take volume: Volume) -> FileSystem {
+  proved require volume.is_sound()
+
   no_handles = Routes.new(volume.disk.mount_count())
   FileSystem { volume, routes: no_handles }
 }
@@ -136,9 +139,9 @@ pub fn FileSystem.unlink(edit self, path: Str, base: Handle? = none) fails Probl
   claim if fails { @is_unchanged_from(old self) }
 
   (parent, name) = @parent_and_name(path, base)
-  id = @volume.unlink(parent, name)
+  place = @volume.find(parent, name) else fail Problem.missing
   @hold_routes()
-  @volume.free_if_unused(id)
+  @volume.unlink(parent, name, place)
 }
 
 pub fn FileSystem.info(self, path: Str, base: Handle? = none) -> Info fails Problem {
@@ -234,14 +237,22 @@ pub fn FileSystem.close(edit self, handle: Handle) fails Problem {
 
 // Has every handle hold all of its route. This has to come before anything that may free a node.
 fn FileSystem.hold_routes(edit self) {
-  for id in @routes.take_hold() { @volume.hold(id) }
+  for id in @routes.take_hold() {
+    invariant @volume.is_sound()
+
+    @volume.hold(id)
+  }
 }
 
 inline fn FileSystem.release(edit self, nodes: [u32]) {
   if nodes.is_empty() { return }
 
   @hold_routes()
-  for id in nodes { @volume.release(id) }
+  for id in nodes {
+    invariant @volume.is_sound()
+
+    @volume.release(id)
+  }
 }
 
 fn kind_of(is_folder: Bool) -> Kind {

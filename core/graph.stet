@@ -123,7 +123,7 @@ pub fn Graph.grow_to(edit self, count: Size) {
 // it's as early as it can be, so most older folders can be linked into it with no search.
 pub fn Graph.add_folder(edit self, id: u32, anchor: u32, ranked: fn(u32, Int)) {
   proved require @is_sound() and @is_blank(id) and (anchor == ends or @has_folder(anchor))
-  claim @is_sound() and @links == old @links
+  claim @is_sound() and @links == old @links and @agrees_with(anchor, id)
   claim every other: u32 {
     @has_folder(other) == (other == id or (old self).has_folder(other))
   }
@@ -186,7 +186,7 @@ pub fn Graph.add_link(edit self, parent: u32, child: u32) -> u32 {
   require @is_in_order(parent, child) or not @is_folder(child)
   proved require @is_sound() and @has_folder(parent) and child != gap and child < @links.size
   proved require @agrees_with(parent, child)
-  claim @is_sound() and identical(@order, old @order)
+  claim @is_sound() and @has_same_order(old self)
   claim @links == (old @links).with_item_at(parent, (old @links)[parent] + [child])
 
   position = u32(@children(parent).size)
@@ -200,10 +200,10 @@ pub fn Graph.add_link(edit self, parent: u32, child: u32) -> u32 {
   position
 }
 
-pub fn Graph.remove_link(edit self, parent: u32, position: u32) {
-  require @children(parent)[position] != gap
+pub fn Graph.remove_link(edit self, parent: u32, position: u32, child: u32) {
+  require child != gap and @children(parent)[position] == child
   proved require @is_sound()
-  claim @is_sound() and identical(@order, old @order)
+  claim @is_sound() and @has_same_order(old self)
   claim @links
     == (old @links).with_item_at(parent, (old @links)[parent].with_item_at(position, gap))
 
@@ -216,7 +216,7 @@ pub fn Graph.remove_link(edit self, parent: u32, position: u32) {
 // Takes up a position, as a link that was added and then removed would.
 pub fn Graph.add_gap(edit self, parent: u32) {
   proved require @is_sound()
-  claim @is_sound() and identical(@order, old @order)
+  claim @is_sound() and @has_same_order(old self)
   claim @links == (old @links).with_item_at(parent, (old @links)[parent] + [gap])
 
   @vertices[parent].children.push(gap)
@@ -227,14 +227,14 @@ pub fn Graph.add_gap(edit self, parent: u32) {
 // Moves a folder's links forward over the gaps between them.
 pub fn Graph.close_gaps(edit self, parent: u32) {
   proved require @is_sound()
-  claim @is_sound() and identical(@order, old @order)
+  claim @is_sound() and @has_same_order(old self)
   claim @links == (old @links).with_item_at(parent, (old @links)[parent].filter(id => id != gap))
 
   children = replace(edit @vertices[parent].children, Children.new())
   @vertices[parent].gaps = 0
   @links = proof_only(@links.with_item_at(parent, []))
   for at, child in children.ids() {
-    invariant @is_sound() and identical(@order, old @order)
+    invariant @is_sound() and @has_same_order(old self)
     invariant @links
       == (old @links).with_item_at(parent, children.ids()[..at].filter(id => id != gap))
 

@@ -51,7 +51,7 @@ fn Pair.nest(edit self, first: Int, last: Int) {
 // Removes a link, and sometimes closes the gaps in its parent.
 fn Pair.unlink(edit self, index: Int, closes_gaps: Bool) {
   removed = @links.remove(index)
-  @graph.remove_link(removed.parent, removed.position)
+  @graph.remove_link(removed.parent, removed.position, removed.child)
   if not closes_gaps { return }
 
   @graph.close_gaps(removed.parent)

@@ -8,6 +8,8 @@ pub spec fn Graph.has_same_folders(self, other: Graph) -> Bool {
   every id: u32 { @has_folder(id) == other.has_folder(id) }
 }
 
+pub spec fn Graph.has_same_order(self, other: Graph) -> Bool { identical(@order, other.order) }
+
 // Whether an id isn't a folder and has no links to it, so that it can take any rank.
 pub spec fn Graph.is_blank(self, id: u32) -> Bool {
   0 < id < @links.size

@@ -194,7 +194,13 @@ pub fn Index.remove(edit self, folder: u32, name: Name) -> Entry {
 pub fn Index.prefetch_key(self, wanted: u32) { @keys.prefetch(wanted) }
 
 // Returns the key of a new folder. See `likely_key`.
-pub fn Index.add_folder(edit self, wanted: u32) -> u32 { @keys.issue(wanted) }
+pub fn Index.add_folder(edit self, wanted: u32) -> u32 {
+  claim result != no_key
+
+  key = @keys.issue(wanted)
+  if key == no_key { panic("that key is always taken") }
+  key
+}
 
 // Forgets a folder, and all the names in it.
 pub fn Index.remove_folder(edit self, key: u32) {

@@ -12,6 +12,11 @@ pub spec fn has_link(links: Links, parent: u32, child: u32) -> Bool {
   parent < links.size and child != gap and links[parent].has(child)
 }
 
+// How many names a thing has, in all the folders.
+pub spec fn name_count(links: Links, id: u32) -> Int {
+  links.sum(children => children.count_of(id))
+}
+
 // Whether `inner` is `outer`, or some links lead down to it from there.
 pub spec fn is_inside(links: Links, inner: u32, outer: u32) -> Bool {
   opaque
@@ -38,6 +43,22 @@ pub spec fn are_among(links: Links, more: Links) -> Bool {
     every child: u32 {
       if has_link(links, parent, child) { has_link(more, parent, child) }
     }
+  }
+}
+
+pub proof fn names_are_links(links: Links, id: u32) {
+  require links.size <= 1 << 32, id != gap
+  claim name_count(links, id) >= 0
+  claim every parent: u32 {
+    if has_link(links, parent, id) { name_count(links, id) > 0 }
+  }
+
+  claim if name_count(links, id) > 0 {
+    any parent: u32 { has_link(links, parent, id) }
+  }
+
+  if links.find_where(children => children.has(id)) is some(parent) {
+    prove has_link(links, u32(parent), id)
   }
 }
 

@@ -14,7 +14,7 @@ type Survey {
   chains: List<Chain> = [],
   folders: List<FoundFolder> = [],
   large: List<List<u8>> = [],
-  name_count: Size = 0,
+  names: Size = 0,
 }
 
 type FoundFolder { rank: u64, head: u32 }
@@ -32,19 +32,48 @@ type Pending { parent: u32, child: u32, name: Name }
 // Only what the root leads to is loaded. The rest was kept by handles, which are gone, so it's
 // freed.
 pub fn Volume.mount(take image: List<u8>) -> Volume {
+  claim if succeeds { result.is_sound() and result.has_no_holds() }
+
   var loader = Loader.new(image)
-  Survey { seen, chains, folders: found, large, name_count, .. } = Survey.of(edit loader)
+  Survey { seen, chains, folders: found, large, names, .. } = Survey.of(edit loader)
   mounted = loader.finish()
   ids = Ids.of(seen)
 
-  var tables = Tables.new(chains, ids, name_count)
+  var tables = Tables.new(chains, ids, names)
   tables.restore_order(found, ids)
   tables.restore_names(mounted, found, large, ids)
 
+  totals = tables.add_up(mounted)
   Tables { nodes, graph, index, folders } = take tables
-  var totals = Totals {}
-  for node in nodes[root.node..] { totals.count(node, 1) }
   Volume { disk: mounted, graph, index, folders, nodes, totals }
+}
+
+// Nothing is proved about the survey, so this also checks that the tables have all that it found.
+fn Tables.add_up(self, from: BlockDisk) -> Totals {
+  proved require @is_counted()
+  claim result.adds_up(@nodes) and result.orphans == 0
+  claim from.used() == @nodes.sum(node => node.share(:blocks))
+  claim every id: u32 {
+    if 0 < id < @nodes.size { @is_restored(id) }
+  }
+
+  var totals = Totals {}, blocks = 0
+  for id in Int(root.node)..@nodes.size {
+    invariant totals.adds_up(@nodes[..id]) and totals.orphans == 0
+    invariant blocks == @nodes[..id].sum(node => node.share(:blocks))
+    invariant every earlier: u32 {
+      if 0 < earlier < id { @is_restored(earlier) }
+    }
+
+    node = @nodes[id]
+    if node.links == 0 and id != root.node { panic("every node was found by a name") }
+    if node.is_folder() != @graph.is_folder(u32(id)) { panic("each folder was given a key") }
+    totals.count(node, 1)
+    blocks += node.chain.block_count()
+  }
+
+  if blocks != from.used_count() { panic("every block that no chain claimed was freed") }
+  totals
 }
 
 fn Survey.of(edit loader: Loader) -> Survey {
@@ -96,7 +125,7 @@ fn Survey.add_records(edit self, from: BlockDisk, bytes: [u8]) -> Bool {
     if not record.name.is_valid() { return false }
     if record.head == removed_head { continue }
     @add_head(record.head, from)
-    @name_count += 1
+    @names += 1
   }
 
   records.rest.is_empty()
@@ -118,16 +147,19 @@ inline fn Ids.at(self, head: u32) -> u32 {
   root.node + @before[head / 64] + u32(lower.count_ones())
 }
 
-fn Tables.new(take chains: List<Chain>, ids: Ids, name_count: Size) -> Tables {
-  var nodes = List.filled(root.node + chains.size, Node { chain: disk.no_chain })
-  for chain in take chains { nodes[ids.at(chain.head)].chain = chain }
+fn Tables.new(take chains: List<Chain>, ids: Ids, names: Size) -> Tables {
+  claim result.is_counted() and result.has_no_links()
 
-  var tables = Tables {
-    nodes,
-    graph: Graph.new(),
-    index: Index.new(name_count),
-    folders: Folders.new(),
+  var nodes = List.filled(root.node + chains.size, Node { chain: disk.no_chain })
+  for chain in take chains {
+    invariant every node in nodes { node.is_live and node.links == 0 }
+
+    nodes[ids.at(chain.head)].chain = chain
   }
+
+  nodes[gap] = no_node()
+
+  var tables = Tables { nodes, graph: Graph.new(), index: Index.new(names), folders: Folders.new() }
 
   tables.graph.grow_to(tables.nodes.size)
   tables.folders.grow_to(tables.nodes.size)
@@ -136,11 +168,18 @@ fn Tables.new(take chains: List<Chain>, ids: Ids, name_count: Size) -> Tables {
 }
 
 fn Tables.restore_order(edit self, found: [FoundFolder], ids: Ids) {
+  proved require @is_counted() and @has_no_links()
+  claim if succeeds { @is_counted() }
+
   var ranked = copy found, last_rank: u64 = 0
   ranked.sort_by_int(it => Int(i128(it.rank) + Int.min_value()))
   for FoundFolder { rank, head } in ranked {
+    invariant @is_counted() and @has_no_links()
+
     if rank == last_rank or rank >= order.rank_limit { fail Damage.bad_order(head) }
-    @graph.restore_folder(ids.at(head), Int(rank))
+    id = ids.at(head)
+    if id >= @nodes.size or @graph.is_folder(id) { panic("each head has an id of its own") }
+    @graph.restore_folder(id, Int(rank))
     last_rank = rank
   }
 }
@@ -152,8 +191,13 @@ fn Tables.restore_names(
   large: [List<u8>],
   ids: Ids,
 ) {
+  proved require @is_counted()
+  claim if succeeds { @is_counted() }
+
   var pending = List<Pending>(), large_count = 0
   for i, it in found {
+    invariant @is_counted()
+
     if found.get(i + lookahead) is some(soon) {
       from.prefetch_head(soon.head)
       @nodes.prefetch(ids.at(soon.head))
@@ -171,6 +215,8 @@ fn Tables.restore_names(
     }
 
     for Record { head, name } in records_in(bytes) {
+      invariant @is_counted()
+
       child = if head == removed_head { gap } else { ids.at(head) }
       @index.prefetch(key, name)
       @index.prefetch_key(likely_key(key, name))
@@ -178,17 +224,30 @@ fn Tables.restore_names(
       @graph.prefetch_rank(child)
       pending.push(Pending { parent, child, name })
       if pending.size == 2 * lookahead {
-        for waiting in pending[..lookahead] { @restore_name(waiting) }
+        for waiting in pending[..lookahead] {
+          invariant @is_counted()
+
+          @restore_name(waiting)
+        }
+
         pending.remove_range(0, lookahead)
       }
     }
   }
 
-  for waiting in pending { @restore_name(waiting) }
+  for waiting in pending {
+    invariant @is_counted()
+
+    @restore_name(waiting)
+  }
 }
 
 inline fn Tables.restore_name(edit self, record: Pending) {
+  proved require @is_counted()
+  claim if succeeds { @is_counted() }
+
   Pending { parent, child, name } = record
+  if not @graph.is_folder(parent) { panic("every folder has been put in the order") }
   if child == gap {
     @graph.add_gap(parent)
     @folders.count_removed(parent, name.bytes)
@@ -207,4 +266,26 @@ inline fn Tables.restore_name(edit self, record: Pending) {
   place = Place { node: child, key: node.key }
   if @index.find(folder_key, name) is not none { fail Damage.bad_folder(@nodes[parent].chain.head) }
   @index.add(folder_key, name, Entry { place, position: @graph.add_link(parent, child) })
+}
+
+// Whether every node is live, and its count of names is right.
+spec fn Tables.is_counted(self) -> Bool {
+  @graph.is_sound()
+    and @graph.links.size == @nodes.size
+    and @nodes.size > root.node
+    and @nodes[gap].links == 0
+    and (every id, node in @nodes { node.is_live == (id != gap) })
+    and every id: u32 {
+      if 0 < id < @nodes.size { @nodes[id].links == name_count(@graph.links, id) }
+    }
+}
+
+spec fn Tables.has_no_links(self) -> Bool {
+  every children in @graph.links { children.size == 0 }
+}
+
+spec fn Tables.is_restored(self, id: u32) -> Bool {
+  id < @nodes.size
+    and (@nodes[id].links > 0 or id == root.node)
+    and @nodes[id].is_folder() == @graph.has_folder(id)
 }

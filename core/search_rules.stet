@@ -208,6 +208,14 @@ spec fn has_moved(order: Order, before: Order, search: Search) -> Bool {
   }
 }
 
+// Removing links spoils no plan.
+pub proof fn plan_outlasts_removals(graph: Graph, before: Graph, plan: Plan) {
+  require before.can_follow(plan),
+    graph.has_same_order(before),
+    links.are_among(graph.links, before.links)
+  claim graph.can_follow(plan)
+}
+
 // A folder comes before every folder that's inside it.
 proof fn inside_is_later(order: Order, links: Links, inner: u32, outer: u32) {
   require is_order_for(order, links)

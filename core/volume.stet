@@ -3,15 +3,16 @@
 //
 // Each node is one chain. A folder's tag is its rank in the order, and a file's tag is 0.
 
-part mounting
+part mounting, volume_rules
 
 import bitset { BitSet }
-import ./children { gap }
+import ./children { Children, gap }
 import ./disk { BlockCount, BlockDisk, Chain, Loader, blocks_for }
 import ./folder { Folders, Record, records_in, removed_head }
 import ./folder_keys { no_key }
 import ./graph { Graph, Plan }
 import ./index { Entry, Index, Place, likely_key }
+import ./links { has_link, is_inside, name_count, names_are_links }
 import ./name { Name }
 import ./order
 import ./problem { Damage, Problem }
@@ -19,8 +20,15 @@ import ./problem { Damage, Problem }
 pub const root = Place { node: 1, key: 1 }
 
 // A node is half of a cache line. `links` counts the names that refer to it, and `key` is as in a
-// Place.
-pub type Node { pub readonly chain: Chain, pub readonly links: u32 = 0, key: u32 = no_key }
+// Place. `is_live` is for the proofs, and is true until the node is freed.
+pub type Node {
+  pub readonly chain: Chain,
+  pub readonly links: u32 = 0,
+  key: u32 = no_key,
+  pub readonly is_live: ProofOnly<Bool> = proof_only(true),
+}
+
+fn no_node() -> Node { Node { chain: disk.no_chain, is_live: proof_only(false) } }
 
 pub fn Node.is_folder(self) -> Bool { @key != no_key }
 
@@ -45,14 +53,17 @@ pub type Volume {
   pub readonly graph: Graph = Graph.new(),
   pub readonly index: Index = Index.new(),
   folders: Folders = Folders.new(),
-  pub readonly nodes: List<Node> = [Node { chain: disk.no_chain }],
+  pub readonly nodes: List<Node> = [no_node()],
   vacant: List<u32> = [],
   holds: List<Size> = [],
   pub readonly totals: Totals = Totals {},
 }
 
 pub fn Volume.format(blocks: BlockCount) -> Volume {
+  claim result.is_sound() and result.has_no_holds()
+
   var volume = Volume { disk: BlockDisk.format(blocks) }
+  volume.graph.grow_to(volume.nodes.size)
   _ = volume.create_folder(order.ends, root.key)
   volume
 }
@@ -61,6 +72,15 @@ pub fn Volume.format(blocks: BlockCount) -> Volume {
 pub inline fn Volume.find(self, parent: Place, name: Name) -> Place? {
   if not parent.is_folder() { fail Problem.not_a_folder }
   @index.find(parent.key, name)?.place
+}
+
+// Nothing is proved about the table of names, so a place that it gave is checked before it's used.
+pub inline fn Volume.confirm(self, place: Place) {
+  claim if @is_sound() { @has_place(place) }
+
+  if @nodes[place.node].key != place.key or @is_unused(place.node) {
+    panic("a name led to something that has been freed")
+  }
 }
 
 // Calls `visit` with each name in a folder, and whether that names a folder.
@@ -107,20 +127,35 @@ fn save_rank(edit disk: BlockDisk, nodes: [Node], id: u32, rank: Int) {
   disk.set_tag(nodes[id].chain, u64(rank))
 }
 
+// Gives an id to a node whose chain has just been made. It's an orphan until it's given a name.
 fn Volume.add_node(edit self, node: Node) -> u32 {
-  @totals.count(node, 1)
-  if @vacant.pop() is some(id) {
-    @nodes[id] = node
-    return id
+  proved require @has_right_ids()
+    and @has_right_links([])
+    and @has_right_totals(node.chain.blocks())
+  proved require node.is_live and node.links == 0
+  claim @has_right_ids() and @has_right_links([]) and @has_right_totals(0)
+  claim @graph.has_same_folders(old @graph) and @has_added(result, old self)
+  claim identical(@nodes[result], node) and @graph.is_blank(result)
+
+  id = @vacant.pop() else {
+    @nodes.push(no_node())
+    @graph.grow_to(@nodes.size)
+    @folders.grow_to(@nodes.size)
+    u32(@nodes.size - 1)
   }
 
-  @nodes.push(node)
-  @graph.grow_to(@nodes.size)
-  @folders.grow_to(@nodes.size)
-  u32(@nodes.size - 1)
+  proof names_are_links(old @graph.links, id)
+  @nodes[id] = node
+  @totals.count(node, 1)
+  @totals.orphans += Int(@is_orphan(id))
+  id
 }
 
 fn Volume.create_folder(edit self, anchor: u32, wanted_key: u32) -> Place {
+  proved require @is_counted([]) and (anchor == order.ends or @graph.has_folder(anchor))
+  claim @is_counted([]) and @has_added(result.node, old self) and @graph.has_folder(result.node)
+  claim anchor == order.ends or @graph.agrees_with(anchor, result.node)
+
   chain = @disk.create()
   key = @index.add_folder(wanted_key)
   node = @add_node(Node { chain, key })
@@ -144,23 +179,42 @@ inline fn Volume.check_new_name(
   if needed + other_blocks > @disk.free_count() { fail Problem.disk_full }
 }
 
-// The caller counts the link.
 fn Volume.add_name(edit self, parent: Place, name: Name, place: Place) {
+  proved require @is_counted([]) and @graph.has_folder(parent.node) and @is_live(place.node)
+  proved require @graph.agrees_with(parent.node, place.node)
+  claim @is_counted([]) and @has_relinked(parent.node, place.node, 1, old self)
+
   if not folder.can_append(@disk, @nodes[parent.node].chain, name.bytes) { @compact(parent) }
   head = @nodes[place.node].chain.head
   folder.append(edit @disk, edit @nodes[parent.node].chain, name.bytes, head)
   position = @graph.add_link(parent.node, place.node)
+  @totals.orphans -= Int(@is_orphan(place.node))
+  @nodes[place.node].links += 1
   @index.add(parent.key, name, Entry { place, position })
 }
 
-fn Volume.remove_name(edit self, parent: Place, name: Name) {
+// This may leave the node unused, for the caller to free or to give another name.
+fn Volume.remove_name(edit self, parent: Place, name: Name, place: Place) {
+  proved require @is_counted([])
+  claim @is_counted([]) and @has_relinked(parent.node, place.node, -1, old self)
+  claim has_link(old @graph.links, parent.node, place.node)
+
   position = @index.remove(parent.key, name).position
-  @graph.remove_link(parent.node, position)
+  @graph.remove_link(parent.node, position, place.node)
+  @drop_link(place.node)
   edit chain = @nodes[parent.node].chain
   if @folders.remove(edit @disk, parent.node, edit chain, position, name.bytes) { @compact(parent) }
 }
 
+inline fn Volume.drop_link(edit self, id: u32) {
+  @nodes[id].links -= 1
+  @totals.orphans += Int(@is_orphan(id))
+}
+
 fn Volume.compact(edit self, place: Place) {
+  proved require @is_counted([]) and @graph.has_folder(place.node)
+  claim @is_counted([]) and @has_relinked(place.node, gap, 0, old self)
+
   @folders.compact(edit @disk, place.node, edit @nodes[place.node].chain, moved => {
     for (name, _) in moved { @index.prefetch(place.key, name) }
     for (name, position) in moved { @index.set_position(place.key, name, position) }
@@ -170,16 +224,23 @@ fn Volume.compact(edit self, place: Place) {
 }
 
 pub fn Volume.make_folder(edit self, parent: Place, name: Name) {
+  proved require @is_sound()
+  claim @is_sound() and @frees_nothing(old self)
+  claim if fails { @has_same_contents(old self) }
+
   key = likely_key(parent.key, name)
   @index.prefetch_key(key)
   @check_new_name(parent, name, blocks_for(0))
-  place = @create_folder(parent.node, key)
-  @nodes[place.node].links = 1
-  @add_name(parent, name, place)
+  @confirm(parent)
+  @add_name(parent, name, @create_folder(parent.node, key))
 }
 
 // Makes a file, or replaces the contents of the one that has this name.
 pub fn Volume.write_file(edit self, parent: Place, name: Name, contents: [u8]) {
+  proved require @is_sound()
+  claim @is_sound() and @frees_nothing(old self)
+  claim if fails { @has_same_contents(old self) }
+
   if @find(parent, name) is some(file) {
     @disk.prefetch_head(@nodes[file.node].chain.head)
     @prepare_size(file, contents.size)
@@ -188,34 +249,70 @@ pub fn Volume.write_file(edit self, parent: Place, name: Name, contents: [u8]) {
   }
 
   @check_new_name(parent, name, blocks_for(contents.size))
+  @confirm(parent)
   var chain = @disk.create()
   @disk.rewrite(edit chain, contents)
-  @add_name(parent, name, Place { node: @add_node(Node { chain, links: 1 }), key: no_key })
+  @add_name(parent, name, Place { node: @add_node(Node { chain }), key: no_key })
 }
 
 // Returns the graph's plan for a new name. A file can't make a loop.
 inline fn Volume.plan_link(edit self, parent: Place, place: Place) -> Plan {
+  proved require @is_sound()
+  claim @is_sound() and @has_same_contents(old self)
+  claim (fails :would_loop) == @would_loop(place, parent)
+  claim succeeds == (parent.is_folder() and not @would_loop(place, parent))
+  claim if succeeds {
+    @has_place(parent)
+      and @has_place(place)
+      and @graph.can_follow(result)
+      and result.is_for(parent.node, place.node)
+  }
+
   if not parent.is_folder() { fail Problem.not_a_folder }
+  @confirm(parent)
+  @confirm(place)
   if not place.is_folder() { return graph.no_repairs(parent.node, place.node) }
   @graph.plan_link(parent.node, place.node) else fail Problem.would_loop
 }
 
 inline fn Volume.make_way(edit self, take plan: Plan) {
+  proved require @is_counted([]) and @graph.can_follow(plan)
+  claim @is_counted([]) and @graph.agrees_with(plan.parent(), plan.child())
+  claim @graph.links == old @graph.links
+
   @graph.make_way(plan, (moved, rank) => save_rank(edit @disk, @nodes, moved, rank))
 }
 
 // Gives a node one more name.
 pub fn Volume.link(edit self, place: Place, parent: Place, name: Name) {
+  proved require @is_sound()
+  claim @is_sound() and @frees_nothing(old self)
+  claim (fails :would_loop) == (old self).would_loop(place, parent)
+  claim if (old self).can_link(place, parent, name) { succeeds }
+  claim if succeeds {
+    @has_one_more_link(parent.node, place.node, old self)
+  } else {
+    @has_same_contents(old self)
+  }
+
   plan = @plan_link(parent, place)
   @check_new_name(parent, name, 0)
   @make_way(plan)
-  if @is_orphan(place.node) { @totals.orphans -= 1 }
-  @nodes[place.node].links += 1
   @add_name(parent, name, place)
 }
 
 // Moves one of a node's names, and leaves its others alone.
 pub fn Volume.move(edit self, parent: Place, name: Name, new_parent: Place, new_name: Name) {
+  proved require @is_sound()
+  claim @is_sound() and @frees_nothing(old self)
+  claim if (old self).find(parent, name) returns some(place) {
+    (fails :would_loop) == (old self).would_loop(place, new_parent)
+      and (succeeds or not (old self).can_link(place, new_parent, new_name))
+      and (fails or @has_moved_link(parent.node, new_parent.node, place.node, old self))
+  }
+
+  claim if fails { @has_same_contents(old self) }
+
   place = @find(parent, name) else fail Problem.missing
   @prefetch_child(place)
   for changed in [parent, new_parent] { @disk.prefetch_head(@nodes[changed.node].chain.head) }
@@ -224,33 +321,45 @@ pub fn Volume.move(edit self, parent: Place, name: Name, new_parent: Place, new_
   // link.
   plan = @plan_link(new_parent, place)
   @check_new_name(new_parent, new_name, 0, if new_parent == parent { name.bytes } else { none })
-  @remove_name(parent, name)
+  spec planned = @graph
+  @remove_name(parent, name, place)
+  proof graph.plan_outlasts_removals(@graph, planned, plan)
   @make_way(plan)
   @add_name(new_parent, new_name, place)
 }
 
-// Removes a name, and returns its node, for the caller to pass to `free_if_unused`.
-pub fn Volume.unlink(edit self, parent: Place, name: Name) -> u32 {
-  place = @find(parent, name) else fail Problem.missing
-  @remove_name(parent, name)
-  @drop_link(place.node)
-  place.node
-}
+// Removes a name that leads to `place`, and frees all that's then unused.
+pub fn Volume.unlink(edit self, parent: Place, name: Name, place: Place) {
+  proved require @is_sound()
+  claim @is_sound() and @has_same_holds(old self)
+  claim @has_one_less_link(parent.node, place.node, old self)
 
-inline fn Volume.drop_link(edit self, id: u32) {
-  @nodes[id].links -= 1
-  @totals.orphans += Int(@is_orphan(id))
+  @remove_name(parent, name, place)
+  @free_if_unused(place.node)
 }
 
 fn Volume.is_orphan(self, id: u32) -> Bool { @nodes[id].links == 0 and id != root.node }
 
 // Keeps a node from being freed, until it's released.
 pub fn Volume.hold(edit self, id: u32) {
+  proved require @is_sound()
+  claim @is_sound() and identical(@nodes, old @nodes) and identical(@graph, old @graph)
+  claim every other: u32 {
+    @hold_count(other) == (old self).hold_count(other) + Int(other == id)
+  }
+
+  if @is_unused(id) { panic("a route led through something that has been freed") }
   @holds.grow_to(Int(id) + 1, 0)
   @holds[id] += 1
 }
 
 pub fn Volume.release(edit self, id: u32) {
+  proved require @is_sound()
+  claim @is_sound() and @only_frees(old self)
+  claim every other: u32 {
+    @hold_count(other) == (old self).hold_count(other) - Int(other == id)
+  }
+
   @holds[id] -= 1
   @free_if_unused(id)
 }
@@ -261,30 +370,54 @@ fn Volume.is_unused(self, id: u32) -> Bool {
 
 // Frees a node if nothing refers to it, and then all that only it referred to. Counting is enough
 // for that, since there are no loops.
-pub fn Volume.free_if_unused(edit self, first: u32) {
+fn Volume.free_if_unused(edit self, first: u32) {
+  proved require @is_counted([])
+    and @is_live(first)
+    and @is_live(root.node)
+    and @uses_all_but([first])
+  claim @is_sound() and @only_frees(old self)
+
   if not @is_unused(first) { return }
 
   var unused: List<u32> = [first]
-  while unused.pop() is some(id) {
-    node = @nodes[id]
-    if node.is_folder() {
-      children = @graph.remove_folder(id)
-      for child in children.ids() { @prefetch_contents(child) }
-      for child in children.ids() {
-        if child == gap { continue }
-        @drop_link(child)
-        if @is_unused(child) { unused.push(child) }
-      }
+  while not unused.is_empty() {
+    invariant @is_counted([]) and @has_left_to_free(unused) and @only_frees(old self)
 
-      @folders.forget(id, node.chain)
-      @index.remove_folder(node.key)
+    id = unused.remove(unused.size - 1)
+    children = @free(id)
+    for child in children.ids() { @prefetch_contents(child) }
+    for at, child in children.ids() {
+      invariant @is_counted(children.ids()[at..]) and @has_left_to_free(unused)
+      invariant @only_frees(old self)
+
+      if child == gap { continue }
+      proof names_are_links(@graph.links, child)
+      @drop_link(child)
+      if @is_unused(child) { unused.push(child) }
     }
-
-    @totals.count(node, -1)
-    @totals.orphans -= 1
-    @disk.destroy(node.chain)
-    @vacant.push(id)
   }
+}
+
+// Frees one node, and returns what it held, for the caller to drop those links.
+inline fn Volume.free(edit self, id: u32) -> Children {
+  proved require @is_counted([]) and @is_live(id) and not @is_used(id)
+  claim @is_counted(result.ids()) and @only_frees(old self)
+  claim every other: u32 {
+    @is_live(other) == (other != id and (old self).is_live(other))
+      and @is_used(other) == (old self).is_used(other)
+  }
+
+  node = @nodes[id]
+  @nodes[id].is_live = proof_only(false)
+  @totals.count(node, -1)
+  @totals.orphans -= 1
+  @disk.destroy(node.chain)
+  @vacant.push(id)
+  if not node.is_folder() { return Children.new() }
+
+  @folders.forget(id, node.chain)
+  @index.remove_folder(node.key)
+  @graph.remove_folder(id)
 }
 
 inline fn Volume.file_chain(self, file: Place) -> read Chain {
@@ -296,6 +429,7 @@ inline fn Volume.file_chain(self, file: Place) -> read Chain {
 inline fn Volume.prepare_size(edit self, file: Place, size: Size) {
   chain = @file_chain(file)
   if not @disk.can_resize(chain, size) { fail Problem.disk_full }
+  @confirm(file)
   @totals.file_bytes += size - chain.size
 }
 
@@ -309,6 +443,10 @@ pub fn Volume.read(self, file: Place, offset: Size, limit: Size) -> List<u8> {
 }
 
 pub fn Volume.write(edit self, file: Place, offset: Size, contents: [u8]) {
+  proved require @is_sound()
+  claim @is_sound() and @frees_nothing(old self)
+  claim if fails { @has_same_contents(old self) }
+
   // As in POSIX, writing nothing doesn't make a file longer.
   if contents.is_empty() {
     _ = @file_chain(file)
@@ -322,19 +460,10 @@ pub fn Volume.write(edit self, file: Place, offset: Size, contents: [u8]) {
 }
 
 pub fn Volume.resize(edit self, file: Place, size: Size) {
+  proved require @is_sound()
+  claim @is_sound() and @frees_nothing(old self)
+  claim if fails { @has_same_contents(old self) }
+
   @prepare_size(file, size)
   @disk.resize(edit @nodes[file.node].chain, size)
-}
-
-// Whether the disk's bytes, its free blocks, the nodes, the vacant ids, the names and the links are
-// all the same.
-pub spec fn Volume.has_same_contents(self, other: Volume) -> Bool {
-  identical(@disk, other.disk)
-    and identical(@nodes, other.nodes)
-    and @vacant == other.vacant
-    and identical(@index, other.index)
-    and identical(@folders, other.folders)
-    and identical(@holds, other.holds)
-    and @graph.has_same_links(other.graph)
-    and @totals == other.totals
 }

@@ -1,0 +1,221 @@
+// The terms that the volume's claims are written in.
+
+part of volume
+
+// Whether an id is of a file or a folder that hasn't been freed.
+pub spec fn Volume.is_live(self, id: u32) -> Bool { id < @nodes.size and @nodes[id].is_live }
+
+pub spec fn Volume.hold_count(self, id: u32) -> Int {
+  if id < @holds.size { @holds[id] } else { 0 }
+}
+
+spec fn Volume.is_used(self, id: u32) -> Bool {
+  id == root.node or (id < @nodes.size and @nodes[id].links > 0) or @hold_count(id) > 0
+}
+
+pub spec fn Volume.has_place(self, place: Place) -> Bool {
+  @is_live(place.node) and @nodes[place.node].key == place.key
+}
+
+// How many names a folder has for one thing.
+pub spec fn Volume.times_linked(self, parent: u32, child: u32) -> Int {
+  if parent < @graph.links.size and child != gap { @graph.links[parent].count_of(child) } else { 0 }
+}
+
+// Whether a link to `place` from `parent` would put a folder inside itself.
+pub spec fn Volume.would_loop(self, place: Place, parent: Place) -> Bool {
+  place.is_folder() and parent.is_folder() and is_inside(@graph.links, parent.node, place.node)
+}
+
+// Whether there's no reason to refuse a link. Its record is five bytes longer than its name.
+pub spec fn Volume.can_link(self, place: Place, parent: Place, name: Name) -> Bool {
+  parent.is_folder()
+    and not @would_loop(place, parent)
+    and @index.find(parent.key, name) is none
+    and name.bytes.size + 5 <= disk.block_size * (@disk.capacity() - @disk.used())
+}
+
+// What holds between calls. Every count is right, and just the nodes that are used are live.
+pub spec fn Volume.is_sound(self) -> Bool {
+  opaque
+
+  claim if result {
+    every id: u32 {
+      if @hold_count(id) > 0 { @is_live(id) }
+    }
+  }
+
+  @is_counted([]) and @is_live(root.node) and @uses_all_but([])
+}
+
+// Whether every count is right, given that the links to `dropped` are gone but are still counted.
+pub spec fn Volume.is_counted(self, dropped: [u32]) -> Bool {
+  @has_right_ids() and @has_right_links(dropped) and @has_right_totals(0) and every id: u32 {
+    @graph.has_folder(id) == (@is_live(id) and @nodes[id].is_folder())
+  }
+}
+
+// Whether just the freed nodes' ids are vacant, and nothing refers to those.
+spec fn Volume.has_right_ids(self) -> Bool {
+  @nodes.size > 0
+    and not @is_live(gap)
+    and order.are_distinct(@vacant)
+    and (every id in @vacant { root.node < id < @nodes.size })
+    and (every id: u32 {
+      id == gap or id >= @nodes.size or @is_live(id) != @vacant.has(id)
+    })
+    and every id: u32 {
+      @is_live(id)
+        or (@hold_count(id) == 0
+          and not @graph.has_folder(id)
+          and (id >= @nodes.size or @nodes[id].links == 0))
+    }
+}
+
+spec fn Volume.has_right_links(self, dropped: [u32]) -> Bool {
+  @graph.is_sound() and @graph.links.size == @nodes.size and every id: u32 {
+    if 0 < id < @nodes.size {
+      @nodes[id].links == name_count(@graph.links, id) + dropped.count_of(id)
+    }
+  }
+}
+
+// Whether the totals add up the live nodes, and the disk has just `new_blocks` in use besides
+// theirs.
+spec fn Volume.has_right_totals(self, new_blocks: Int) -> Bool {
+  is_root_nameless = @is_live(root.node) and @nodes[root.node].links == 0
+  @totals.adds_up(@nodes)
+    and @disk.used() == @nodes.sum(node => node.share(:blocks)) + new_blocks
+    and @totals.orphans + Int(is_root_nameless)
+      == @nodes.count(node => node.is_live and node.links == 0)
+}
+
+spec fn Totals.adds_up(self, nodes: [Node]) -> Bool {
+  @folders == nodes.sum(node => node.share(:folders))
+    and @files == nodes.sum(node => node.share(:files))
+    and @file_bytes == nodes.sum(node => node.share(:bytes))
+}
+
+pub spec type Measure = folders | files | bytes | blocks
+
+// What a node adds to one of a size report's numbers.
+pub spec fn Node.share(self, measure: Measure) -> Int {
+  if not @is_live { return 0 }
+  match measure {
+    :folders => Int(@is_folder())
+    :files => Int(not @is_folder())
+    :bytes => if @is_folder() { 0 } else { @chain.size }
+    :blocks => @chain.blocks()
+  }
+}
+
+spec fn Volume.uses_all_but(self, ids: [u32]) -> Bool {
+  every id: u32 {
+    if @is_live(id) { @is_used(id) or ids.has(id) }
+  }
+}
+
+spec fn Volume.has_left_to_free(self, unused: [u32]) -> Bool {
+  @is_live(root.node)
+    and @uses_all_but(unused)
+    and order.are_distinct(unused)
+    and every id in unused { @is_live(id) and not @is_used(id) }
+}
+
+pub spec fn Volume.has_no_holds(self) -> Bool { @holds.size == 0 }
+
+pub spec fn Volume.has_same_holds(self, before: Volume) -> Bool { @holds == before.holds }
+
+pub spec fn Volume.frees_nothing(self, before: Volume) -> Bool {
+  @has_same_holds(before) and every id: u32 {
+    if before.is_live(id) { @is_live(id) }
+  }
+}
+
+// Whether nothing is new, and each folder that's left holds what it did.
+pub spec fn Volume.only_frees(self, before: Volume) -> Bool {
+  @graph.links.size == before.graph.links.size and every id: u32 {
+    if @is_live(id) {
+      before.is_live(id) and (id >= @graph.links.size or @graph.links[id] == before.graph.links[id])
+    }
+  }
+}
+
+// Whether `id` is new and has no names, and the other nodes are as they were.
+spec fn Volume.has_added(self, id: u32, before: Volume) -> Bool {
+  not before.is_live(id)
+    and @is_live(id)
+    and @has_same_holds(before)
+    and @nodes.size >= before.nodes.size
+    and (before.vacant.size > 0 or id == before.nodes.size)
+    and every other: u32 {
+      if other != id {
+        @is_live(other) == before.is_live(other)
+          and (other >= before.nodes.size or identical(@nodes[other], before.nodes[other]))
+      }
+    }
+}
+
+// Whether a folder has `change` more names for a child, and nothing else about the nodes' use has
+// changed.
+spec fn Volume.has_relinked(self, parent: u32, child: u32, change: Int, before: Volume) -> Bool {
+  @graph.has_same_order(before.graph)
+    and @has_same_holds(before)
+    and @nodes.size == before.nodes.size
+    and (every id in 0..@nodes.size {
+      @nodes[id].is_live == before.nodes[id].is_live
+        and @nodes[id].links == before.nodes[id].links + change * Int(id == child)
+    })
+    and every folder: u32 {
+      every id: u32 {
+        @times_linked(folder, id)
+          == before.times_linked(folder, id) + change * Int(folder == parent and id == child)
+      }
+    }
+}
+
+// Whether a folder has one more name for a child, and every other link is as it was.
+pub spec fn Volume.has_one_more_link(self, parent: u32, child: u32, before: Volume) -> Bool {
+  every folder: u32 {
+    every id: u32 {
+      @times_linked(folder, id)
+        == before.times_linked(folder, id) + Int(folder == parent and id == child)
+    }
+  }
+}
+
+// Whether a folder has one less name for a child, and the other links that are gone were in folders
+// that have been freed.
+pub spec fn Volume.has_one_less_link(self, parent: u32, child: u32, before: Volume) -> Bool {
+  every folder: u32 {
+    every id: u32 {
+      if @is_live(folder) {
+        @times_linked(folder, id)
+          == before.times_linked(folder, id) - Int(folder == parent and id == child)
+      }
+    }
+  }
+}
+
+pub spec fn Volume.has_moved_link(self, from: u32, to: u32, child: u32, before: Volume) -> Bool {
+  every folder: u32 {
+    change = Int(folder == to) - Int(folder == from)
+    every id: u32 {
+      @times_linked(folder, id)
+        == before.times_linked(folder, id) + if id == child { change } else { 0 }
+    }
+  }
+}
+
+// Whether the disk's bytes, its free blocks, the nodes, the vacant ids, the names and the links are
+// all the same.
+pub spec fn Volume.has_same_contents(self, other: Volume) -> Bool {
+  identical(@disk, other.disk)
+    and identical(@nodes, other.nodes)
+    and @vacant == other.vacant
+    and identical(@index, other.index)
+    and identical(@folders, other.folders)
+    and identical(@holds, other.holds)
+    and @graph.has_same_links(other.graph)
+    and @totals == other.totals
+}
