@@ -5,9 +5,12 @@
 
 pub module
 
+part rules
+
 import ./core/disk
 import ./core/graph
 import ./core/index { Place }
+import ./core/links { has_link, is_inside }
 import ./core/name { Name }
 import ./core/problem
 import ./core/routes { Route, Routes, root_route }
@@ -108,6 +111,16 @@ pub fn FileSystem.link(
   new_base: Handle? = none,
 ) fails Problem {
   claim if fails { @is_unchanged_from(old self) }
+  claim if (old self).find(path, base) returns place
+      and (old self).split(new_path, new_base else base) returns (parent, name) {
+    (fails :would_loop) == (old @volume).would_loop(place, parent)
+      and (succeeds or not (old @volume).can_link(place, parent, name))
+      and (fails or @volume.has_one_more_link(parent.node, place.node, old @volume))
+  }
+
+  claim if succeeds or fails :would_loop {
+    (old self).find(path, base) succeeds and (old self).split(new_path, new_base else base) succeeds
+  }
 
   @prefetch(new_path, new_base else base)
   place = @find(path, base)
@@ -126,6 +139,19 @@ pub fn FileSystem.move(
   new_base: Handle? = none,
 ) fails Problem {
   claim if fails { @is_unchanged_from(old self) }
+  claim if (old self).split(path, base) returns (parent, name)
+      and (old self).split(new_path, new_base else base) returns (new_parent, new_name)
+      and (old @volume).find(parent, name) returns some(place) {
+    (fails :would_loop) == (old @volume).would_loop(place, new_parent)
+      and (succeeds or not (old @volume).can_link(place, new_parent, new_name))
+      and (fails or @volume.has_moved_link(parent.node, new_parent.node, place.node, old @volume))
+  }
+
+  claim if succeeds or fails :would_loop {
+    (old self).split(new_path, new_base else base) succeeds
+      and (old self).split(path, base) returns (parent, name)
+      and (old @volume).find(parent, name) returns some(_)
+  }
 
   @prefetch(new_path, new_base else base)
   (parent, name) = @parent_and_name(path, base)
@@ -302,12 +328,3 @@ inline fn FileSystem.split(self, path: Str, base: Handle?) -> (Place, Name) {
   @volume.prefetch_parent(parent)
   (parent, name)
 }
-
-// Only what the checks for loops keep for themselves may differ after a refused call, which is
-// their counts, their marks and their list of links up.
-pub spec fn FileSystem.is_unchanged_from(self, before: FileSystem) -> Bool {
-  @volume.has_same_contents(before.volume) and identical(@routes, before.routes)
-}
-
-// Returns the nodes that a handle came through after the root, or none if it isn't open.
-pub spec fn FileSystem.trail(self, handle: Handle) -> [u32]? { @routes.trail_of(handle) }

@@ -216,6 +216,14 @@ pub proof fn plan_outlasts_removals(graph: Graph, before: Graph, plan: Plan) {
   claim graph.can_follow(plan)
 }
 
+pub proof fn has_no_loops(graph: Graph, parent: u32, child: u32) {
+  require graph.is_sound(), has_link(graph.links, parent, child)
+  claim not is_inside(graph.links, parent, child)
+
+  inside_is_later(graph.order, graph.links, parent, child)
+  is_passed_down(graph.links, parent, child, id => id == child or graph.has_folder(child))
+}
+
 // A folder comes before every folder that's inside it.
 proof fn inside_is_later(order: Order, links: Links, inner: u32, outer: u32) {
   require is_order_for(order, links)

@@ -311,6 +311,7 @@ pub fn Volume.move(edit self, parent: Place, name: Name, new_parent: Place, new_
       and (fails or @has_moved_link(parent.node, new_parent.node, place.node, old self))
   }
 
+  claim if succeeds or fails :would_loop { (old self).find(parent, name) returns some(_) }
   claim if fails { @has_same_contents(old self) }
 
   place = @find(parent, name) else fail Problem.missing

@@ -219,3 +219,10 @@ pub spec fn Volume.has_same_contents(self, other: Volume) -> Bool {
     and @graph.has_same_links(other.graph)
     and @totals == other.totals
 }
+
+pub proof fn has_no_loops(volume: Volume, parent: u32, child: u32) {
+  require volume.is_sound(), has_link(volume.graph.links, parent, child)
+  claim not is_inside(volume.graph.links, parent, child)
+
+  graph.has_no_loops(volume.graph, parent, child)
+}

@@ -50,7 +50,7 @@ inline fn enter(volume: Volume, folder: Place, name: Name, path: [u8], rest: Siz
 pub fn follow(volume: Volume, routes: Routes, start: Route, path: [u8]) -> Walk {
   from path
   proved require routes.is_sound(root_route) and routes.is_live(start)
-  claim if succeeds { routes.is_live(result.start) }
+  claim if succeeds { routes.is_live(result.start) } else { fails :missing | :not_a_folder }
 
   var walk = Walk { start, steps: [] }, place = routes.end_of(start), at = Int(path.first() == '/')
   walk.steps.reserve(4)
@@ -73,6 +73,7 @@ pub fn follow(volume: Volume, routes: Routes, start: Route, path: [u8]) -> Walk 
 // Returns where `follow` would end. It only keeps the steps if the path has a "..".
 pub fn find(volume: Volume, routes: Routes, start: Route, path: [u8]) -> Place {
   proved require routes.is_sound(root_route) and routes.is_live(start)
+  claim succeeds or fails :missing | :not_a_folder
 
   var place = routes.end_of(start), at = Int(path.first() == '/')
   while at < path.size {
