@@ -47,6 +47,10 @@ pub data Info {
 pub unique type FileSystem { volume: Volume, routes: Routes }
   claim @volume.is_sound()
   claim @routes.is_sound(root_route)
+  claim are_in_step(@volume, @routes, [])
+  // No call frees anything that's on the route of a handle that it leaves open.
+  claim every pub method { @keeps_what_routes_use(old self) }
+  claim every pub method { @volume.disk.capacity() == (old @volume).disk.capacity() }
   // However folders are linked, moved or unlinked, every handle keeps its route.
   claim every pub method except [open, go, up, close] { @routes.has_same_routes(old @routes) }
 
@@ -66,7 +70,7 @@ pub fn FileSystem.mount_in_place(take image: List<u8>) -> FileSystem fails Damag
 }
 
 fn FileSystem.on(take volume: Volume) -> FileSystem {
-  proved require volume.is_sound()
+  proved require volume.is_sound() and volume.has_no_holds()
 
   no_handles = Routes.new(volume.disk.mount_count())
   FileSystem { volume, routes: no_handles }
@@ -75,7 +79,11 @@ fn FileSystem.on(take volume: Volume) -> FileSystem {
 // Returns the whole disk, which has every change so far.
 pub fn FileSystem.image(self) -> [u8] { @volume.disk.bytes }
 
-pub fn FileSystem.free_blocks(self) -> Size { @volume.disk.free_count() }
+pub fn FileSystem.free_blocks(self) -> Size {
+  claim result == @volume.disk.capacity() - @volume.nodes.sum(node => node.share(:blocks))
+
+  @volume.disk.free_count()
+}
 
 pub fn FileSystem.loop_checks(self) -> LoopChecks { @volume.graph.loop_checks }
 
@@ -163,10 +171,14 @@ pub fn FileSystem.move(
 // held.
 pub fn FileSystem.unlink(edit self, path: Str, base: Handle? = none) fails Problem {
   claim if fails { @is_unchanged_from(old self) }
+  claim if (old self).split(path, base) returns (parent, name)
+      and (old @volume).find(parent, name) returns some(place) {
+    succeeds and @volume.has_one_less_link(parent.node, place.node, old @volume)
+  }
 
   (parent, name) = @parent_and_name(path, base)
   place = @volume.find(parent, name) else fail Problem.missing
-  @hold_routes()
+  hold_routes(edit @volume, edit @routes)
   @volume.unlink(parent, name, place)
 }
 
@@ -212,7 +224,8 @@ pub fn FileSystem.go(edit self, handle: Handle, path: Str) fails Problem {
   claim @routes.changes_only(handle, old @routes)
 
   way = @follow(path, handle)
-  @release(@routes.reroute(handle, way.start, way.steps))
+  dropped = @routes.reroute(handle, way.start, way.steps)
+  release(edit @volume, edit @routes, dropped)
 }
 
 // Takes a handle back to the folder that it came from, even if that has since been moved or
@@ -226,7 +239,8 @@ pub fn FileSystem.up(edit self, handle: Handle) fails Problem {
   }
 
   route = @routes.above(@routes.of(handle))
-  @release(@routes.reroute(handle, route, []))
+  dropped = @routes.reroute(handle, route, [])
+  release(edit @volume, edit @routes, dropped)
 }
 
 // Returns the route by which a handle arrived, with the names as they were then.
@@ -258,26 +272,54 @@ pub fn FileSystem.close(edit self, handle: Handle) fails Problem {
   claim if fails { @is_unchanged_from(old self) }
   claim @routes.changes_only(handle, old @routes) and @trail(handle) is none
 
-  @release(@routes.close(handle))
+  dropped = @routes.close(handle)
+  release(edit @volume, edit @routes, dropped)
 }
 
 // Has every handle hold all of its route. This has to come before anything that may free a node.
-fn FileSystem.hold_routes(edit self) {
-  for id in @routes.take_hold() {
-    invariant @volume.is_sound()
+fn hold_routes(edit volume: Volume, edit routes: Routes) {
+  proved require volume.is_sound() and routes.is_sound(root_route)
+  claim volume.is_sound() and routes.is_sound(root_route) and routes.has_same_routes(old routes)
+  claim identical(volume.nodes, old volume.nodes) and identical(volume.graph, old volume.graph)
+  claim every id: u32 {
+    volume.hold_count(id) - (old volume).hold_count(id)
+        == routes.hold_count(id) - (old routes).hold_count(id)
+      and (routes.hold_count(id) > 0 or not routes.is_on_a_route(id))
+  }
 
-    @volume.hold(id)
+  nodes = routes.take_hold()
+  for at, id in nodes {
+    invariant volume.is_sound()
+    invariant identical(volume.nodes, old volume.nodes)
+      and identical(volume.graph, old volume.graph)
+    invariant every other: u32 {
+      volume.hold_count(other) == (old volume).hold_count(other) + nodes[..at].count_of(other)
+    }
+
+    volume.hold(id)
   }
 }
 
-inline fn FileSystem.release(edit self, nodes: [u32]) {
+// Lets go of the nodes that dropped steps held, and frees what's then unused.
+inline fn release(edit volume: Volume, edit routes: Routes, nodes: [u32]) {
+  proved require volume.is_sound()
+    and routes.is_sound(root_route)
+    and are_in_step(volume, routes, nodes)
+  claim volume.is_sound() and routes.is_sound(root_route) and are_in_step(volume, routes, [])
+  claim routes.has_same_routes(old routes) and volume.only_frees(old volume)
+  claim every id: u32 {
+    if routes.is_on_a_route(id) and (old volume).is_live(id) { volume.is_live(id) }
+  }
+
   if nodes.is_empty() { return }
 
-  @hold_routes()
-  for id in nodes {
-    invariant @volume.is_sound()
+  hold_routes(edit volume, edit routes)
+  for at, id in nodes {
+    invariant volume.is_sound()
+      and are_in_step(volume, routes, nodes[at..])
+      and volume.only_frees(old volume)
 
-    @volume.release(id)
+    volume.release(id)
   }
 }
 

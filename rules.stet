@@ -10,6 +10,37 @@ pub proof fn has_no_loops(fs: FileSystem, parent: u32, child: u32) {
   volume.has_no_loops(fs.volume, parent, child)
 }
 
+// Whatever has a name is still there, and so is the folder that has that name.
+pub proof fn what_has_a_parent_is_kept(fs: FileSystem, parent: u32, child: u32) {
+  require has_link(fs.volume.graph.links, parent, child)
+  claim fs.volume.is_live(parent) and fs.volume.is_live(child)
+
+  links.names_are_links(fs.volume.graph.links, child)
+}
+
+// Nothing but the root is kept once it has neither a parent nor a handle.
+pub proof fn what_is_unused_is_freed(fs: FileSystem, id: u32) {
+  require fs.volume.is_live(id), id != volume.root.node
+  claim fs.routes.is_on_a_route(id)
+    or any parent: u32 { has_link(fs.volume.graph.links, parent, id) }
+
+  links.names_are_links(fs.volume.graph.links, id)
+  if fs.volume.hold_count(id) > 0 { routes.only_routes_are_held(fs.routes, id) }
+}
+
+pub spec fn FileSystem.keeps_what_routes_use(self, before: FileSystem) -> Bool {
+  every id: u32 {
+    if @routes.is_on_a_route(id) and before.volume.is_live(id) { @volume.is_live(id) }
+  }
+}
+
+// Whether the volume counts each step that holds a node, and the `dropped` ones too.
+spec fn are_in_step(volume: Volume, routes: Routes, dropped: [u32]) -> Bool {
+  every id: u32 {
+    volume.hold_count(id) == routes.hold_count(id) + dropped.count_of(id)
+  }
+}
+
 // Only what the checks for loops keep for themselves may differ after a refused call, which is
 // their counts, their marks and their list of links up.
 pub spec fn FileSystem.is_unchanged_from(self, before: FileSystem) -> Bool {

@@ -6,6 +6,8 @@
 // A step has to keep its node from being freed, but most are dropped before anything is. So new
 // steps are only listed, and take hold of their nodes when something is about to be freed.
 
+part route_rules
+
 import ./index { Place }
 import ./name { Name, SavedName }
 import ./problem { Problem }
@@ -67,7 +69,7 @@ pub type Routes {
 }
 
 pub fn Routes.new(mount: u64) -> Routes {
-  claim result.is_sound(root_route)
+  claim result.is_sound(root_route) and every id: u32 { result.hold_count(id) == 0 }
 
   Routes { mount }
 }
@@ -123,7 +125,7 @@ pub fn Routes.path(self, route: Route) -> Text {
 // Adds steps to a route, and counts one user of the result.
 fn Routes.extend(edit self, start: Route, new_steps: [NewStep]) -> Route {
   proved require @is_sound(root_route) and @is_live(start)
-  claim @is_sound(result) and @keeps_live_routes_of(old self)
+  claim @is_sound(result) and @keeps_live_routes_of(old self) and @has_same_holds(old self)
   claim @trail(result) == (old self).trail(start) + new_steps.map(step => step.place.node)
 
   if start != root_route { @steps[start].users += 1 }
@@ -136,7 +138,7 @@ fn Routes.extend(edit self, start: Route, new_steps: [NewStep]) -> Route {
 // The new step takes the caller's place as a user of `previous`, and the caller uses the new step.
 fn Routes.add_step(edit self, previous: Route, new_step: NewStep) -> Route {
   proved require @is_sound(previous)
-  claim @is_sound(result) and @keeps_live_routes_of(old self)
+  claim @is_sound(result) and @keeps_live_routes_of(old self) and @has_same_holds(old self)
   claim @trail(result) == (old self).trail(previous) + [new_step.place.node]
 
   spec trail = @trail(previous) + [new_step.place.node]
@@ -168,11 +170,25 @@ inline fn Routes.list_unheld(edit self, route: Route) {
 
 // Returns the nodes of the steps that don't hold them yet, which the caller then holds for them.
 pub fn Routes.take_hold(edit self) -> List<u32> {
+  proved require @is_sound(root_route)
+  claim @is_sound(root_route) and @has_same_routes(old self) and @holds_more(result, old self)
+  claim every id: u32 {
+    if @is_on_a_route(id) { @hold_count(id) > 0 }
+  }
+
   var nodes = List<u32>()
   while @unheld.pop() is some(route) {
+    invariant @is_sound(root_route) and @has_same_routes(old self) and @holds_more(nodes, old self)
+
     is_live = @steps[route].users > 0
     @grips[route] = if is_live { :holding } else { :loose }
     if is_live { nodes.push(@steps[route].place.node) }
+  }
+
+  prove every id: u32 {
+    if @is_on_a_route(id) { @hold_count(id) > 0 }
+  } by {
+    routes_are_held(self, id)
   }
 
   nodes
@@ -184,19 +200,23 @@ fn Routes.drop_user(edit self, route: Route) -> List<u32> {
   proved require @is_sound(route)
   claim @is_sound(root_route) and @steps.size == old @steps.size
   claim every i in 0..@steps.size { @trail(i) == (old self).trail(i) }
+  claim (old self).holds_more(result, self)
 
   var nodes = List<u32>(), rest = route
   while rest != root_route {
     invariant @is_sound(rest) and @steps.size == old @steps.size
     invariant every i in 0..@steps.size { @trail(i) == (old self).trail(i) }
+    invariant (old self).holds_more(nodes, self)
 
+    spec before = self
     @steps[rest].users -= 1
-    if @steps[rest].users > 0 { break }
-    if @grips[rest] is :holding {
+    if @steps[rest].users == 0 and @grips[rest] is :holding {
       @grips[rest] = :loose
       nodes.push(@steps[rest].place.node)
     }
 
+    proof one_step_changes(self, before, rest)
+    if @steps[rest].users > 0 { break }
     @vacant.push(rest)
     rest = @steps[rest].previous
   }
@@ -208,7 +228,7 @@ fn Routes.drop_user(edit self, route: Route) -> List<u32> {
 pub fn Routes.open(edit self, start: Route, new_steps: [NewStep]) -> Handle {
   proved require @is_sound(root_route) and @is_live(start)
   claim @is_sound(root_route) and @changes_only(result, old self)
-  claim (old self).trail_of(result) is none
+  claim (old self).trail_of(result) is none and @has_same_holds(old self)
   claim @trail_of(result) == some((old self).trail(start) + new_steps.map(step => step.place.node))
 
   route = @extend(start, new_steps)
@@ -230,6 +250,8 @@ pub fn Routes.reroute(edit self, handle: Handle, start: Route, new_steps: [NewSt
     @trail_of(handle) == some((old self).trail(start) + new_steps.map(step => step.place.node))
   }
 
+  claim if succeeds { (old self).holds_more(result, self) } else { identical(self, old self) }
+
   old_route = @of(handle)
   route = @extend(start, new_steps)
   @seats[handle.seat].route = route
@@ -240,75 +262,10 @@ pub fn Routes.reroute(edit self, handle: Handle, start: Route, new_steps: [NewSt
 pub fn Routes.close(edit self, handle: Handle) -> List<u32> {
   proved require @is_sound(root_route)
   claim @is_sound(root_route) and @changes_only(handle, old self) and @trail_of(handle) is none
+  claim if succeeds { (old self).holds_more(result, self) } else { identical(self, old self) }
 
   route = @of(handle)
   @seats[handle.seat] = Seat { number: no_handle, route: root_route }
   @empty_seats.push(handle.seat)
   @drop_user(route)
-}
-
-// The claims are written in terms of these definitions.
-
-pub spec fn Routes.trail(self, route: Int) -> [u32] {
-  if 0 <= route < @steps.size { @steps[route].trail } else { [] }
-}
-
-// Returns the nodes that a handle came through after the root, or none if it isn't open.
-pub spec fn Routes.trail_of(self, handle: Handle) -> [u32]? {
-  if @is_open(handle) { @trail(@seats[handle.seat].route) } else { none }
-}
-
-pub spec fn without_last(trail: [u32]) -> [u32] { trail[..max(trail.size - 1, 0)] }
-
-pub spec fn Routes.is_live(self, route: Int) -> Bool {
-  0 <= route < @steps.size and (route == root_route or @steps[route].users > 0)
-}
-
-pub spec fn Routes.changes_only(self, handle: Handle, before: Routes) -> Bool {
-  every other: Handle {
-    other == handle or @trail_of(other) == before.trail_of(other)
-  }
-}
-
-// Whether the same handles are open, with the same steps and names.
-pub spec fn Routes.has_same_routes(self, before: Routes) -> Bool {
-  @mount == before.mount and identical(@seats, before.seats) and identical(@steps, before.steps)
-}
-
-spec fn Routes.keeps_live_routes_of(self, before: Routes) -> Bool {
-  every i in 0..before.steps.size {
-    if before.is_live(i) { @is_live(i) and @trail(i) == before.trail(i) }
-  }
-}
-
-// Every step's count of users is right, given that the caller is one more user of `held`. So a step
-// isn't reused while a route runs through it.
-pub spec fn Routes.is_sound(self, held: Int) -> Bool {
-  @is_live(held)
-    and @steps[root_route].place == root
-    and @steps[root_route].previous == root_route
-    and @trail(root_route).size == 0
-    and (every seat in @seats { seat.number < @handles_opened and @is_live(seat.route) })
-    and (every seat in @empty_seats {
-      seat < @seats.size and @seats[seat] == Seat { number: no_handle, route: root_route }
-    })
-    and (every j in 0..@empty_seats.size {
-      every i in 0..j { @empty_seats[i] != @empty_seats[j] }
-    })
-    and (every route in @vacant { route < @steps.size and not @is_live(route) })
-    and (every j in 0..@vacant.size {
-      every i in 0..j { @vacant[i] != @vacant[j] }
-    })
-    and (every i in 1..@steps.size {
-      if @steps[i].users > 0 {
-        @is_live(@steps[i].previous)
-          and @trail(i) == @trail(@steps[i].previous) + [@steps[i].place.node]
-      }
-    })
-    and every i in 1..@steps.size {
-      @steps[i].users
-        == Int(i == held)
-          + @steps.count(step => step.users > 0 and step.previous == i)
-          + @seats.count(seat => seat.route == i)
-    }
 }

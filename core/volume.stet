@@ -58,6 +58,7 @@ pub type Volume {
   holds: List<Size> = [],
   pub readonly totals: Totals = Totals {},
 }
+  claim every method { @disk.bytes.size == old @disk.bytes.size }
 
 pub fn Volume.format(blocks: BlockCount) -> Volume {
   claim result.is_sound() and result.has_no_holds()
