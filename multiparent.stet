@@ -191,7 +191,10 @@ pub fn FileSystem.info(self, path: Str, base: Handle? = none) -> Info fails Prob
 
 // Adds up all that's at a path or inside it, and counts what's shared only once.
 pub fn FileSystem.usage(self, path: Str, base: Handle? = none) -> Usage fails Problem {
-  usage.measure(@volume, @find(path, base).node)
+  claim succeeds == (@find(path, base) succeeds)
+  claim if succeeds { usage.is_report_of(result, @volume, @find(path, base).node) }
+
+  usage.measure(@volume, @find(path, base))
 }
 
 // Returns what's in a folder, sorted by the bytes of the names.

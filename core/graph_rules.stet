@@ -2,6 +2,8 @@
 
 part of graph
 
+pub spec fn Graph.rank_of(self, id: u32) -> Int { @order.rank_of(id) }
+
 pub spec fn Graph.has_folder(self, id: u32) -> Bool { @order.rank_of(id) != 0 }
 
 pub spec fn Graph.has_same_folders(self, other: Graph) -> Bool {

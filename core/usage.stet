@@ -1,7 +1,12 @@
 // Size reports.
 
+part usage_rules
+
 import ./children { gap }
-import ./volume { Volume, root }
+import ./index { Place }
+import ./links { Links, has_link, is_inside, name_count }
+import ./order { are_distinct }
+import ./volume { Measure, Volume, has_no_loops, is_inside_the_root, root }
 
 // How far ahead in the queue nodes are fetched. Their lists of children follow at half of that.
 const lookahead = 32
@@ -23,26 +28,54 @@ type Seen { node_count: Size, few: Set<u32> = Set(), bits: List<u64> = [] }
 
 // Returns false if the id was there already.
 inline fn Seen.add(edit self, id: u32) -> Bool {
+  claim result == not (old self).has(id)
+  claim every other: u32 { @has(other) == (other == id or (old self).has(other)) }
+
   if @bits.is_empty() {
     if @few.size < @node_count >> 15 { return @few.add(id) }
     @switch_to_bits()
   }
 
-  edit word = @bits[id / 64]
-  is_new = (word >> (id % 64)) & 1 == 0
-  word |= u64(1) << (id % 64)
+  is_new = not has_bit(@bits[id / 64], id)
+  set_bit(edit @bits, id)
   is_new
 }
 
 fn Seen.switch_to_bits(edit self) {
+  claim @bits.size > 0 and every id: u32 { @has(id) == (old @few).has(id) }
+
   @bits = List.filled(@node_count / 64 + 1, u64(0))
-  for id in @few { @bits[id / 64] |= u64(1) << (id % 64) }
+  for id in @few {
+    invariant @bits.size > 0
+    invariant every other: u32 {
+      is_set(@bits, other) == (@few.has(other) and not _rest.has(other))
+    }
+
+    set_bit(edit @bits, id)
+  }
 }
 
-pub fn measure(volume: Volume, top: u32) -> Usage {
+inline fn has_bit(word: u64, id: u32) -> Bool { (word >> (id % 64)) & 1 == 1 }
+
+inline fn set_bit(edit bits: [u64], id: u32) {
+  claim every other: u32 {
+    is_set(bits, other) == (other == id or is_set(old bits, other))
+  }
+
+  bits[id / 64] |= u64(1) << (id % 64)
+}
+
+pub fn measure(volume: Volume, place: Place) -> Usage {
+  proved require volume.is_sound()
+  claim is_report_of(result, volume, place.node)
+
+  volume.confirm(place)
+  top = place.node
+
   // There are no loops, so going up from any node ends at the root or at an orphan.
   totals = volume.totals
   if top == root.node and totals.orphans == 0 {
+    proof totals_are_the_roots(volume)
     blocks = volume.disk.used_count()
     return Usage { folders: totals.folders, files: totals.files, bytes: totals.file_bytes, blocks }
   }
@@ -51,7 +84,14 @@ pub fn measure(volume: Volume, top: u32) -> Usage {
   var queue = List<u32>(), next = 0, fetched = 0
   queue.reserve(4 * lookahead)
   queue.push(top)
+  spec var counted: List<u32> = []
+  proof search_starts(volume, top)
   while next < queue.size {
+    invariant 0 <= next <= queue.size and is_queue_for(volume, top, counted, queue)
+    invariant every id: u32 { counted.has(id) == (id != gap and queue[..next].has(id)) }
+    invariant every id: u32 { seen.has(id) == (counted.has(id) and is_shared(volume, id)) }
+    invariant usage.adds_up(volume, counted)
+
     while fetched < min(queue.size, next + lookahead) {
       volume.prefetch_contents(queue[fetched])
       fetched += 1
@@ -63,17 +103,26 @@ pub fn measure(volume: Volume, top: u32) -> Usage {
 
     // A node with one name can only be reached once, so only the shared ones are remembered.
     node = volume.nodes[id]
+    proof is_queued_once(volume, top, counted, queue, next - 1)
     if id == gap or (node.links > 1 and not seen.add(id)) { continue }
 
+    proof search_goes_on(volume, top, counted, queue, id)
+    spec counted += [id]
     usage.blocks += node.chain.block_count()
     if node.is_folder() {
       usage.folders += 1
-      for child in volume.graph.children(id) { queue.push(child) }
+      spec earlier = queue
+      for at, child in volume.graph.children(id) {
+        invariant queue == earlier + volume.graph.links[id][..at]
+
+        queue.push(child)
+      }
     } else {
       usage.files += 1
       usage.bytes += node.chain.size
     }
   }
 
+  proof search_ends(volume, top, counted, queue)
   usage
 }

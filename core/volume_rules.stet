@@ -226,3 +226,25 @@ pub proof fn has_no_loops(volume: Volume, parent: u32, child: u32) {
 
   graph.has_no_loops(volume.graph, parent, child)
 }
+
+// There are no loops, so going up from any node ends at the root or at an orphan.
+pub proof fn is_inside_the_root(volume: Volume, id: u32) {
+  require volume.is_sound(), volume.totals.orphans == 0, volume.is_live(id)
+  decreases (Int(not volume.graph.has_folder(id)), volume.graph.rank_of(id))
+  claim is_inside(volume.graph.links, id, root.node)
+
+  all = volume.graph.links
+  if id == root.node {
+    links.is_inside_itself(all, id)
+  } else {
+    prove volume.nodes[id].links > 0
+    names_are_links(all, id)
+    prove every parent: u32 {
+      if has_link(all, parent, id) { is_inside(all, id, root.node) }
+    } by {
+      is_inside_the_root(volume, parent)
+      links.link_is_inside(all, parent, id)
+      links.inside_is_transitive(all, id, parent, root.node)
+    }
+  }
+}
