@@ -23,6 +23,7 @@ pub const block_size = disk.block_size
 pub type BlockCount = disk.BlockCount
 pub type Damage = problem.Damage
 pub type Handle = routes.Handle
+pub type Hop = routes.Hop
 pub type LoopChecks = graph.LoopChecks
 pub type Problem = problem.Problem
 pub type Usage = usage.Usage
@@ -217,6 +218,12 @@ pub fn FileSystem.open(edit self, path: Str, base: Handle? = none) -> Handle fai
     (old self).trail(result) is none and @trail(result) is not none
   }
 
+  claim if (old self).route_to(path, base) fails problem {
+    fails problem
+  } else {
+    succeeds and @trail(result) == some((old self).route_to(path, base))
+  }
+
   way = @follow(path, base)
   @routes.open(way.start, way.steps)
 }
@@ -225,6 +232,11 @@ pub fn FileSystem.open(edit self, path: Str, base: Handle? = none) -> Handle fai
 pub fn FileSystem.go(edit self, handle: Handle, path: Str) fails Problem {
   claim if fails { @is_unchanged_from(old self) }
   claim @routes.changes_only(handle, old @routes)
+  claim if (old self).route_to(path, handle) fails problem {
+    fails problem
+  } else {
+    succeeds and @trail(handle) == some((old self).route_to(path, handle))
+  }
 
   way = @follow(path, handle)
   dropped = @routes.reroute(handle, way.start, way.steps)
@@ -248,6 +260,12 @@ pub fn FileSystem.up(edit self, handle: Handle) fails Problem {
 
 // Returns the route by which a handle arrived, with the names as they were then.
 pub fn FileSystem.route(self, handle: Handle) -> Text fails Problem {
+  claim if @trail(handle) is some(trail) {
+    succeeds and result == routes.text_of(trail)
+  } else {
+    fails
+  }
+
   @routes.path(@routes.of(handle))
 }
 
@@ -353,6 +371,12 @@ inline fn FileSystem.follow(self, path: Str, base: Handle?) -> walk.Walk {
 }
 
 inline fn FileSystem.find(self, path: Str, base: Handle?) -> Place {
+  claim if @route_to(path, base) fails problem {
+    fails problem
+  } else {
+    succeeds and result == routes.last_place(@route_to(path, base))
+  }
+
   @prefetch(path, base)
   walk.find(@volume, @routes, @start_of(path, base), path)
 }
@@ -367,6 +391,12 @@ inline fn FileSystem.parent_and_name(self, path: Str, base: Handle?) -> (Place, 
 // Does what `parent_and_name` does, for a path that's already being fetched.
 inline fn FileSystem.split(self, path: Str, base: Handle?) -> (Place, Name) {
   from path
+  claim if succeeds {
+    walk.split_last(path) returns (parent_path, name)
+      and result.1.bytes == name.bytes
+      and result.0
+        == routes.last_place(walk.spelled(@volume, @trail_before(path, base), parent_path))
+  }
 
   (parent_path, name) = walk.split_last(path)
   parent = walk.find(@volume, @routes, @start_of(path, base), parent_path)

@@ -47,5 +47,16 @@ pub spec fn FileSystem.is_unchanged_from(self, before: FileSystem) -> Bool {
   @volume.has_same_contents(before.volume) and identical(@routes, before.routes)
 }
 
-// Returns the nodes that a handle came through after the root, or none if it isn't open.
-pub spec fn FileSystem.trail(self, handle: Handle) -> [u32]? { @routes.trail_of(handle) }
+// Returns the steps that a handle took after the root, or none if it isn't open.
+pub spec fn FileSystem.trail(self, handle: Handle) -> [Hop]? { @routes.trail_of(handle) }
+
+// Returns the route that a path spells.
+pub spec fn FileSystem.route_to(self, path: [u8], base: Handle?) -> [Hop] fails Problem {
+  walk.spelled(@volume, @trail_before(path, base), path)
+}
+
+spec fn FileSystem.trail_before(self, path: [u8], base: Handle?) -> [Hop] fails Problem {
+  trail = if base is some(handle) { @trail(handle) else fail :closed_handle } else { [] }
+  if path.size == 0 { fail :bad_path }
+  if path[0] == '/' { [] } else { trail }
+}

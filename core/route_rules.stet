@@ -2,16 +2,47 @@
 
 part of routes
 
-pub spec fn Routes.trail(self, route: Int) -> [u32] {
+// One step of a route: the name that was followed, and the place that it led to.
+pub spec type Hop { pub name: List<u8>, pub node: u32, key: u32 }
+
+pub spec fn hop(name: [u8], place: Place) -> Hop { Hop { name, node: place.node, key: place.key } }
+
+spec fn NewStep.hop(self) -> Hop { hop(@name.bytes, @place) }
+
+spec fn Routes.hop(self, route: Int) -> Hop {
+  if @steps.get(route) is some(step) {
+    hop(step.name.spelling(), step.place)
+  } else {
+    hop([], root)
+  }
+}
+
+pub spec fn hops_of(steps: [NewStep]) -> [Hop] { steps.map(step => step.hop()) }
+
+pub spec fn last_place(trail: [Hop]) -> Place {
+  if trail.last() is some(last) { Place { node: last.node, key: last.key } } else { root }
+}
+
+spec fn passes(trail: [Hop], id: u32) -> Bool {
+  any step in trail { step.node == id }
+}
+
+pub spec fn text_of(trail: [Hop]) -> [u8] {
+  if trail.size == 0 { ['/'] } else { joined(trail) }
+}
+
+spec fn joined(trail: [Hop]) -> [u8] { trail.flat_map(step => ['/'] + step.name) }
+
+pub spec fn Routes.trail(self, route: Int) -> [Hop] {
   if 0 <= route < @steps.size { @steps[route].trail } else { [] }
 }
 
-// Returns the nodes that a handle came through after the root, or none if it isn't open.
-pub spec fn Routes.trail_of(self, handle: Handle) -> [u32]? {
+// Returns the steps that a handle took after the root, or none if it isn't open.
+pub spec fn Routes.trail_of(self, handle: Handle) -> [Hop]? {
   if @is_open(handle) { @trail(@seats[handle.seat].route) } else { none }
 }
 
-pub spec fn without_last(trail: [u32]) -> [u32] { trail[..max(trail.size - 1, 0)] }
+pub spec fn without_last(trail: [Hop]) -> [Hop] { trail[..max(trail.size - 1, 0)] }
 
 pub spec fn Routes.is_live(self, route: Int) -> Bool {
   0 <= route < @steps.size and (route == root_route or @steps[route].users > 0)
@@ -56,8 +87,7 @@ pub spec fn Routes.is_sound(self, held: Int) -> Bool {
     })
     and (every i in 1..@steps.size {
       if @steps[i].users > 0 {
-        @is_live(@steps[i].previous)
-          and @trail(i) == @trail(@steps[i].previous) + [@steps[i].place.node]
+        @is_live(@steps[i].previous) and @trail(i) == @trail(@steps[i].previous) + [@hop(i)]
       }
     })
     and every i in 1..@steps.size {
@@ -85,7 +115,7 @@ spec fn Routes.has_right_grips(self) -> Bool {
 // Whether an open handle is at a node, or came through it.
 pub spec fn Routes.is_on_a_route(self, id: u32) -> Bool {
   opaque
-  any handle: Handle { @trail_of(handle) is some(trail) and trail.has(id) }
+  any handle: Handle { @trail_of(handle) is some(trail) and passes(trail, id) }
 }
 
 spec fn Routes.is_holding(self, route: Int, id: u32) -> Bool {
@@ -133,7 +163,7 @@ proof fn routes_are_held(routes: Routes, id: u32) {
   claim if routes.is_on_a_route(id) { routes.hold_count(id) > 0 }
 
   prove every route in 0..routes.steps.size {
-    if routes.is_live(route) and routes.trail(route).has(id) { routes.hold_count(id) > 0 }
+    if routes.is_live(route) and passes(routes.trail(route), id) { routes.hold_count(id) > 0 }
   } by {
     route_is_held(routes, route, id)
   }
@@ -141,7 +171,7 @@ proof fn routes_are_held(routes: Routes, id: u32) {
 
 proof fn route_is_held(routes: Routes, route: Int, id: u32) {
   require routes.is_sound(root_route), routes.unheld.size == 0
-  require routes.is_live(route), routes.trail(route).has(id)
+  require routes.is_live(route), passes(routes.trail(route), id)
   decreases routes.trail(route).size
   claim routes.hold_count(id) > 0
 
@@ -165,7 +195,7 @@ pub proof fn only_routes_are_held(routes: Routes, id: u32) {
 
 // A step is only in use for a handle's sake, or for that of a step with a longer route.
 proof fn leads_to_a_handle(routes: Routes, route: Int, id: u32) {
-  require routes.is_sound(root_route), routes.is_live(route), routes.trail(route).has(id)
+  require routes.is_sound(root_route), routes.is_live(route), passes(routes.trail(route), id)
   decreases routes.steps.sum(step => step.trail.size) - routes.trail(route).size
   claim routes.is_on_a_route(id)
 

@@ -20,13 +20,13 @@ pub type Route = Size
 pub const root_route: Route = 0
 
 // `users` counts the handles that are at this step, and the steps that come straight after it.
-// `trail` is for the proofs, and lists the nodes of the whole route after the root.
+// `trail` is for the proofs, and lists the whole route after the root.
 type Step {
   place: Place,
   name: SavedName,
   previous: Route,
   users: Size,
-  trail: ProofOnly<List<u32>>,
+  trail: ProofOnly<List<Hop>>,
 }
 
 // Whether the step at some index holds its node. It's `listed` while the index is in `unheld`, and
@@ -89,9 +89,7 @@ pub inline fn Routes.of(self, handle: Handle) -> Route {
 
 // Returns where a route ends.
 pub fn Routes.end_of(self, route: Route) -> Place {
-  claim if @is_sound(root_route) and @is_live(route) {
-    result.node == (@trail(route).last() else root.node)
-  }
+  claim if @is_sound(root_route) and @is_live(route) { result == last_place(@trail(route)) }
 
   @steps[route].place
 }
@@ -106,15 +104,24 @@ pub fn Routes.above(self, route: Route) -> Route {
 }
 
 pub fn Routes.path(self, route: Route) -> Text {
+  proved require @is_sound(root_route) and @is_live(route)
+  claim result == text_of(@trail(route))
+
   if route == root_route { return "/" }
 
   var trail = List<Route>(), rest = route, path = List<u8>()
   while rest != root_route {
+    invariant @is_live(rest) and every step in trail { step != root_route and @is_live(step) }
+    invariant @trail(route) == @trail(rest) + trail.map(step => @hop(step)).reversed()
+
     trail.push(rest)
     rest = @above(rest)
   }
 
-  for step in reverse trail {
+  for at, step in reverse trail {
+    invariant path == joined(@trail(route)[..trail.size - at])
+
+    prove @trail(route)[..trail.size - at] == @trail(route)[..trail.size - at - 1] + [@hop(step)]
     path.push('/')
     @steps[step].name.append_to(edit path)
   }
@@ -126,7 +133,7 @@ pub fn Routes.path(self, route: Route) -> Text {
 fn Routes.extend(edit self, start: Route, new_steps: [NewStep]) -> Route {
   proved require @is_sound(root_route) and @is_live(start)
   claim @is_sound(result) and @keeps_live_routes_of(old self) and @has_same_holds(old self)
-  claim @trail(result) == (old self).trail(start) + new_steps.map(step => step.place.node)
+  claim @trail(result) == (old self).trail(start) + hops_of(new_steps)
 
   if start != root_route { @steps[start].users += 1 }
   var route = start
@@ -139,9 +146,9 @@ fn Routes.extend(edit self, start: Route, new_steps: [NewStep]) -> Route {
 fn Routes.add_step(edit self, previous: Route, new_step: NewStep) -> Route {
   proved require @is_sound(previous)
   claim @is_sound(result) and @keeps_live_routes_of(old self) and @has_same_holds(old self)
-  claim @trail(result) == (old self).trail(previous) + [new_step.place.node]
+  claim @trail(result) == (old self).trail(previous) + [new_step.hop()]
 
-  spec trail = @trail(previous) + [new_step.place.node]
+  spec trail = @trail(previous) + [new_step.hop()]
   step = Step {
     place: new_step.place,
     name: new_step.name.saved(),
@@ -229,7 +236,7 @@ pub fn Routes.open(edit self, start: Route, new_steps: [NewStep]) -> Handle {
   proved require @is_sound(root_route) and @is_live(start)
   claim @is_sound(root_route) and @changes_only(result, old self)
   claim (old self).trail_of(result) is none and @has_same_holds(old self)
-  claim @trail_of(result) == some((old self).trail(start) + new_steps.map(step => step.place.node))
+  claim @trail_of(result) == some((old self).trail(start) + hops_of(new_steps))
 
   route = @extend(start, new_steps)
   seat = @empty_seats.pop() else {
@@ -247,7 +254,7 @@ pub fn Routes.reroute(edit self, handle: Handle, start: Route, new_steps: [NewSt
   proved require @is_sound(root_route) and @is_live(start)
   claim @is_sound(root_route) and @changes_only(handle, old self)
   claim if succeeds {
-    @trail_of(handle) == some((old self).trail(start) + new_steps.map(step => step.place.node))
+    @trail_of(handle) == some((old self).trail(start) + hops_of(new_steps))
   }
 
   claim if succeeds { (old self).holds_more(result, self) } else { identical(self, old self) }

@@ -1,9 +1,9 @@
 // Follows paths. A folder has no one parent, so ".." undoes the step that led to it.
 
 import ./index { Place, likely_key }
-import ./name { Name, name_at }
+import ./name { Name, bytes_decide_words, first_name, name_at }
 import ./problem { Problem }
-import ./routes { NewStep, Route, Routes, root_route }
+import ./routes { Hop, NewStep, Route, Routes, last_place, hop, hops_of, root_route, without_last }
 import ./volume { Volume }
 
 // How many of a path's names are fetched together.
@@ -38,6 +38,13 @@ pub fn prefetch(volume: Volume, from: Place, path: [u8]) {
 
 // Takes one step along a path, of which `rest` is left.
 inline fn enter(volume: Volume, folder: Place, name: Name, path: [u8], rest: Size) -> Place {
+  claim if look_up(volume, folder, name.bytes) fails problem {
+    fails problem
+  } else {
+    succeeds and result == look_up(volume, folder, name.bytes)
+  }
+
+  proof bytes_decide_words(name, name_at(name.bytes, 0))
   place = volume.find(folder, name) else fail Problem.missing
   if rest < path.size and place.key != likely_key(folder.key, name) {
     prefetch(volume, place, path[rest..])
@@ -52,9 +59,17 @@ pub fn follow(volume: Volume, routes: Routes, start: Route, path: [u8]) -> Walk 
   proved require routes.is_sound(root_route) and routes.is_live(start)
   claim if succeeds { routes.is_live(result.start) } else { fails :missing | :not_a_folder }
 
+  spec whole = spelled(volume, routes.trail(start), path)
+  claim if whole fails problem { fails problem } else { succeeds and result.trail(routes) == whole }
+
   var walk = Walk { start, steps: [] }, place = routes.end_of(start), at = Int(path.first() == '/')
   walk.steps.reserve(4)
   while at < path.size {
+    spec rest = spelled(volume, walk.trail(routes), path[min(at, path.size)..])
+
+    invariant at >= 0 and routes.is_live(walk.start) and place == last_place(walk.trail(routes))
+    invariant if whole fails problem { rest fails problem } else { whole == rest }
+
     name = name_at(path, at)
     at += name.bytes.size + 1
     if not name.is_dots() {
@@ -75,12 +90,22 @@ pub fn find(volume: Volume, routes: Routes, start: Route, path: [u8]) -> Place {
   proved require routes.is_sound(root_route) and routes.is_live(start)
   claim succeeds or fails :missing | :not_a_folder
 
+  spec whole = spelled(volume, routes.trail(start), path)
+  claim if whole fails problem { fails problem } else { succeeds and result == last_place(whole) }
+
   var place = routes.end_of(start), at = Int(path.first() == '/')
+  spec var trail = routes.trail(start)
   while at < path.size {
+    spec rest = spelled(volume, trail, path[min(at, path.size)..])
+
+    invariant at >= 0 and place == last_place(trail)
+    invariant if whole fails problem { rest fails problem } else { whole == rest }
+
     name = name_at(path, at)
     at += name.bytes.size + 1
     if not name.is_dots() {
       place = enter(volume, place, name, path, at)
+      spec trail += [hop(name.bytes, place)]
     } else if name.bytes.size == 2 {
       return follow(volume, routes, start, path).place(routes)
     }
@@ -91,6 +116,14 @@ pub fn find(volume: Volume, routes: Routes, start: Route, path: [u8]) -> Place {
 
 // Returns the part of a path before its last name, and that name.
 pub inline fn split_last(path: [u8]) -> ([u8], Name) {
+  claim if succeeds {
+    (before, name) = result
+    (before.size == 0 or before[before.size - 1] == '/')
+      and name.bytes.size > 0
+      and (before + name.bytes).is_prefix_of(path)
+      and every i in before.size + name.bytes.size..path.size { path[i] == '/' }
+  }
+
   var end = path.size
   while end > 0 and path[end - 1] == '/' { end -= 1 }
   start = path[..end].find_last('/').map(slash => slash + 1) else 0
@@ -98,3 +131,30 @@ pub inline fn split_last(path: [u8]) -> ([u8], Name) {
   if name.is_dots() { fail Problem.bad_path }
   (path[..start], name)
 }
+
+// The claims are written in terms of these definitions.
+
+// The route that a path spells, when it's followed from the end of `trail`.
+pub spec fn spelled(volume: Volume, trail: [Hop], path: [u8]) -> [Hop] fails Problem {
+  decreases path.size
+
+  if path.size == 0 { return trail }
+  name = first_name(path)
+  spelled(volume, after_name(volume, trail, name), path[min(name.size + 1, path.size)..])
+}
+
+spec fn after_name(volume: Volume, trail: [Hop], name: [u8]) -> [Hop] fails Problem {
+  if name == "" or name == "." { return trail }
+  if name == ".." { return without_last(trail) }
+  trail + [hop(name, look_up(volume, last_place(trail), name))]
+}
+
+// What the table of names has for a name in a folder.
+spec fn look_up(volume: Volume, folder: Place, name: [u8]) -> Place fails Problem {
+  if not folder.is_folder() { fail :not_a_folder }
+  if name.size > Size.max_items() { fail :missing }  // No real list is that long.
+  entry = volume.index.find(folder.key, name_at(name, 0)) else fail :missing
+  entry.place
+}
+
+spec fn Walk.trail(self, routes: Routes) -> [Hop] { routes.trail(@start) + hops_of(@steps) }
