@@ -391,11 +391,10 @@ inline fn FileSystem.parent_and_name(self, path: Str, base: Handle?) -> (Place, 
 // Does what `parent_and_name` does, for a path that's already being fetched.
 inline fn FileSystem.split(self, path: Str, base: Handle?) -> (Place, Name) {
   from path
-  claim if succeeds {
-    walk.split_last(path) returns (parent_path, name)
-      and result.1.bytes == name.bytes
-      and result.0
-        == routes.last_place(walk.spelled(@volume, @trail_before(path, base), parent_path))
+  claim if @parent_of(path, base) fails problem {
+    fails problem
+  } else {
+    succeeds and result.0 == @parent_of(path, base) and result.1.bytes == walk.last_name(path)
   }
 
   (parent_path, name) = walk.split_last(path)

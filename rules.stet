@@ -55,6 +55,12 @@ pub spec fn FileSystem.route_to(self, path: [u8], base: Handle?) -> [Hop] fails 
   walk.spelled(@volume, @trail_before(path, base), path)
 }
 
+// Returns where a path leads without its last name.
+spec fn FileSystem.parent_of(self, path: [u8], base: Handle?) -> Place fails Problem {
+  if name.is_reserved(walk.last_name(path)) { fail :bad_path }
+  routes.last_place(walk.spelled(@volume, @trail_before(path, base), walk.parent_path(path)))
+}
+
 spec fn FileSystem.trail_before(self, path: [u8], base: Handle?) -> [Hop] fails Problem {
   trail = if base is some(handle) { @trail(handle) else fail :closed_handle } else { [] }
   if path.size == 0 { fail :bad_path }

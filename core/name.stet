@@ -19,7 +19,7 @@ pub fn Name.is_long(self) -> Bool { @bytes.size > longest_packed }
 
 // Whether it's "", "." or "..", which a path can have but a folder can't.
 pub inline fn Name.is_dots(self) -> Bool {
-  claim result == (@bytes == "" or @bytes == "." or @bytes == "..")
+  claim result == is_reserved(@bytes)
 
   @bytes.size <= 2 and @low == (low_bits & 0xffff) >> (16 - 8 * @bytes.size)
 }
@@ -178,6 +178,8 @@ pub spec fn first_name(path: [u8]) -> [u8] {
   path[..path.find_where(byte => byte == '/') else path.size]
 }
 
+pub spec fn is_reserved(name: [u8]) -> Bool { name == "" or name == "." or name == ".." }
+
 pub spec fn SavedName.spelling(self) -> [u8] {
   match self {
     :long(bytes) => bytes
@@ -225,7 +227,7 @@ proof fn only_slashes_are_zero() {
   }
 }
 
-proof fn name_is_cut(path: [u8], size: Int) {
+pub proof fn name_is_cut(path: [u8], size: Int) {
   require 0 <= size <= path.size, size == path.size or path[size] == '/'
   require every i in 0..size { path[i] != '/' }
   claim first_name(path) == path[..size]

@@ -1,7 +1,7 @@
 // Follows paths. A folder has no one parent, so ".." undoes the step that led to it.
 
 import ./index { Place, likely_key }
-import ./name { Name, bytes_decide_words, first_name, name_at }
+import ./name { Name, bytes_decide_words, first_name, is_reserved, name_at, name_is_cut }
 import ./problem { Problem }
 import ./routes { Hop, NewStep, Route, Routes, last_place, hop, hops_of, root_route, without_last }
 import ./volume { Volume }
@@ -116,17 +116,24 @@ pub fn find(volume: Volume, routes: Routes, start: Route, path: [u8]) -> Place {
 
 // Returns the part of a path before its last name, and that name.
 pub inline fn split_last(path: [u8]) -> ([u8], Name) {
+  claim fails == is_reserved(last_name(path))
   claim if succeeds {
-    (before, name) = result
-    (before.size == 0 or before[before.size - 1] == '/')
-      and name.bytes.size > 0
-      and (before + name.bytes).is_prefix_of(path)
-      and every i in before.size + name.bytes.size..path.size { path[i] == '/' }
+    result.0 == parent_path(path) and result.1.bytes == last_name(path)
+  } else {
+    fails :bad_path
   }
 
   var end = path.size
-  while end > 0 and path[end - 1] == '/' { end -= 1 }
+  while end > 0 and path[end - 1] == '/' {
+    invariant 0 <= end <= path.size and trimmed(path[..end]) == trimmed(path)
+
+    end -= 1
+  }
+
+  prove trimmed(path) == path[..end] and (end == path.size or path[end] == '/')
   start = path[..end].find_last('/').map(slash => slash + 1) else 0
+  prove parent_path(path) == path[..start]
+  proof name_is_cut(path[start..], end - start)
   name = name_at(path, start)
   if name.is_dots() { fail Problem.bad_path }
   (path[..start], name)
@@ -155,6 +162,21 @@ spec fn look_up(volume: Volume, folder: Place, name: [u8]) -> Place fails Proble
   if name.size > Size.max_items() { fail :missing }  // No real list is that long.
   entry = volume.index.find(folder.key, name_at(name, 0)) else fail :missing
   entry.place
+}
+
+pub spec fn parent_path(path: [u8]) -> [u8] {
+  claim result.size <= trimmed(path).size
+
+  slash = trimmed(path).find_last_where(byte => byte == '/') else return []
+  path[..slash + 1]
+}
+
+pub spec fn last_name(path: [u8]) -> [u8] { trimmed(path)[parent_path(path).size..] }
+
+spec fn trimmed(path: [u8]) -> [u8] {
+  claim result.is_prefix_of(path) and every i in result.size..path.size { path[i] == '/' }
+
+  if path.last() == '/' { trimmed(path[..path.size - 1]) } else { path }
 }
 
 spec fn Walk.trail(self, routes: Routes) -> [Hop] { routes.trail(@start) + hops_of(@steps) }
