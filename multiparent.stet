@@ -51,6 +51,7 @@ pub unique type FileSystem { volume: Volume, routes: Routes }
   claim are_in_step(@volume, @routes, [])
   // No call frees anything that's on the route of a handle that it leaves open.
   claim every pub method { @keeps_what_routes_use(old self) }
+  claim every pub method except [move, unlink] { @volume.keeps_links(old @volume) }
   claim every pub method { @volume.disk.capacity() == (old @volume).disk.capacity() }
   // However folders are linked, moved or unlinked, every handle keeps its route.
   claim every pub method except [open, go, up, close] { @routes.has_same_routes(old @routes) }

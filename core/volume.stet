@@ -226,7 +226,7 @@ fn Volume.compact(edit self, place: Place) {
 
 pub fn Volume.make_folder(edit self, parent: Place, name: Name) {
   proved require @is_sound()
-  claim @is_sound() and @frees_nothing(old self)
+  claim @is_sound() and @frees_nothing(old self) and @keeps_links(old self)
   claim if fails { @has_same_contents(old self) }
 
   key = likely_key(parent.key, name)
@@ -239,7 +239,7 @@ pub fn Volume.make_folder(edit self, parent: Place, name: Name) {
 // Makes a file, or replaces the contents of the one that has this name.
 pub fn Volume.write_file(edit self, parent: Place, name: Name, contents: [u8]) {
   proved require @is_sound()
-  claim @is_sound() and @frees_nothing(old self)
+  claim @is_sound() and @frees_nothing(old self) and @keeps_links(old self)
   claim if fails { @has_same_contents(old self) }
 
   if @find(parent, name) is some(file) {
@@ -446,7 +446,7 @@ pub fn Volume.read(self, file: Place, offset: Size, limit: Size) -> List<u8> {
 
 pub fn Volume.write(edit self, file: Place, offset: Size, contents: [u8]) {
   proved require @is_sound()
-  claim @is_sound() and @frees_nothing(old self)
+  claim @is_sound() and @frees_nothing(old self) and @keeps_links(old self)
   claim if fails { @has_same_contents(old self) }
 
   // As in POSIX, writing nothing doesn't make a file longer.
@@ -463,7 +463,7 @@ pub fn Volume.write(edit self, file: Place, offset: Size, contents: [u8]) {
 
 pub fn Volume.resize(edit self, file: Place, size: Size) {
   proved require @is_sound()
-  claim @is_sound() and @frees_nothing(old self)
+  claim @is_sound() and @frees_nothing(old self) and @keeps_links(old self)
   claim if fails { @has_same_contents(old self) }
 
   @prepare_size(file, size)

@@ -132,6 +132,15 @@ pub spec fn Volume.frees_nothing(self, before: Volume) -> Bool {
   }
 }
 
+// Whether no folder has lost a link, unless it has been freed.
+pub spec fn Volume.keeps_links(self, before: Volume) -> Bool {
+  every folder: u32 {
+    every id: u32 {
+      if @is_live(folder) { @times_linked(folder, id) >= before.times_linked(folder, id) }
+    }
+  }
+}
+
 // Whether nothing is new, and each folder that's left holds what it did.
 pub spec fn Volume.only_frees(self, before: Volume) -> Bool {
   @graph.links.size == before.graph.links.size and every id: u32 {
@@ -146,6 +155,7 @@ spec fn Volume.has_added(self, id: u32, before: Volume) -> Bool {
   not before.is_live(id)
     and @is_live(id)
     and @has_same_holds(before)
+    and before.graph.links.is_prefix_of(@graph.links)
     and @nodes.size >= before.nodes.size
     and (before.vacant.size > 0 or id == before.nodes.size)
     and every other: u32 {
