@@ -311,9 +311,6 @@ fn hold_routes(edit volume: Volume, edit routes: Routes) {
 
   nodes = routes.take_hold()
   for at, id in nodes {
-    invariant volume.is_sound()
-    invariant identical(volume.nodes, old volume.nodes)
-      and identical(volume.graph, old volume.graph)
     invariant every other: u32 {
       volume.hold_count(other) == (old volume).hold_count(other) + nodes[..at].count_of(other)
     }

@@ -14,8 +14,6 @@ pub proof fn has_no_loops(fs: FileSystem, parent: u32, child: u32) {
 pub proof fn what_has_a_parent_is_kept(fs: FileSystem, parent: u32, child: u32) {
   require has_link(fs.volume.graph.links, parent, child)
   claim fs.volume.is_live(parent) and fs.volume.is_live(child)
-
-  links.names_are_links(fs.volume.graph.links, child)
 }
 
 // Nothing but the root is kept once it has neither a parent nor a handle.
@@ -24,7 +22,6 @@ pub proof fn what_is_unused_is_freed(fs: FileSystem, id: u32) {
   claim fs.routes.is_on_a_route(id)
     or any parent: u32 { has_link(fs.volume.graph.links, parent, id) }
 
-  links.names_are_links(fs.volume.graph.links, id)
   if fs.volume.hold_count(id) > 0 { routes.only_routes_are_held(fs.routes, id) }
 }
 

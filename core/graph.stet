@@ -233,10 +233,8 @@ pub fn Graph.close_gaps(edit self, parent: u32) {
   children = replace(edit @vertices[parent].children, Children.new())
   @vertices[parent].gaps = 0
   @links = proof_only(@links.with_item_at(parent, []))
-  for at, child in children.ids() {
+  for child in children.ids() {
     invariant @is_sound() and @has_same_order(old self)
-    invariant @links
-      == (old @links).with_item_at(parent, children.ids()[..at].filter(id => id != gap))
 
     if child != gap { _ = @add_link(parent, child) }
   }
@@ -257,11 +255,8 @@ fn Graph.list_parents(self) -> Parents {
 
   var parents = Parents { first: List.filled(@vertices.size, no_link) }, work = @vertices.size
   for parent, vertex in @vertices {
-    invariant parents.is_linked() and parents.lists_all(@links[..parent], @order)
-
     work += vertex.children.ids().size
     for position, child in vertex.children.ids() {
-      invariant parents.is_linked() and parents.lists_all(@links[..parent], @order)
       invariant parents.lists_row(parent, @links[parent][..position], @order)
 
       if @is_folder(child) { parents.add(u32(parent), u32(position), child) }
@@ -346,7 +341,6 @@ fn Graph.race(edit self, edit down: Search, edit up: Search) -> Bool {
   lead = if @parents is none { head_start } else { batch_size }
   while not down.is_finished() and not up.is_finished() {
     invariant @is_racing(down, up) and @has_same_links(old self)
-    invariant down.continues(old down) and up.continues(old up)
 
     is_down_next = down.links_followed < lead + up_cost * up.links_followed
     if (if is_down_next { @advance(edit down) } else { @advance(edit up) }) { return true }
@@ -365,8 +359,6 @@ fn Graph.extend_search(edit self, edit slower: Search) {
   misses +%= 1  // The count only spaces out the longer searches, so it may start again.
   limit = slower.links_followed + allowance(slower.direction, misses)
   while not slower.is_finished() and slower.links_followed < limit {
-    invariant @is_searching(slower) and @only_advances(slower, old slower, old self)
-
     if @advance(edit slower) { panic("the other search would have found the loop") }
   }
 }
@@ -442,7 +434,8 @@ inline fn Graph.visit(edit self, edit search: Search, batch: [u32]) -> Bool {
   goal_rank = sign * @order.rank(search.goal)
   for at, id in batch {
     invariant @has_marked(search) and @only_advances(search, old search, old self)
-    invariant identical(@parents, old @parents) and search.only_found_more(old search)
+
+    // Each folder that's found is between the link's ends, and can be reached from the start.
     invariant @is_on_track(search)
     invariant every other: u32 {
       if batch[..at].has(other) or has_settled(@order, old search, other) {
@@ -476,14 +469,10 @@ fn Graph.next_children(self, edit search: Search, edit batch: [u32]) -> Size {
 
   var count = 0
   while not search.is_finished() {
-    invariant 0 <= count <= batch.size and @has_followed(search)
-    invariant search.has_fetched(batch[..count], old search, @links)
-
     spec (done, start) = (search.done, search.cursor)
     for at, child in @children(search.found[search.done])[search.cursor..] {
       invariant search.done == done and search.cursor == start + at
       invariant 0 <= count <= batch.size and @has_followed(search)
-      invariant search.has_fetched(batch[..count], old search, @links)
 
       if count == batch.size { return count }
       batch[count] = child
@@ -513,7 +502,6 @@ fn Graph.next_parents(edit self, edit search: Search, edit batch: [u32]) -> Size
   while count < batch.size and not search.is_finished() {
     invariant parents.is_linked() and parents.lists_all(@links, @order)
     invariant search.has_followed_done(@links) and parents.has_followed(search)
-    invariant 0 <= count <= batch.size and search.has_fetched(batch[..count], old search, @links)
 
     child = search.found[search.done]
     id = parents.after(child, search.cursor)
@@ -548,7 +536,6 @@ pub inline fn Graph.make_way(edit self, take plan: Plan, ranked: fn(u32, Int)) {
 
   spec whole = plan
   for at, search in take plan.repairs {
-    invariant @is_sound() and @links == old @links and @has_same_folders(old self)
     invariant can_repair(@order, @links, whole.repairs[at..], whole.parent, whole.child)
 
     @move_to_barrier(search, ranked)
@@ -567,7 +554,6 @@ fn Graph.move_to_barrier(edit self, take search: Search, ranked: fn(u32, Int)) {
   moved.sort_by_int(id => @order.rank(id))
   prove are_distinct(moved) and every id: u32 { moved.has(id) == before.found.has(id) }
   for at, id in moved {
-    invariant @order.is_sound()
     invariant every other: u32 {
       @order.rank_of(other) == if moved[..at].has(other) { 0 } else { (old @order).rank_of(other) }
     }

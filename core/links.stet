@@ -56,10 +56,6 @@ pub proof fn names_are_links(links: Links, id: u32) {
   claim if name_count(links, id) > 0 {
     any parent: u32 { has_link(links, parent, id) }
   }
-
-  if links.find_where(children => children.has(id)) is some(parent) {
-    prove has_link(links, u32(parent), id)
-  }
 }
 
 pub proof fn is_inside_itself(links: Links, id: u32) {

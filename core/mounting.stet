@@ -151,11 +151,7 @@ fn Tables.new(take chains: List<Chain>, ids: Ids, names: Size) -> Tables {
   claim result.is_counted() and result.has_no_links()
 
   var nodes = List.filled(root.node + chains.size, Node { chain: disk.no_chain })
-  for chain in take chains {
-    invariant every node in nodes { node.is_live and node.links == 0 }
-
-    nodes[ids.at(chain.head)].chain = chain
-  }
+  for chain in take chains { nodes[ids.at(chain.head)].chain = chain }
 
   nodes[gap] = no_node()
 
@@ -174,8 +170,6 @@ fn Tables.restore_order(edit self, found: [FoundFolder], ids: Ids) {
   var ranked = copy found, last_rank: u64 = 0
   ranked.sort_by_int(it => Int(i128(it.rank) + Int.min_value()))
   for FoundFolder { rank, head } in ranked {
-    invariant @is_counted() and @has_no_links()
-
     if rank == last_rank or rank >= order.rank_limit { fail Damage.bad_order(head) }
     id = ids.at(head)
     if id >= @nodes.size or @graph.is_folder(id) { panic("each head has an id of its own") }
@@ -196,8 +190,6 @@ fn Tables.restore_names(
 
   var pending = List<Pending>(), large_count = 0
   for i, it in found {
-    invariant @is_counted()
-
     if found.get(i + lookahead) is some(soon) {
       from.prefetch_head(soon.head)
       @nodes.prefetch(ids.at(soon.head))
@@ -215,8 +207,6 @@ fn Tables.restore_names(
     }
 
     for Record { head, name } in records_in(bytes) {
-      invariant @is_counted()
-
       child = if head == removed_head { gap } else { ids.at(head) }
       @index.prefetch(key, name)
       @index.prefetch_key(likely_key(key, name))
@@ -224,22 +214,14 @@ fn Tables.restore_names(
       @graph.prefetch_rank(child)
       pending.push(Pending { parent, child, name })
       if pending.size == 2 * lookahead {
-        for waiting in pending[..lookahead] {
-          invariant @is_counted()
-
-          @restore_name(waiting)
-        }
+        for waiting in pending[..lookahead] { @restore_name(waiting) }
 
         pending.remove_range(0, lookahead)
       }
     }
   }
 
-  for waiting in pending {
-    invariant @is_counted()
-
-    @restore_name(waiting)
-  }
+  for waiting in pending { @restore_name(waiting) }
 }
 
 inline fn Tables.restore_name(edit self, record: Pending) {

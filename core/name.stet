@@ -46,10 +46,7 @@ pub inline fn name_at(path: [u8], start: Size) -> Name {
 
   proof name_goes_on(path, start, low)
   high = word_at(path, start + 8)
-  if not has_zero(high) {
-    proof name_goes_on(path, start + 8, high)
-    return longer_name(path[start..])
-  }
+  if not has_zero(high) { return longer_name(path[start..]) }
 
   size = first_zero(high)
   proof name_ends(path, start, start + 8, high, size)
@@ -135,6 +132,7 @@ pub type SavedName = packed(u64, u64) | long(List<u8>)
 pub inline fn Name.saved(self) -> SavedName {
   claim result.spelling() == @bytes
 
+  // Each word gives back its half of the bytes.
   proof if not @is_long() {
     unpacks(@low, @bytes, 0)
     unpacks(@high, @bytes, 8)
@@ -160,7 +158,6 @@ inline fn append_word(word: u64, edit out: List<u8>) {
 
   (bytes, size) = ((word ^ slashes).le_bytes(), first_zero(word))
   proof bytes_are_xored(word)
-  prove every k in 0..8 { bytes[k] == byte_of(word ^ slashes, k) }
   proof name_is_cut(letters_of(word), size)
   out.extend(bytes[..size])
 }
@@ -221,12 +218,6 @@ proof fn bytes_are_shifted(word: u64, count: Int) {
   claim every k in 0..8 { byte_of(word >> (8 * count), k) == byte_of(word, k + count) } by bits
 }
 
-proof fn only_slashes_are_zero() {
-  claim every byte: u8 {
-    (byte ^ '/' == 0) == (byte == '/') and byte ^ '/' ^ '/' == byte
-  }
-}
-
 pub proof fn name_is_cut(path: [u8], size: Int) {
   require 0 <= size <= path.size, size == path.size or path[size] == '/'
   require every i in 0..size { path[i] != '/' }
@@ -235,10 +226,7 @@ pub proof fn name_is_cut(path: [u8], size: Int) {
 
 proof fn name_goes_on(path: [u8], at: Int, word: u64) {
   require at >= 0, is_word_of(word, path, at), every k in 0..8 { byte_of(word, k) != 0 }
-  claim at + 8 <= path.size and every i in at..at + 8 { path[i] != '/' } by {
-    prove byte_of(word, 7) != 0
-    prove every i in at..at + 8 { byte_of(word, i - at) != 0 }
-  }
+  claim at + 8 <= path.size and every i in at..at + 8 { path[i] != '/' }
 }
 
 proof fn name_ends(path: [u8], start: Int, at: Int, word: u64, size: Int) {
@@ -247,12 +235,6 @@ proof fn name_ends(path: [u8], start: Int, at: Int, word: u64, size: Int) {
   require every k in 0..size { byte_of(word, k) != 0 }
   claim at + size <= path.size and first_name(path[start..]) == path[start..at + size]
 
-  only_slashes_are_zero()
-  prove every i in at..at + size {
-    byte_of(word, i - at) != 0 and i < path.size and path[i] != '/'
-  }
-
-  prove size == 0 or byte_of(word, size - 1) != 0
   name_is_cut(path[start..], at + size - start)
 }
 
@@ -261,10 +243,6 @@ proof fn unpacks(word: u64, bytes: [u8], start: Int) {
   claim unpacked(word) == bytes[min(start, bytes.size)..min(start + 8, bytes.size)]
 
   size = min(start + 8, bytes.size) - min(start, bytes.size)
-  only_slashes_are_zero()
-  prove every k in 0..8 {
-    letters_of(word)[k] == if k < size { bytes[start + k] } else { '/' }
-  }
 
   name_is_cut(letters_of(word), size)
 }

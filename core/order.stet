@@ -192,15 +192,11 @@ fn Order.make_room(edit self, crowded: Run, ranked: fn(u32, Int)) {
     low = center & ~(width - 1)
     prove 0 <= low and low + width <= rank_limit and width & (width - 1) == 0 by bits
     while @previous(run.first) != ends and @rank(@previous(run.first)) >= low {
-      invariant @is_sound_outside(run)
-
       run.first = @previous(run.first)
       run.count += 1
     }
 
     while @slots[run.last].next != ends and @rank(@slots[run.last].next) < low + width {
-      invariant @is_sound_outside(run) and @rank_of(@slots[run.first].previous) <= low
-
       run.last = @slots[run.last].next
       run.count += 1
     }

@@ -175,9 +175,7 @@ proof fn route_is_held(routes: Routes, route: Int, id: u32) {
   decreases routes.trail(route).size
   claim routes.hold_count(id) > 0
 
-  if routes.steps[route].place.node == id {
-    prove routes.is_holding(route, id)
-  } else {
+  if routes.steps[route].place.node != id {
     route_is_held(routes, routes.steps[route].previous, id)
   }
 }

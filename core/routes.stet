@@ -111,7 +111,6 @@ pub fn Routes.path(self, route: Route) -> Text {
 
   var trail = List<Route>(), rest = route, path = List<u8>()
   while rest != root_route {
-    invariant @is_live(rest) and every step in trail { step != root_route and @is_live(step) }
     invariant @trail(route) == @trail(rest) + trail.map(step => @hop(step)).reversed()
 
     trail.push(rest)

@@ -221,7 +221,6 @@ pub proof fn has_no_loops(graph: Graph, parent: u32, child: u32) {
   claim not is_inside(graph.links, parent, child)
 
   inside_is_later(graph.order, graph.links, parent, child)
-  is_passed_down(graph.links, parent, child, id => id == child or graph.has_folder(child))
 }
 
 // A folder comes before every folder that's inside it.
@@ -245,6 +244,7 @@ proof fn leads_on(links: Links, direction: Direction, from: u32, middle: u32, to
     if has_link(links, middle, to) { link_is_inside(links, middle, to) }
     inside_is_transitive(links, to, middle, from)
   } else {
+    // Going up, the same argument runs the other way.
     if has_link(links, to, middle) { link_is_inside(links, to, middle) }
     inside_is_transitive(links, from, middle, to)
   }
@@ -266,7 +266,6 @@ proof fn no_loop_is_left(graph: Graph, down: Search, up: Search) {
     prove can_move(graph.order, graph.links, down)
     is_passed_down(graph.links, down.goal, up.goal, id => has_settled(graph.order, down, id))
   } else {
-    prove can_move(graph.order, graph.links, up)
     is_passed_down(
       graph.links,
       down.goal,

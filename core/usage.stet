@@ -45,14 +45,7 @@ fn Seen.switch_to_bits(edit self) {
   claim @bits.size > 0 and every id: u32 { @has(id) == (old @few).has(id) }
 
   @bits = List.filled(@node_count / 64 + 1, u64(0))
-  for id in @few {
-    invariant @bits.size > 0
-    invariant every other: u32 {
-      is_set(@bits, other) == (@few.has(other) and not _rest.has(other))
-    }
-
-    set_bit(edit @bits, id)
-  }
+  for id in @few { set_bit(edit @bits, id) }
 }
 
 inline fn has_bit(word: u64, id: u32) -> Bool { (word >> (id % 64)) & 1 == 1 }

@@ -132,8 +132,6 @@ pub inline fn split_last(path: [u8]) -> ([u8], Name) {
 
   prove trimmed(path) == path[..end] and (end == path.size or path[end] == '/')
   start = path[..end].find_last('/').map(slash => slash + 1) else 0
-  prove parent_path(path) == path[..start]
-  proof name_is_cut(path[start..], end - start)
   name = name_at(path, start)
   if name.is_dots() { fail Problem.bad_path }
   (path[..start], name)
