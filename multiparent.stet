@@ -46,11 +46,13 @@ pub data Info {
 
 // It's unique so that a whole disk is never copied by accident.
 pub unique type FileSystem { volume: Volume, routes: Routes }
+  // rules.stet says what these three mean for loops and for freeing.
   claim @volume.is_sound()
   claim @routes.is_sound(root_route)
   claim are_in_step(@volume, @routes, [])
   // No call frees anything that's on the route of a handle that it leaves open.
   claim every pub method { @keeps_what_routes_use(old self) }
+  // Only two calls can take a link from a folder that's still there, and none resizes the disk.
   claim every pub method except [move, unlink] { @volume.keeps_links(old @volume) }
   claim every pub method { @volume.disk.capacity() == (old @volume).disk.capacity() }
   // However folders are linked, moved or unlinked, every handle keeps its route.

@@ -25,7 +25,7 @@ pub proof fn what_is_unused_is_freed(fs: FileSystem, id: u32) {
   if fs.volume.hold_count(id) > 0 { routes.only_routes_are_held(fs.routes, id) }
 }
 
-pub spec fn FileSystem.keeps_what_routes_use(self, before: FileSystem) -> Bool {
+spec fn FileSystem.keeps_what_routes_use(self, before: FileSystem) -> Bool {
   every id: u32 {
     if @routes.is_on_a_route(id) and before.volume.is_live(id) { @volume.is_live(id) }
   }

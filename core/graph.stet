@@ -73,8 +73,13 @@ pub type Graph {
   pub readonly loop_checks: LoopChecks = LoopChecks {},
 }
 
-// The searches whose folders have to move, to make way for a link that closes no loop.
-pub type Plan { repairs: List<Search>, parent: ProofOnly<u32>, child: ProofOnly<u32> }
+// The searches whose folders have to move, to make way for a link that closes no loop. The link's
+// ends are kept for the proofs.
+pub type Plan {
+  repairs: List<Search>,
+  pub readonly parent: ProofOnly<u32>,
+  pub readonly child: ProofOnly<u32>,
+}
 
 pub inline fn no_repairs(parent: u32, child: u32) -> Plan {
   Plan { repairs: [], parent: proof_only(parent), child: proof_only(child) }
@@ -532,7 +537,7 @@ fn Parents.after(self, child: u32, link: u32) -> edit u32 {
 pub inline fn Graph.make_way(edit self, take plan: Plan, ranked: fn(u32, Int)) {
   proved require @is_sound() and @can_follow(plan)
   claim @is_sound() and @links == old @links and @has_same_folders(old self)
-  claim @agrees_with(plan.parent(), plan.child())
+  claim @agrees_with(plan.parent, plan.child)
 
   spec whole = plan
   for at, search in take plan.repairs {

@@ -140,10 +140,6 @@ spec fn Graph.only_advances(self, search: Search, earlier: Search, before: Graph
     }
 }
 
-pub spec fn Plan.parent(self) -> u32 { @parent }
-
-pub spec fn Plan.child(self) -> u32 { @child }
-
 pub spec fn Plan.is_for(self, parent: u32, child: u32) -> Bool {
   @parent == parent and @child == child
 }

@@ -278,7 +278,7 @@ inline fn Volume.plan_link(edit self, parent: Place, place: Place) -> Plan {
 
 inline fn Volume.make_way(edit self, take plan: Plan) {
   proved require @is_counted([]) and @graph.can_follow(plan)
-  claim @is_counted([]) and @graph.agrees_with(plan.parent(), plan.child())
+  claim @is_counted([]) and @graph.agrees_with(plan.parent, plan.child)
   claim @graph.links == old @graph.links
 
   @graph.make_way(plan, (moved, rank) => save_rank(edit @disk, @nodes, moved, rank))
