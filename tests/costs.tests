@@ -2,6 +2,9 @@
 
 import multiparent { FileSystem }
 import runtime
+import ../core/index { likely_key }
+import ../core/name { name_at }
+import ../core/volume { root }
 
 fn steps_so_far() -> Int { runtime.read(:test_steps) else panic("this is a test") }
 
@@ -25,4 +28,86 @@ test "one long name doesn't slow the work in another folder" {
   alone = steps_of(() => discard_drafts(edit fs))
   fs.write_file("n".repeat(1 << 18), "")
   expect steps_of(() => discard_drafts(edit fs)) < 2 * alone
+}
+
+// What else a disk may have, while someone works in "/work".
+type Clutter =
+  | files
+  | folders
+  | nested_folders
+  | links
+  | handles
+  | unlinked_files
+  | unlinked_folders
+  | freed_folders
+  | long_names
+  | colliding_names
+  | large_file
+
+const clutter_count = 6000
+
+fn add_clutter(edit fs: FileSystem, clutter: Clutter) {
+  here = fs.open("/")
+  for n in 0..clutter_count {
+    match clutter {
+      :files => fs.write_file("{n}", "")
+      :folders | :freed_folders => fs.make_folder("{n}")
+      :nested_folders => {
+        fs.make_folder("in", here)
+        fs.go(here, "in")
+      }
+      :links => fs.link("/work", "{n}")
+      :handles => _ = fs.open("/work")
+      :unlinked_files | :unlinked_folders => {
+        if clutter is :unlinked_files { fs.write_file("kept", "") } else { fs.make_folder("kept") }
+        _ = fs.open("kept")
+        fs.unlink("kept")
+      }
+      :long_names => if n % 1000 == 0 { fs.write_file("{n}".pad_end(50_000, 'n'), "") }
+      :colliding_names => fs.write_file(colliding_name(n), "")
+      :large_file => if n == 0 { fs.write_file("film", List.filled(1 << 21, u8(1))) }
+    }
+  }
+
+  if clutter is :freed_folders {
+    for n in 0..clutter_count { fs.unlink("{n}") }
+  }
+}
+
+// Returns a name whose home is in the first sixteenth of the table of names, if it's in the root.
+fn colliding_name(n: Int) -> Text {
+  var text = "{n}", tries = 0
+  while likely_key(root.key, name_at(text, 0)) >= 1 << 28 {
+    tries += 1
+    text = "{n} {tries}"
+  }
+
+  text
+}
+
+// Makes each kind of call, and leaves "/work" as it was.
+fn work(edit fs: FileSystem, rounds: Int) {
+  for n in 0..rounds {
+    fs.make_folder("/work/draft")
+    draft = fs.open("/work/draft")
+    for part in ["scene", "otter"] { fs.make_folder(part, draft) }
+    for take_number in 0..8 { fs.write_file("otter/take {take_number}", "left", draft) }
+    fs.link("scene", "otter/scene", draft)
+    fs.move("otter/take 0", "scene/the best take of round {n}", draft)
+    expect fs.usage(".", draft).files == 8 and fs.list(".", draft).size == 2
+    fs.go(draft, "otter/take 1")
+    fs.write(draft, 4, ", right")
+    fs.up(draft)
+    fs.unlink("/work/draft")
+    fs.close(draft)
+  }
+}
+
+test "work costs about the same, whatever else is on the disk" {
+  set_time_limit(120s)
+  var fs = FileSystem.format(2 * clutter_count)
+  fs.make_folder("/work")
+  alone = steps_of(() => work(edit fs, 500))
+  add_clutter(edit fs, each(Clutter.all))
+  expect steps_of(() => work(edit fs, 500)) < 2 * alone
 }
