@@ -18,6 +18,9 @@ pub type FolderKeys {
 
 pub fn FolderKeys.new() -> FolderKeys { FolderKeys {} }
 
+// Returns how many keys are taken, apart from `no_key`.
+pub fn FolderKeys.count(self) -> Size { @issued.size }
+
 fn FolderKeys.word_of(self, key: u32) -> Int { Int(key >> 6) & (@taken.size - 1) }
 
 fn bit_of(key: u32) -> u64 { u64(1) << (key & 63) }

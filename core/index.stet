@@ -22,6 +22,9 @@ type Slot { low: u64, high: u64, folder: u32, entry: Entry }
 const slot_size = 32
 const fewest_slots = 16
 
+// Copying this many bytes of long names costs about as much as placing one slot.
+const spelling_bytes_per_slot = 256
+
 const empty_slot = Slot {
   low: 0,
   high: 0,
@@ -208,27 +211,42 @@ pub fn Index.remove_folder(edit self, key: u32) {
   @credit -= slot_size
 }
 
-// Moves the names that are still wanted to a table that they half fill.
+// Moves the names that are still wanted to a table that they fill at most half of.
 fn Index.rebuild(edit self) {
-  has_stale = @keys.free_retired()
-  var kept = @used
-  if has_stale {
-    kept = @slots.count(slot => slot.folder != no_key and @keys.is_taken(slot.folder))
-    @overflow.retain(((folder, _), _) => @keys.is_taken(folder))
-  }
+  if @keys.free_retired() { @drop_stale_names() }
+  @repack_spellings()
 
-  slots = replace(edit @slots, List.filled(max(2 * kept, fewest_slots), empty_slot))
-  spellings = @spellings.take()
+  // The next rebuild goes through all of this too, so enough names have to fit before then to pay
+  // for it.
+  besides_slots = @keys.count() + @overflow.size + @spellings.size / spelling_bytes_per_slot
+  size = max(max(2 * @used, besides_slots), fewest_slots)
+  slots = replace(edit @slots, List.filled(size, empty_slot))
   @used = 0
   for slot in slots {
-    if slot.folder == no_key or (has_stale and not @keys.is_taken(slot.folder)) { continue }
-    var moved = copy slot
-    if slot.is_long() {
-      moved.low = @add_spelling(spellings[Int(slot.low >> 8)..].cut('/').0)
-    }
-
-    @place(moved)
+    if slot.folder != no_key { @place(slot) }
   }
 
   @credit = (@slots.size + @overflow.size) * slot_size + @spellings.size
+}
+
+// Drops the names of freed folders. That leaves holes, so the rest have to be placed again.
+fn Index.drop_stale_names(edit self) {
+  @overflow.retain(((folder, _), _) => @keys.is_taken(folder))
+  for edit slot in @slots {
+    if slot.folder == no_key or @keys.is_taken(slot.folder) { continue }
+    slot = empty_slot
+    @used -= 1
+  }
+}
+
+// Keeps just the spellings that a slot refers to.
+fn Index.repack_spellings(edit self) {
+  if @spellings.is_empty() { return }
+
+  spellings = @spellings.take()
+  for at in 0..@slots.size {
+    slot = @slots[at]
+    if slot.folder == no_key or not slot.is_long() { continue }
+    @slots[at].low = @add_spelling(spellings[Int(slot.low >> 8)..].cut('/').0)
+  }
 }

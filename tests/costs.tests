@@ -44,7 +44,9 @@ type Clutter =
   | colliding_names
   | large_file
 
-const clutter_count = 6000
+// Colliding names also crowd a few hundred slots, which is a fixed cost. With this many, those are
+// a small part of the table.
+const clutter_count = 24_000
 
 fn add_clutter(edit fs: FileSystem, clutter: Clutter) {
   here = fs.open("/")
@@ -63,7 +65,7 @@ fn add_clutter(edit fs: FileSystem, clutter: Clutter) {
         _ = fs.open("kept")
         fs.unlink("kept")
       }
-      :long_names => if n % 1000 == 0 { fs.write_file("{n}".pad_end(50_000, 'n'), "") }
+      :long_names => if n % 4000 == 0 { fs.write_file("{n}".pad_end(50_000, 'n'), "") }
       :colliding_names => fs.write_file(colliding_name(n), "")
       :large_file => if n == 0 { fs.write_file("film", List.filled(1 << 21, u8(1))) }
     }
