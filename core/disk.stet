@@ -38,7 +38,7 @@ pub type BlockDisk {
 
 // A chain's blocks are listed in memory too, so that any offset is found without following the
 // table. If those after the head don't fit in `tail`, then `tail[0]` is their index in the disk's
-// `long_tails`.
+// `long_tails`, where up to half of their list may be left over from when the chain was longer.
 pub type Chain { pub readonly size: Size, pub readonly head: u32, tail: [u32; short_tail_size] }
 
 // This fills a place that needs a Chain and has none.
@@ -212,7 +212,13 @@ fn BlockDisk.set_size(edit self, edit chain: Chain, size: Size) {
       var tail = if chain.is_long() { @take_long_tail(chain) } else { copy chain.tail[..before] }
       tail.grow_to(after, 0)
       @relink(chain.head, edit tail, before, after)
-      tail.truncate(after)
+
+      // Memory is given back once half is spare, so a size that hovers doesn't copy the list.
+      if after <= max(tail.size / 2, short_tail_size) {
+        tail.truncate(after)
+        tail.shrink_to_fit()
+      }
+
       chain.tail = @store_tail(tail)
     }
   }

@@ -29,6 +29,8 @@ type Step {
   trail: ProofOnly<List<Hop>>,
 }
 
+const no_name = SavedName.packed(0, 0)
+
 // Whether the step at some index holds its node. It's `listed` while the index is in `unheld`, and
 // only a step that has been dropped is `loose`, apart from the root's.
 type Grip = loose | listed | holding
@@ -52,13 +54,7 @@ const no_handle = -1
 pub type Routes {
   mount: u64,
   steps: List<Step> = [
-    Step {
-      place: root,
-      name: :packed(0, 0),
-      previous: root_route,
-      users: 0,
-      trail: proof_only([]),
-    },
+    Step { place: root, name: no_name, previous: root_route, users: 0, trail: proof_only([]) },
   ],
   vacant: List<Route> = [],
   grips: List<Grip> = [:loose],
@@ -223,6 +219,7 @@ fn Routes.drop_user(edit self, route: Route) -> List<u32> {
 
     proof one_step_changes(self, before, rest)
     if @steps[rest].users > 0 { break }
+    @steps[rest].name = no_name  // A long one owns memory, and the step may never be used again.
     @vacant.push(rest)
     rest = @steps[rest].previous
   }
