@@ -1,6 +1,6 @@
 // Makes the same random calls on a FileSystem and on the plain model, and compares them after each.
 
-import multiparent { FileSystem, Handle, Problem, Usage }
+import multiparent { Entry, FileSystem, Handle, Kind, Problem, Usage }
 import random { Rng }
 import ./model { Model, Node, Place, end_of }
 
@@ -120,7 +120,8 @@ fn compare(real: Real, model: Model, links: Map<Int, Int>, place: Place, edit id
 
   expect not ids.values().has(info.id)
   ids[id] = info.id
-  expect info.links == (links.get(id) else 0)
+  expect info.links == (links.get(id) else 0) and info.kind == kind_of(node)
+  expect info.size == if node.is_folder { node.names.size } else { node.contents.size }
 
   inside = model.reach([id]).map(each_id => model.nodes[each_id])
   usage = real.fs.usage(place.path, real.base(place))
@@ -135,11 +136,15 @@ fn compare(real: Real, model: Model, links: Map<Int, Int>, place: Place, edit id
     return
   }
 
-  listed = real.fs.list(place.path, real.base(place))
-  expect listed.map(entry => entry.name) == node.names.keys().sorted()
+  entries = node.names.map((name, child) => Entry { name, kind: kind_of(model.nodes[child]) })
+  expect real.fs.list(place.path, real.base(place)) == entries.sorted_by(entry => entry.name[..])
   for name, _ in node.names {
     compare(real, model, links, Place { ..place, path: "{place.path}/{name}" }, edit ids)
   }
+}
+
+fn kind_of(node: Node) -> Kind {
+  if node.is_folder { :folder } else { :file }
 }
 
 // Reads parts of a file by each handle that's on it, on both sides of a block's end and of its own.
