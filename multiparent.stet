@@ -93,7 +93,7 @@ pub fn FileSystem.loop_checks(self) -> LoopChecks { @volume.graph.loop_checks }
 
 // Makes a folder, inside one that already exists.
 pub fn FileSystem.make_folder(edit self, path: Str, base: Handle? = none) fails Problem {
-  claim if fails { @is_unchanged_from(old self) }
+  claim if fails { @is_unchanged_from(old self) } else { (old self).is_new_name(path, base) }
 
   (parent, name) = @parent_and_name(path, base)
   @volume.make_folder(parent, name)
@@ -123,6 +123,7 @@ pub fn FileSystem.link(
   new_base: Handle? = none,
 ) fails Problem {
   claim if fails { @is_unchanged_from(old self) }
+  claim if succeeds { (old self).is_new_name(new_path, new_base else base) }
   claim if (old self).find(path, base) returns place
       and (old self).split(new_path, new_base else base) returns (parent, name) {
     (fails :would_loop) == (old @volume).would_loop(place, parent)
@@ -151,6 +152,7 @@ pub fn FileSystem.move(
   new_base: Handle? = none,
 ) fails Problem {
   claim if fails { @is_unchanged_from(old self) }
+  claim if succeeds { (old self).is_new_name(new_path, new_base else base) }
   claim if (old self).split(path, base) returns (parent, name)
       and (old self).split(new_path, new_base else base) returns (new_parent, new_name)
       and (old @volume).find(parent, name) returns some(place) {
@@ -178,6 +180,8 @@ pub fn FileSystem.unlink(edit self, path: Str, base: Handle? = none) fails Probl
   claim if (old self).split(path, base) returns (parent, name)
       and (old @volume).find(parent, name) returns some(place) {
     succeeds and @volume.has_one_less_link(parent.node, place.node, old @volume)
+  } else {
+    fails
   }
 
   (parent, name) = @parent_and_name(path, base)

@@ -52,6 +52,11 @@ pub spec fn FileSystem.route_to(self, path: [u8], base: Handle?) -> [Hop] fails 
   walk.spelled(@volume, @trail_before(path, base), path)
 }
 
+// Whether a path's last name could be added, since it's in a folder that doesn't have it yet.
+spec fn FileSystem.is_new_name(self, path: Str, base: Handle?) -> Bool {
+  @split(path, base) returns (parent, name) and @volume.is_new_name(parent, name)
+}
+
 // Returns where a path leads without its last name.
 spec fn FileSystem.parent_of(self, path: [u8], base: Handle?) -> Place fails Problem {
   if name.is_reserved(walk.last_name(path)) { fail :bad_path }

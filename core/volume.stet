@@ -227,7 +227,7 @@ fn Volume.compact(edit self, place: Place) {
 pub fn Volume.make_folder(edit self, parent: Place, name: Name) {
   proved require @is_sound()
   claim @is_sound() and @frees_nothing(old self) and @keeps_links(old self)
-  claim if fails { @has_same_contents(old self) }
+  claim if fails { @has_same_contents(old self) } else { (old self).is_new_name(parent, name) }
 
   key = likely_key(parent.key, name)
   @index.prefetch_key(key)
@@ -291,7 +291,7 @@ pub fn Volume.link(edit self, place: Place, parent: Place, name: Name) {
   claim (fails :would_loop) == (old self).would_loop(place, parent)
   claim if (old self).can_link(place, parent, name) { succeeds }
   claim if succeeds {
-    @has_one_more_link(parent.node, place.node, old self)
+    (old self).is_new_name(parent, name) and @has_one_more_link(parent.node, place.node, old self)
   } else {
     @has_same_contents(old self)
   }
@@ -313,7 +313,11 @@ pub fn Volume.move(edit self, parent: Place, name: Name, new_parent: Place, new_
   }
 
   claim if succeeds or fails :would_loop { (old self).find(parent, name) returns some(_) }
-  claim if fails { @has_same_contents(old self) }
+  claim if fails {
+    @has_same_contents(old self)
+  } else {
+    (old self).is_new_name(new_parent, new_name)
+  }
 
   place = @find(parent, name) else fail Problem.missing
   @prefetch_child(place)

@@ -27,11 +27,15 @@ pub spec fn Volume.would_loop(self, place: Place, parent: Place) -> Bool {
   place.is_folder() and parent.is_folder() and is_inside(@graph.links, parent.node, place.node)
 }
 
+// Whether `parent` is a folder that doesn't have this name.
+pub spec fn Volume.is_new_name(self, parent: Place, name: Name) -> Bool {
+  parent.is_folder() and @index.find(parent.key, name) is none
+}
+
 // Whether there's no reason to refuse a link. Its record is five bytes longer than its name.
 pub spec fn Volume.can_link(self, place: Place, parent: Place, name: Name) -> Bool {
-  parent.is_folder()
+  @is_new_name(parent, name)
     and not @would_loop(place, parent)
-    and @index.find(parent.key, name) is none
     and name.bytes.size + 5 <= disk.block_size * (@disk.capacity() - @disk.used())
 }
 
