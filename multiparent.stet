@@ -57,6 +57,8 @@ pub unique type FileSystem { volume: Volume, routes: Routes }
   claim every pub method { @volume.disk.capacity() == (old @volume).disk.capacity() }
   // However folders are linked, moved or unlinked, every handle keeps its route.
   claim every pub method except [open, go, up, close] { @routes.has_same_routes(old @routes) }
+  // A handle that has been closed never comes to stand for something else.
+  claim every pub method { @keeps_closed_handles(old self) }
 
 // Makes a disk that has only an empty root folder.
 pub fn FileSystem.format(blocks: BlockCount) -> FileSystem { FileSystem.on(Volume.format(blocks)) }
@@ -278,6 +280,8 @@ pub fn FileSystem.route(self, handle: Handle) -> Text fails Problem {
 
 // Returns `limit` bytes of an open file, or fewer if it ends first.
 pub fn FileSystem.read(self, handle: Handle, offset: Size, limit: Size) -> List<u8> fails Problem {
+  claim (fails :closed_handle) == (@trail(handle) is none)
+
   @volume.read(@place_of(handle), offset, limit)
 }
 
@@ -285,6 +289,7 @@ pub fn FileSystem.read(self, handle: Handle, offset: Size, limit: Size) -> List<
 // zeros.
 pub fn FileSystem.write(edit self, handle: Handle, offset: Size, contents: [u8]) fails Problem {
   claim if fails { @is_unchanged_from(old self) }
+  claim (fails :closed_handle) == ((old self).trail(handle) is none)
 
   @volume.write(@place_of(handle), offset, contents)
 }
@@ -292,13 +297,16 @@ pub fn FileSystem.write(edit self, handle: Handle, offset: Size, contents: [u8])
 // Cuts an open file short, or adds zeros to its end.
 pub fn FileSystem.resize(edit self, handle: Handle, size: Size) fails Problem {
   claim if fails { @is_unchanged_from(old self) }
+  claim (fails :closed_handle) == ((old self).trail(handle) is none)
 
   @volume.resize(@place_of(handle), size)
 }
 
 pub fn FileSystem.close(edit self, handle: Handle) fails Problem {
   claim if fails { @is_unchanged_from(old self) }
-  claim @routes.changes_only(handle, old @routes) and @trail(handle) is none
+  claim @routes.changes_only(handle, old @routes)
+  claim fails == ((old self).trail(handle) is none)
+  claim if succeeds { @has_closed(handle) }
 
   dropped = @routes.close(handle)
   release(edit @volume, edit @routes, dropped)

@@ -31,6 +31,17 @@ spec fn FileSystem.keeps_what_routes_use(self, before: FileSystem) -> Bool {
   }
 }
 
+// Whether a handle isn't open, and its number has been used up.
+spec fn FileSystem.has_closed(self, handle: Handle) -> Bool {
+  @trail(handle) is none and @routes.has_numbered(handle)
+}
+
+spec fn FileSystem.keeps_closed_handles(self, before: FileSystem) -> Bool {
+  every handle: Handle {
+    if before.has_closed(handle) { @has_closed(handle) }
+  }
+}
+
 // Whether the volume counts each step that holds a node, and the `dropped` ones too.
 spec fn are_in_step(volume: Volume, routes: Routes, dropped: [u32]) -> Bool {
   every id: u32 {

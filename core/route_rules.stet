@@ -48,15 +48,20 @@ pub spec fn Routes.is_live(self, route: Int) -> Bool {
   0 <= route < @steps.size and (route == root_route or @steps[route].users > 0)
 }
 
+pub spec fn Routes.has_numbered(self, handle: Handle) -> Bool { handle.number < @handles_opened }
+
 pub spec fn Routes.changes_only(self, handle: Handle, before: Routes) -> Bool {
-  every other: Handle {
+  @handles_opened >= before.handles_opened and every other: Handle {
     other == handle or @trail_of(other) == before.trail_of(other)
   }
 }
 
 // Whether the same handles are open, with the same steps and names.
 pub spec fn Routes.has_same_routes(self, before: Routes) -> Bool {
-  @mount == before.mount and identical(@seats, before.seats) and identical(@steps, before.steps)
+  @mount == before.mount
+    and @handles_opened == before.handles_opened
+    and identical(@seats, before.seats)
+    and identical(@steps, before.steps)
 }
 
 spec fn Routes.keeps_live_routes_of(self, before: Routes) -> Bool {

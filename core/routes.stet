@@ -231,7 +231,7 @@ fn Routes.drop_user(edit self, route: Route) -> List<u32> {
 pub fn Routes.open(edit self, start: Route, new_steps: [NewStep]) -> Handle {
   proved require @is_sound(root_route) and @is_live(start)
   claim @is_sound(root_route) and @changes_only(result, old self)
-  claim (old self).trail_of(result) is none and @has_same_holds(old self)
+  claim not (old self).has_numbered(result) and @has_same_holds(old self)
   claim @trail_of(result) == some((old self).trail(start) + hops_of(new_steps))
 
   route = @extend(start, new_steps)
