@@ -54,6 +54,8 @@ pub unique type FileSystem { volume: Volume, routes: Routes }
   claim every pub method { @keeps_what_routes_use(old self) }
   // Only two calls can take a link from a folder that's still there, and none resizes the disk.
   claim every pub method except [move, unlink] { @volume.keeps_links(old @volume) }
+  // Only three calls can change the length of a file that's still there.
+  claim every pub method except [write_file, write, resize] { @volume.keeps_lengths(old @volume) }
   claim every pub method { @volume.disk.capacity() == (old @volume).disk.capacity() }
   // However folders are linked, moved or unlinked, every handle keeps its route.
   claim every pub method except [open, go, up, close] { @routes.has_same_routes(old @routes) }
@@ -105,6 +107,10 @@ pub fn FileSystem.make_folder(edit self, path: Str, base: Handle? = none) fails 
 pub fn FileSystem.write_file(edit self, path: Str, contents: [u8], base: Handle? = none)
     fails Problem {
   claim if fails { @is_unchanged_from(old self) }
+  claim if succeeds {
+    (old self).split(path, base) returns (parent, name)
+      and @volume.has_written(parent, name, contents.size, old @volume)
+  }
 
   (parent, name) = @parent_and_name(path, base)
   @volume.write_file(parent, name, contents)
@@ -290,6 +296,9 @@ pub fn FileSystem.read(self, handle: Handle, offset: Size, limit: Size) -> List<
 pub fn FileSystem.write(edit self, handle: Handle, offset: Size, contents: [u8]) fails Problem {
   claim if fails { @is_unchanged_from(old self) }
   claim (fails :closed_handle) == ((old self).trail(handle) is none)
+  claim if succeeds and (old self).trail(handle) is some(trail) {
+    @volume.has_extended(routes.last_place(trail).node, offset, contents.size, old @volume)
+  }
 
   @volume.write(@place_of(handle), offset, contents)
 }
@@ -298,6 +307,9 @@ pub fn FileSystem.write(edit self, handle: Handle, offset: Size, contents: [u8])
 pub fn FileSystem.resize(edit self, handle: Handle, size: Size) fails Problem {
   claim if fails { @is_unchanged_from(old self) }
   claim (fails :closed_handle) == ((old self).trail(handle) is none)
+  claim if succeeds and (old self).trail(handle) is some(trail) {
+    @volume.has_resized(routes.last_place(trail).node, size, old @volume)
+  }
 
   @volume.resize(@place_of(handle), size)
 }

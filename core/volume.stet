@@ -227,6 +227,7 @@ fn Volume.compact(edit self, place: Place) {
 pub fn Volume.make_folder(edit self, parent: Place, name: Name) {
   proved require @is_sound()
   claim @is_sound() and @frees_nothing(old self) and @keeps_links(old self)
+  claim @keeps_lengths(old self)
   claim if fails { @has_same_contents(old self) } else { (old self).is_new_name(parent, name) }
 
   key = likely_key(parent.key, name)
@@ -241,6 +242,7 @@ pub fn Volume.write_file(edit self, parent: Place, name: Name, contents: [u8]) {
   proved require @is_sound()
   claim @is_sound() and @frees_nothing(old self) and @keeps_links(old self)
   claim if fails { @has_same_contents(old self) }
+  claim if succeeds { @has_written(parent, name, contents.size, old self) }
 
   if @find(parent, name) is some(file) {
     @disk.prefetch_head(@nodes[file.node].chain.head)
@@ -253,7 +255,10 @@ pub fn Volume.write_file(edit self, parent: Place, name: Name, contents: [u8]) {
   @confirm(parent)
   var chain = @disk.create()
   @disk.rewrite(edit chain, contents)
-  @add_name(parent, name, Place { node: @add_node(Node { chain }), key: no_key })
+  file = @add_node(Node { chain })
+  @add_name(parent, name, Place { node: file, key: no_key })
+  prove @has_one_more_link(parent.node, file, old self)
+  prove @has_resized(file, contents.size, old self)
 }
 
 // Returns the graph's plan for a new name. A file can't make a loop.
@@ -287,7 +292,7 @@ inline fn Volume.make_way(edit self, take plan: Plan) {
 // Gives a node one more name.
 pub fn Volume.link(edit self, place: Place, parent: Place, name: Name) {
   proved require @is_sound()
-  claim @is_sound() and @frees_nothing(old self)
+  claim @is_sound() and @frees_nothing(old self) and @keeps_lengths(old self)
   claim (fails :would_loop) == (old self).would_loop(place, parent)
   claim if (old self).can_link(place, parent, name) { succeeds }
   claim if succeeds {
@@ -305,7 +310,7 @@ pub fn Volume.link(edit self, place: Place, parent: Place, name: Name) {
 // Moves one of a node's names, and leaves its others alone.
 pub fn Volume.move(edit self, parent: Place, name: Name, new_parent: Place, new_name: Name) {
   proved require @is_sound()
-  claim @is_sound() and @frees_nothing(old self)
+  claim @is_sound() and @frees_nothing(old self) and @keeps_lengths(old self)
   claim if (old self).find(parent, name) returns some(place) {
     (fails :would_loop) == (old self).would_loop(place, new_parent)
       and (succeeds or not (old self).can_link(place, new_parent, new_name))
@@ -337,7 +342,7 @@ pub fn Volume.move(edit self, parent: Place, name: Name, new_parent: Place, new_
 // Removes a name that leads to `place`, and frees all that's then unused.
 pub fn Volume.unlink(edit self, parent: Place, name: Name, place: Place) {
   proved require @is_sound()
-  claim @is_sound() and @has_same_holds(old self)
+  claim @is_sound() and @has_same_holds(old self) and @keeps_lengths(old self)
   claim @has_one_less_link(parent.node, place.node, old self)
 
   @remove_name(parent, name, place)
@@ -452,6 +457,7 @@ pub fn Volume.write(edit self, file: Place, offset: Size, contents: [u8]) {
   proved require @is_sound()
   claim @is_sound() and @frees_nothing(old self) and @keeps_links(old self)
   claim if fails { @has_same_contents(old self) }
+  claim if succeeds { @has_extended(file.node, offset, contents.size, old self) }
 
   // As in POSIX, writing nothing doesn't make a file longer.
   if contents.is_empty() {
@@ -469,6 +475,7 @@ pub fn Volume.resize(edit self, file: Place, size: Size) {
   proved require @is_sound()
   claim @is_sound() and @frees_nothing(old self) and @keeps_links(old self)
   claim if fails { @has_same_contents(old self) }
+  claim if succeeds { @has_resized(file.node, size, old self) }
 
   @prepare_size(file, size)
   @disk.resize(edit @nodes[file.node].chain, size)

@@ -145,11 +145,56 @@ pub spec fn Volume.keeps_links(self, before: Volume) -> Bool {
   }
 }
 
-// Whether nothing is new, and each folder that's left holds what it did.
+// The length of a file, or 0 for any other id.
+spec fn Volume.length_of(self, id: u32) -> Int {
+  if id < @nodes.size { @nodes[id].share(:bytes) } else { 0 }
+}
+
+pub spec fn Volume.keeps_lengths(self, before: Volume) -> Bool {
+  every id: u32 {
+    if @is_live(id) { @length_of(id) == before.length_of(id) }
+  }
+}
+
+// Whether one file now has this length, and every other is as long as it was.
+pub spec fn Volume.has_resized(self, file: u32, length: Int, before: Volume) -> Bool {
+  every id: u32 {
+    @length_of(id) == if id == file { length } else { before.length_of(id) }
+  }
+}
+
+// Whether a file has grown just enough to have `count` bytes at `offset`.
+pub spec fn Volume.has_extended(self, file: u32, offset: Int, count: Int, before: Volume) -> Bool {
+  end = if count > 0 { offset + count } else { 0 }
+  @has_resized(file, max(before.length_of(file), end), before)
+}
+
+// Whether the file that had this name, or else a new one in that folder, now has this length.
+pub spec fn Volume.has_written(
+  self,
+  parent: Place,
+  name: Name,
+  length: Int,
+  before: Volume,
+) -> Bool {
+  if before.index.find(parent.key, name) is some(entry) {
+    @has_resized(entry.place.node, length, before)
+  } else {
+    any file: u32 {
+      not before.is_live(file)
+        and @has_one_more_link(parent.node, file, before)
+        and @has_resized(file, length, before)
+    }
+  }
+}
+
+// Whether nothing is new, and what's left has the length or the links that it had.
 pub spec fn Volume.only_frees(self, before: Volume) -> Bool {
   @graph.links.size == before.graph.links.size and every id: u32 {
     if @is_live(id) {
-      before.is_live(id) and (id >= @graph.links.size or @graph.links[id] == before.graph.links[id])
+      before.is_live(id)
+        and @length_of(id) == before.length_of(id)
+        and (id >= @graph.links.size or @graph.links[id] == before.graph.links[id])
     }
   }
 }
@@ -178,6 +223,7 @@ spec fn Volume.has_relinked(self, parent: u32, child: u32, change: Int, before: 
     and @nodes.size == before.nodes.size
     and (every id in 0..@nodes.size {
       @nodes[id].is_live == before.nodes[id].is_live
+        and @nodes[id].share(:bytes) == before.nodes[id].share(:bytes)
         and @nodes[id].links == before.nodes[id].links + change * Int(id == child)
     })
     and every folder: u32 {
