@@ -98,6 +98,9 @@ pub fn FileSystem.loop_checks(self) -> LoopChecks { @volume.graph.loop_checks }
 // Makes a folder, inside one that already exists.
 pub fn FileSystem.make_folder(edit self, path: Str, base: Handle? = none) fails Problem {
   claim if fails { @is_unchanged_from(old self) } else { (old self).is_new_name(path, base) }
+  claim if succeeds and (old self).split(path, base) returns (parent, _) {
+    @volume.has_new_folder(parent.node, old @volume)
+  }
 
   (parent, name) = @parent_and_name(path, base)
   @volume.make_folder(parent, name)

@@ -228,13 +228,19 @@ pub fn Volume.make_folder(edit self, parent: Place, name: Name) {
   proved require @is_sound()
   claim @is_sound() and @frees_nothing(old self) and @keeps_links(old self)
   claim @keeps_lengths(old self)
-  claim if fails { @has_same_contents(old self) } else { (old self).is_new_name(parent, name) }
+  claim if succeeds {
+    (old self).is_new_name(parent, name) and @has_new_folder(parent.node, old self)
+  } else {
+    @has_same_contents(old self)
+  }
 
   key = likely_key(parent.key, name)
   @index.prefetch_key(key)
   @check_new_name(parent, name, blocks_for(0))
   @confirm(parent)
-  @add_name(parent, name, @create_folder(parent.node, key))
+  made = @create_folder(parent.node, key)
+  @add_name(parent, name, made)
+  prove @has_one_more_link(parent.node, made.node, old self)
 }
 
 // Makes a file, or replaces the contents of the one that has this name.

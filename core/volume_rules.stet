@@ -244,6 +244,13 @@ pub spec fn Volume.has_one_more_link(self, parent: u32, child: u32, before: Volu
   }
 }
 
+// Whether a folder has a name for a new, empty folder, and every other link is as it was.
+pub spec fn Volume.has_new_folder(self, parent: u32, before: Volume) -> Bool {
+  any id: u32 {
+    not before.is_live(id) and @graph.has_folder(id) and @has_one_more_link(parent, id, before)
+  }
+}
+
 // Whether a folder has one less name for a child, and the other links that are gone were in folders
 // that have been freed.
 pub spec fn Volume.has_one_less_link(self, parent: u32, child: u32, before: Volume) -> Bool {
