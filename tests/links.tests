@@ -74,6 +74,20 @@ test "few of a studio's links need a search, whichever folders were made first" 
   expect fs.loop_checks().checks == 1000 and fs.loop_checks().searches <= 20
 }
 
+test "a new character needs at most one search, which only follows its own links" {
+  tops: List<Str> = if each(false, true) { ["/cast", "/shows"] } else { ["/shows", "/cast"] }
+  appearances = each(1, 2, 10)
+  var fs = with_folders(tops, blocks: 4096)
+  for n in 0..100 {
+    for folder in ["/shows/{n}", "/cast/{n}", "/cast/{n}/poses"] { fs.make_folder(folder) }
+    for guest in max(n + 1 - appearances, 0)..=n {
+      fs.link("/cast/{guest}", "/shows/{n}/guest {guest}")
+    }
+  }
+
+  expect fs.loop_checks().searches <= 100 and fs.loop_checks().links_followed <= 100
+}
+
 test "a move changes one of a folder's parents and keeps the rest" {
   var fs = with_folders(["/one", "/one/bo", "/two", "/three"])
   fs.link("/one/bo", "/two/bo")
