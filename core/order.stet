@@ -186,6 +186,8 @@ fn Order.make_room(edit self, crowded: Run, ranked: fn(u32, Int)) {
   var run = crowded, width = 1
   loop {
     invariant identical(self, old self) and @is_sound_outside(run)
+
+    // The width is a power of two, so the range that it aligns never passes the limit.
     invariant 0 < width < rank_limit and width & (width - 1) == 0
 
     width *= 2

@@ -116,7 +116,6 @@ pub fn Routes.path(self, route: Route) -> Text {
   for at, step in reverse trail {
     invariant path == joined(@trail(route)[..trail.size - at])
 
-    prove @trail(route)[..trail.size - at] == @trail(route)[..trail.size - at - 1] + [@hop(step)]
     path.push('/')
     @steps[step].name.append_to(edit path)
   }
