@@ -1,6 +1,22 @@
 # Notes
 
 ## Open questions
+- **Should a handle be refused by every file system but its own?** Today it only has its disk's count
+  of mounts to go by. Mount a backup, open "/log", mount that backup again and open "/script", and a
+  write by the first handle overwrites the script. Two new disks mix up their handles in the same way.
+  Telling them apart takes a number from outside. Either every program that imports the package grants
+  it `Random`, or `format` and `mount` ask their callers for one, and both break today's callers.
+- **Does "most new links should need no tree walk" cover a character's first link?** If the episodes'
+  folder is older than the cast's, that link needs a search, of just the character's own folders. So
+  with one episode for each character every link searches, with two about half do, and with twenty 5%
+  do. Links with no pattern search about half the time. Ranking new folders elsewhere would only move
+  the cost to other patterns, unless callers could say which folders are the shared ones.
+- **May a full disk be slow?** With no free block, a new name takes the room of removed ones by writing
+  its whole folder out again. At worst each rename does that, which takes 3 ms among 100,000 names.
+  The alternatives are to refuse it with `:disk_full`, or to keep spare blocks for each large folder.
+- **Should `mount` notice damage that leaves a valid disk?** One zeroed byte can make a name look
+  removed, and `mount` then frees all that it led to, without a word. Checksums would catch that, but
+  would change the disk's format and slow every write.
 - **Does a handle keep the folders on its route alive?** SPEC.md says that going up retraces the
   route, and doesn't say what happens once a folder on that route is moved or removed. Here the
   handle holds every folder on its route, so going up always works. The price is that a removed
@@ -29,8 +45,8 @@
 - A route has the names as they were when the handle passed, so its text may no longer be a valid path.
 - A folder that only a handle keeps can still be read, changed and linked back. The root may be linked
   into such a folder, since that's no loop.
-- Mounting frees what only handles kept, and refuses those handles. A handle isn't tied to one disk, so
-  another disk, or a second mount of the same bytes, may take it for one of its own.
+- Mounting frees what only handles kept, and refuses the handles of the file system that gave the image.
+- Freed blocks aren't wiped. No file can read them, but `image` may still have what was removed.
 - An id says only whether two things are the same. Which id a new thing gets isn't promised, and
   neither is what a check for a loop costs.
 - Names are counted in 32 bits, so one folder can hold, and one thing can have, about four billion.

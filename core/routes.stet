@@ -38,8 +38,9 @@ type Grip = loose | listed | holding
 // A step that a path has taken, and that no handle has kept yet.
 pub data NewStep { place: Place, name: Name }
 
-// An open file or folder. Once it's closed, or its disk has been mounted again, every call refuses
-// it. Nothing ties it to one disk, so use it only with the one that opened it.
+// An open file or folder. Every call refuses it once it's closed, and so does a mount of an image
+// that its FileSystem gave. Use it only with the FileSystem that opened it, since another disk, or
+// a mount of an older backup, may take it for one of its own handles and write to the wrong file.
 pub type Handle { mount: u64, number: Size, seat: Size }
 
 pub Handle is Equal
