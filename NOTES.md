@@ -9,7 +9,7 @@
 - **Does "most new links should need no tree walk" cover a character's first link?** If the episodes'
   folder is older than the cast's, that link needs a search, of just the character's own folders. So
   with one episode for each character every link searches, with two about half do, and with twenty 5%
-  do. Links with no pattern search about half the time. Ranking new folders elsewhere would only move
+  do. Links with no pattern search about half the time. Ranking new folders elsewhere would likely move
   the cost to other patterns, unless callers could say which folders are the shared ones.
 - **May a full disk be slow?** With no free block, a new name takes the room of removed ones by writing
   its whole folder out again. At worst each rename does that, which takes 3 ms among 100,000 names.
