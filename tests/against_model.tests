@@ -2,7 +2,7 @@
 
 import multiparent { Entry, FileSystem, Handle, Kind, Problem, Usage }
 import random { Rng }
-import ./model { Model, Node, Place, end_of }
+import ./model { Model, Node, Place, end_of, foreign_handle }
 
 type Call =
   | make_folder(Place)
@@ -19,10 +19,15 @@ type Call =
   | close(Int)
   | remount
 
-// `handles` is in the same order as the model's.
-type Real { fs: FileSystem, handles: List<Handle> = [] }
+// `handles` is in the same order as the model's, and `foreign` is what `foreign_handle` stands for.
+type Real { fs: FileSystem, handles: List<Handle> = [], foreign: Handle? = none }
 
-fn Real.base(self, place: Place) -> Handle? { @handles[try place.base] }
+fn Real.handle(self, handle: Int) -> Handle {
+  if handle != foreign_handle { return @handles[handle] }
+  @foreign else panic("the test chooses one first")
+}
+
+fn Real.base(self, place: Place) -> Handle? { @handle(try place.base) }
 
 // Returns the bytes that the call read, if any.
 fn Real.call(edit self, call: Call) -> List<u8> fails Problem {
@@ -33,12 +38,15 @@ fn Real.call(edit self, call: Call) -> List<u8> fails Problem {
     :move(a, b) => @fs.move(a.path, b.path, @base(a), @base(b))
     :unlink(a) => @fs.unlink(a.path, @base(a))
     :open(a) => @handles.push(@fs.open(a.path, @base(a)))
-    :go(handle, path) => @fs.go(@handles[handle], path)
-    :up(handle) => @fs.up(@handles[handle])
-    :read(handle, offset, limit) => return @fs.read(@handles[handle], offset, limit)
-    :write(handle, offset, contents) => @fs.write(@handles[handle], offset, contents)
-    :resize(handle, size) => @fs.resize(@handles[handle], size)
-    :close(handle) => @fs.close(@handles.remove(handle))
+    :go(handle, path) => @fs.go(@handle(handle), path)
+    :up(handle) => @fs.up(@handle(handle))
+    :read(handle, offset, limit) => return @fs.read(@handle(handle), offset, limit)
+    :write(handle, offset, contents) => @fs.write(@handle(handle), offset, contents)
+    :resize(handle, size) => @fs.resize(@handle(handle), size)
+    :close(handle) => {
+      @fs.close(@handle(handle))
+      @handles.remove(handle)
+    }
     :remount => {
       @fs = FileSystem.mount(@fs.image()) catch e { panic("a sound disk wasn't mounted: {e}") }
       @handles.clear()
@@ -56,12 +64,12 @@ fn call_model(edit model: Model, call: Call) -> List<u8> fails Problem {
     :move(a, b) => model.move(a, b)
     :unlink(a) => model.unlink(a)
     :open(a) => model.handles.push(model.follow(a))
-    :go(handle, path) => model.handles[handle] = model.follow(Place { path, base: handle })
-    :up(handle) => model.handles[handle].pop()
+    :go(handle, path) => model.go(handle, path)
+    :up(handle) => model.up(handle)
     :read(handle, offset, limit) => return model.read(handle, offset, limit)
     :write(handle, offset, contents) => model.write(handle, offset, contents)
     :resize(handle, size) => model.resize(handle, size)
-    :close(handle) => model.handles.remove(handle)
+    :close(handle) => model.close(handle)
     :remount => model.handles.clear()
   }
 
@@ -348,4 +356,84 @@ test "searches up agree with the model, as folders are freed and their ids used 
   }
 
   pair.compare_all()
+}
+
+fn from_foreign(place: Place) -> Place { Place { ..place, base: foreign_handle } }
+
+// Returns each way to make a call with another file system's handle.
+fn foreign_versions(call: Call) -> List<Call> {
+  match call {
+    :make_folder(a) => [:make_folder(from_foreign(a))]
+    :write_file(a, contents) => [:write_file(from_foreign(a), contents)]
+    :link(a, b) => [:link(from_foreign(a), b), :link(a, from_foreign(b))]
+    :move(a, b) => [:move(from_foreign(a), b), :move(a, from_foreign(b))]
+    :unlink(a) => [:unlink(from_foreign(a))]
+    :open(a) => [:open(from_foreign(a))]
+    :go(_, path) => [:go(foreign_handle, path)]
+    :up(_) => [:up(foreign_handle)]
+    :read(_, offset, limit) => [:read(foreign_handle, offset, limit)]
+    :write(_, offset, contents) => [:write(foreign_handle, offset, contents)]
+    :resize(_, size) => [:resize(foreign_handle, size)]
+    :close(_) => [:close(foreign_handle)]
+    :remount => []
+  }
+}
+
+// Tries another file system's handle in a call, and in each of those that only look.
+fn Pair.refuse(edit self, call: Call, foreign: Handle) {
+  @real.foreign = foreign
+  for version in foreign_versions(call) { expect @call(version) is not none }
+  for path in [".", "/"] {
+    expect @real.fs.read_file(path, foreign) fails :closed_handle
+    expect @real.fs.list(path, foreign) fails :closed_handle
+    expect @real.fs.info(path, foreign) fails :closed_handle
+    expect @real.fs.usage(path, foreign) fails :closed_handle
+  }
+
+  expect @real.fs.route(foreign) fails :closed_handle
+  expect not @real.handles.has(foreign)
+}
+
+type Backup { image: List<u8>, model: Model, capacity: Int }
+
+fn Pair.backup(self) -> Backup {
+  Backup { image: @real.fs.image(), model: Model { ..@model, handles: [] }, capacity: @capacity }
+}
+
+fn Backup.restore(self, is_in_place: Bool) -> Pair {
+  fs = if is_in_place { FileSystem.mount_in_place(@image) } else { FileSystem.mount(@image) }
+  Pair { real: Real { fs }, model: @model, capacity: @capacity }
+}
+
+test "file systems refuse each other's handles, however they were made" (seed: u32) {
+  set_time_limit(120s)
+  var rng = random.new(seed), pairs = List.filled_by(3, _ => Pair.new(256))
+  var backups = List<Backup>()
+
+  // These were open when their file systems were dropped.
+  var orphans = List<Handle>()
+  for _ in 0..120 {
+    turn = rng.below(pairs.size)
+    if rng.chance(0.1) {
+      backups.push(pairs[rng.below(pairs.size)].backup())
+      backup = backups[rng.below(backups.size)]
+      orphans.extend(pairs[turn].real.handles)
+      pairs[turn] = if rng.chance(0.3) { Pair.new(256) } else { backup.restore(rng.chance(0.5)) }
+    }
+
+    var foreign = copy orphans
+    for other, pair in pairs {
+      if other != turn { foreign.extend(pair.real.handles) }
+    }
+
+    edit pair = pairs[turn]
+    call = random_call(edit rng, pair.model, ["a", "b", "c"])
+    (image, loop_checks) = (copy pair.real.fs.image(), pair.real.fs.loop_checks())
+    for handle in foreign { pair.refuse(call, handle) }
+    expect pair.real.fs.image() == image and pair.real.fs.loop_checks() == loop_checks
+
+    if call is :remount { orphans.extend(pair.real.handles) }
+    pair.call(call)
+    for each_pair in pairs { each_pair.compare_all() }
+  }
 }

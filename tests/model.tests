@@ -14,11 +14,30 @@ pub data Model { nodes: List<Node> = [Node { is_folder: true }], handles: List<R
 // A path, and the position in `handles` of the handle that it starts from.
 pub data Place { path: Text, base: Int? }
 
+// This stands in place of a position, for any handle that another file system opened.
+pub const foreign_handle = -1
+
 pub fn end_of(route: Route) -> Int { route.last()?.1 else 0 }
 
+fn position_of(handle: Int) -> Int fails Problem {
+  if handle == foreign_handle { fail :closed_handle }
+  handle
+}
+
+fn Model.route(self, handle: Int) -> Route fails Problem { @handles[position_of(handle)] }
+
+pub fn Model.up(edit self, handle: Int) fails Problem { @handles[position_of(handle)].pop() }
+
+pub fn Model.close(edit self, handle: Int) fails Problem { @handles.remove(position_of(handle)) }
+
+pub fn Model.go(edit self, handle: Int, path: Str) fails Problem {
+  route = @follow(Place { path, base: handle })
+  @handles[handle] = route
+}
+
 pub fn Model.follow(self, place: Place) -> Route fails Problem {
-  var route: Route = []
-  if place.base is some(base) and not place.path.starts_with("/") { route = @handles[base] }
+  var route: Route = if place.base is some(base) { @route(base) } else { [] }
+  if place.path.starts_with("/") { route.clear() }
   for name in place.path.split('/') {
     if name == ".." {
       route.pop()
@@ -99,13 +118,13 @@ pub fn Model.unlink(edit self, place: Place) fails Problem {
 }
 
 pub fn Model.read(self, handle: Int, offset: Int, limit: Int) -> List<u8> fails Problem {
-  node = @nodes[end_of(@handles[handle])]
+  node = @nodes[end_of(@route(handle))]
   if node.is_folder { fail :not_a_file }
   node.contents[min(offset, node.contents.size)..min(offset + limit, node.contents.size)]
 }
 
 pub fn Model.write(edit self, handle: Int, offset: Int, contents: [u8]) fails Problem {
-  edit node = @nodes[end_of(@handles[handle])]
+  edit node = @nodes[end_of(@route(handle))]
   if node.is_folder { fail :not_a_file }
   for i, byte in contents {
     node.contents.grow_to(offset + i + 1, 0)
@@ -114,7 +133,7 @@ pub fn Model.write(edit self, handle: Int, offset: Int, contents: [u8]) fails Pr
 }
 
 pub fn Model.resize(edit self, handle: Int, size: Size) fails Problem {
-  edit node = @nodes[end_of(@handles[handle])]
+  edit node = @nodes[end_of(@route(handle))]
   if node.is_folder { fail :not_a_file }
   node.contents.grow_to(size, 0)
   node.contents.truncate(size)
