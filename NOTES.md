@@ -1,11 +1,6 @@
 # Notes
 
 ## Open questions
-- **Should a handle be refused by every file system but its own?** Today it only has its disk's count
-  of mounts to go by. Mount a backup, open "/log", mount that backup again and open "/script", and a
-  write by the first handle overwrites the script. Two new disks mix up their handles in the same way.
-  Telling them apart takes a number from outside. Either every program that imports the package grants
-  it `Random`, or `format` and `mount` ask their callers for one, and both break today's callers.
 - **Does "most new links should need no tree walk" cover a character's first link?** If the episodes'
   folder is older than the cast's, that link needs a search, of just the character's own folders. So
   with one episode for each character every link searches, with two about half do, and with twenty 5%
@@ -31,8 +26,9 @@
 3. Going up retraces the route by which the handle arrived.
 4. A size report counts each file and folder once, however many ways lead to it.
 5. What I wrote is what I read, by any of its names, and after the disk is mounted again.
-6. A call that's refused changes nothing on the disk.
+6. A call that's refused changes nothing, in this file system or in one whose handle it was given.
 7. Most new links need no walk through the folders.
+8. A handle never reads, changes, moves or closes anything in a file system that didn't open it.
 
 ## Other rules
 - A loop is reported before a taken name or a full disk.
@@ -45,7 +41,11 @@
 - A route has the names as they were when the handle passed, so its text may no longer be a valid path.
 - A folder that only a handle keeps can still be read, changed and linked back. The root may be linked
   into such a folder, since that's no loop.
-- Mounting frees what only handles kept, and refuses the handles of the file system that gave the image.
+- Mounting frees what only handles kept.
+- Another file system's handle is refused just as a closed one is, whether or not that file system still
+  exists. As a base or a new base, it's refused even if the path starts with "/".
+- Handles from different file systems are never equal.
+- `loop_checks` counts every check, even one for a link or a move that's then refused.
 - Freed blocks aren't wiped. No file can read them, but `image` may still have what was removed.
 - An id says only whether two things are the same. Which id a new thing gets isn't promised, and
   neither is what a check for a loop costs.

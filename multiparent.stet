@@ -44,7 +44,7 @@ pub data Info {
   size: Size,
 }
 
-// It's unique so that a whole disk is never copied by accident.
+// It's unique so that a whole disk is never copied by accident, and no copy takes its handles.
 pub unique type FileSystem { volume: Volume, routes: Routes }
   // rules.stet says what these three mean for loops and for freeing.
   claim @volume.is_sound()
@@ -63,25 +63,29 @@ pub unique type FileSystem { volume: Volume, routes: Routes }
   claim every pub method { @keeps_closed_handles(old self) }
 
 // Makes a disk that has only an empty root folder.
-pub fn FileSystem.format(blocks: BlockCount) -> FileSystem { FileSystem.on(Volume.format(blocks)) }
+pub fn FileSystem.format(blocks: BlockCount) -> FileSystem uses Random {
+  FileSystem.on(Volume.format(blocks))
+}
 
 // Starts from bytes that `image` returned. Handles don't carry over, so what only they kept is
 // freed.
-pub fn FileSystem.mount(image: [u8]) -> FileSystem fails Damage {
+pub fn FileSystem.mount(image: [u8]) -> FileSystem fails Damage uses Random {
   FileSystem.mount_in_place(disk.sparse_copy(image))
 }
 
 // Does what `mount` does, but makes the list itself the disk. That saves a copy if the caller has
 // no more use for it.
-pub fn FileSystem.mount_in_place(take image: List<u8>) -> FileSystem fails Damage {
+pub fn FileSystem.mount_in_place(take image: List<u8>) -> FileSystem fails Damage uses Random {
   FileSystem.on(Volume.mount(image))
 }
 
 fn FileSystem.on(take volume: Volume) -> FileSystem {
   proved require volume.is_sound() and volume.has_no_holds()
 
-  no_handles = Routes.new(volume.disk.mount_count())
-  FileSystem { volume, routes: no_handles }
+  // Nothing on the disk can tell two mounts of one image apart, so this is left to chance. It isn't
+  // from `Random.below`, which gives copies of a process the same numbers.
+  owner = Random.bytes(8).load_le64(0)
+  FileSystem { volume, routes: Routes.new(owner) }
 }
 
 // Returns the whole disk, which has every change so far.

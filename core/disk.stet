@@ -88,8 +88,6 @@ pub fn BlockDisk.format(blocks: BlockCount) -> BlockDisk {
 
 pub fn BlockDisk.block_count(self) -> Int { @bytes.size / block_size }
 
-pub fn BlockDisk.mount_count(self) -> u64 { @bytes.load_le64(mount_count_offset) }
-
 pub fn BlockDisk.free_count(self) -> Size {
   claim result == @capacity() - @used()
 
@@ -383,8 +381,9 @@ pub fn Loader.finish(take self) -> BlockDisk {
   Loader { disk, claimed } = take self
   var finished = disk
 
-  // The count only has to differ from recent ones, so it may wrap.
-  finished.bytes.store_le64(mount_count_offset, finished.mount_count() +% 1)
+  // The count is part of the disk's format, but nothing depends on it, so it may wrap.
+  mount_count = finished.bytes.load_le64(mount_count_offset)
+  finished.bytes.store_le64(mount_count_offset, mount_count +% 1)
   finished.first_spare = (claimed.last() else panic("the root has been claimed")) + 1
   for block in reverse first_chain_block(finished.block_count())..finished.block_count() {
     if claimed.has(block) { continue }

@@ -19,7 +19,7 @@ Problem is Shown {
       :not_a_file => "not a file"
       :bad_path => "the path is empty, or has to end in a name"
       :disk_full => "the disk is full"
-      :closed_handle => "the handle has been closed"
+      :closed_handle => "the handle is closed or belongs to another file system"
     }
   }
 }

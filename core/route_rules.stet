@@ -58,7 +58,7 @@ pub spec fn Routes.changes_only(self, handle: Handle, before: Routes) -> Bool {
 
 // Whether the same handles are open, with the same steps and names.
 pub spec fn Routes.has_same_routes(self, before: Routes) -> Bool {
-  @mount == before.mount
+  @owner == before.owner
     and @handles_opened == before.handles_opened
     and identical(@seats, before.seats)
     and identical(@steps, before.steps)
@@ -203,7 +203,7 @@ proof fn leads_to_a_handle(routes: Routes, route: Int, id: u32) {
   claim routes.is_on_a_route(id)
 
   if routes.seats.find_where(seat => seat.route == route) is some(seat) {
-    handle = Handle { mount: routes.mount, number: routes.seats[seat].number, seat }
+    handle = Handle { owner: routes.owner, number: routes.seats[seat].number, seat }
     prove routes.trail_of(handle) == some(routes.trail(route))
   } else {
     if routes.steps.find_where(step => step.users > 0 and step.previous == route) is some(next) {

@@ -38,10 +38,8 @@ type Grip = loose | listed | holding
 // A step that a path has taken, and that no handle has kept yet.
 pub data NewStep { place: Place, name: Name }
 
-// An open file or folder. Every call refuses it once it's closed, and so does a mount of an image
-// that its FileSystem gave. Use it only with the FileSystem that opened it, since another disk, or
-// a mount of an older backup, may take it for one of its own handles and write to the wrong file.
-pub type Handle { mount: u64, number: Size, seat: Size }
+// An open file or folder. It works only with the FileSystem that opened it, until it's closed.
+pub type Handle { owner: u64, number: Size, seat: Size }
 
 pub Handle is Equal
 
@@ -50,10 +48,12 @@ type Seat { number: Int, route: Route }
 
 const no_handle = -1
 
+// `owner` tells this file system's handles from any other's.
+//
 // `vacant` lists the steps that have been dropped. An IdMap would do that job, but a development
 // build checks all of one at each call, which makes a deep route take quadratic time.
 pub type Routes {
-  mount: u64,
+  owner: u64,
   steps: List<Step> = [
     Step { place: root, name: no_name, previous: root_route, users: 0, trail: proof_only([]) },
   ],
@@ -65,14 +65,14 @@ pub type Routes {
   handles_opened: Size = 0,
 }
 
-pub fn Routes.new(mount: u64) -> Routes {
+pub fn Routes.new(owner: u64) -> Routes {
   claim result.is_sound(root_route) and every id: u32 { result.hold_count(id) == 0 }
 
-  Routes { mount }
+  Routes { owner }
 }
 
 inline fn Routes.is_open(self, handle: Handle) -> Bool {
-  handle.mount == @mount
+  handle.owner == @owner
     and handle.seat < @seats.size
     and @seats[handle.seat].number == handle.number
 }
@@ -242,7 +242,7 @@ pub fn Routes.open(edit self, start: Route, new_steps: [NewStep]) -> Handle {
 
   @seats[seat] = Seat { number: @handles_opened, route }
   @handles_opened += 1
-  Handle { mount: @mount, number: @seats[seat].number, seat }
+  Handle { owner: @owner, number: @seats[seat].number, seat }
 }
 
 // Gives a handle another route, and returns the nodes that its dropped steps held.

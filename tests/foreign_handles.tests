@@ -1,6 +1,6 @@
 // A handle works only with the file system that opened it.
 
-import multiparent { FileSystem, Handle }
+import multiparent { FileSystem, Handle, Problem }
 import ./helpers { text_of, with_folders }
 
 // Makes a disk with one file, and opens that.
@@ -80,6 +80,10 @@ test "a disk and a mount of its image refuse each other's handles" {
   expect b.write(on_a, 0, "YY") fails :closed_handle
   a.write(on_a, 0, "XX")
   expect text_of(a, "/draft") == "XXaa" and text_of(b, "/draft") == "aaaa"
+}
+
+test "the problem's text gives both reasons" {
+  expect "{Problem.closed_handle}" == "the handle is closed or belongs to another file system"
 }
 
 fn with_shared_otter() -> FileSystem {
