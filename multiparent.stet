@@ -61,21 +61,33 @@ pub unique type FileSystem { volume: Volume, routes: Routes }
   claim every pub method except [open, go, up, close] { @routes.has_same_routes(old @routes) }
   // A handle that has been closed never comes to stand for something else.
   claim every pub method { @keeps_closed_handles(old self) }
+  // No file system ever comes to own another's handles, or loses its own.
+  claim every pub method { @routes.owner == old @routes.owner }
 
 // Makes a disk that has only an empty root folder.
 pub fn FileSystem.format(blocks: BlockCount) -> FileSystem uses Random {
+  claim last Random.bytes(8) returned bits and result.is_known_by(bits)
+
   FileSystem.on(Volume.format(blocks))
 }
 
 // Starts from bytes that `image` returned. Handles don't carry over, so what only they kept is
 // freed.
 pub fn FileSystem.mount(image: [u8]) -> FileSystem fails Damage uses Random {
+  claim if succeeds {
+    last Random.bytes(8) returned bits and result.is_known_by(bits)
+  }
+
   FileSystem.mount_in_place(disk.sparse_copy(image))
 }
 
 // Does what `mount` does, but makes the list itself the disk. That saves a copy if the caller has
 // no more use for it.
 pub fn FileSystem.mount_in_place(take image: List<u8>) -> FileSystem fails Damage uses Random {
+  claim if succeeds {
+    last Random.bytes(8) returned bits and result.is_known_by(bits)
+  }
+
   FileSystem.on(Volume.mount(image))
 }
 
@@ -101,6 +113,7 @@ pub fn FileSystem.loop_checks(self) -> LoopChecks { @volume.graph.loop_checks }
 
 // Makes a folder, inside one that already exists.
 pub fn FileSystem.make_folder(edit self, path: Str, base: Handle? = none) fails Problem {
+  claim if succeeds { @owns(base) }
   claim if fails { @is_unchanged_from(old self) } else { (old self).is_new_name(path, base) }
   claim if succeeds and (old self).split(path, base) returns (parent, _) {
     @volume.has_new_folder(parent.node, old @volume)
@@ -113,6 +126,7 @@ pub fn FileSystem.make_folder(edit self, path: Str, base: Handle? = none) fails 
 // Makes a file, or replaces its contents under all of its names.
 pub fn FileSystem.write_file(edit self, path: Str, contents: [u8], base: Handle? = none)
     fails Problem {
+  claim if succeeds { @owns(base) }
   claim if fails { @is_unchanged_from(old self) }
   claim if succeeds {
     (old self).split(path, base) returns (parent, name)
@@ -124,6 +138,8 @@ pub fn FileSystem.write_file(edit self, path: Str, contents: [u8], base: Handle?
 }
 
 pub fn FileSystem.read_file(self, path: Str, base: Handle? = none) -> List<u8> fails Problem {
+  claim if succeeds { @owns(base) }
+
   @volume.read_file(@find(path, base))
 }
 
@@ -137,6 +153,7 @@ pub fn FileSystem.link(
   base: Handle? = none,
   new_base: Handle? = none,
 ) fails Problem {
+  claim if succeeds { @owns(base) and @owns(new_base) }
   claim if fails { @is_unchanged_from(old self) }
   claim if succeeds { (old self).is_new_name(new_path, new_base else base) }
   claim if (old self).find(path, base) returns place
@@ -166,6 +183,7 @@ pub fn FileSystem.move(
   base: Handle? = none,
   new_base: Handle? = none,
 ) fails Problem {
+  claim if succeeds { @owns(base) and @owns(new_base) }
   claim if fails { @is_unchanged_from(old self) }
   claim if succeeds { (old self).is_new_name(new_path, new_base else base) }
   claim if (old self).split(path, base) returns (parent, name)
@@ -191,6 +209,7 @@ pub fn FileSystem.move(
 // Removes one name. A folder that has no name and no handle left is freed, with all that only it
 // held.
 pub fn FileSystem.unlink(edit self, path: Str, base: Handle? = none) fails Problem {
+  claim if succeeds { @owns(base) }
   claim if fails { @is_unchanged_from(old self) }
   claim if (old self).split(path, base) returns (parent, name)
       and (old @volume).find(parent, name) returns some(place) {
@@ -206,6 +225,8 @@ pub fn FileSystem.unlink(edit self, path: Str, base: Handle? = none) fails Probl
 }
 
 pub fn FileSystem.info(self, path: Str, base: Handle? = none) -> Info fails Problem {
+  claim if succeeds { @owns(base) }
+
   id = @find(path, base).node
   node = @volume.nodes[id]
   size = if node.is_folder() { @volume.graph.child_count(id) } else { node.chain.size }
@@ -214,6 +235,7 @@ pub fn FileSystem.info(self, path: Str, base: Handle? = none) -> Info fails Prob
 
 // Adds up all that's at a path or inside it, and counts what's shared only once.
 pub fn FileSystem.usage(self, path: Str, base: Handle? = none) -> Usage fails Problem {
+  claim if succeeds { @owns(base) }
   claim succeeds == (@find(path, base) succeeds)
   claim if succeeds { usage.is_report_of(result, @volume, @find(path, base).node) }
 
@@ -222,6 +244,8 @@ pub fn FileSystem.usage(self, path: Str, base: Handle? = none) -> Usage fails Pr
 
 // Returns what's in a folder, sorted by the bytes of the names.
 pub fn FileSystem.list(self, path: Str, base: Handle? = none) -> List<Entry> fails Problem {
+  claim if succeeds { @owns(base) }
+
   var entries = List<Entry>()
   @volume.each_name(@find(path, base), (name, is_folder) => {
     entries.push(Entry { name: name.utf8_lossy(), kind: kind_of(is_folder) })
@@ -234,6 +258,7 @@ pub fn FileSystem.list(self, path: Str, base: Handle? = none) -> List<Entry> fai
 // Opens a file or a folder. The handle's route is that of `base`, if the path starts there, and
 // then the path's. Nothing on that route is freed while the handle is on it.
 pub fn FileSystem.open(edit self, path: Str, base: Handle? = none) -> Handle fails Problem {
+  claim if succeeds { @owns(base) and @owns(result) }
   claim if fails { @is_unchanged_from(old self) }
   claim if succeeds { @routes.changes_only(result, old @routes) }
   claim if succeeds {
@@ -252,6 +277,7 @@ pub fn FileSystem.open(edit self, path: Str, base: Handle? = none) -> Handle fai
 
 // Moves a handle along a path, as cd does. If that fails, the handle stays where it was.
 pub fn FileSystem.go(edit self, handle: Handle, path: Str) fails Problem {
+  claim if succeeds { @owns(handle) }
   claim if fails { @is_unchanged_from(old self) }
   claim @routes.changes_only(handle, old @routes)
   claim if (old self).route_to(path, handle) fails problem {
@@ -268,6 +294,7 @@ pub fn FileSystem.go(edit self, handle: Handle, path: Str) fails Problem {
 // Takes a handle back to the folder that it came from, even if that has since been moved or
 // unlinked. A handle at the start of its route stays at the root.
 pub fn FileSystem.up(edit self, handle: Handle) fails Problem {
+  claim if succeeds { @owns(handle) }
   claim if fails { @is_unchanged_from(old self) }
   claim @routes.changes_only(handle, old @routes)
   claim fails == ((old self).trail(handle) is none)
@@ -282,6 +309,7 @@ pub fn FileSystem.up(edit self, handle: Handle) fails Problem {
 
 // Returns the route by which a handle arrived, with the names as they were then.
 pub fn FileSystem.route(self, handle: Handle) -> Text fails Problem {
+  claim if succeeds { @owns(handle) }
   claim if @trail(handle) is some(trail) {
     succeeds and result == routes.text_of(trail)
   } else {
@@ -293,6 +321,7 @@ pub fn FileSystem.route(self, handle: Handle) -> Text fails Problem {
 
 // Returns `limit` bytes of an open file, or fewer if it ends first.
 pub fn FileSystem.read(self, handle: Handle, offset: Size, limit: Size) -> List<u8> fails Problem {
+  claim if succeeds { @owns(handle) }
   claim (fails :closed_handle) == (@trail(handle) is none)
 
   @volume.read(@place_of(handle), offset, limit)
@@ -301,6 +330,7 @@ pub fn FileSystem.read(self, handle: Handle, offset: Size, limit: Size) -> List<
 // Writes all of `contents` to an open file, or none of it. A gap before `offset` is filled with
 // zeros.
 pub fn FileSystem.write(edit self, handle: Handle, offset: Size, contents: [u8]) fails Problem {
+  claim if succeeds { @owns(handle) }
   claim if fails { @is_unchanged_from(old self) }
   claim (fails :closed_handle) == ((old self).trail(handle) is none)
   claim if succeeds and (old self).trail(handle) is some(trail) {
@@ -312,6 +342,7 @@ pub fn FileSystem.write(edit self, handle: Handle, offset: Size, contents: [u8])
 
 // Cuts an open file short, or adds zeros to its end.
 pub fn FileSystem.resize(edit self, handle: Handle, size: Size) fails Problem {
+  claim if succeeds { @owns(handle) }
   claim if fails { @is_unchanged_from(old self) }
   claim (fails :closed_handle) == ((old self).trail(handle) is none)
   claim if succeeds and (old self).trail(handle) is some(trail) {
@@ -322,6 +353,7 @@ pub fn FileSystem.resize(edit self, handle: Handle, size: Size) fails Problem {
 }
 
 pub fn FileSystem.close(edit self, handle: Handle) fails Problem {
+  claim if succeeds { @owns(handle) }
   claim if fails { @is_unchanged_from(old self) }
   claim @routes.changes_only(handle, old @routes)
   claim fails == ((old self).trail(handle) is none)

@@ -25,6 +25,21 @@ pub proof fn what_is_unused_is_freed(fs: FileSystem, id: u32) {
   if fs.volume.hold_count(id) > 0 { routes.only_routes_are_held(fs.routes, id) }
 }
 
+// Unless two file systems drew the same bits, no handle belongs to both. So their handles are never
+// equal, and neither has one of the other's open.
+pub proof fn no_handle_has_two_owners(fs: FileSystem, other: FileSystem, handle: Handle) {
+  require fs.routes.owner != other.routes.owner, other.owns(handle)
+  claim not fs.owns(handle) and fs.trail(handle) is none
+}
+
+// Whether a file system is told from others by just these random bits, all 64 of them.
+spec fn FileSystem.is_known_by(self, bits: [u8]) -> Bool { bits.le64(0) == @routes.owner }
+
+// Whether a handle, if there is one, came from this file system. It may have been closed since.
+spec fn FileSystem.owns(self, handle: Handle?) -> Bool {
+  if handle is some(given) { @routes.owns(given) }
+}
+
 spec fn FileSystem.keeps_what_routes_use(self, before: FileSystem) -> Bool {
   every id: u32 {
     if @routes.is_on_a_route(id) and before.volume.is_live(id) { @volume.is_live(id) }

@@ -48,6 +48,8 @@ pub spec fn Routes.is_live(self, route: Int) -> Bool {
   0 <= route < @steps.size and (route == root_route or @steps[route].users > 0)
 }
 
+pub spec fn Routes.owns(self, handle: Handle) -> Bool { handle.owner == @owner }
+
 pub spec fn Routes.has_numbered(self, handle: Handle) -> Bool { handle.number < @handles_opened }
 
 pub spec fn Routes.changes_only(self, handle: Handle, before: Routes) -> Bool {

@@ -53,7 +53,7 @@ const no_handle = -1
 // `vacant` lists the steps that have been dropped. An IdMap would do that job, but a development
 // build checks all of one at each call, which makes a deep route take quadratic time.
 pub type Routes {
-  owner: u64,
+  pub readonly owner: u64,
   steps: List<Step> = [
     Step { place: root, name: no_name, previous: root_route, users: 0, trail: proof_only([]) },
   ],
