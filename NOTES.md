@@ -1,23 +1,7 @@
 # Notes
 
 ## Open questions
-- **Does "most new links should need no tree walk" cover a character's first link?** If the episodes'
-  folder is older than the cast's, that link needs a search, of just the character's own folders. So
-  with one episode for each character every link searches, with two about half do, and with twenty 5%
-  do. Links with no pattern search about half the time. Ranking new folders elsewhere would likely move
-  the cost to other patterns, unless callers could say which folders are the shared ones.
-- **May a full disk be slow?** With no free block, a new name takes the room of removed ones by writing
-  its whole folder out again. At worst each rename does that, which takes 3 ms among 100,000 names.
-  The alternatives are to refuse it with `:disk_full`, or to keep spare blocks for each large folder.
-- **Should `mount` notice damage that leaves a valid disk?** One zeroed byte can make a name look
-  removed, and `mount` then frees all that it led to, without a word. Checksums would catch that, but
-  would change the disk's format and slow every write.
-- **Does a handle keep the folders on its route alive?** SPEC.md says that going up retraces the
-  route, and doesn't say what happens once a folder on that route is moved or removed. Here the
-  handle holds every folder on its route, so going up always works. The price is that a removed
-  episode keeps its blocks while a handle that came through it is open.
-- **May the last name of a folder that isn't empty be removed?** Here it may, since SPEC.md frees a
-  folder when its last parent and handle are gone. Whatever only that folder held goes with it.
+None.
 
 ## Rules that must always hold
 1. A link or a move is refused for looping exactly when it would put a folder inside itself.
@@ -27,10 +11,16 @@
 4. A size report counts each file and folder once, however many ways lead to it.
 5. What I wrote is what I read, by any of its names, and after the disk is mounted again.
 6. A call that's refused changes nothing, in this file system or in one whose handle it was given.
-7. Most new links need no walk through the folders.
+7. Most new links need no walk through the folders, in a studio that uses its characters in many
+   episodes.
 8. A handle never reads, changes, moves or closes anything in a file system that didn't open it.
 
 ## Other rules
+- A character's first link may need a search of that character's own folders.
+- A full disk may be slow. A name that fits is accepted, even if its whole folder has to be written again.
+- There are no checksums. Whoever stores an image guards it against damage.
+- A handle keeps every folder on its route alive, even one that has been removed, so going up always works.
+- The last name of a folder that isn't empty may be removed, and all that only it held goes with it.
 - A loop is reported before a taken name or a full disk.
 - A link or a move never replaces anything. Even moving a name onto itself fails with `:name_taken`.
 - A folder may have several names in one parent.
@@ -43,7 +33,8 @@
   into such a folder, since that's no loop.
 - Mounting frees what only handles kept.
 - Another file system's handle is refused just as a closed one is, whether or not that file system still
-  exists. As a base or a new base, it's refused even if the path starts with "/".
+  exists. As a base or a new base, it's refused even if the path starts with "/". If a path is at fault
+  too, that may be reported instead.
 - Handles from different file systems are never equal.
 - `loop_checks` counts every check, even one for a link or a move that's then refused.
 - Freed blocks aren't wiped. No file can read them, but `image` may still have what was removed.
