@@ -10,7 +10,8 @@ None.
 3. Going up retraces the route by which the handle arrived.
 4. A size report counts each file and folder once, however many ways lead to it.
 5. What I wrote is what I read, by any of its names, and after the disk is mounted again.
-6. A call that's refused changes nothing, in this file system or in one whose handle it was given.
+6. A call that's refused changes nothing, in this file system or in one whose handle it was given. Only
+   `loop_checks` goes up, if a link or a move was checked for a loop before it was refused.
 7. Most new links need no walk through the folders, in a studio that uses its characters in many
    episodes.
 8. A handle never reads, changes, moves or closes anything in a file system that didn't open it.
@@ -36,7 +37,6 @@ None.
   exists. As a base or a new base, it's refused even if the path starts with "/". If a path is at fault
   too, that may be reported instead.
 - Handles from different file systems are never equal.
-- `loop_checks` counts every check, even one for a link or a move that's then refused.
 - Freed blocks aren't wiped. No file can read them, but `image` may still have what was removed.
 - An id says only whether two things are the same. Which id a new thing gets isn't promised, and
   neither is what a check for a loop costs.
