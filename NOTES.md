@@ -15,6 +15,11 @@ None.
 7. Most new links need no walk through the folders, in a studio that uses its characters in many
    episodes.
 8. A handle never reads, changes, moves or closes anything in a file system that didn't open it.
+9. Just after a name is made private, all that's under it reads as before and none of it is shared. So a
+   write there shows nowhere outside, and a write outside doesn't show there.
+10. Own and shared add up to the size report. Own is exactly what unlinking the name would free, with no
+    handle on any of it.
+11. A copy that doesn't fit changes nothing.
 
 ## Other rules
 - A character's first link may need a search of that character's own folders.
@@ -45,3 +50,13 @@ None.
 - A write that doesn't fit writes nothing. Writing no bytes doesn't make a file longer.
 - Removed names may take up to half of a folder's bytes, and until then only that folder reuses them.
 - A move to another folder needs room for the new name before the old one is given up.
+- A thing's users in a folder are the names there that lead to it, or to a folder that has it inside. A
+  fault in the thing's path is reported before one in the folder's.
+- A thing at or under a name is shared if it can also be reached without that name, from the root or from
+  a folder that only a handle keeps. A handle on it doesn't make it shared, and the root always is.
+- Unlinking a name may give back more blocks than its own report has, if the folder that it was in shrinks.
+- Making a name private copies each shared thing once, and frees nothing. Own things and the originals
+  keep their ids, and handles keep their things and their routes.
+- The copies take exactly the shared report's blocks, since a folder's copy has the room that its removed
+  names took. If nothing is shared, the image stays the same.
+- Making a name private checks for no loops, so `loop_checks` stays as it is.
