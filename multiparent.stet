@@ -7,6 +7,7 @@ pub module
 
 part rules
 
+import ./core/contents
 import ./core/disk
 import ./core/graph
 import ./core/index { Place }
@@ -246,13 +247,24 @@ pub fn FileSystem.usage(self, path: Str, base: Handle? = none) -> Usage fails Pr
 pub fn FileSystem.list(self, path: Str, base: Handle? = none) -> List<Entry> fails Problem {
   claim if succeeds { @owns(base) }
 
-  var entries = List<Entry>()
-  @volume.each_name(@find(path, base), (name, is_folder) => {
-    entries.push(Entry { name: name.utf8_lossy(), kind: kind_of(is_folder) })
-  })
+  @entries(@find(path, base), _ => true)
+}
 
-  entries.sort_by(entry => entry.name[..])
-  entries
+// Returns the part of a folder's listing that leads to what's at `path`, or to a folder that has
+// that inside it. Both paths start at `base`, unless `folder_path` is given a `folder_base`.
+pub fn FileSystem.users(
+  self,
+  path: Str,
+  folder_path: Str,
+  base: Handle? = none,
+  folder_base: Handle? = none,
+) -> List<Entry> fails Problem {
+  claim if succeeds { @owns(base) and @owns(folder_base) }
+
+  thing = @find(path, base)
+  folder = @find(folder_path, folder_base else base)
+  holders = contents.holders(@volume, thing, folder)
+  @entries(folder, id => holders.has(id))
 }
 
 // Opens a file or a folder. The handle's route is that of `base`, if the path starts there, and
@@ -405,6 +417,18 @@ inline fn release(edit volume: Volume, edit routes: Routes, nodes: [u32]) {
 
     volume.release(id)
   }
+}
+
+// Lists the names in a folder that lead to the wanted nodes.
+inline fn FileSystem.entries(self, folder: Place, is_wanted: fn(u32) -> Bool) -> List<Entry> {
+  var entries = List<Entry>()
+  @volume.each_name(folder, (name, id) => {
+    if not is_wanted(id) { return }
+    entries.push(Entry { name: name.utf8_lossy(), kind: kind_of(@volume.nodes[id].is_folder()) })
+  })
+
+  entries.sort_by(entry => entry.name[..])
+  entries
 }
 
 fn kind_of(is_folder: Bool) -> Kind {

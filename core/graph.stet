@@ -173,6 +173,11 @@ pub fn Graph.is_in_order(self, parent: u32, child: u32) -> Bool {
   @order.rank(parent) < @order.rank(child)
 }
 
+// Returns a number that's lower for a folder than for anything in it, even a file.
+pub fn Graph.turn(self, id: u32) -> Int {
+  if @is_folder(id) { @order.rank(id) } else { order.rank_limit }
+}
+
 // Returns what a folder holds, with a `gap` for each link that has been removed.
 pub fn Graph.children(self, id: u32) -> [u32] {
   claim if @is_sound() { id < @links.size and result == @links[id] }

@@ -84,17 +84,14 @@ pub inline fn Volume.confirm(self, place: Place) {
   }
 }
 
-// Calls `visit` with each name in a folder, and whether that names a folder.
-pub fn Volume.each_name(self, parent: Place, visit: fn([u8], Bool)) {
+// Calls `visit` with each name in a folder, and the node that it leads to.
+pub fn Volume.each_name(self, parent: Place, visit: fn([u8], u32)) {
   if not parent.is_folder() { fail Problem.not_a_folder }
   children = @graph.children(parent.node)
   @disk.view(@nodes[parent.node].chain, 0, bytes => {
     var position = 0
     for record in records_in(bytes) {
-      if record.head != removed_head {
-        visit(record.name.bytes, @nodes[children[position]].is_folder())
-      }
-
+      if record.head != removed_head { visit(record.name.bytes, children[position]) }
       position += 1
     }
   })

@@ -10,6 +10,7 @@ type Call =
   | link(Place, Place)
   | move(Place, Place)
   | unlink(Place)
+  | users(Place, Place)
   | open(Place)
   | go(Int, Text)
   | up(Int)
@@ -29,7 +30,7 @@ fn Real.handle(self, handle: Int) -> Handle {
 
 fn Real.base(self, place: Place) -> Handle? { @handle(try place.base) }
 
-// Returns the bytes that the call read, if any.
+// Returns the call's answer as bytes, if it has one.
 fn Real.call(edit self, call: Call) -> List<u8> fails Problem {
   match call {
     :make_folder(a) => @fs.make_folder(a.path, @base(a))
@@ -37,6 +38,10 @@ fn Real.call(edit self, call: Call) -> List<u8> fails Problem {
     :link(a, b) => @fs.link(a.path, b.path, @base(a), @base(b))
     :move(a, b) => @fs.move(a.path, b.path, @base(a), @base(b))
     :unlink(a) => @fs.unlink(a.path, @base(a))
+    :users(a, b) => {
+      users = @fs.users(a.path, b.path, @base(a), @base(b))
+      return users.map(entry => entry.name).join("/").into_bytes()
+    }
     :open(a) => @handles.push(@fs.open(a.path, @base(a)))
     :go(handle, path) => @fs.go(@handle(handle), path)
     :up(handle) => @fs.up(@handle(handle))
@@ -63,6 +68,7 @@ fn call_model(edit model: Model, call: Call) -> List<u8> fails Problem {
     :link(a, b) => model.link(a, b)
     :move(a, b) => model.move(a, b)
     :unlink(a) => model.unlink(a)
+    :users(a, b) => return model.users(a, b).join("/").into_bytes()
     :open(a) => model.handles.push(model.follow(a))
     :go(handle, path) => model.go(handle, path)
     :up(handle) => model.up(handle)
@@ -98,7 +104,7 @@ fn random_call(edit rng: Rng, model: Model, names: [Text]) -> Call {
   place = random_place(edit rng, model, names, handle, false)
   new_place = random_place(edit rng, model, names, random_handle(edit rng, model), true)
   contents = rng.bytes(rng.below(700))
-  match (rng.below(45), handle) {
+  match (rng.below(49), handle) {
     (0..=7, _) => :make_folder(new_place)
     (8..=10, _) => :write_file(new_place, contents)
     (11..=18, _) => :link(place, new_place)
@@ -111,6 +117,7 @@ fn random_call(edit rng: Rng, model: Model, names: [Text]) -> Call {
     (38, none) => :remount
     (39..=40, some(i)) => :resize(i, rng.below(2600))
     (42..=44, some(i)) => :read(i, rng.below(1200), rng.below(1200))
+    (45..=48, _) => :users(place, Place { ..new_place, path: new_place.path.cut_last('/').0 })
     else => :open(place)
   }
 }
@@ -368,6 +375,7 @@ fn foreign_versions(call: Call) -> List<Call> {
     :link(a, b) => [:link(from_foreign(a), b), :link(a, from_foreign(b))]
     :move(a, b) => [:move(from_foreign(a), b), :move(a, from_foreign(b))]
     :unlink(a) => [:unlink(from_foreign(a))]
+    :users(a, b) => [:users(from_foreign(a), b), :users(a, from_foreign(b))]
     :open(a) => [:open(from_foreign(a))]
     :go(_, path) => [:go(foreign_handle, path)]
     :up(_) => [:up(foreign_handle)]

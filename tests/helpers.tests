@@ -7,6 +7,24 @@ pub fn with_folders(paths: [Str], blocks: multiparent.BlockCount = 64) -> FileSy
   fs
 }
 
+// Makes a disk that has 51 free blocks, and one otter in the cast, the finale and two of the
+// pilot's scenes.
+pub fn with_studio() -> FileSystem {
+  var fs = with_folders(["/cast", "/cast/otter", "/episodes"])
+  for episode in ["extra", "finale", "pilot", "pilot/s1", "pilot/s2"] {
+    fs.make_folder("/episodes/{episode}")
+  }
+
+  fs.write_file("/cast/otter/walk", "left")
+  fs.write_file("/episodes/pilot/script", "hello")
+  for user in ["pilot/s1", "pilot/s2", "finale"] {
+    fs.link("/cast/otter", "/episodes/{user}/otter")
+  }
+
+  expect fs.free_blocks() == 51
+  fs
+}
+
 pub fn names(fs: FileSystem, path: Str) -> Text { fs.list(path).map(entry => entry.name).join(" ") }
 
 pub fn text_of(fs: FileSystem, path: Str) -> Text { fs.read_file(path).utf8_lossy() }

@@ -74,6 +74,14 @@ pub fn Model.alive(self) -> Set<Int> {
   @reach([0] + @handles.flat_map(route => route.map(((_, node)) => node)))
 }
 
+// Returns the names in a folder that lead to a thing, or to a folder that has it inside.
+pub fn Model.users(self, place: Place, folder_place: Place) -> List<Text> fails Problem {
+  thing = end_of(@follow(place))
+  folder = @nodes[end_of(@follow(folder_place))]
+  if not folder.is_folder { fail :not_a_folder }
+  folder.names.filter((_, child) => @reach([child]).has(thing)).keys().sorted()
+}
+
 fn Model.named(self, parent: Int, name: Str) -> Int? fails Problem {
   if not @nodes[parent].is_folder { fail :not_a_folder }
   @nodes[parent].names.get(name)
