@@ -15,6 +15,7 @@ import ./core/links { has_link, is_inside }
 import ./core/name { Name }
 import ./core/problem
 import ./core/routes { Route, Routes, root_route }
+import ./core/sharing
 import ./core/usage
 import ./core/volume { Volume }
 import ./core/walk
@@ -27,6 +28,7 @@ pub type Handle = routes.Handle
 pub type Hop = routes.Hop
 pub type LoopChecks = graph.LoopChecks
 pub type Problem = problem.Problem
+pub type Sharing = sharing.Sharing
 pub type Usage = usage.Usage
 
 pub type Kind = file | folder
@@ -241,6 +243,14 @@ pub fn FileSystem.usage(self, path: Str, base: Handle? = none) -> Usage fails Pr
   claim if succeeds { usage.is_report_of(result, @volume, @find(path, base).node) }
 
   usage.measure(@volume, @find(path, base))
+}
+
+// Splits the size report of a path's last name into what's that name's own and what's shared.
+pub fn FileSystem.sharing(self, path: Str, base: Handle? = none) -> Sharing fails Problem {
+  claim if succeeds { @owns(base) }
+
+  (parent, name) = @parent_and_name(path, base)
+  sharing.measure(@volume, @volume.entry(parent, name).place.node)
 }
 
 // Returns what's in a folder, sorted by the bytes of the names.

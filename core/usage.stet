@@ -6,7 +6,7 @@ import ./children { gap }
 import ./index { Place }
 import ./links { Links, has_link, is_inside, name_count }
 import ./order { are_distinct }
-import ./volume { Measure, Volume, has_no_loops, is_inside_the_root, root }
+import ./volume { Measure, Node, Volume, has_no_loops, is_inside_the_root, root }
 
 // How far ahead in the queue nodes are fetched. Their lists of children follow at half of that.
 const lookahead = 32
@@ -20,6 +20,23 @@ pub data Usage {
   bytes: Size = 0,
   // The blocks that the files and the folders take on the disk.
   blocks: Size = 0,
+}
+
+// Returns the report of just these nodes.
+pub fn add_up(volume: Volume, ids: [u32]) -> Usage {
+  var usage = Usage {}
+  for id in ids { usage.count(volume.nodes[id]) }
+  usage
+}
+
+inline fn Usage.count(edit self, node: Node) {
+  @blocks += node.chain.block_count()
+  if node.is_folder() {
+    @folders += 1
+  } else {
+    @files += 1
+    @bytes += node.chain.size
+  }
 }
 
 // A set of node ids. It starts as `few`, so that a small report on a large disk doesn't have to
@@ -101,18 +118,14 @@ pub fn measure(volume: Volume, place: Place) -> Usage {
 
     proof search_goes_on(volume, top, counted, queue, id)
     spec counted += [id]
-    usage.blocks += node.chain.block_count()
+    usage.count(node)
     if node.is_folder() {
-      usage.folders += 1
       spec earlier = queue
       for at, child in volume.graph.children(id) {
         invariant queue == earlier + volume.graph.links[id][..at]
 
         queue.push(child)
       }
-    } else {
-      usage.files += 1
-      usage.bytes += node.chain.size
     }
   }
 

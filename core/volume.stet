@@ -84,6 +84,17 @@ pub inline fn Volume.confirm(self, place: Place) {
   }
 }
 
+// Returns the entry of a name that has to be there, after checking it against the links.
+pub fn Volume.entry(self, parent: Place, name: Name) -> Entry {
+  if not parent.is_folder() { fail Problem.not_a_folder }
+  entry = @index.find(parent.key, name) else fail Problem.missing
+  if entry.place.node == gap or @graph.children(parent.node)[entry.position] != entry.place.node {
+    panic("a name doesn't have the link that the table says")
+  }
+
+  entry
+}
+
 // Calls `visit` with each name in a folder, and the node that it leads to.
 pub fn Volume.each_name(self, parent: Place, visit: fn([u8], u32)) {
   if not parent.is_folder() { fail Problem.not_a_folder }

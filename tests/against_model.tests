@@ -1,7 +1,8 @@
 // Makes the same random calls on a FileSystem and on the plain model, and compares them after each.
 
-import multiparent { Entry, FileSystem, Handle, Kind, Problem, Usage }
+import multiparent { Entry, FileSystem, Handle, Kind, Problem, Sharing, Usage }
 import random { Rng }
+import ./helpers { report }
 import ./model { Model, Node, Place, end_of, foreign_handle }
 
 type Call =
@@ -11,6 +12,7 @@ type Call =
   | move(Place, Place)
   | unlink(Place)
   | users(Place, Place)
+  | sharing(Place)
   | open(Place)
   | go(Int, Text)
   | up(Int)
@@ -42,6 +44,10 @@ fn Real.call(edit self, call: Call) -> List<u8> fails Problem {
       users = @fs.users(a.path, b.path, @base(a), @base(b))
       return users.map(entry => entry.name).join("/").into_bytes()
     }
+    :sharing(a) => {
+      Sharing { own, shared } = @fs.sharing(a.path, @base(a))
+      return "{[own, shared].map(part => (part.folders, part.files, part.bytes))}".into_bytes()
+    }
     :open(a) => @handles.push(@fs.open(a.path, @base(a)))
     :go(handle, path) => @fs.go(@handle(handle), path)
     :up(handle) => @fs.up(@handle(handle))
@@ -69,6 +75,10 @@ fn call_model(edit model: Model, call: Call) -> List<u8> fails Problem {
     :move(a, b) => model.move(a, b)
     :unlink(a) => model.unlink(a)
     :users(a, b) => return model.users(a, b).join("/").into_bytes()
+    :sharing(a) => {
+      (own, shared) = model.split(a)
+      return "{[own, shared].map(part => counts_of(model, part))}".into_bytes()
+    }
     :open(a) => model.handles.push(model.follow(a))
     :go(handle, path) => model.go(handle, path)
     :up(handle) => model.up(handle)
@@ -80,6 +90,13 @@ fn call_model(edit model: Model, call: Call) -> List<u8> fails Problem {
   }
 
   []
+}
+
+// Returns the numbers of folders, files and bytes. The model has no blocks.
+fn counts_of(model: Model, ids: Set<Int>) -> (Int, Int, Int) {
+  nodes = ids.map(id => model.nodes[id])
+  folders = nodes.count(node => node.is_folder)
+  (folders, nodes.size - folders, nodes.sum(node => node.contents.size))
 }
 
 // Wanders through what exists. With `is_new`, it ends with any name, which may or may not be taken.
@@ -104,7 +121,7 @@ fn random_call(edit rng: Rng, model: Model, names: [Text]) -> Call {
   place = random_place(edit rng, model, names, handle, false)
   new_place = random_place(edit rng, model, names, random_handle(edit rng, model), true)
   contents = rng.bytes(rng.below(700))
-  match (rng.below(49), handle) {
+  match (rng.below(53), handle) {
     (0..=7, _) => :make_folder(new_place)
     (8..=10, _) => :write_file(new_place, contents)
     (11..=18, _) => :link(place, new_place)
@@ -118,6 +135,7 @@ fn random_call(edit rng: Rng, model: Model, names: [Text]) -> Call {
     (39..=40, some(i)) => :resize(i, rng.below(2600))
     (42..=44, some(i)) => :read(i, rng.below(1200), rng.below(1200))
     (45..=48, _) => :users(place, Place { ..new_place, path: new_place.path.cut_last('/').0 })
+    (49..=52, _) => :sharing(place)
     else => :open(place)
   }
 }
@@ -365,6 +383,70 @@ test "searches up agree with the model, as folders are freed and their ids used 
   pair.compare_all()
 }
 
+// Makes a small disk on which much has several names, and some is only kept by handles.
+fn Pair.tangled(edit rng: Rng) -> Pair {
+  var pair = Pair.new(512)
+  names: List<Text> = ["a", "b", "c", "d", "e"]
+  for _ in 0..rng.between(10, 60) {
+    place = random_place(edit rng, pair.model, names, random_handle(edit rng, pair.model), false)
+    new_place = random_place(edit rng, pair.model, names, random_handle(edit rng, pair.model), true)
+    pair.call(match rng.below(12) {
+      0..=3 => :make_folder(new_place)
+      4 => :write_file(new_place, rng.bytes(rng.below(1500)))
+      5..=8 => :link(place, new_place)
+      9 => :open(place)
+      else => :unlink(place)
+    })
+  }
+
+  pair
+}
+
+// Returns a path that ends in each name on the disk.
+fn every_name(model: Model) -> List<Place> {
+  var folders = [at("/.")].list(), seen = Set<Int>(), names = List<Place>()
+  for handle, route in model.handles {
+    for ups in 0..route.size {
+      folders.push(Place { path: "." + "/..".repeat(ups), base: handle })
+    }
+  }
+
+  while folders.pop() is some(folder) {
+    id = end_of(model.follow(folder))
+    if not seen.add(id) { continue }
+    inside =
+      model.nodes[id].names.map((name, _) => Place { ..folder, path: "{folder.path}/{name}" })
+    names.extend(inside)
+    folders.extend(inside)
+  }
+
+  names
+}
+
+fn plus(a: Usage, b: Usage) -> Usage {
+  report(a.folders + b.folders, a.files + b.files, a.bytes + b.bytes, a.blocks + b.blocks)
+}
+
+test "own and shared add up to the size report, for every name" (seed: u32) {
+  var rng = random.new(seed), pair = Pair.tangled(edit rng)
+  for place in every_name(pair.model) {
+    expect pair.call(:sharing(place)) is none
+    Sharing { own, shared } = pair.real.fs.sharing(place.path, pair.real.base(place))
+    expect plus(own, shared) == pair.real.fs.usage(place.path, pair.real.base(place))
+  }
+}
+
+test "own is what unlinking the name frees" (seed: u32) {
+  var rng = random.new(seed), pair = Pair.tangled(edit rng)
+  pair.call(:remount)
+  for place in every_name(pair.model) {
+    var fs = FileSystem.mount(pair.real.fs.image())
+    (own, whole, free) = (fs.sharing(place.path).own, fs.usage("/"), fs.free_blocks())
+    fs.unlink(place.path)
+    expect plus(fs.usage("/"), own) == whole and fs.free_blocks() == free + own.blocks
+  }
+}
+
 fn from_foreign(place: Place) -> Place { Place { ..place, base: foreign_handle } }
 
 // Returns each way to make a call with another file system's handle.
@@ -376,6 +458,7 @@ fn foreign_versions(call: Call) -> List<Call> {
     :move(a, b) => [:move(from_foreign(a), b), :move(a, from_foreign(b))]
     :unlink(a) => [:unlink(from_foreign(a))]
     :users(a, b) => [:users(from_foreign(a), b), :users(a, from_foreign(b))]
+    :sharing(a) => [:sharing(from_foreign(a))]
     :open(a) => [:open(from_foreign(a))]
     :go(_, path) => [:go(foreign_handle, path)]
     :up(_) => [:up(foreign_handle)]

@@ -1,4 +1,4 @@
-import multiparent { FileSystem }
+import multiparent { FileSystem, Usage }
 
 // Makes a disk with these folders, in this order.
 pub fn with_folders(paths: [Str], blocks: multiparent.BlockCount = 64) -> FileSystem {
@@ -23,6 +23,10 @@ pub fn with_studio() -> FileSystem {
 
   expect fs.free_blocks() == 51
   fs
+}
+
+pub fn report(folders: Size, files: Size, bytes: Size, blocks: Size) -> Usage {
+  Usage { folders, files, bytes, blocks }
 }
 
 pub fn names(fs: FileSystem, path: Str) -> Text { fs.list(path).map(entry => entry.name).join(" ") }

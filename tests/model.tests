@@ -125,6 +125,19 @@ pub fn Model.unlink(edit self, place: Place) fails Problem {
   @nodes[parent].names.swap_remove(name)
 }
 
+// Returns the things at or under a name that are its own, and those that are shared.
+pub fn Model.split(self, place: Place) -> (Set<Int>, Set<Int>) fails Problem {
+  var without = copy self
+  without.unlink(place)
+  under = @reach([end_of(@follow(place))])
+
+  // What's alive and has no name is the root, or is only kept by a handle.
+  alive = @alive()
+  named = Set.of(alive.keys().flat_map(id => @nodes[id].names.values()))
+  elsewhere = without.reach([0] + alive.difference(named).keys())
+  (under.difference(elsewhere), under.intersection(elsewhere))
+}
+
 pub fn Model.read(self, handle: Int, offset: Int, limit: Int) -> List<u8> fails Problem {
   node = @nodes[end_of(@route(handle))]
   if node.is_folder { fail :not_a_file }
