@@ -135,6 +135,23 @@ pub fn BlockDisk.create(edit self) -> Chain {
   Chain { ..no_chain, head }
 }
 
+// Makes a chain with the same bytes as another. Its tag is 0.
+pub fn BlockDisk.duplicate(edit self, original: Chain) -> Chain {
+  require @free_count() >= original.block_count()
+  claim result.size == original.size and @used() == (old self).used() + result.blocks()
+
+  var chain = @create()
+  @set_size(edit chain, original.size)
+  for index in 0..chain.block_count() {
+    start = if index == 0 { header_size } else { 0 }
+    end = min(header_size + chain.size - index * block_size, block_size)
+    (from, to) = (start_of(@block(original, index)), start_of(@block(chain, index)))
+    @bytes.copy_items(from + start, to + start, end - start)
+  }
+
+  chain
+}
+
 pub fn BlockDisk.destroy(edit self, chain: Chain) {
   claim @used() == (old self).used() - chain.blocks()
 

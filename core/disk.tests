@@ -31,6 +31,21 @@ test "a block doesn't show what its last owner wrote" {
   expect disk.read(chain, 0, 5000) == List.filled(1999, u8(0)) + [1]
 }
 
+test "a duplicate has a chain's bytes in blocks of its own, and not its tag" {
+  var disk = BlockDisk.format(16)
+  var original = disk.create(), between = disk.create()
+  contents = pattern(1, each(0, 1, 496, 497, 1008, 2032, 2033, 2800))
+  disk.set_tag(original, 7)
+  disk.write(edit original, 0, contents)
+  disk.destroy(between)
+
+  free = disk.free_count()
+  duplicate = disk.duplicate(original)
+  expect disk.free_count() == free - original.block_count() and disk.tag(duplicate) == 0
+  disk.rewrite(edit original, pattern(2, contents.size))
+  expect disk.read(duplicate, 0, 5000) == contents
+}
+
 test "a sparse copy has every byte" {
   var image = List.filled(each(1, 4095, 4096, 3 * 4096 + 512), u8(0))
   expect sparse_copy(image) == image

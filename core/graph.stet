@@ -202,12 +202,30 @@ pub fn Graph.add_link(edit self, parent: u32, child: u32) -> u32 {
   position = u32(@children(parent).size)
   @vertices[parent].children.push(child)
   @links = proof_only(@links.with_item_at(parent, @links[parent] + [child]))
+  @add_link_up(parent, position, child)
+  position
+}
+
+// Has a link lead to another child, which agrees with the order too.
+pub fn Graph.replace_link(edit self, parent: u32, position: u32, child: u32) {
+  require @children(parent)[position] != gap
+  require @is_in_order(parent, child) or not @is_folder(child)
+  proved require @is_sound() and @has_folder(parent) and child != gap and child < @links.size
+  proved require @agrees_with(parent, child)
+  claim @is_sound() and @has_same_order(old self)
+  claim @links
+    == (old @links).with_item_at(parent, (old @links)[parent].with_item_at(position, child))
+
+  @vertices[parent].children.ids()[position] = child
+  @links = proof_only(@links.with_item_at(parent, @links[parent].with_item_at(position, child)))
+  @add_link_up(parent, position, child)
+}
+
+inline fn Graph.add_link_up(edit self, parent: u32, position: u32, child: u32) {
   if edit @parents is some(parents) and @order.rank(child) != 0 {
     parents.add(parent, position, child)
     if parents.links.size >= parents.limit { @parents = none }
   }
-
-  position
 }
 
 pub fn Graph.remove_link(edit self, parent: u32, position: u32, child: u32) {

@@ -139,6 +139,15 @@ test "a search up doesn't take a new folder for the freed one whose id it has" {
   expect pair.link(1200, 1) == (held != 1200)
 }
 
+test "a search up follows a link to its new child, and not to its old one" {
+  var pair = folders(1200)
+  pair.nest(1, 1198)
+  expect not pair.link(1198, 1) and pair.graph.parents is not none
+
+  pair.graph.replace_link(1197, 0, 1199)
+  expect not pair.link(1199, 1) and pair.link(1198, 1)
+}
+
 test "stale links up don't pile up" {
   var pair = folders(2)
   pair.graph.parents = pair.graph.list_parents()

@@ -162,11 +162,17 @@ fn Index.place_in_overflow(edit self, slot: Slot) {
 }
 
 pub fn Index.set_position(edit self, folder: u32, name: Name, position: u32) {
-  if @locate(folder, name) is some(at) {
-    @slots[at].entry.position = position
-  } else {
-    @overflow[(folder, copy name.bytes)].position = position
-  }
+  @entry(folder, name).position = position
+}
+
+pub fn Index.set_place(edit self, folder: u32, name: Name, place: Place) {
+  @entry(folder, name).place = place
+}
+
+// Returns the entry of a name that the folder has.
+inline fn Index.entry(self, folder: u32, name: Name) -> edit Entry {
+  if @locate(folder, name) is some(at) { return @slots[at].entry }
+  @overflow[(folder, copy name.bytes)]
 }
 
 // Removes a name that the folder has.

@@ -26,6 +26,9 @@ test "it agrees with a plain map, even when names overflow" (seed: u32) {
     } else if rng.chance(0.3) {
       index.set_position(folder, name, u32(turn))
       plain[(folder, text)].position = u32(turn)
+    } else if rng.chance(0.3) {
+      index.set_place(folder, name, entry_number(turn).place)
+      plain[(folder, text)].place = entry_number(turn).place
     } else {
       expect plain.swap_remove((folder, text)) == index.remove(folder, name)
     }
