@@ -8,6 +8,7 @@ pub module
 part rules
 
 import ./core/contents
+import ./core/copying
 import ./core/disk
 import ./core/graph
 import ./core/index { Place }
@@ -55,10 +56,13 @@ pub unique type FileSystem { volume: Volume, routes: Routes }
   claim are_in_step(@volume, @routes, [])
   // No call frees anything that's on the route of a handle that it leaves open.
   claim every pub method { @keeps_what_routes_use(old self) }
-  // Only two calls can take a link from a folder that's still there, and none resizes the disk.
-  claim every pub method except [move, unlink] { @volume.keeps_links(old @volume) }
-  // Only three calls can change the length of a file that's still there.
-  claim every pub method except [write_file, write, resize] { @volume.keeps_lengths(old @volume) }
+  // Only three calls can take a link from a folder that's still there, and none resizes the disk.
+  claim every pub method except [move, unlink, make_private] { @volume.keeps_links(old @volume) }
+  // Only three calls can change the length of a file that's still there, and one more makes new
+  // files.
+  claim every pub method except [write_file, write, resize, make_private] {
+    @volume.keeps_lengths(old @volume)
+  }
   claim every pub method { @volume.disk.capacity() == (old @volume).disk.capacity() }
   // However folders are linked, moved or unlinked, every handle keeps its route.
   claim every pub method except [open, go, up, close] { @routes.has_same_routes(old @routes) }
@@ -225,6 +229,17 @@ pub fn FileSystem.unlink(edit self, path: Str, base: Handle? = none) fails Probl
   place = @volume.find(parent, name) else fail Problem.missing
   hold_routes(edit @volume, edit @routes)
   @volume.unlink(parent, name, place)
+}
+
+// Copies what a path's last name shares, each thing once, and has that name and the names in its
+// own folders lead to the copies. It takes the blocks that `sharing` reports as shared. Handles
+// stay on the things that they had.
+pub fn FileSystem.make_private(edit self, path: Str, base: Handle? = none) fails Problem {
+  claim if succeeds { @owns(base) }
+  claim if fails { @is_unchanged_from(old self) }
+
+  (parent, name) = @parent_and_name(path, base)
+  copying.make_private(edit @volume, parent, name, @volume.entry(parent, name))
 }
 
 pub fn FileSystem.info(self, path: Str, base: Handle? = none) -> Info fails Problem {

@@ -14,7 +14,7 @@ const batch_size = 32
 pub const removed_head: u32 = 0
 
 // `removed_sizes` has the size of each folder's removed records, by its id. `offsets` says where a
-// large folder's records start, as far as removals have had to look.
+// large folder's records start, as far as changes to them have had to look.
 pub type Folders { removed_sizes: List<Size> = [], offsets: Map<u32, List<Size>> = Map() }
 
 pub data Record { head: u32, name: Name }
@@ -85,6 +85,18 @@ pub fn append(edit disk: BlockDisk, edit chain: Chain, name: [u8], head: u32) {
   disk.append(edit chain, record_size(name), (edit out) => store_record(edit out, name, head))
 }
 
+// Has a record name another chain.
+pub fn Folders.set_head(
+  edit self,
+  edit disk: BlockDisk,
+  id: u32,
+  edit chain: Chain,
+  position: u32,
+  head: u32,
+) {
+  disk.write(edit chain, @offset_of(disk, id, chain, position), head.le_bytes())
+}
+
 // Marks a record as removed, and returns whether the folder should now be compacted.
 pub fn Folders.remove(
   edit self,
@@ -96,7 +108,7 @@ pub fn Folders.remove(
 ) -> Bool {
   claim disk.used() - chain.blocks() == (old disk).used() - (old chain).blocks()
 
-  disk.write(edit chain, @offset_of(disk, id, chain, position), removed_head.le_bytes())
+  @set_head(edit disk, id, edit chain, position, removed_head)
   @count_removed(id, name)
   2 * @removed_sizes[id] > chain.size
 }

@@ -8,7 +8,7 @@ part mounting, volume_rules
 import bitset { BitSet }
 import ./children { Children, gap }
 import ./disk { BlockCount, BlockDisk, Chain, Loader, blocks_for }
-import ./folder { Folders, Record, records_in, removed_head }
+import ./folder { Folders, Record, Records, records_in, removed_head }
 import ./folder_keys { no_key }
 import ./graph { Graph, Plan }
 import ./index { Entry, Index, Place, likely_key }
@@ -65,7 +65,7 @@ pub fn Volume.format(blocks: BlockCount) -> Volume {
 
   var volume = Volume { disk: BlockDisk.format(blocks) }
   volume.graph.grow_to(volume.nodes.size)
-  _ = volume.create_folder(order.ends, root.key)
+  _ = volume.add_folder(volume.disk.create(), order.ends, root.key)
   volume
 }
 
@@ -160,12 +160,13 @@ fn Volume.add_node(edit self, node: Node) -> u32 {
   id
 }
 
-fn Volume.create_folder(edit self, anchor: u32, wanted_key: u32) -> Place {
+// Makes a folder of a chain that has just been made, and puts it straight after `anchor` in the
+// order.
+fn Volume.add_folder(edit self, chain: Chain, anchor: u32, wanted_key: u32) -> Place {
   proved require @is_counted([]) and (anchor == order.ends or @graph.has_folder(anchor))
   claim @is_counted([]) and @has_added(result.node, old self) and @graph.has_folder(result.node)
   claim anchor == order.ends or @graph.agrees_with(anchor, result.node)
 
-  chain = @disk.create()
   key = @index.add_folder(wanted_key)
   node = @add_node(Node { chain, key })
   @graph.add_folder(node, anchor, (moved, rank) => save_rank(edit @disk, @nodes, moved, rank))
@@ -196,10 +197,19 @@ fn Volume.add_name(edit self, parent: Place, name: Name, place: Place) {
   if not folder.can_append(@disk, @nodes[parent.node].chain, name.bytes) { @compact(parent) }
   head = @nodes[place.node].chain.head
   folder.append(edit @disk, edit @nodes[parent.node].chain, name.bytes, head)
+  @link_record(parent, name, place)
+}
+
+// Adds the link and the entry for a folder's next record, which is already on the disk.
+inline fn Volume.link_record(edit self, parent: Place, name: Name, place: Place) {
   position = @graph.add_link(parent.node, place.node)
-  @totals.orphans -= Int(@is_orphan(place.node))
-  @nodes[place.node].links += 1
+  @count_link(place.node)
   @index.add(parent.key, name, Entry { place, position })
+}
+
+inline fn Volume.count_link(edit self, id: u32) {
+  @totals.orphans -= Int(@is_orphan(id))
+  @nodes[id].links += 1
 }
 
 // This may leave the node unused, for the caller to free or to give another name.
@@ -246,7 +256,7 @@ pub fn Volume.make_folder(edit self, parent: Place, name: Name) {
   @index.prefetch_key(key)
   @check_new_name(parent, name, blocks_for(0))
   @confirm(parent)
-  made = @create_folder(parent.node, key)
+  made = @add_folder(@disk.create(), parent.node, key)
   @add_name(parent, name, made)
   prove @has_one_more_link(parent.node, made.node, old self)
 }
@@ -362,6 +372,60 @@ pub fn Volume.unlink(edit self, parent: Place, name: Name, place: Place) {
   @remove_name(parent, name, place)
   @free_if_unused(place.node)
 }
+
+// Makes a node with the same bytes as another, and with no name yet. A folder's duplicate has the
+// same names for the same things, so it goes straight after the original in the order.
+pub fn Volume.duplicate(edit self, original: u32) -> u32 {
+  chain = @disk.duplicate(@nodes[original].chain)
+  if not @nodes[original].is_folder() { return @add_node(Node { chain }) }
+
+  made = @add_folder(chain, original, no_key)
+  bytes = @disk.read(chain, 0, chain.size)
+  var records = records_in(bytes)
+  for position in 0..@graph.children(original).size {
+    name = next_name(edit records)
+    child = @graph.children(original)[position]
+    if child == gap {
+      @graph.add_gap(made.node)
+      @folders.count_removed(made.node, name.bytes)
+    } else {
+      @link_record(made, name, @place_of(child))
+    }
+  }
+
+  made.node
+}
+
+// Has a name lead to the duplicate of what it led to.
+pub fn Volume.redirect(edit self, parent: u32, name: Name, position: u32, duplicate: u32) {
+  original = @graph.children(parent)[position]
+  head = @nodes[duplicate].chain.head
+  @folders.set_head(edit @disk, parent, edit @nodes[parent].chain, position, head)
+  @graph.replace_link(parent, position, duplicate)
+  @drop_link(original)
+  @count_link(duplicate)
+  @index.set_place(@nodes[parent].key, name, @place_of(duplicate))
+}
+
+// Redirects each name in a node that leads to one of the keys of `duplicates`. A file has no names.
+pub fn Volume.redirect_all(edit self, id: u32, duplicates: Map<u32, u32>) {
+  if not @graph.children(id).any(child => duplicates.has(child)) { return }
+
+  bytes = @disk.read(@nodes[id].chain, 0, @nodes[id].chain.size)
+  var records = records_in(bytes)
+  for position in 0..@graph.children(id).size {
+    name = next_name(edit records)
+    if duplicates.get(@graph.children(id)[position]) is some(duplicate) {
+      @redirect(id, name, u32(position), duplicate)
+    }
+  }
+}
+
+fn next_name(edit records: Records) -> Name {
+  records.next()?.name else panic("a folder has a record for each link and each gap")
+}
+
+fn Volume.place_of(self, id: u32) -> Place { Place { node: id, key: @nodes[id].key } }
 
 fn Volume.is_orphan(self, id: u32) -> Bool { @nodes[id].links == 0 and id != root.node }
 
