@@ -13,6 +13,7 @@ type Call =
   | unlink(Place)
   | users(Place, Place)
   | sharing(Place)
+  | make_private(Place)
   | open(Place)
   | go(Int, Text)
   | up(Int)
@@ -48,6 +49,7 @@ fn Real.call(edit self, call: Call) -> List<u8> fails Problem {
       Sharing { own, shared } = @fs.sharing(a.path, @base(a))
       return "{[own, shared].map(part => (part.folders, part.files, part.bytes))}".into_bytes()
     }
+    :make_private(a) => @make_private(a)
     :open(a) => @handles.push(@fs.open(a.path, @base(a)))
     :go(handle, path) => @fs.go(@handle(handle), path)
     :up(handle) => @fs.up(@handle(handle))
@@ -67,6 +69,21 @@ fn Real.call(edit self, call: Call) -> List<u8> fails Problem {
   []
 }
 
+// The model has no blocks, so this checks the room that a copy needs against the report.
+fn Real.make_private(edit self, place: Place) fails Problem {
+  (needed, free) = (@shared_blocks(place), @fs.free_blocks())
+  @fs.make_private(place.path, @base(place)) catch problem {
+    expect (problem is :disk_full) == (needed > free)
+    fail problem
+  }
+
+  expect @fs.free_blocks() == free - needed
+}
+
+fn Real.shared_blocks(self, place: Place) -> Int {
+  @fs.sharing(place.path, @base(place)).shared.blocks catch _ { 0 }
+}
+
 fn call_model(edit model: Model, call: Call) -> List<u8> fails Problem {
   match call {
     :make_folder(a) => model.make(a, Node { is_folder: true })
@@ -79,6 +96,7 @@ fn call_model(edit model: Model, call: Call) -> List<u8> fails Problem {
       (own, shared) = model.split(a)
       return "{[own, shared].map(part => counts_of(model, part))}".into_bytes()
     }
+    :make_private(a) => model.make_private(a)
     :open(a) => model.handles.push(model.follow(a))
     :go(handle, path) => model.go(handle, path)
     :up(handle) => model.up(handle)
@@ -121,7 +139,7 @@ fn random_call(edit rng: Rng, model: Model, names: [Text]) -> Call {
   place = random_place(edit rng, model, names, handle, false)
   new_place = random_place(edit rng, model, names, random_handle(edit rng, model), true)
   contents = rng.bytes(rng.below(700))
-  match (rng.below(53), handle) {
+  match (rng.below(57), handle) {
     (0..=7, _) => :make_folder(new_place)
     (8..=10, _) => :write_file(new_place, contents)
     (11..=18, _) => :link(place, new_place)
@@ -136,6 +154,7 @@ fn random_call(edit rng: Rng, model: Model, names: [Text]) -> Call {
     (42..=44, some(i)) => :read(i, rng.below(1200), rng.below(1200))
     (45..=48, _) => :users(place, Place { ..new_place, path: new_place.path.cut_last('/').0 })
     (49..=52, _) => :sharing(place)
+    (53..=56, _) => :make_private(place)
     else => :open(place)
   }
 }
@@ -238,7 +257,13 @@ fn run(seed: u32, blocks: multiparent.BlockCount, names: [Text]) {
 
     // The model has no disk, so it only checks that what was asked for needed more than was free.
     if outcome.problem == :disk_full {
-      expect expected.problem is none and blocks_added(model, next) > real.fs.free_blocks()
+      needed = if call is :make_private(place) {
+        real.shared_blocks(place)
+      } else {
+        blocks_added(model, next)
+      }
+
+      expect expected.problem is none and needed > real.fs.free_blocks()
     } else {
       expect outcome == expected
     }
@@ -354,7 +379,7 @@ test "it agrees with the model over a long run, with many names and long files" 
 
 test "searches up agree with the model, as folders are freed and their ids used again" (seed: u32) {
   set_time_limit(120s)
-  var rng = random.new(seed), pair = Pair.new(1024)
+  var rng = random.new(seed), pair = Pair.new(16_384)
   pair.call(:write_file(at("/prop"), []))
 
   // The links up are listed once a search down has followed about a thousand, and from then on a
@@ -368,10 +393,14 @@ test "searches up agree with the model, as folders are freed and their ids used 
 
   for _ in 0..300 {
     (a, b, c) = (rng.below(12), rng.below(12), rng.below(12))
-    match rng.below(10) {
+    match rng.below(11) {
       0..=5 => pair.call(:link(at("/{a}"), at("/{b}/{a}")))
       6..=7 => pair.call(:move(at("/{b}/{a}"), at("/{c}/{a}")))
       8 => pair.call(:unlink(at("/{b}/{a}")))
+      9 => {
+        // Copies of copies could double the disk each time.
+        if pair.real.shared_blocks(at("/{b}")) <= 40 { pair.call(:make_private(at("/{b}"))) }
+      }
       else => {
         for parent in 0..12 { pair.call(:unlink(at("/{parent}/{a}"))) }
         pair.call(:unlink(at("/{a}")))
@@ -447,6 +476,66 @@ test "own is what unlinking the name frees" (seed: u32) {
   }
 }
 
+// Returns what each path from a place reads or lists as, and the first path that led to that thing.
+fn contents_of(real: Real, top: Place) -> List<(Text, Text, List<u8>)> {
+  var paths = [top.path].list()
+  var first_paths = Map<Int, Text>()
+  var found = List<(Text, Text, List<u8>)>()
+  while paths.pop() is some(path) {
+    info = real.fs.info(path, real.base(top))
+    first = first_paths.get_or_insert(info.id, path)
+    contents = if info.kind is :file { real.fs.read_file(path, real.base(top)) } else { [] }
+    found.push((path, first, contents))
+    if info.kind is :folder and first == path {
+      paths.extend(real.fs.list(path, real.base(top)).map(entry => "{path}/{entry.name}"))
+    }
+  }
+
+  found
+}
+
+test "a name that's made private reads as before, and shares nothing" (seed: u32) {
+  set_time_limit(120s)
+  var rng = random.new(seed), pair = Pair.tangled(edit rng)
+  for _ in 0..3 {
+    place = rng.choice(every_name(pair.model)) else return
+    before = contents_of(pair.real, place)
+    expect pair.call(:make_private(place)) is none
+    expect contents_of(pair.real, place) == before
+    expect pair.real.fs.sharing(place.path, pair.real.base(place)).shared == Usage {}
+    pair.compare_all()
+  }
+
+  pair.call(:remount)
+  pair.compare_all()
+}
+
+test "after a name is made private, no write crosses it either way" (seed: u32) {
+  var rng = random.new(seed), pair = Pair.tangled(edit rng)
+  pair.call(:remount)
+  place = rng.choice(every_name(pair.model)) else return
+  pair.call(:make_private(place))
+
+  // A handle keeps the inside, and with the name gone, the root leads to just the outside.
+  pair.call(:open(place))
+  pair.call(:unlink(place))
+  sides = [at("/."), Place { path: ".", base: 0 }]
+  for side in 0..2 {
+    (here, there) = (sides[side], sides[1 - side])
+    before = contents_of(pair.real, there)
+    for (path, _, _) in contents_of(pair.real, here) {
+      base = pair.real.base(here)
+      if pair.real.fs.info(path, base).kind is :folder {
+        pair.real.fs.write_file("{path}/note {side}", "", base)
+      } else {
+        pair.real.fs.write(pair.real.fs.open(path, base), 0, "side {side}")
+      }
+    }
+
+    expect contents_of(pair.real, there) == before
+  }
+}
+
 fn from_foreign(place: Place) -> Place { Place { ..place, base: foreign_handle } }
 
 // Returns each way to make a call with another file system's handle.
@@ -459,6 +548,7 @@ fn foreign_versions(call: Call) -> List<Call> {
     :unlink(a) => [:unlink(from_foreign(a))]
     :users(a, b) => [:users(from_foreign(a), b), :users(a, from_foreign(b))]
     :sharing(a) => [:sharing(from_foreign(a))]
+    :make_private(a) => [:make_private(from_foreign(a))]
     :open(a) => [:open(from_foreign(a))]
     :go(_, path) => [:go(foreign_handle, path)]
     :up(_) => [:up(foreign_handle)]

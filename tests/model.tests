@@ -138,6 +138,23 @@ pub fn Model.split(self, place: Place) -> (Set<Int>, Set<Int>) fails Problem {
   (under.difference(elsewhere), under.intersection(elsewhere))
 }
 
+pub fn Model.make_private(edit self, place: Place) fails Problem {
+  (own, shared) = @split(place)
+  (parent, name) = @parent_and_name(place)
+  var copies = Map<Int, Int>()
+  for original in shared {
+    copies[original] = @nodes.size
+    @nodes.push(@nodes[original])
+  }
+
+  for id in own.keys() + copies.values() {
+    for _, edit child in @nodes[id].names { child = copies.get(child) else child }
+  }
+
+  edit named = @nodes[parent].names[name]
+  named = copies.get(named) else named
+}
+
 pub fn Model.read(self, handle: Int, offset: Int, limit: Int) -> List<u8> fails Problem {
   node = @nodes[end_of(@route(handle))]
   if node.is_folder { fail :not_a_file }
