@@ -54,6 +54,17 @@ fn studio() {
   print_checks(fs)
   check(fs.loop_checks().searches <= 10_000, "at most one link in a hundred needs a search")
   timed(1, "size report", () => check(fs.usage("/episodes").bytes == 500_000, "the episodes' size"))
+  timed(1, "search for a character's users", () => {
+    check(800 < fs.users("/cast/7", "/episodes").size < 1100, "the character's users")
+  })
+
+  timed(100, "episodes split into own and shared", () => {
+    for n in 0..100 {
+      check(fs.sharing("/episodes/{n}").own.folders == 11, "an episode's own")
+    }
+  })
+
+  timed(10, "episodes made private", () => for n in 0..10 { fs.make_private("/episodes/{n}") })
   timed(1, "mount", () => { fs = FileSystem.mount(fs.image()) })
   timed(1, "unlink of every episode", () => fs.unlink("/episodes"))
   check(fs.usage("/").folders == 51_002, "the characters outlive the episodes")
@@ -86,6 +97,33 @@ fn deep() {
   check(fs.free_blocks() == free, "every block comes back")
 }
 
+// Each folder has the next under two names, so the last has 2^999,999 routes.
+fn deep_copy() {
+  Console.print("A million folders, each twice inside the last")
+  var fs = FileSystem.format(2_020_000)
+  fs.make_folder("/x")
+  last = fs.open("/x")
+  for _ in 1..1_000_000 {
+    fs.make_folder("a", last)
+    fs.link("a", "b", last)
+    fs.go(last, "a")
+  }
+
+  fs.link("/x", "/y")
+  free = fs.free_blocks()
+  timed(1, "search for users", () => check(fs.users(".", "/", last).size == 2, "the two users"))
+  timed(1, "split", () => check(fs.sharing("/y").shared.folders == 1_000_000, "all is shared"))
+  timed(1, "private copy", () => fs.make_private("/y"))
+  check(fs.free_blocks() == free - 1_000_000, "each folder is copied once")
+  check(fs.sharing("/y").own.folders == 1_000_000, "none is shared")
+  check(
+    is_refused_for_looping(edit fs, "/y", "/y" + "/b".repeat(999_999) + "/top"),
+    "the copy's loop",
+  )
+  fs.unlink("/y")
+  check(fs.free_blocks() == free, "the copy's blocks come back")
+}
+
 fn wide() {
   Console.print("A million folders side by side")
   var fs = FileSystem.format(1_100_000)
@@ -95,6 +133,33 @@ fn wide() {
   timed(1_000_000, "renamed", () => for n in 0..1_000_000 { fs.move("{n}", "x{n}") })
   timed(1_000_000, "unlinked", () => for n in 0..1_000_000 { fs.unlink("x{n}") })
   check(fs.free_blocks() == free, "every block comes back")
+}
+
+fn wide_copy() {
+  Console.print("A million names for one file, and a file of 64 MiB")
+  var fs = FileSystem.format(1_400_000), rng = random.new(4)
+  film = rng.bytes(64 << 20)
+  fs.write_file("/film", film)
+  fs.link("/film", "/cut")
+  timed(1, "private copy of the film", () => fs.make_private("/cut"))
+  check(fs.read_file("/cut") == film, "the film's copy")
+
+  fs.write_file("/prop", "hat")
+  fs.make_folder("/set")
+  for n in 0..1_000_000 { fs.link("/prop", "/set/{n}") }
+  timed(
+    1,
+    "search for users",
+    () => check(fs.users("/prop", "/set").size == 1_000_000, "the users"),
+  )
+  timed(1, "private copy of the set", () => fs.make_private("/set"))
+  check(fs.info("/set/0").links == 1_000_000 and fs.info("/prop").links == 1, "one new prop")
+  timed(
+    1_000_000,
+    "names made private",
+    () => for n in 0..1_000_000 { fs.make_private("/set/{n}") },
+  )
+  check(fs.usage("/set").files == 1_000_000, "a prop for each name")
 }
 
 // With no pattern to learn, the order can only be right about half of the time.
@@ -174,7 +239,9 @@ fn drafts() {
 fn main() {
   studio()
   deep()
+  deep_copy()
   wide()
+  wide_copy()
   tangle()
   large_file()
   tiny()

@@ -105,11 +105,41 @@ fn work(edit fs: FileSystem, rounds: Int) {
   }
 }
 
+// Asks about a shared otter and copies it, and leaves "/work" as it was.
+fn part_otters(edit fs: FileSystem, rounds: Int) {
+  for _ in 0..rounds {
+    for path in ["draft", "draft/pilot", "draft/otter"] { fs.make_folder("/work/{path}") }
+    draft = fs.open("/work/draft")
+    for take_number in 0..8 { fs.write_file("otter/take {take_number}", "left", draft) }
+    fs.link("otter", "pilot/otter", draft)
+    expect fs.users("otter/take 0", ".", draft).size == 2
+    expect fs.sharing("pilot", draft).shared.files == 8
+    fs.make_private("pilot", draft)
+    fs.close(draft)
+    fs.unlink("/work/draft")
+  }
+}
+
 test "work costs about the same, whatever else is on the disk" {
   set_time_limit(120s)
   var fs = FileSystem.format(2 * clutter_count)
   fs.make_folder("/work")
   alone = steps_of(() => work(edit fs, 500))
+  parting_alone = steps_of(() => part_otters(edit fs, 500))
   add_clutter(edit fs, each(Clutter.all))
   expect steps_of(() => work(edit fs, 500)) < 2 * alone
+  expect steps_of(() => part_otters(edit fs, 500)) < 2 * parting_alone
+}
+
+// Returns the average cost of giving each of this many episodes, side by side, its own otter.
+fn steps_to_part(episodes: Int) -> Int {
+  var fs = FileSystem.format(4 * episodes)
+  for path in ["/otter", "/otter/poses"] { fs.make_folder(path) }
+  for n in 0..episodes { fs.link("/otter", "/{n}") }
+  steps_of(() => for n in 0..episodes { fs.make_private("/{n}") }) / episodes
+}
+
+test "a copy costs about the same, however many other names and copies the original has" {
+  set_time_limit(120s)
+  expect steps_to_part(20_000) < 2 * steps_to_part(500)
 }
