@@ -270,6 +270,13 @@ pub fn BlockDisk.write(edit self, edit chain: Chain, offset: Size, contents: [u8
 
   if offset > chain.size { @resize(edit chain, offset) }
   if offset + contents.size > chain.size { @set_size(edit chain, offset + contents.size) }
+  @overwrite(chain, offset, contents)
+}
+
+// Writes over bytes that a chain already has.
+pub inline fn BlockDisk.overwrite(edit self, chain: Chain, offset: Size, contents: [u8]) {
+  require contents.size <= chain.size - offset
+  claim @used() == (old self).used()
 
   var done = 0
   while done < contents.size {

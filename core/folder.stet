@@ -90,11 +90,13 @@ pub fn Folders.set_head(
   edit self,
   edit disk: BlockDisk,
   id: u32,
-  edit chain: Chain,
+  chain: Chain,
   position: u32,
   head: u32,
 ) {
-  disk.write(edit chain, @offset_of(disk, id, chain, position), head.le_bytes())
+  claim disk.used() == (old disk).used()
+
+  disk.overwrite(chain, @offset_of(disk, id, chain, position), head.le_bytes())
 }
 
 // Marks a record as removed, and returns whether the folder should now be compacted.
@@ -102,13 +104,13 @@ pub fn Folders.remove(
   edit self,
   edit disk: BlockDisk,
   id: u32,
-  edit chain: Chain,
+  chain: Chain,
   position: u32,
   name: [u8],
 ) -> Bool {
-  claim disk.used() - chain.blocks() == (old disk).used() - (old chain).blocks()
+  claim disk.used() == (old disk).used()
 
-  @set_head(edit disk, id, edit chain, position, removed_head)
+  @set_head(edit disk, id, chain, position, removed_head)
   @count_removed(id, name)
   2 * @removed_sizes[id] > chain.size
 }

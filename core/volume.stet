@@ -221,8 +221,8 @@ fn Volume.remove_name(edit self, parent: Place, name: Name, place: Place) {
   position = @index.remove(parent.key, name).position
   @graph.remove_link(parent.node, position, place.node)
   @drop_link(place.node)
-  edit chain = @nodes[parent.node].chain
-  if @folders.remove(edit @disk, parent.node, edit chain, position, name.bytes) { @compact(parent) }
+  chain = @nodes[parent.node].chain
+  if @folders.remove(edit @disk, parent.node, chain, position, name.bytes) { @compact(parent) }
 }
 
 inline fn Volume.drop_link(edit self, id: u32) {
@@ -400,7 +400,7 @@ pub fn Volume.duplicate(edit self, original: u32) -> u32 {
 pub fn Volume.redirect(edit self, parent: u32, name: Name, position: u32, duplicate: u32) {
   original = @graph.children(parent)[position]
   head = @nodes[duplicate].chain.head
-  @folders.set_head(edit @disk, parent, edit @nodes[parent].chain, position, head)
+  @folders.set_head(edit @disk, parent, @nodes[parent].chain, position, head)
   @graph.replace_link(parent, position, duplicate)
   @drop_link(original)
   @count_link(duplicate)
