@@ -239,7 +239,7 @@ pub fn FileSystem.make_private(edit self, path: Str, base: Handle? = none) fails
   claim if fails { @is_unchanged_from(old self) }
 
   (parent, name) = @parent_and_name(path, base)
-  copying.make_private(edit @volume, parent, name, @volume.entry(parent, name))
+  copying.make_private(edit @volume, name, @volume.find_link(parent, name))
 }
 
 pub fn FileSystem.info(self, path: Str, base: Handle? = none) -> Info fails Problem {
@@ -263,9 +263,17 @@ pub fn FileSystem.usage(self, path: Str, base: Handle? = none) -> Usage fails Pr
 // Splits the size report of a path's last name into what's that name's own and what's shared.
 pub fn FileSystem.sharing(self, path: Str, base: Handle? = none) -> Sharing fails Problem {
   claim if succeeds { @owns(base) }
+  claim if @split(path, base) returns (parent, name)
+      and @volume.find_link(parent, name) returns link {
+    succeeds
+      and sharing.is_report_of(result, @volume, link)
+      and sharing.adds_up(result, @volume, link.child)
+  } else {
+    fails
+  }
 
   (parent, name) = @parent_and_name(path, base)
-  sharing.measure(@volume, @volume.entry(parent, name).place.node)
+  sharing.measure(@volume, @volume.find_link(parent, name))
 }
 
 // Returns what's in a folder, sorted by the bytes of the names.
@@ -285,6 +293,10 @@ pub fn FileSystem.users(
   folder_base: Handle? = none,
 ) -> List<Entry> fails Problem {
   claim if succeeds { @owns(base) and @owns(folder_base) }
+  claim succeeds
+    == (@find(path, base) succeeds
+      and @find(folder_path, folder_base else base) returns folder
+      and folder.is_folder())
 
   thing = @find(path, base)
   folder = @find(folder_path, folder_base else base)

@@ -4,22 +4,21 @@
 // things as the original. Then the names on the private side are pointed at the copies. A record is
 // changed where it lies, so nothing but the duplicates takes any room.
 
-import ./index { Entry, Place }
 import ./name { Name }
 import ./problem { Problem }
 import ./sharing
 import ./usage
-import ./volume { Volume }
+import ./volume { Link, Volume }
 
-pub fn make_private(edit volume: Volume, parent: Place, name: Name, entry: Entry) {
-  parts = sharing.split(volume, entry.place.node)
+pub fn make_private(edit volume: Volume, name: Name, link: Link) {
+  parts = sharing.split(volume, link)
   if parts.shared.is_empty() { return }
   if usage.add_up(volume, parts.shared).blocks > volume.disk.free_count() { fail Problem.disk_full }
 
   var copies = Map<u32, u32>()
   for original in parts.shared { copies[original] = volume.duplicate(original) }
   for id in parts.own + copies.values() { volume.redirect_all(id, copies) }
-  if copies.get(entry.place.node) is some(made) {
-    volume.redirect(parent.node, name, entry.position, made)
+  if copies.get(link.child) is some(made) {
+    volume.redirect(link.parent, name, link.position, made)
   }
 }

@@ -175,6 +175,8 @@ pub fn Graph.is_in_order(self, parent: u32, child: u32) -> Bool {
 
 // Returns a number that's lower for a folder than for anything in it, even a file.
 pub fn Graph.turn(self, id: u32) -> Int {
+  claim result == @turn_of(id)
+
   if @is_folder(id) { @order.rank(id) } else { order.rank_limit }
 }
 

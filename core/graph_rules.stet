@@ -6,6 +6,10 @@ pub spec fn Graph.rank_of(self, id: u32) -> Int { @order.rank_of(id) }
 
 pub spec fn Graph.has_folder(self, id: u32) -> Bool { @order.rank_of(id) != 0 }
 
+pub spec fn Graph.turn_of(self, id: u32) -> Int {
+  if @has_folder(id) { @rank_of(id) } else { order.rank_limit }
+}
+
 pub spec fn Graph.has_same_folders(self, other: Graph) -> Bool {
   every id: u32 { @has_folder(id) == other.has_folder(id) }
 }

@@ -2,6 +2,7 @@
 // and it knows nothing of ranks or searches.
 
 import ./children { gap }
+import ./order { are_distinct }
 
 // The ids that each id holds, with a `gap` for each link that has been removed.
 pub type Links = List<List<u32>>
@@ -10,6 +11,10 @@ spec data Path { ids: List<u32> }
 
 pub spec fn has_link(links: Links, parent: u32, child: u32) -> Bool {
   parent < links.size and child != gap and links[parent].has(child)
+}
+
+pub spec fn times_held(links: Links, parent: u32, id: u32) -> Int {
+  if parent < links.size { links[parent].count_of(id) } else { 0 }
 }
 
 // How many names a thing has, in all the folders.
@@ -58,6 +63,37 @@ pub proof fn names_are_links(links: Links, id: u32) {
   }
 }
 
+// Some folders have all of a thing's names between them exactly when it has no other parent.
+pub proof fn hold_every_name(links: Links, folders: [u32], id: u32) {
+  require links.size <= 1 << 32, id != gap, are_distinct(folders)
+  decreases folders.size
+  claim folders.sum(parent => times_held(links, parent, id)) <= name_count(links, id)
+  claim (folders.sum(parent => times_held(links, parent, id)) == name_count(links, id))
+    == every parent: u32 {
+      if has_link(links, parent, id) { folders.has(parent) }
+    }
+
+  names_are_links(links, id)
+  if folders.last() is some(last) {
+    others = folders[..folders.size - 1]
+    rest = if last < links.size { links.with_item_at(last, []) } else { links }
+    hold_every_name(rest, others, id)
+    prove name_count(links, id) == name_count(rest, id) + times_held(links, last, id)
+    sum_same(
+      others,
+      parent => times_held(links, parent, id),
+      parent => times_held(rest, parent, id),
+    )
+    prove every parent: u32 {
+      has_link(rest, parent, id) == (parent != last and has_link(links, parent, id))
+    }
+
+    prove every parent: u32 {
+      folders.has(parent) == (parent == last or others.has(parent))
+    }
+  }
+}
+
 pub proof fn is_inside_itself(links: Links, id: u32) {
   claim is_inside(links, id, id)
 
@@ -101,6 +137,64 @@ pub proof fn is_passed_down(links: Links, inner: u32, outer: u32, test: fn(u32) 
     if leads(links, path, outer, inner) { test(inner) }
   } by {
     prove every i in 0..path.ids.size { test(path.ids[i]) }
+  }
+}
+
+// What's inside a thing is that thing, or is inside one of its children.
+pub proof fn is_inside_a_child(links: Links, inner: u32, outer: u32) {
+  claim is_inside(links, inner, outer)
+    == (inner == outer or any child: u32 {
+      has_link(links, outer, child) and is_inside(links, inner, child)
+    })
+
+  is_inside_itself(links, outer)
+  prove every child: u32 {
+    if has_link(links, outer, child) and is_inside(links, inner, child) {
+      is_inside(links, inner, outer)
+    }
+  } by {
+    link_is_inside(links, outer, child)
+    inside_is_transitive(links, inner, child, outer)
+  }
+
+  prove every path: Path {
+    if leads(links, path, outer, inner) and inner != outer {
+      has_link(links, outer, path.ids[1]) and is_inside(links, inner, path.ids[1])
+    }
+  } by {
+    path_shows(links, Path { ids: path.ids[1..] }, path.ids[1], inner)
+  }
+}
+
+// What's inside a thing is that thing, or has a parent that's inside it.
+pub proof fn has_a_parent_inside(links: Links, inner: u32, outer: u32) {
+  claim is_inside(links, inner, outer)
+    == (inner == outer or any parent: u32 {
+      has_link(links, parent, inner) and is_inside(links, parent, outer)
+    })
+
+  is_inside_itself(links, outer)
+  prove every parent: u32 {
+    if has_link(links, parent, inner) and is_inside(links, parent, outer) {
+      is_inside(links, inner, outer)
+    }
+  } by {
+    link_is_inside(links, parent, inner)
+    inside_is_transitive(links, inner, parent, outer)
+  }
+
+  prove every path: Path {
+    if leads(links, path, outer, inner) and inner != outer {
+      has_link(links, path.ids[path.ids.size - 2], inner)
+        and is_inside(links, path.ids[path.ids.size - 2], outer)
+    }
+  } by {
+    path_shows(
+      links,
+      Path { ids: path.ids[..path.ids.size - 1] },
+      outer,
+      path.ids[path.ids.size - 2],
+    )
   }
 }
 

@@ -220,6 +220,15 @@ pub proof fn has_no_loops(graph: Graph, parent: u32, child: u32) {
 }
 
 // A folder comes before every folder that's inside it.
+pub proof fn parents_come_first(graph: Graph) {
+  require graph.is_sound()
+  claim every parent: u32 {
+    every child: u32 {
+      if has_link(graph.links, parent, child) { 0 < graph.turn_of(parent) < graph.turn_of(child) }
+    }
+  }
+}
+
 proof fn inside_is_later(order: Order, links: Links, inner: u32, outer: u32) {
   require is_order_for(order, links)
   claim if is_inside(links, inner, outer) {

@@ -4,7 +4,7 @@ part usage_rules
 
 import ./children { gap }
 import ./index { Place }
-import ./links { Links, has_link, is_inside, name_count }
+import ./links { Links, has_link, is_inside, name_count, times_held }
 import ./order { are_distinct }
 import ./volume { Measure, Node, Volume, has_no_loops, is_inside_the_root, root }
 
@@ -24,8 +24,16 @@ pub data Usage {
 
 // Returns the report of just these nodes.
 pub fn add_up(volume: Volume, ids: [u32]) -> Usage {
+  proved require every id in ids { volume.is_live(id) }
+  claim result.adds_up(volume, ids)
+
   var usage = Usage {}
-  for id in ids { usage.count(volume.nodes[id]) }
+  for at, id in ids {
+    invariant usage.adds_up(volume, ids[..at])
+
+    usage.count(volume.nodes[id])
+  }
+
   usage
 }
 

@@ -10,21 +10,30 @@ pub spec fn is_report_of(usage: Usage, volume: Volume, top: u32) -> Bool {
     and usage.blocks == total_inside(volume, top, :blocks)
 }
 
-spec fn total_inside(volume: Volume, top: u32, measure: Measure) -> Int {
+pub spec fn total_inside(volume: Volume, top: u32, measure: Measure) -> Int {
   total_where(volume, measure, id => is_inside(volume.graph.links, id, top))
 }
 
-spec fn total_where(volume: Volume, measure: Measure, test: fn(u32) -> Bool) -> Int {
+pub spec fn total_where(volume: Volume, measure: Measure, test: fn(u32) -> Bool) -> Int {
   range_list(0, volume.nodes.size).sum(at => {
     if u32.of(at) is some(id) and test(id) { share_of(volume, id, measure) } else { 0 }
   })
 }
 
-spec fn share_of(volume: Volume, id: u32, measure: Measure) -> Int {
+pub spec fn share_of(volume: Volume, id: u32, measure: Measure) -> Int {
   if id < volume.nodes.size { volume.nodes[id].share(measure) } else { 0 }
 }
 
-spec fn Usage.adds_up(self, volume: Volume, ids: [u32]) -> Bool {
+internal spec fn Usage.amount(self, measure: Measure) -> Int {
+  match measure {
+    :folders => @folders
+    :files => @files
+    :bytes => @bytes
+    :blocks => @blocks
+  }
+}
+
+internal spec fn Usage.adds_up(self, volume: Volume, ids: [u32]) -> Bool {
   @folders == ids.sum(id => share_of(volume, id, :folders))
     and @files == ids.sum(id => share_of(volume, id, :files))
     and @bytes == ids.sum(id => share_of(volume, id, :bytes))
@@ -55,10 +64,6 @@ spec fn is_queue_for(volume: Volume, top: u32, counted: [u32], queue: [u32]) -> 
         or queue.count_of(id)
           == Int(id == top) + counted.sum(parent => times_held(volume.graph.links, parent, id))
     }
-}
-
-spec fn times_held(links: Links, parent: u32, id: u32) -> Int {
-  if parent < links.size { links[parent].count_of(id) } else { 0 }
 }
 
 proof fn search_starts(volume: Volume, top: u32) {
@@ -144,6 +149,16 @@ proof fn sum_of_distinct(ids: [u32], limit: Int, amount: fn(u32) -> Int) {
       at => if u32.of(at) is some(id) and ids.has(id) { amount(id) } else { 0 },
       at => if u32.of(at) is some(id) and others.has(id) { amount(id) } else { 0 },
     )
+  }
+}
+
+// Adding up a list that has just the ids which pass a test, each once, gives their total.
+pub proof fn adds_up_to_total(usage: Usage, volume: Volume, ids: [u32], test: fn(u32) -> Bool) {
+  require volume.is_sound(), usage.adds_up(volume, ids), are_distinct(ids)
+  require every id in ids { volume.is_live(id) }
+  require every id: u32 { ids.has(id) == test(id) }
+  claim every measure: Measure { usage.amount(measure) == total_where(volume, measure, test) } by {
+    sum_of_distinct(ids, volume.nodes.size, id => share_of(volume, id, measure))
   }
 }
 

@@ -32,6 +32,9 @@ fn no_node() -> Node { Node { chain: disk.no_chain, is_live: proof_only(false) }
 
 pub fn Node.is_folder(self) -> Bool { @key != no_key }
 
+// One of a folder's names, as the graph has it.
+pub data Link { parent: u32, position: u32, child: u32 }
+
 // Counts of all the nodes on the disk. An orphan has no name, and only handles keep it. The root is
 // never one.
 pub data Totals { folders: Size = 0, files: Size = 0, file_bytes: Size = 0, orphans: Size = 0 }
@@ -84,15 +87,21 @@ pub inline fn Volume.confirm(self, place: Place) {
   }
 }
 
-// Returns the entry of a name that has to be there, after checking it against the links.
-pub fn Volume.entry(self, parent: Place, name: Name) -> Entry {
+// Returns the link that a name stands for, after checking the table's word for it.
+pub fn Volume.find_link(self, parent: Place, name: Name) -> Link {
+  claim succeeds == (@find(parent, name) returns some(_))
+  claim if succeeds and @is_sound() { @has_link_at(result) }
+  claim if succeeds {
+    result.parent == parent.node and @find(parent, name)?.node == result.child
+  }
+
   if not parent.is_folder() { fail Problem.not_a_folder }
-  entry = @index.find(parent.key, name) else fail Problem.missing
-  if entry.place.node == gap or @graph.children(parent.node)[entry.position] != entry.place.node {
+  Entry { place, position } = @index.find(parent.key, name) else fail Problem.missing
+  if place.node == gap or @graph.children(parent.node)[position] != place.node {
     panic("a name doesn't have the link that the table says")
   }
 
-  entry
+  Link { parent: parent.node, position, child: place.node }
 }
 
 // Calls `visit` with each name in a folder, and the node that it leads to.

@@ -22,6 +22,13 @@ pub spec fn Volume.times_linked(self, parent: u32, child: u32) -> Int {
   if parent < @graph.links.size and child != gap { @graph.links[parent].count_of(child) } else { 0 }
 }
 
+pub spec fn Volume.has_link_at(self, link: Link) -> Bool {
+  link.child != gap
+    and link.parent < @graph.links.size
+    and link.position < @graph.links[link.parent].size
+    and @graph.links[link.parent][link.position] == link.child
+}
+
 // Whether a link to `place` from `parent` would put a folder inside itself.
 pub spec fn Volume.would_loop(self, place: Place, parent: Place) -> Bool {
   place.is_folder() and parent.is_folder() and is_inside(@graph.links, parent.node, place.node)
@@ -312,5 +319,19 @@ pub proof fn is_inside_the_root(volume: Volume, id: u32) {
       links.link_is_inside(all, parent, id)
       links.inside_is_transitive(all, id, parent, root.node)
     }
+  }
+}
+
+// Whatever a folder holds is live, and so is the folder.
+pub proof fn links_are_live(volume: Volume) {
+  require volume.is_counted([])
+  claim every parent: u32 {
+    every child: u32 {
+      if has_link(volume.graph.links, parent, child) {
+        volume.is_live(parent) and volume.is_live(child) and volume.nodes[child].links > 0
+      }
+    }
+  } by {
+    names_are_links(volume.graph.links, child)
   }
 }

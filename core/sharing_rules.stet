@@ -1,0 +1,160 @@
+// What it means for a thing to be shared, and why counting names finds that out.
+
+part of sharing
+
+pub spec fn is_shared(volume: Volume, link: Link, id: u32) -> Bool {
+  is_inside(volume.graph.links, id, link.child) and is_reached_without(volume, link, id)
+}
+
+pub spec fn is_own(volume: Volume, link: Link, id: u32) -> Bool {
+  is_inside(volume.graph.links, id, link.child) and not is_reached_without(volume, link, id)
+}
+
+// Whether the other links lead to a thing, from the root or from something that only a handle
+// keeps.
+pub spec fn is_reached_without(volume: Volume, link: Link, id: u32) -> Bool {
+  opaque
+  any start: u32 {
+    is_start(volume, start) and is_inside(links_without(volume, link), id, start)
+  }
+}
+
+pub spec fn is_start(volume: Volume, id: u32) -> Bool {
+  volume.is_live(id) and (id == root.node or volume.nodes[id].links == 0)
+}
+
+pub spec fn links_without(volume: Volume, link: Link) -> Links {
+  all = volume.graph.links
+  if not volume.has_link_at(link) { return all }
+  all.with_item_at(link.parent, all[link.parent].with_item_at(link.position, gap))
+}
+
+pub spec fn is_report_of(report: Sharing, volume: Volume, link: Link) -> Bool {
+  every measure: Measure {
+    report.own.amount(measure) == total_where(volume, measure, id => is_own(volume, link, id))
+      and report.shared.amount(measure)
+        == total_where(volume, measure, id => is_shared(volume, link, id))
+  }
+}
+
+// Whether the two parts make the size report of `top`.
+pub spec fn adds_up(report: Sharing, volume: Volume, top: u32) -> Bool {
+  every measure: Measure {
+    report.own.amount(measure) + report.shared.amount(measure) == total_inside(volume, top, measure)
+  }
+}
+
+pub spec fn Split.is_split_of(self, volume: Volume, link: Link) -> Bool {
+  are_distinct(@own)
+    and are_distinct(@shared)
+    and (every id: u32 { @own.has(id) == is_own(volume, link, id) })
+    and (every id: u32 { @shared.has(id) == is_shared(volume, link, id) })
+    and every id: u32 {
+      if @own.has(id) or @shared.has(id) { volume.is_live(id) }
+    }
+}
+
+// Whether just these ids are in the lists, each once and in the right one.
+spec fn Split.has_placed(self, ids: [u32], volume: Volume, link: Link) -> Bool {
+  are_distinct(@own)
+    and are_distinct(@shared)
+    and (every id: u32 {
+      @own.has(id) == (ids.has(id) and not is_reached_without(volume, link, id))
+    })
+    and every id: u32 {
+      @shared.has(id) == (ids.has(id) and is_reached_without(volume, link, id))
+    }
+}
+
+pub proof fn lacks_one_link(volume: Volume, link: Link, parent: u32, child: u32) {
+  require volume.has_link_at(link), child != gap
+  claim times_held(links_without(volume, link), parent, child)
+    == times_held(volume.graph.links, parent, child)
+      - Int(parent == link.parent and child == link.child)
+  claim if has_link(links_without(volume, link), parent, child) {
+    has_link(volume.graph.links, parent, child)
+  }
+
+  claim parent == link.parent and child == link.child
+    or has_link(links_without(volume, link), parent, child)
+      == has_link(volume.graph.links, parent, child)
+}
+
+pub proof fn is_reached_by_a_parent(volume: Volume, link: Link, id: u32) {
+  claim is_reached_without(volume, link, id)
+    == (is_start(volume, id) or any parent: u32 {
+      has_link(links_without(volume, link), parent, id) and is_reached_without(volume, link, parent)
+    })
+
+  rest = links_without(volume, link)
+  prove every start: u32 {
+    is_inside(rest, id, start)
+      == (id == start or any parent: u32 {
+        has_link(rest, parent, id) and is_inside(rest, parent, start)
+      })
+  } by {
+    links.has_a_parent_inside(rest, id, start)
+  }
+}
+
+// There are no loops, so going up from anything ends at a start. From outside, that never uses the
+// link.
+pub proof fn outside_is_reached(volume: Volume, link: Link, id: u32) {
+  require volume.is_sound(), volume.has_link_at(link), volume.is_live(id)
+  require not is_inside(volume.graph.links, id, link.child)
+  decreases volume.graph.turn_of(id)
+  claim is_reached_without(volume, link, id)
+
+  all = volume.graph.links
+  graph.parents_come_first(volume.graph)
+  links_are_live(volume)
+  links.names_are_links(all, id)
+  links.has_a_parent_inside(all, id, link.child)
+  is_reached_by_a_parent(volume, link, id)
+  prove every parent: u32 {
+    if has_link(all, parent, id) { is_reached_without(volume, link, id) }
+  } by {
+    outside_is_reached(volume, link, parent)
+    lacks_one_link(volume, link, parent, id)
+  }
+}
+
+// By a thing's turn, each of its parents that's the link's own has been found.
+proof fn counting_finds_own(volume: Volume, link: Link, ids: [u32], at: Int, own: [u32]) {
+  require volume.is_sound(), volume.has_link_at(link), contents.is_list_of(ids, volume, link.child)
+  require 0 <= at < ids.size, are_distinct(own)
+  require every id: u32 {
+    own.has(id) == (ids[..at].has(id) and not is_reached_without(volume, link, id))
+  }
+
+  claim volume.nodes[ids[at]].links > 0
+  claim is_reached_without(volume, link, ids[at])
+    == (ids[at] == root.node
+      or volume.nodes[ids[at]].links
+        != Int(ids[at] == link.child)
+          + own.sum(parent => times_held(volume.graph.links, parent, ids[at])))
+
+  (id, all, rest) = (ids[at], volume.graph.links, links_without(volume, link))
+  links_are_live(volume)
+  links.has_a_parent_inside(all, id, link.child)
+  has_no_loops(volume, link.parent, link.child)
+  prove volume.nodes[id].links == name_count(rest, id) + Int(id == link.child)
+  prove every parent in own { times_held(all, parent, id) == times_held(rest, parent, id) } by {
+    lacks_one_link(volume, link, parent, id)
+  }
+
+  sum_same(own, parent => times_held(all, parent, id), parent => times_held(rest, parent, id))
+  links.hold_every_name(rest, own, id)
+  prove every parent: u32 {
+    if has_link(rest, parent, id) { own.has(parent) != is_reached_without(volume, link, parent) }
+  } by {
+    lacks_one_link(volume, link, parent, id)
+    if ids.has(parent) {
+      prove ids[..at].has(parent)
+    } else {
+      outside_is_reached(volume, link, parent)
+    }
+  }
+
+  is_reached_by_a_parent(volume, link, id)
+}
