@@ -237,6 +237,17 @@ pub fn FileSystem.unlink(edit self, path: Str, base: Handle? = none) fails Probl
 pub fn FileSystem.make_private(edit self, path: Str, base: Handle? = none) fails Problem {
   claim if succeeds { @owns(base) }
   claim if fails { @is_unchanged_from(old self) }
+  claim @volume.keeps_nodes(old @volume)
+  claim if (old self).split(path, base) returns (parent, name)
+      and (old @volume).find_link(parent, name) returns link {
+    (if copying.shared_blocks(old @volume, link) > (old self).free_blocks() {
+      fails :disk_full
+    } else {
+      succeeds and copying.is_made_private(@volume, old @volume, link)
+    }) and (@is_unchanged_from(old self) or not copying.shares_nothing(old @volume, link))
+  } else {
+    fails
+  }
 
   (parent, name) = @parent_and_name(path, base)
   copying.make_private(edit @volume, name, @volume.find_link(parent, name))

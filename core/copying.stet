@@ -4,21 +4,99 @@
 // things as the original. Then the names on the private side are pointed at the copies. A record is
 // changed where it lies, so nothing but the duplicates takes any room.
 
+part copying_rules
+
+import ./graph
+import ./links { has_link, is_inside }
 import ./name { Name }
+import ./order { are_distinct }
 import ./problem { Problem }
-import ./sharing
-import ./usage
-import ./volume { Link, Volume }
+import ./sharing { is_own, is_reached_without, is_shared, is_start, links_without }
+import ./usage { share_of, total_where }
+import ./volume { Link, Volume, has_no_loops, is_redirected, links_are_live, root, stand_in }
 
 pub fn make_private(edit volume: Volume, name: Name, link: Link) {
-  parts = sharing.split(volume, link)
-  if parts.shared.is_empty() { return }
-  if usage.add_up(volume, parts.shared).blocks > volume.disk.free_count() { fail Problem.disk_full }
+  proved require volume.is_sound() and volume.has_link_at(link)
+  claim volume.is_sound() and volume.keeps_nodes(old volume)
+  claim succeeds
+    == (shared_blocks(old volume, link) <= (old volume).disk.capacity() - (old volume).disk.used())
+  claim if succeeds { is_made_private(volume, old volume, link) } else { fails :disk_full }
+  claim if fails or shares_nothing(old volume, link) { identical(volume, old volume) }
 
-  var copies = Map<u32, u32>()
-  for original in parts.shared { copies[original] = volume.duplicate(original) }
-  for id in parts.own + copies.values() { volume.redirect_all(id, copies) }
+  parts = sharing.split(volume, link)
+  needed = usage.add_up(volume, parts.shared)
+  proof usage.adds_up_to_total(needed, volume, parts.shared, id => is_shared(volume, link, id))
+  prove needed.blocks == needed.amount(:blocks)
+  if needed.blocks > volume.disk.free_count() { fail Problem.disk_full }
+  if parts.shared.is_empty() {
+    proof is_private_already(volume, link)
+    return
+  }
+
+  prove is_shared(volume, link, parts.shared[0])
+  copies = duplicate_each(edit volume, parts.shared)
+  spec duplicated = volume
+  private = parts.own + copies.values()
+  redirect_each(edit volume, private, copies)
+  spec redirected = volume
+  proof has_no_loops(old volume, link.parent, link.child)
+  proof links_are_live(old volume)
+  prove every i in 0..copies.size { copies.get(copies.key_at(i)) == some(copies.value_at(i)) }
+  prove every id: u32 { copies.values().has(id) == is_a_copy(copies, id) }
+  prove every id: u32 { private.has(id) == is_private(old volume, link, copies, id) }
+  prove not private.has(link.parent)
+    and volume.graph.row(link.parent) == (old volume).graph.row(link.parent)
+  proof graph.parents_come_first(volume.graph)
+  prove volume.has_link_at(link)
   if copies.get(link.child) is some(made) {
     volume.redirect(link.parent, name, link.position, made)
+  }
+
+  prove has_duplicates(volume, old volume, copies)
+  prove keeps_other_links(volume, old volume, link, copies)
+  prove has_links_inside(volume, old volume, link, copies)
+  proof copy_is_sound(volume, old volume, link, copies)
+  proof copy_shares_nothing(volume, old volume, link, copies)
+}
+
+// Returns the duplicate of each original.
+fn duplicate_each(edit volume: Volume, originals: [u32]) -> Map<u32, u32> {
+  proved require volume.is_counted([]) and are_distinct(originals)
+  proved require every id in originals { volume.is_live(id) }
+  claim volume.is_counted([]) and has_plain_duplicates(volume, old volume, result)
+  claim every id: u32 { result.has(id) == originals.has(id) }
+  claim volume.disk.used()
+    == (old volume).disk.used() + originals.sum(id => share_of(old volume, id, :blocks))
+
+  var copies = Map<u32, u32>()
+  for at, original in originals {
+    invariant volume.is_counted([]) and has_plain_duplicates(volume, old volume, copies)
+    invariant every id: u32 { copies.has(id) == originals[..at].has(id) }
+    invariant volume.disk.used()
+      == (old volume).disk.used() + originals[..at].sum(id => share_of(old volume, id, :blocks))
+
+    spec (earlier, fewer) = (volume, copies)
+    made = volume.duplicate(original)
+    copies[original] = made
+    proof one_more_duplicate(volume, earlier, old volume, copies, fewer, original, made)
+  }
+
+  copies
+}
+
+fn redirect_each(edit volume: Volume, ids: [u32], copies: Map<u32, u32>) {
+  proved require volume.is_counted([]) and volume.can_stand_in(copies)
+  proved require every id: u32 {
+    if copies.get(id) is some(made) { not copies.has(made) }
+  }
+
+  claim volume.is_counted([]) and volume.only_relinks(old volume)
+  claim has_redirected(volume, old volume, ids, copies)
+
+  for at, id in ids {
+    invariant volume.is_counted([]) and volume.only_relinks(old volume)
+    invariant has_redirected(volume, old volume, ids[..at], copies)
+
+    volume.redirect_all(id, copies)
   }
 }

@@ -115,7 +115,7 @@ pub fn Graph.new() -> Graph {
 pub fn Graph.grow_to(edit self, count: Size) {
   require count <= 1 << 32
   proved require @is_sound()
-  claim @is_sound() and @has_same_folders(old self)
+  claim @is_sound() and every id: u32 { @rank_of(id) == (old self).rank_of(id) }
   claim @links == links.grown_to(old @links, count)
 
   @vertices.grow_to(count, Vertex {})
@@ -129,6 +129,7 @@ pub fn Graph.grow_to(edit self, count: Size) {
 pub fn Graph.add_folder(edit self, id: u32, anchor: u32, ranked: fn(u32, Int)) {
   proved require @is_sound() and @is_blank(id) and (anchor == ends or @has_folder(anchor))
   claim @is_sound() and @links == old @links and @agrees_with(anchor, id)
+  claim @keeps_order(old self) and @is_next_after(id, anchor, old self)
   claim every other: u32 {
     @has_folder(other) == (other == id or (old self).has_folder(other))
   }
@@ -245,7 +246,7 @@ pub fn Graph.remove_link(edit self, parent: u32, position: u32, child: u32) {
 
 // Takes up a position, as a link that was added and then removed would.
 pub fn Graph.add_gap(edit self, parent: u32) {
-  proved require @is_sound()
+  proved require @is_sound() and @has_folder(parent)
   claim @is_sound() and @has_same_order(old self)
   claim @links == (old @links).with_item_at(parent, (old @links)[parent] + [gap])
 

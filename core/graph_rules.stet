@@ -6,6 +6,11 @@ pub spec fn Graph.rank_of(self, id: u32) -> Int { @order.rank_of(id) }
 
 pub spec fn Graph.has_folder(self, id: u32) -> Bool { @order.rank_of(id) != 0 }
 
+// What an id holds, with its gaps.
+pub spec fn Graph.row(self, id: u32) -> [u32] {
+  if id < @links.size { @links[id] } else { [] }
+}
+
 pub spec fn Graph.turn_of(self, id: u32) -> Int {
   if @has_folder(id) { @rank_of(id) } else { order.rank_limit }
 }
@@ -15,6 +20,24 @@ pub spec fn Graph.has_same_folders(self, other: Graph) -> Bool {
 }
 
 pub spec fn Graph.has_same_order(self, other: Graph) -> Bool { identical(@order, other.order) }
+
+// Whether the folders that were there before are still in the same order, whatever their ranks.
+pub spec fn Graph.keeps_order(self, before: Graph) -> Bool {
+  every a: u32 {
+    every b: u32 {
+      if before.rank_of(a) < before.rank_of(b) {
+        @rank_of(a) < @rank_of(b) or not before.has_folder(a)
+      }
+    }
+  }
+}
+
+// Whether a new folder comes before all that came after `anchor`.
+pub spec fn Graph.is_next_after(self, id: u32, anchor: u32, before: Graph) -> Bool {
+  every other: u32 {
+    if before.rank_of(anchor) < before.rank_of(other) { @rank_of(id) < @rank_of(other) }
+  }
+}
 
 // Whether an id isn't a folder and has no links to it, so that it can take any rank.
 pub spec fn Graph.is_blank(self, id: u32) -> Bool {
@@ -46,6 +69,7 @@ pub spec fn Graph.is_sound(self) -> Bool {
     @links.size <= 1 << 32
       and not @has_folder(gap)
       and (every id: u32 { id < @links.size or not @has_folder(id) })
+      and (every id: u32 { @has_folder(id) or @row(id).size == 0 })
       and every parent: u32 {
         every child: u32 {
           if has_link(@links, parent, child) { @has_folder(parent) and child < @links.size }
@@ -55,7 +79,8 @@ pub spec fn Graph.is_sound(self) -> Bool {
 
   @is_in_order_throughout()
     and @knows_parents()
-    and every vertex in @vertices { vertex.found_by is none }
+    and (every vertex in @vertices { vertex.found_by is none })
+    and every id: u32 { @has_folder(id) or @row(id).size == 0 }
 }
 
 // Whether `links` is what the vertices hold, and each of them agrees with the order.

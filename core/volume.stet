@@ -153,6 +153,11 @@ fn Volume.add_node(edit self, node: Node) -> u32 {
   proved require node.is_live and node.links == 0
   claim @has_right_ids() and @has_right_links([]) and @has_right_totals(0)
   claim @graph.has_same_folders(old @graph) and @has_added(result, old self)
+  claim every other: u32 {
+    @graph.rank_of(other) == (old @graph).rank_of(other)
+      and @graph.row(other) == (old @graph).row(other)
+  }
+
   claim identical(@nodes[result], node) and @graph.is_blank(result)
 
   id = @vacant.pop() else {
@@ -172,9 +177,12 @@ fn Volume.add_node(edit self, node: Node) -> u32 {
 // Makes a folder of a chain that has just been made, and puts it straight after `anchor` in the
 // order.
 fn Volume.add_folder(edit self, chain: Chain, anchor: u32, wanted_key: u32) -> Place {
-  proved require @is_counted([]) and (anchor == order.ends or @graph.has_folder(anchor))
+  proved require @has_right_ids() and @has_right_links([]) and @has_right_totals(chain.blocks())
+  proved require @has_right_folders() and (anchor == order.ends or @graph.has_folder(anchor))
   claim @is_counted([]) and @has_added(result.node, old self) and @graph.has_folder(result.node)
   claim anchor == order.ends or @graph.agrees_with(anchor, result.node)
+  claim @graph.keeps_order(old @graph) and @graph.is_next_after(result.node, anchor, old @graph)
+  claim @nodes[result.node].chain == chain and @disk.used() == (old @disk).used()
 
   key = @index.add_folder(wanted_key)
   node = @add_node(Node { chain, key })
@@ -211,6 +219,14 @@ fn Volume.add_name(edit self, parent: Place, name: Name, place: Place) {
 
 // Adds the link and the entry for a folder's next record, which is already on the disk.
 inline fn Volume.link_record(edit self, parent: Place, name: Name, place: Place) {
+  proved require @is_counted([]) and @graph.has_folder(parent.node) and @is_live(place.node)
+  proved require @graph.agrees_with(parent.node, place.node)
+  claim @is_counted([])
+    and @has_relinked(parent.node, place.node, 1, old self)
+    and @only_relinks(old self)
+  claim @graph.links
+    == (old @graph.links).with_item_at(parent.node, (old @graph).row(parent.node) + [place.node])
+
   position = @graph.add_link(parent.node, place.node)
   @count_link(place.node)
   @index.add(parent.key, name, Entry { place, position })
@@ -385,6 +401,12 @@ pub fn Volume.unlink(edit self, parent: Place, name: Name, place: Place) {
 // Makes a node with the same bytes as another, and with no name yet. A folder's duplicate has the
 // same names for the same things, so it goes straight after the original in the order.
 pub fn Volume.duplicate(edit self, original: u32) -> u32 {
+  proved require @is_counted([]) and @is_live(original)
+  claim @is_counted([])
+    and @has_duplicated(original, result, (old @graph).row(original).size, old self)
+
+  proof links_are_live(self)
+  proof graph.parents_come_first(@graph)
   chain = @disk.duplicate(@nodes[original].chain)
   if not @nodes[original].is_folder() { return @add_node(Node { chain }) }
 
@@ -392,6 +414,9 @@ pub fn Volume.duplicate(edit self, original: u32) -> u32 {
   bytes = @disk.read(chain, 0, chain.size)
   var records = records_in(bytes)
   for position in 0..@graph.children(original).size {
+    invariant @is_counted([]) and @has_duplicated(original, made.node, position, old self)
+    invariant @graph.is_next_after(made.node, original, old @graph)
+
     name = next_name(edit records)
     child = @graph.children(original)[position]
     if child == gap {
@@ -407,6 +432,19 @@ pub fn Volume.duplicate(edit self, original: u32) -> u32 {
 
 // Has a name lead to the duplicate of what it led to.
 pub fn Volume.redirect(edit self, parent: u32, name: Name, position: u32, duplicate: u32) {
+  proved require @is_counted([]) and @graph.has_folder(parent) and @is_live(duplicate)
+  proved require @graph.agrees_with(parent, duplicate)
+  claim @is_counted([]) and @only_relinks(old self)
+  claim every id: u32 {
+    @graph.row(id)
+      == if id == parent {
+        (old @graph).row(id).with_item_at(position, duplicate)
+      } else {
+        (old @graph).row(id)
+      }
+  }
+
+  proof links_are_live(self)
   original = @graph.children(parent)[position]
   head = @nodes[duplicate].chain.head
   @folders.set_head(edit @disk, parent, @nodes[parent].chain, position, head)
@@ -418,11 +456,25 @@ pub fn Volume.redirect(edit self, parent: u32, name: Name, position: u32, duplic
 
 // Redirects each name in a node that leads to one of the keys of `duplicates`. A file has no names.
 pub fn Volume.redirect_all(edit self, id: u32, duplicates: Map<u32, u32>) {
+  proved require @is_counted([]) and @can_stand_in(duplicates)
+  claim @is_counted([]) and @only_relinks(old self)
+  claim is_redirected(@graph.row(id), (old @graph).row(id), duplicates)
+  claim every other: u32 { other == id or @graph.row(other) == (old @graph).row(other) }
+
   if not @graph.children(id).any(child => duplicates.has(child)) { return }
 
   bytes = @disk.read(@nodes[id].chain, 0, @nodes[id].chain.size)
   var records = records_in(bytes)
+  proof graph.parents_come_first(@graph)
+  spec was = @graph.row(id)
   for position in 0..@graph.children(id).size {
+    invariant @is_counted([]) and @only_relinks(old self)
+    invariant @graph.row(id).size == was.size and every i in 0..was.size {
+      @graph.row(id)[i] == if i < position { stand_in(duplicates, was[i]) } else { was[i] }
+    }
+
+    invariant every other: u32 { other == id or @graph.row(other) == (old @graph).row(other) }
+
     name = next_name(edit records)
     if duplicates.get(@graph.children(id)[position]) is some(duplicate) {
       @redirect(id, name, u32(position), duplicate)

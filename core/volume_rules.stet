@@ -61,7 +61,11 @@ pub spec fn Volume.is_sound(self) -> Bool {
 
 // Whether every count is right, given that the links to `dropped` are gone but are still counted.
 pub spec fn Volume.is_counted(self, dropped: [u32]) -> Bool {
-  @has_right_ids() and @has_right_links(dropped) and @has_right_totals(0) and every id: u32 {
+  @has_right_ids() and @has_right_links(dropped) and @has_right_totals(0) and @has_right_folders()
+}
+
+spec fn Volume.has_right_folders(self) -> Bool {
+  every id: u32 {
     @graph.has_folder(id) == (@is_live(id) and @nodes[id].is_folder())
   }
 }
@@ -220,6 +224,73 @@ spec fn Volume.has_added(self, id: u32, before: Volume) -> Bool {
           and (other >= before.nodes.size or identical(@nodes[other], before.nodes[other]))
       }
     }
+}
+
+// Whether nothing has been freed, and each thing has the chain and the key that it had.
+pub spec fn Volume.keeps_nodes(self, before: Volume) -> Bool {
+  @has_same_holds(before) and every id: u32 {
+    if before.is_live(id) {
+      @is_live(id)
+        and @nodes[id].chain == before.nodes[id].chain
+        and @nodes[id].key == before.nodes[id].key
+    }
+  }
+}
+
+// Whether nothing but the links and their counts has changed.
+pub spec fn Volume.only_relinks(self, before: Volume) -> Bool {
+  @keeps_nodes(before)
+    and @graph.has_same_order(before.graph)
+    and @disk.used() == before.disk.used()
+    and every id: u32 { @is_live(id) == before.is_live(id) }
+}
+
+// Whether `made` is new, and is of the same kind and size as `original`.
+pub spec fn Volume.is_new_like(self, made: u32, original: u32, before: Volume) -> Bool {
+  before.is_live(original)
+    and not before.is_live(made)
+    and @is_live(made)
+    and @nodes[made].is_folder() == before.nodes[original].is_folder()
+    and @nodes[made].chain.size == before.nodes[original].chain.size
+}
+
+// Whether `made` is the one new node, and has the first `count` of the original's links.
+pub spec fn Volume.has_duplicated(
+  self,
+  original: u32,
+  made: u32,
+  count: Int,
+  before: Volume,
+) -> Bool {
+  @keeps_nodes(before)
+    and @is_new_like(made, original, before)
+    and @graph.keeps_order(before.graph)
+    and @graph.agrees_with(original, made)
+    and @disk.used() == before.disk.used() + before.nodes[original].share(:blocks)
+    and 0 <= count <= before.graph.row(original).size
+    and @graph.row(made) == before.graph.row(original)[..count]
+    and every id: u32 {
+      id == made or (@is_live(id) == before.is_live(id) and @graph.row(id) == before.graph.row(id))
+    }
+}
+
+// Whether a link to any of the keys could lead to its value instead, and agree with the order.
+pub spec fn Volume.can_stand_in(self, duplicates: Map<u32, u32>) -> Bool {
+  every id: u32 {
+    if duplicates.get(id) is some(made) {
+      @is_live(id)
+        and @is_live(made)
+        and @graph.has_folder(made) == @graph.has_folder(id)
+        and @graph.agrees_with(id, made)
+    }
+  }
+}
+
+pub spec fn stand_in(duplicates: Map<u32, u32>, id: u32) -> u32 { duplicates.get(id) else id }
+
+// Whether a row is as another, with duplicates in place of their originals.
+pub spec fn is_redirected(row: [u32], before: [u32], duplicates: Map<u32, u32>) -> Bool {
+  row.size == before.size and every i in 0..row.size { row[i] == stand_in(duplicates, before[i]) }
 }
 
 // Whether a folder has `change` more names for a child, and nothing else about the nodes' use has
