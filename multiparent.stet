@@ -18,7 +18,7 @@ import ./core/problem
 import ./core/routes { Route, Routes, root_route }
 import ./core/sharing
 import ./core/usage
-import ./core/volume { Volume }
+import ./core/volume { Link, Volume }
 import ./core/walk
 
 pub const block_size = disk.block_size
@@ -225,10 +225,33 @@ pub fn FileSystem.unlink(edit self, path: Str, base: Handle? = none) fails Probl
     fails
   }
 
+  claim if (old self).split(path, base) returns (parent, name)
+      and (old @volume).find_link(parent, name) returns link
+      and (old self).has_no_handle_on_own(link) {
+    sharing.has_freed_own(@volume, old @volume, link)
+  }
+
   (parent, name) = @parent_and_name(path, base)
   place = @volume.find(parent, name) else fail Problem.missing
   hold_routes(edit @volume, edit @routes)
   @volume.unlink(parent, name, place)
+  prove every link: Link {
+    if (old @volume).has_link_at(link)
+        and link.parent == parent.node
+        and link.child == place.node
+        and (old self).has_no_handle_on_own(link) {
+      sharing.has_freed_own(@volume, old @volume, link)
+    }
+  } by {
+    prove every id: u32 {
+      if @volume.hold_count(id) > 0 { (old @routes).is_on_a_route(id) }
+    } by {
+      routes.only_routes_are_held(@routes, id)
+    }
+
+    prove sharing.is_unlinked(@volume, old @volume, link)
+    sharing.unlinking_frees_own(@volume, old @volume, link)
+  }
 }
 
 // Copies what a path's last name shares, each thing once, and has that name and the names in its

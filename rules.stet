@@ -46,6 +46,12 @@ spec fn FileSystem.keeps_what_routes_use(self, before: FileSystem) -> Bool {
   }
 }
 
+spec fn FileSystem.has_no_handle_on_own(self, link: Link) -> Bool {
+  every id: u32 {
+    if @routes.is_on_a_route(id) { not sharing.is_own(@volume, link, id) }
+  }
+}
+
 // Whether a handle isn't open, and its number has been used up.
 spec fn FileSystem.has_closed(self, handle: Handle) -> Bool {
   @trail(handle) is none and @routes.has_numbered(handle)

@@ -158,3 +158,61 @@ proof fn counting_finds_own(volume: Volume, link: Link, ids: [u32], at: Int, own
 
   is_reached_by_a_parent(volume, link, id)
 }
+
+// Whether just what was a link's own has been freed since `before`.
+pub spec fn has_freed_own(volume: Volume, before: Volume, link: Link) -> Bool {
+  every id: u32 {
+    volume.is_live(id) == (before.is_live(id) and not is_own(before, link, id))
+  }
+}
+
+// Whether a link has been removed, while handles hold none of its own, and all that they alone
+// kept.
+pub spec fn is_unlinked(volume: Volume, before: Volume, link: Link) -> Bool {
+  volume.is_sound()
+    and before.is_sound()
+    and before.has_link_at(link)
+    and volume.has_one_less_link(link.parent, link.child, before)
+    and every id: u32 {
+      (before.is_live(id) or not volume.is_live(id))
+        and (volume.hold_count(id) == 0 or not is_own(before, link, id))
+        and (volume.is_live(id) or not is_start(before, id))
+    }
+}
+
+pub proof fn unlinking_frees_own(volume: Volume, before: Volume, link: Link) {
+  claim if is_unlinked(volume, before, link) { has_freed_own(volume, before, link) }
+
+  prove every id: u32 {
+    if is_unlinked(volume, before, link) and before.is_live(id) {
+      volume.is_live(id) != is_own(before, link, id)
+    }
+  } by {
+    is_kept_if_reached(volume, before, link, id)
+    if not is_inside(before.graph.links, id, link.child) { outside_is_reached(before, link, id) }
+  }
+}
+
+proof fn is_kept_if_reached(volume: Volume, before: Volume, link: Link, id: u32) {
+  require is_unlinked(volume, before, link), before.is_live(id)
+  decreases before.graph.turn_of(id)
+  claim volume.is_live(id) == is_reached_without(before, link, id)
+
+  graph.parents_come_first(before.graph)
+  links_are_live(before)
+  links_are_live(volume)
+  links.names_are_links(volume.graph.links, id)
+  is_reached_by_a_parent(before, link, id)
+  if not is_inside(before.graph.links, id, link.child) { outside_is_reached(before, link, id) }
+  prove every parent: u32 {
+    has_link(volume.graph.links, parent, id)
+      == (has_link(links_without(before, link), parent, id)
+        and is_reached_without(before, link, parent))
+  } by {
+    lacks_one_link(before, link, parent, id)
+    if has_link(before.graph.links, parent, id) { is_kept_if_reached(volume, before, link, parent) }
+    prove if volume.is_live(parent) {
+      volume.times_linked(parent, id) == times_held(links_without(before, link), parent, id)
+    }
+  }
+}
