@@ -225,6 +225,7 @@ pub fn FileSystem.unlink(edit self, path: Str, base: Handle? = none) fails Probl
     fails
   }
 
+  // What's freed is just what `sharing` calls the name's own, unless a handle keeps some of it.
   claim if (old self).split(path, base) returns (parent, name)
       and (old @volume).find_link(parent, name) returns link
       and (old self).has_no_handle_on_own(link) {
@@ -235,23 +236,7 @@ pub fn FileSystem.unlink(edit self, path: Str, base: Handle? = none) fails Probl
   place = @volume.find(parent, name) else fail Problem.missing
   hold_routes(edit @volume, edit @routes)
   @volume.unlink(parent, name, place)
-  prove every link: Link {
-    if (old @volume).has_link_at(link)
-        and link.parent == parent.node
-        and link.child == place.node
-        and (old self).has_no_handle_on_own(link) {
-      sharing.has_freed_own(@volume, old @volume, link)
-    }
-  } by {
-    prove every id: u32 {
-      if @volume.hold_count(id) > 0 { (old @routes).is_on_a_route(id) }
-    } by {
-      routes.only_routes_are_held(@routes, id)
-    }
-
-    prove sharing.is_unlinked(@volume, old @volume, link)
-    sharing.unlinking_frees_own(@volume, old @volume, link)
-  }
+  proof own_is_freed(@volume, @routes, old self, parent.node, place.node)
 }
 
 // Copies what a path's last name shares, each thing once, and has that name and the names in its

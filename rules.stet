@@ -100,3 +100,34 @@ spec fn FileSystem.trail_before(self, path: [u8], base: Handle?) -> [Hop] fails 
   if path.size == 0 { fail :bad_path }
   if path[0] == '/' { [] } else { trail }
 }
+
+// Only routes hold things, so if none passed through a name's own, nothing holds that.
+proof fn own_is_freed(after: Volume, held: Routes, before: FileSystem, parent: u32, child: u32) {
+  require after.is_sound(), held.is_sound(root_route), are_in_step(after, held, [])
+  require held.has_same_routes(before.routes), after.has_one_less_link(parent, child, before.volume)
+  require every id: u32 {
+    if after.is_live(id) { before.volume.is_live(id) }
+  }
+
+  require every id: u32 {
+    if sharing.is_start(before.volume, id) { after.is_live(id) }
+  }
+
+  claim every link: Link {
+    if before.volume.has_link_at(link)
+        and link.parent == parent
+        and link.child == child
+        and before.has_no_handle_on_own(link) {
+      sharing.has_freed_own(after, before.volume, link)
+    }
+  } by {
+    prove every id: u32 {
+      if after.hold_count(id) > 0 { before.routes.is_on_a_route(id) }
+    } by {
+      routes.only_routes_are_held(held, id)
+    }
+
+    prove sharing.is_unlinked(after, before.volume, link)
+    sharing.unlinking_frees_own(after, before.volume, link)
+  }
+}

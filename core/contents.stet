@@ -2,9 +2,9 @@
 // many ways lead to it, and nothing outside the folder is visited at all.
 
 import ./children { gap }
-import ./index { Place }
 import ./graph
-import ./links { Links, has_link, is_inside }
+import ./index { Place }
+import ./links { has_link, is_inside }
 import ./order { are_distinct }
 import ./problem { Problem }
 import ./volume { Volume, links_are_live }

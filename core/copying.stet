@@ -13,7 +13,7 @@ import ./order { are_distinct }
 import ./problem { Problem }
 import ./sharing { is_own, is_reached_without, is_shared, is_start, links_without }
 import ./usage { share_of, total_where }
-import ./volume { Link, Volume, has_no_loops, is_redirected, links_are_live, root, stand_in }
+import ./volume { Link, Volume, has_no_loops, is_redirected, links_are_live, stand_in }
 
 pub fn make_private(edit volume: Volume, name: Name, link: Link) {
   proved require volume.is_sound() and volume.has_link_at(link)
@@ -35,26 +35,15 @@ pub fn make_private(edit volume: Volume, name: Name, link: Link) {
 
   prove is_shared(volume, link, parts.shared[0])
   copies = duplicate_each(edit volume, parts.shared)
-  spec duplicated = volume
-  private = parts.own + copies.values()
-  redirect_each(edit volume, private, copies)
-  spec redirected = volume
-  proof has_no_loops(old volume, link.parent, link.child)
-  proof links_are_live(old volume)
-  prove every i in 0..copies.size { copies.get(copies.key_at(i)) == some(copies.value_at(i)) }
-  prove every id: u32 { copies.values().has(id) == is_a_copy(copies, id) }
-  prove every id: u32 { private.has(id) == is_private(old volume, link, copies, id) }
-  prove not private.has(link.parent)
-    and volume.graph.row(link.parent) == (old volume).graph.row(link.parent)
+  proof lists_the_private_side(volume, old volume, link, copies, parts.own)
+  redirect_each(edit volume, parts.own + copies.values(), copies)
   proof graph.parents_come_first(volume.graph)
   prove volume.has_link_at(link)
   if copies.get(link.child) is some(made) {
     volume.redirect(link.parent, name, link.position, made)
   }
 
-  prove has_duplicates(volume, old volume, copies)
-  prove keeps_other_links(volume, old volume, link, copies)
-  prove has_links_inside(volume, old volume, link, copies)
+  prove is_copy_of(volume, old volume, link, copies)
   proof copy_is_sound(volume, old volume, link, copies)
   proof copy_shares_nothing(volume, old volume, link, copies)
 }
@@ -94,7 +83,6 @@ fn redirect_each(edit volume: Volume, ids: [u32], copies: Map<u32, u32>) {
   claim has_redirected(volume, old volume, ids, copies)
 
   for at, id in ids {
-    invariant volume.is_counted([]) and volume.only_relinks(old volume)
     invariant has_redirected(volume, old volume, ids[..at], copies)
 
     volume.redirect_all(id, copies)

@@ -135,6 +135,29 @@ proof fn one_more_duplicate(
   }
 }
 
+// The name's own folders and the copies are the private side, and the folder that has the name
+// isn't.
+proof fn lists_the_private_side(
+  volume: Volume,
+  before: Volume,
+  link: Link,
+  copies: Map<u32, u32>,
+  own: [u32],
+) {
+  require before.is_sound(), before.has_link_at(link), has_duplicates(volume, before, copies)
+  require every id: u32 { own.has(id) == is_own(before, link, id) }
+  claim every id: u32 {
+    (own + copies.values()).has(id) == is_private(before, link, copies, id)
+  }
+
+  claim before.is_live(link.parent) and not is_private(before, link, copies, link.parent)
+
+  has_no_loops(before, link.parent, link.child)
+  links_are_live(before)
+  prove every i in 0..copies.size { copies.get(copies.key_at(i)) == some(copies.value_at(i)) }
+  prove every id: u32 { copies.values().has(id) == is_a_copy(copies, id) }
+}
+
 proof fn is_private_already(volume: Volume, link: Link) {
   require volume.is_sound(), shares_nothing(volume, link)
   claim is_copy_of(volume, volume, link, Map()) and new_link(link, Map()) == link
@@ -170,7 +193,6 @@ proof fn copy_is_sound(volume: Volume, before: Volume, link: Link, copies: Map<u
       }
     } by {
       links_are_live(before)
-      sharing.lacks_one_link(before, link, parent, id)
       outside_keeps_links(volume, before, link, copies, parent)
       sharing.lacks_one_link(volume, new_link(link, copies), parent, id)
     }
@@ -190,16 +212,13 @@ proof fn private_has_a_name(
   claim volume.is_live(id) and volume.nodes[id].links > 0
 
   links_are_live(volume)
-  links_are_live(before)
   prove every original: u32 {
     if is_inside(before.graph.links, original, link.child) and stand_in(copies, original) == id {
       volume.is_live(id) and volume.nodes[id].links > 0
     }
   } by {
     links.has_a_parent_inside(before.graph.links, original, link.child)
-    prove has_link(before.graph.links, link.parent, link.child)
     prove volume.graph.row(link.parent)[link.position] == stand_in(copies, link.child)
-    prove if original == link.child { has_link(volume.graph.links, link.parent, id) }
     prove every parent: u32 {
       if has_link(before.graph.links, parent, original)
           and is_inside(before.graph.links, parent, link.child) {
@@ -213,8 +232,6 @@ proof fn private_has_a_name(
       )
     }
   }
-
-  prove if is_own(before, link, id) { stand_in(copies, id) == id }
 }
 
 // Apart from the name, a folder that wasn't its own has the links that it had.
@@ -234,7 +251,6 @@ proof fn outside_keeps_links(
   }
 
   prove volume.graph.row(link.parent)[link.position] == stand_in(copies, link.child)
-  prove links_without(volume, new_link(link, copies))[folder] == links_without(before, link)[folder]
 }
 
 // Links from the private side stay there, and no link but the name leads to it.
@@ -244,10 +260,6 @@ proof fn copy_shares_nothing(volume: Volume, before: Volume, link: Link, copies:
   claim shares_nothing(volume, new_link(link, copies))
 
   renewed = new_link(link, copies)
-  links_are_live(before)
-  has_no_loops(before, link.parent, link.child)
-  prove has_link(before.graph.links, link.parent, link.child)
-  outside_keeps_links(volume, before, link, copies, link.parent)
   prove every id: u32 { not is_shared(volume, renewed, id) } by {
     inside_is_private(volume, before, link, copies, id)
     prove every start: u32 {
@@ -273,12 +285,6 @@ proof fn inside_is_private(
   }
 
   all = before.graph.links
-  links.is_inside_itself(all, link.child)
-  prove every original: u32 {
-    if is_inside(all, original, link.child) {
-      is_private(before, link, copies, stand_in(copies, original))
-    }
-  }
 
   prove every original: u32 {
     every child: u32 {
@@ -289,17 +295,10 @@ proof fn inside_is_private(
     }
   } by {
     row = volume.graph.row(stand_in(copies, original))
-    prove is_redirected(row, before.graph.row(original), copies)
     if row.find_where(each_id => each_id == child) is some(at) {
       was = before.graph.row(original)[at]
-      prove has_link(all, original, was)
       links.has_a_parent_inside(all, was, link.child)
-      prove is_private(before, link, copies, stand_in(copies, was))
     }
-  }
-
-  prove every own: u32 {
-    if is_own(before, link, own) { stand_in(copies, own) == own }
   }
 
   links.is_passed_down(
@@ -350,7 +349,6 @@ proof fn private_is_not_reached(
   } by {
     outside_keeps_links(volume, before, link, copies, parent)
     sharing.lacks_one_link(before, link, parent, child)
-    sharing.is_reached_by_a_parent(before, link, child)
   }
 
   links.is_passed_down(

@@ -73,24 +73,10 @@ pub proof fn hold_every_name(links: Links, folders: [u32], id: u32) {
       if has_link(links, parent, id) { folders.has(parent) }
     }
 
-  names_are_links(links, id)
   if folders.last() is some(last) {
     others = folders[..folders.size - 1]
     rest = if last < links.size { links.with_item_at(last, []) } else { links }
     hold_every_name(rest, others, id)
-    prove name_count(links, id) == name_count(rest, id) + times_held(links, last, id)
-    sum_same(
-      others,
-      parent => times_held(links, parent, id),
-      parent => times_held(rest, parent, id),
-    )
-    prove every parent: u32 {
-      has_link(rest, parent, id) == (parent != last and has_link(links, parent, id))
-    }
-
-    prove every parent: u32 {
-      folders.has(parent) == (parent == last or others.has(parent))
-    }
   }
 }
 

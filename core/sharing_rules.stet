@@ -107,15 +107,12 @@ pub proof fn outside_is_reached(volume: Volume, link: Link, id: u32) {
 
   all = volume.graph.links
   graph.parents_come_first(volume.graph)
-  links_are_live(volume)
-  links.names_are_links(all, id)
   links.has_a_parent_inside(all, id, link.child)
   is_reached_by_a_parent(volume, link, id)
   prove every parent: u32 {
     if has_link(all, parent, id) { is_reached_without(volume, link, id) }
   } by {
     outside_is_reached(volume, link, parent)
-    lacks_one_link(volume, link, parent, id)
   }
 }
 
@@ -148,12 +145,7 @@ proof fn counting_finds_own(volume: Volume, link: Link, ids: [u32], at: Int, own
   prove every parent: u32 {
     if has_link(rest, parent, id) { own.has(parent) != is_reached_without(volume, link, parent) }
   } by {
-    lacks_one_link(volume, link, parent, id)
-    if ids.has(parent) {
-      prove ids[..at].has(parent)
-    } else {
-      outside_is_reached(volume, link, parent)
-    }
+    if not ids.has(parent) { outside_is_reached(volume, link, parent) }
   }
 
   is_reached_by_a_parent(volume, link, id)

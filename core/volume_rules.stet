@@ -402,7 +402,5 @@ pub proof fn links_are_live(volume: Volume) {
         volume.is_live(parent) and volume.is_live(child) and volume.nodes[child].links > 0
       }
     }
-  } by {
-    names_are_links(volume.graph.links, child)
   }
 }
