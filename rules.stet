@@ -127,7 +127,6 @@ proof fn own_is_freed(after: Volume, held: Routes, before: FileSystem, parent: u
       routes.only_routes_are_held(held, id)
     }
 
-    prove sharing.is_unlinked(after, before.volume, link)
     sharing.unlinking_frees_own(after, before.volume, link)
   }
 }

@@ -153,9 +153,7 @@ proof fn lists_the_private_side(
   claim before.is_live(link.parent) and not is_private(before, link, copies, link.parent)
 
   has_no_loops(before, link.parent, link.child)
-  links_are_live(before)
   prove every i in 0..copies.size { copies.get(copies.key_at(i)) == some(copies.value_at(i)) }
-  prove every id: u32 { copies.values().has(id) == is_a_copy(copies, id) }
 }
 
 proof fn is_private_already(volume: Volume, link: Link) {
