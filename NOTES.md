@@ -20,6 +20,8 @@ None.
 10. Own and shared add up to the size report. Own is exactly what unlinking the name would free, with no
     handle on any of it.
 11. A copy that doesn't fit changes nothing.
+12. Once `move_over` succeeds, the new name leads to the thing that was moved, and still does after a mount.
+13. Taking over a name needs no free block, so it's never refused for lack of room.
 
 ## Other rules
 - A character's first link may need a search of that character's own folders.
@@ -28,7 +30,7 @@ None.
 - A handle keeps every folder on its route alive, even one that has been removed, so going up always works.
 - The last name of a folder that isn't empty may be removed, and all that only it held goes with it.
 - A loop is reported before a taken name or a full disk.
-- A link or a move never replaces anything. Even moving a name onto itself fails with `:name_taken`.
+- `link` and `move` never replace anything. Even a `move` of a name onto itself fails with `:name_taken`.
 - A folder may have several names in one parent.
 - A name is any text without a "/", apart from "", "." and "..". It has no limit on its length, and
   names are compared and listed by their bytes.
@@ -49,7 +51,7 @@ None.
 - Each file and folder takes at least one block. A file has no holes, so a gap takes blocks too.
 - A write that doesn't fit writes nothing. Writing no bytes doesn't make a file longer.
 - Removed names may take up to half of a folder's bytes, and until then only that folder reuses them.
-- A move to another folder needs room for the new name before the old one is given up.
+- A move to a new name in another folder needs room for that name before the old one is given up.
 - A thing's users in a folder are the names there that lead to it, or to a folder that has it inside. A
   fault in the thing's path is reported before one in the folder's.
 - A thing at or under a name is shared if it can also be reached without that name, from the root or from
@@ -60,3 +62,10 @@ None.
 - The copies take exactly the shared report's blocks, since a folder's copy has the room that its removed
   names took. If nothing is shared, the image stays the same.
 - Making a name private checks for no loops, so `loop_checks` stays as it is.
+- `move_over` is a move for rules 1 and 6. So a folder over a file that's inside it fails with
+  `:would_loop`, and not with `:not_a_folder`.
+- What `move_over` replaces is freed as if that name had been unlinked. By rule 2, it stays while it's on a
+  handle's route.
+- A thing may be moved over a folder that it's inside. It's kept, even if that folder is thrown away.
+- Two paths are the same name if they end in the same text in the same folder, by whatever routes.
+- A name in a folder that only a handle keeps can be taken over too. A mount frees that folder as usual.
