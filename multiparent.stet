@@ -56,8 +56,10 @@ pub unique type FileSystem { volume: Volume, routes: Routes }
   claim are_in_step(@volume, @routes, [])
   // No call frees anything that's on the route of a handle that it leaves open.
   claim every pub method { @keeps_what_routes_use(old self) }
-  // Only three calls can take a link from a folder that's still there, and none resizes the disk.
-  claim every pub method except [move, unlink, make_private] { @volume.keeps_links(old @volume) }
+  // Only four calls can take a link from a folder that's still there, and none resizes the disk.
+  claim every pub method except [move, move_over, unlink, make_private] {
+    @volume.keeps_links(old @volume)
+  }
   // Only three calls can change the length of a file that's still there, and one more makes new
   // files.
   claim every pub method except [write_file, write, resize, make_private] {
@@ -211,6 +213,35 @@ pub fn FileSystem.move(
   (parent, name) = @parent_and_name(path, base)
   (new_parent, new_name) = @split(new_path, new_base else base)
   @volume.move(parent, name, new_parent, new_name)
+}
+
+// Does what `move` does, but takes over the name at `new_path` if there is one, which needs no free
+// block. What that led to loses the one name, as it would by `unlink`. A file only replaces a file,
+// and a folder only a folder.
+pub fn FileSystem.move_over(
+  edit self,
+  path: Str,
+  new_path: Str,
+  base: Handle? = none,
+  new_base: Handle? = none,
+) fails Problem {
+  claim if succeeds { @owns(base) and @owns(new_base) }
+  claim if fails { @is_unchanged_from(old self) }
+
+  @prefetch(new_path, new_base else base)
+  (parent, name) = @parent_and_name(path, base)
+  (new_parent, new_name) = @split(new_path, new_base else base)
+  place = @volume.find(parent, name) else fail Problem.missing
+  replaced = @volume.find(new_parent, new_name) else {
+    @volume.move(parent, name, new_parent, new_name)
+    return
+  }
+
+  if parent == new_parent and name.bytes == new_name.bytes { return }
+
+  plan = @volume.plan_takeover(place, new_parent, replaced)
+  hold_routes(edit @volume, edit @routes)
+  @volume.take_over(plan, parent, name, new_parent, new_name)
 }
 
 // Removes one name. A folder that has no name and no handle left is freed, with all that only it
