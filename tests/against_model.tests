@@ -2,7 +2,7 @@
 
 import multiparent { Entry, FileSystem, Handle, Kind, Problem, Sharing, Usage }
 import random { Rng }
-import ./helpers { report }
+import ./helpers { filler, report }
 import ./model { Model, Node, Place, end_of, foreign_handle }
 
 type Call =
@@ -10,6 +10,7 @@ type Call =
   | write_file(Place, List<u8>)
   | link(Place, Place)
   | move(Place, Place)
+  | move_over(Place, Place)
   | unlink(Place)
   | users(Place, Place)
   | sharing(Place)
@@ -40,6 +41,7 @@ fn Real.call(edit self, call: Call) -> List<u8> fails Problem {
     :write_file(a, contents) => @fs.write_file(a.path, contents, @base(a))
     :link(a, b) => @fs.link(a.path, b.path, @base(a), @base(b))
     :move(a, b) => @fs.move(a.path, b.path, @base(a), @base(b))
+    :move_over(a, b) => @fs.move_over(a.path, b.path, @base(a), @base(b))
     :unlink(a) => @fs.unlink(a.path, @base(a))
     :users(a, b) => {
       users = @fs.users(a.path, b.path, @base(a), @base(b))
@@ -90,6 +92,7 @@ fn call_model(edit model: Model, call: Call) -> List<u8> fails Problem {
     :write_file(a, contents) => model.make(a, Node { is_folder: false, contents })
     :link(a, b) => model.link(a, b)
     :move(a, b) => model.move(a, b)
+    :move_over(a, b) => model.move_over(a, b)
     :unlink(a) => model.unlink(a)
     :users(a, b) => return model.users(a, b).join("/").into_bytes()
     :sharing(a) => {
@@ -139,7 +142,7 @@ fn random_call(edit rng: Rng, model: Model, names: [Text]) -> Call {
   place = random_place(edit rng, model, names, handle, false)
   new_place = random_place(edit rng, model, names, random_handle(edit rng, model), true)
   contents = rng.bytes(rng.below(700))
-  match (rng.below(57), handle) {
+  match (rng.below(62), handle) {
     (0..=7, _) => :make_folder(new_place)
     (8..=10, _) => :write_file(new_place, contents)
     (11..=18, _) => :link(place, new_place)
@@ -155,6 +158,8 @@ fn random_call(edit rng: Rng, model: Model, names: [Text]) -> Call {
     (45..=48, _) => :users(place, Place { ..new_place, path: new_place.path.cut_last('/').0 })
     (49..=52, _) => :sharing(place)
     (53..=56, _) => :make_private(place)
+    (57..=58, _) => :move_over(place, new_place)
+    (59..=61, _) => :move_over(place, random_place(edit rng, model, names, new_place.base, false))
     else => :open(place)
   }
 }
@@ -312,11 +317,11 @@ test "a large folder agrees with a plain map, as its names come and go" (seed: u
     if not plain.has(name) {
       fs.write_file(name, "{turn}")
       plain[name] = "{turn}"
-    } else if plain.has(other) {
+    } else if plain.has(other) and rng.chance(0.7) {
       fs.unlink(name)
       plain.swap_remove(name)
     } else {
-      fs.move(name, other)
+      if plain.has(other) { fs.move_over(name, other) } else { fs.move(name, other) }
       plain[other] = plain.swap_remove(name) else panic("it's there")
     }
 
@@ -393,11 +398,16 @@ test "searches up agree with the model, as folders are freed and their ids used 
 
   for _ in 0..300 {
     (a, b, c) = (rng.below(12), rng.below(12), rng.below(12))
-    match rng.below(11) {
+    match rng.below(13) {
       0..=5 => pair.call(:link(at("/{a}"), at("/{b}/{a}")))
       6..=7 => pair.call(:move(at("/{b}/{a}"), at("/{c}/{a}")))
       8 => pair.call(:unlink(at("/{b}/{a}")))
-      9 => {
+      9..=10 => {
+        inside = pair.real.fs.list("/{c}").filter(entry => entry.kind is :folder)
+        Entry { name, .. } = rng.choice(inside) else continue
+        pair.call(:move_over(at("/{b}/{a}"), at("/{c}/{name}")))
+      }
+      11 => {
         // Copies of copies could double the disk each time.
         if pair.real.shared_blocks(at("/{b}")) <= 40 { pair.call(:make_private(at("/{b}"))) }
       }
@@ -536,6 +546,29 @@ test "after a name is made private, no write crosses it either way" (seed: u32) 
   }
 }
 
+test "on a full disk, any name can be moved over another, and a mount finds it there" (seed: u32) {
+  set_time_limit(120s)
+  var rng = random.new(seed), pair = Pair.tangled(edit rng)
+  pair.call(:write_file(at("/fill"), []))
+  for _ in 0..12 {
+    fill = pair.real.fs.info("/fill").size + pair.real.fs.free_blocks() * multiparent.block_size
+    pair.call(:write_file(at("/fill"), filler(fill)))
+    expect pair.real.fs.free_blocks() == 0
+
+    names = every_name(pair.model).filter(place => not place.path.ends_with("/fill"))
+    (place, new_place) = (rng.choice(names) else return, rng.choice(names) else return)
+    moved = pair.real.fs.info(place.path, pair.real.base(place)).id
+    if pair.call(:move_over(place, new_place)) is some(problem) {
+      expect problem is :would_loop | :not_a_file | :not_a_folder
+    } else {
+      expect pair.real.fs.info(new_place.path, pair.real.base(new_place)).id == moved
+    }
+
+    pair.compare_all()
+    pair.backup().restore(false).compare_all()
+  }
+}
+
 fn from_foreign(place: Place) -> Place { Place { ..place, base: foreign_handle } }
 
 // Returns each way to make a call with another file system's handle.
@@ -545,6 +578,7 @@ fn foreign_versions(call: Call) -> List<Call> {
     :write_file(a, contents) => [:write_file(from_foreign(a), contents)]
     :link(a, b) => [:link(from_foreign(a), b), :link(a, from_foreign(b))]
     :move(a, b) => [:move(from_foreign(a), b), :move(a, from_foreign(b))]
+    :move_over(a, b) => [:move_over(from_foreign(a), b), :move_over(a, from_foreign(b))]
     :unlink(a) => [:unlink(from_foreign(a))]
     :users(a, b) => [:users(from_foreign(a), b), :users(a, from_foreign(b))]
     :sharing(a) => [:sharing(from_foreign(a))]

@@ -119,6 +119,24 @@ pub fn Model.move(edit self, place: Place, new_place: Place) fails Problem {
   @nodes[parent].names.swap_remove(name)
 }
 
+pub fn Model.move_over(edit self, place: Place, new_place: Place) fails Problem {
+  (parent, name) = @parent_and_name(place)
+  (new_parent, new_name) = @parent_and_name(new_place)
+  moved = @named(parent, name) else fail :missing
+  if @named(new_parent, new_name) is some(replaced) {
+    if (parent, name) == (new_parent, new_name) { return }
+    if @reach([moved]).has(new_parent) { fail :would_loop }
+    match (@nodes[moved].is_folder, @nodes[replaced].is_folder) {
+      (false, true) => fail :not_a_file
+      (true, false) => fail :not_a_folder
+      else => @nodes[new_parent].names.swap_remove(new_name)
+    }
+  }
+
+  @add_name(new_parent, new_name, moved)
+  @nodes[parent].names.swap_remove(name)
+}
+
 pub fn Model.unlink(edit self, place: Place) fails Problem {
   (parent, name) = @parent_and_name(place)
   if @named(parent, name) is none { fail :missing }
