@@ -162,6 +162,44 @@ fn wide_copy() {
   check(fs.usage("/set").files == 1_000_000, "a prop for each name")
 }
 
+fn new_versions() {
+  Console.print("A million files side by side, and then a million nested folders, replaced")
+  var fs = FileSystem.format(1_100_000)
+  fs.make_folder("/otter")
+  free = fs.free_blocks()
+  for n in 0..1_000_000 { fs.write_file("/otter/{n}", "left") }
+  timed(1_000_000, "written, and moved after an unlink", () => {
+    for n in 0..1_000_000 {
+      fs.write_file("/otter/draft", "hop")
+      fs.unlink("/otter/{n}")
+      fs.move("/otter/draft", "/otter/{n}")
+    }
+  })
+
+  timed(1_000_000, "written, and moved over", () => {
+    for n in 0..1_000_000 {
+      fs.write_file("/otter/draft", "right")
+      fs.move_over("/otter/draft", "/otter/{n}")
+    }
+  })
+
+  check(fs.usage("/otter").bytes == 5_000_000, "each file is the new version")
+  fs.make_folder("/redrawn")
+  timed(1, "move over their folder", () => fs.move_over("/redrawn", "/otter"))
+  check(fs.free_blocks() == free, "the files' blocks come back")
+
+  last = fs.open("/otter")
+  for _ in 0..1_000_000 {
+    fs.make_folder("in", last)
+    fs.go(last, "in")
+  }
+
+  path = fs.route(last)
+  fs.close(last)
+  timed(1, "move of the innermost over the outermost", () => fs.move_over(path, "/otter"))
+  check(fs.free_blocks() == free, "the folders' blocks come back")
+}
+
 // With no pattern to learn, the order can only be right about half of the time.
 fn tangle() {
   Console.print("20,000 folders linked at random")
@@ -242,6 +280,7 @@ fn main() {
   deep_copy()
   wide()
   wide_copy()
+  new_versions()
   tangle()
   large_file()
   tiny()

@@ -1,6 +1,6 @@
 // What calls cost, counted in the test runner's steps so that it's the same on every machine.
 
-import multiparent { FileSystem }
+import multiparent { FileSystem, Problem }
 import runtime
 import ../core/index { likely_key }
 import ../core/name { name_at }
@@ -96,6 +96,8 @@ fn work(edit fs: FileSystem, rounds: Int) {
     for take_number in 0..8 { fs.write_file("otter/take {take_number}", "left", draft) }
     fs.link("scene", "otter/scene", draft)
     fs.move("otter/take 0", "scene/the best take of round {n}", draft)
+    fs.write_file("retake", "right", draft)
+    fs.move_over("retake", "otter/take 2", draft)
     expect fs.usage(".", draft).files == 8 and fs.list(".", draft).size == 2
     fs.go(draft, "otter/take 1")
     fs.write(draft, 4, ", right")
@@ -142,4 +144,30 @@ fn steps_to_part(episodes: Int) -> Int {
 test "a copy costs about the same, however many other names and copies the original has" {
   set_time_limit(120s)
   expect steps_to_part(20_000) < 2 * steps_to_part(500)
+}
+
+// Returns the cost of putting a new otter in each of this many names, side by side.
+fn steps_to_replace(otters: Int, put: fn(edit FileSystem, Str, Str) fails Problem) -> Int {
+  var fs = FileSystem.format(8 * otters)
+  for top in ["/old", "/new"] {
+    fs.make_folder(top)
+    for n in 0..otters {
+      fs.make_folder("{top}/{n}")
+      fs.write_file("{top}/{n}/walk", top)
+    }
+  }
+
+  steps_of(() => for n in 0..otters { put(edit fs, "/new/{n}", "/old/{n}") })
+}
+
+test "moving over a name costs about as much as an unlink and a move" {
+  set_time_limit(120s)
+  otters = each(10, 10_000)
+  apart = steps_to_replace(otters, (edit fs, path, new_path) => {
+    fs.unlink(new_path)
+    fs.move(path, new_path)
+  })
+
+  together = steps_to_replace(otters, (edit fs, path, new_path) => fs.move_over(path, new_path))
+  expect 4 * together < 5 * apart
 }
