@@ -227,6 +227,30 @@ pub fn FileSystem.move_over(
 ) fails Problem {
   claim if succeeds { @owns(base) and @owns(new_base) }
   claim if fails { @is_unchanged_from(old self) }
+  claim if (old self).split(path, base) returns (parent, name)
+      and (old self).split(new_path, new_base else base) returns (new_parent, new_name)
+      and (old @volume).find(parent, name) returns some(place)
+      and (old @volume).find(new_parent, new_name) returns found {
+    (fails :would_loop) == (old @volume).would_loop(place, new_parent) and match found {
+      none => (succeeds or not (old @volume).can_link(place, new_parent, new_name))
+        and (fails or @volume.has_moved_link(parent.node, new_parent.node, place.node, old @volume))
+      some(replaced) => if place.is_folder() != replaced.is_folder() {
+        if place.is_folder() { fails :would_loop | :not_a_folder } else { fails :not_a_file }
+      } else if fails {
+        fails :would_loop
+      } else {
+        (old @volume).find_link(parent, name) returns link
+          and (old @volume).find_link(new_parent, new_name) returns taken
+          and if link == taken {
+            @is_unchanged_from(old self)
+          } else {
+            @volume.has_taken_over(link, taken, old @volume)
+          }
+      }
+    }
+  } else {
+    fails and not (fails :would_loop)
+  }
 
   @prefetch(new_path, new_base else base)
   (parent, name) = @parent_and_name(path, base)
@@ -237,11 +261,12 @@ pub fn FileSystem.move_over(
     return
   }
 
-  if parent == new_parent and name.bytes == new_name.bytes { return }
-
   plan = @volume.plan_takeover(place, new_parent, replaced)
+  (link, taken) = (@volume.find_link(parent, name), @volume.find_link(new_parent, new_name))
+  if link == taken { return }
+
   hold_routes(edit @volume, edit @routes)
-  @volume.take_over(plan, parent, name, new_parent, new_name)
+  @volume.take_over(plan, name, link, new_name, taken)
 }
 
 // Removes one name. A folder that has no name and no handle left is freed, with all that only it

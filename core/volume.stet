@@ -391,6 +391,18 @@ pub fn Volume.move(edit self, parent: Place, name: Name, new_parent: Place, new_
 // Fails unless `place` can take over a name in `parent` that leads to `replaced`.
 pub fn Volume.plan_takeover(edit self, place: Place, parent: Place, replaced: Place) -> Plan {
   proved require @is_sound()
+  claim @is_sound() and @has_same_contents(old self)
+  claim if not parent.is_folder() {
+    fails :not_a_folder
+  } else if @would_loop(place, parent) {
+    fails :would_loop
+  } else if place.is_folder() == replaced.is_folder() {
+    succeeds and @graph.can_follow(result) and result.is_for(parent.node, place.node)
+  } else if place.is_folder() {
+    fails :not_a_folder
+  } else {
+    fails :not_a_file
+  }
 
   @prefetch_child(place)
   @prefetch_child(replaced)
@@ -405,22 +417,27 @@ pub fn Volume.plan_takeover(edit self, place: Place, parent: Place, replaced: Pl
 pub fn Volume.take_over(
   edit self,
   take plan: Plan,
-  parent: Place,
   name: Name,
-  new_parent: Place,
+  link: Link,
   new_name: Name,
+  taken: Link,
 ) {
-  proved require @is_sound()
+  proved require @is_sound() and @has_link_at(link) and @has_link_at(taken) and link != taken
+  proved require @graph.can_follow(plan) and plan.is_for(taken.parent, link.child)
+  claim @is_sound() and @has_same_holds(old self) and @keeps_lengths(old self)
+  claim @has_taken_over(link, taken, old self)
 
-  place = @place_of(@find_link(parent, name).child)
-  taken = @find_link(new_parent, new_name)
+  proof links_are_live(self)
   @make_way(plan)
 
   // Removing a name may change the positions of the others, so it comes second. Freeing comes last,
   // since the old name may be inside what's replaced.
-  @redirect(taken.parent, new_name, taken.position, place.node)
-  @remove_name(parent, name, place)
+  @redirect(taken.parent, new_name, taken.position, link.child)
+  @remove_name(@place_of(link.parent), name, @place_of(link.child))
+  prove @has_replaced_link(link, taken, old self)
+  spec relinked = self
   @free_if_unused(taken.child)
+  proof moved_is_kept(self, relinked, old self, link, taken)
 }
 
 // Removes a name that leads to `place`, and frees all that's then unused.
@@ -480,6 +497,11 @@ pub fn Volume.redirect(edit self, parent: u32, name: Name, position: u32, child:
       } else {
         (old @graph).row(id)
       }
+  }
+
+  claim @nodes.size == old @nodes.size and every id in 0..@nodes.size {
+    @nodes[id].links
+      == (old @nodes)[id].links + Int(id == child) - Int(id == (old @graph).row(parent)[position])
   }
 
   proof links_are_live(self)

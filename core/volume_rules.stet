@@ -352,6 +352,34 @@ pub spec fn Volume.has_moved_link(self, from: u32, to: u32, child: u32, before: 
   }
 }
 
+// Whether a link has moved into the place of the `taken` one, and the other links that are gone
+// were in folders that have been freed.
+spec fn Volume.has_replaced_link(self, link: Link, taken: Link, before: Volume) -> Bool {
+  every folder: u32 {
+    every id: u32 {
+      if @is_live(folder) {
+        @times_linked(folder, id)
+          == before.times_linked(folder, id)
+            - Int(folder == link.parent and id == link.child)
+            - Int(folder == taken.parent and id == taken.child)
+            + Int(folder == taken.parent and id == link.child)
+      }
+    }
+  }
+}
+
+// Whether, besides that, the moved thing is in its new folder, nothing is new, and nothing has been
+// freed but the replaced thing or what was inside it.
+pub spec fn Volume.has_taken_over(self, link: Link, taken: Link, before: Volume) -> Bool {
+  @has_replaced_link(link, taken, before)
+    and @is_live(link.child)
+    and has_link(@graph.links, taken.parent, link.child)
+    and every id: u32 {
+      @is_live(id) == before.is_live(id)
+        or (before.is_live(id) and is_inside(before.graph.links, id, taken.child))
+    }
+}
+
 // Whether the disk's bytes, its free blocks, the nodes, the vacant ids, the names and the links are
 // all the same.
 pub spec fn Volume.has_same_contents(self, other: Volume) -> Bool {
@@ -403,4 +431,71 @@ pub proof fn links_are_live(volume: Volume) {
       }
     }
   }
+}
+
+// If only `top` may be unused, freeing what's unused keeps all that isn't inside it. That's judged
+// by the `earlier` links, which have all that's now in `top`.
+proof fn outside_is_kept(volume: Volume, before: Volume, earlier: links.Links, top: u32, id: u32) {
+  require before.is_counted([]), before.uses_all_but([top])
+  require volume.is_sound(), volume.only_frees(before), volume.has_same_holds(before)
+  require every parent: u32 {
+    every child: u32 {
+      if has_link(before.graph.links, parent, child) and is_inside(earlier, parent, top) {
+        has_link(earlier, parent, child)
+      }
+    }
+  }
+
+  require before.is_live(id), not is_inside(earlier, id, top)
+  decreases before.graph.turn_of(id)
+  claim volume.is_live(id)
+
+  graph.parents_come_first(before.graph)
+  links_are_live(before)
+  links_are_live(volume)
+  names_are_links(before.graph.links, id)
+  links.has_a_parent_inside(earlier, id, top)
+  prove every parent: u32 {
+    if has_link(before.graph.links, parent, id) { volume.is_live(id) }
+  } by {
+    outside_is_kept(volume, before, earlier, top, parent)
+    prove has_link(volume.graph.links, parent, id)
+  }
+}
+
+// The new folder isn't inside what it had a name for, so it's kept, and it keeps the moved thing.
+proof fn moved_is_kept(volume: Volume, relinked: Volume, before: Volume, link: Link, taken: Link) {
+  require before.is_sound(), before.has_link_at(link), before.has_link_at(taken), link != taken
+  require relinked.is_counted([]), relinked.uses_all_but([taken.child])
+  require relinked.has_replaced_link(link, taken, before)
+  require every id: u32 { relinked.is_live(id) == before.is_live(id) }
+  require volume.is_sound(), volume.only_frees(relinked), volume.has_same_holds(relinked)
+  claim volume.has_taken_over(link, taken, before)
+
+  all = before.graph.links
+  links_are_live(before)
+  links_are_live(relinked)
+  links_are_live(volume)
+  has_no_loops(before, taken.parent, taken.child)
+  prove every parent: u32 {
+    every id: u32 {
+      if has_link(relinked.graph.links, parent, id) and parent != taken.parent {
+        has_link(all, parent, id)
+      }
+    }
+  } by {
+    prove relinked.times_linked(parent, id) <= before.times_linked(parent, id)
+  }
+
+  prove every id: u32 {
+    if before.is_live(id) and not is_inside(all, id, taken.child) { volume.is_live(id) }
+  } by {
+    outside_is_kept(volume, relinked, all, taken.child, id)
+  }
+
+  prove volume.is_live(taken.parent)
+  prove all[taken.parent].with_item_at(taken.position, gap).count_of(link.child)
+    >= Int(link.parent == taken.parent)
+  prove volume.times_linked(taken.parent, link.child) > 0
+  prove has_link(volume.graph.links, taken.parent, link.child)
 }
