@@ -451,7 +451,6 @@ proof fn outside_is_kept(volume: Volume, before: Volume, earlier: links.Links, t
   claim volume.is_live(id)
 
   graph.parents_come_first(before.graph)
-  links_are_live(before)
   links_are_live(volume)
   names_are_links(before.graph.links, id)
   links.has_a_parent_inside(earlier, id, top)
@@ -459,7 +458,6 @@ proof fn outside_is_kept(volume: Volume, before: Volume, earlier: links.Links, t
     if has_link(before.graph.links, parent, id) { volume.is_live(id) }
   } by {
     outside_is_kept(volume, before, earlier, top, parent)
-    prove has_link(volume.graph.links, parent, id)
   }
 }
 
@@ -477,15 +475,6 @@ proof fn moved_is_kept(volume: Volume, relinked: Volume, before: Volume, link: L
   links_are_live(relinked)
   links_are_live(volume)
   has_no_loops(before, taken.parent, taken.child)
-  prove every parent: u32 {
-    every id: u32 {
-      if has_link(relinked.graph.links, parent, id) and parent != taken.parent {
-        has_link(all, parent, id)
-      }
-    }
-  } by {
-    prove relinked.times_linked(parent, id) <= before.times_linked(parent, id)
-  }
 
   prove every id: u32 {
     if before.is_live(id) and not is_inside(all, id, taken.child) { volume.is_live(id) }
@@ -494,8 +483,9 @@ proof fn moved_is_kept(volume: Volume, relinked: Volume, before: Volume, link: L
   }
 
   prove volume.is_live(taken.parent)
+
+  // If both names were in that folder, they were at different positions, so one is left.
   prove all[taken.parent].with_item_at(taken.position, gap).count_of(link.child)
     >= Int(link.parent == taken.parent)
   prove volume.times_linked(taken.parent, link.child) > 0
-  prove has_link(volume.graph.links, taken.parent, link.child)
 }
