@@ -22,3 +22,4 @@ check_example() {
 
 check_example 1 "11 bytes" "that's a loop" "/finale"
 check_example 2 "finale" "pilot" "2 blocks to copy" "left"
+check_example 3 "that's a folder" "hop"
