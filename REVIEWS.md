@@ -70,3 +70,71 @@ against 0.12 s with room.
 - Odd paths in `move` and `move_over`, offsets of 2^56, a disk of 3 blocks, a disk stored in another, and a
   file of over 4 GiB through a mount. The largest `format`, which is 2 TiB in memory, stops as out of memory.
 - Other orders of making, moving and casting episodes, to compare how many links search.
+
+## 2027-01-09, at 3bc8785
+
+This review looked where the last one didn't: work that spans many mounts, long runs and large disks. It found
+one small bug, again in how many links search. No call gave a wrong answer, lost data against the rules or
+panicked. The last review's bug is still there, since no code has changed.
+
+### Bug: every link of a large character searches, if episodes are copied from a template
+
+The studio saves its disk, and mounts it again for each episode.
+
+```stet
+var fs = FileSystem.format(blocks: 8192)
+for top in ["/template", "/otter", "/episodes"] { fs.make_folder(top) }
+for scene in 0..3 { fs.make_folder("/template/{scene}") }
+for frame in 0..2000 { fs.write_file("/otter/{frame}", "x") }
+
+var searches = 0
+for e in 0..200 {
+  fs = FileSystem.mount(fs.image())
+  fs.link("/template", "/episodes/{e}")
+  fs.make_private("/episodes/{e}")
+  for scene in 0..3 { fs.link("/otter", "/episodes/{e}/{scene}/otter") }
+  searches += fs.loop_checks().searches
+}
+
+Console.print("{searches}")
+```
+
+**The right answer** is a few, since the otter is in 200 episodes. SPEC.md says that "most new links should
+need no tree walk", and rule 7 in NOTES.md promises that for such a studio, apart from a character's first link.
+
+**What it did:** it printed 600, of 800 links. Every link of the otter searches, in the last episode as in
+the first, and together they follow 301,600 links. That takes only 2.5 ms, so the rule is broken but nobody waits.
+
+- Without the mounts, 16 search. With 1,000 frames, 1 does, and none do if the template is made after the otter.
+- With more characters it's one search for each scene: 600 of 1,400 links with two, and of 3,200 with five.
+- With 20,000 frames and no mounts, 256 search.
+- Unlike the last review's input, this has no seasons and no moves, so try both on any fix.
+
+### For the owner to decide
+
+The package's documents allow each of these, and each could hurt a user.
+
+1. **An empty name removes the whole folder.** `unlink("/pilot/{name}")` with an empty `name` succeeds, and
+   throws away the pilot with all that only it held. Should a trailing slash be refused here too?
+2. **One forgotten handle slows every report of the whole disk.** Open /walk, and move a new version over it.
+   Writing 100,000 files, with `usage("/")` after each, then takes 14 s, against 0.04 s without the handle.
+3. **Saving twice brings back the first version's `info`.** On a new disk, save "left", "hop!" and "skip" as
+   /walk, each by `write_file` and `move_over`. The ids are 4, 3 and 4, so a caller that watches `info` for a
+   new version can miss one.
+4. **Checks for loops can get slower with use, on a disk that doesn't grow.** Give /a and /b 100,000 files each.
+   Move each into the other and back, 25,000 times. That takes 6.5 s and follows 3 billion links, and with
+   twice the files and rounds it takes 28 s. By `link` and `unlink` it takes 0.02 s, but 3.3 s if each round
+   also saves a file in / by `move_over`. It isn't counted as a bug, since 1,000 rounds take only 13 ms, and
+   no likelier work showed it.
+
+### What else was tried
+
+- 1,500 studios with random habits: templates, redrawn characters, props, private copies and mounts.
+- Twenty kinds of long work, each timed at two sizes, such as appending, renumbering frames, copies of copies,
+  chains of episodes and 100,000 open handles. Only items 2 and 4 grew with the square of the size.
+- 2 million rounds of random calls on names that were chosen to collide in the table, compared with a map,
+  through mounts and private copies. Also size reports and mounts on a disk of 300,000 episodes.
+- 100,000 half-saved images, each mixed from the blocks of two states of a disk. Each was refused, or could be
+  used, mounted again and emptied with no block lost. Two thirds mounted, as they may with no checksums.
+- Eight tasks that save one file while they hold its old versions, and writing part of a disk's image into itself.
+- The package in another program, as a development build, a plain build, a release and JavaScript.
