@@ -25,6 +25,17 @@ pub fn with_studio() -> FileSystem {
   fs
 }
 
+// Makes a disk that has 53 free blocks, one otter with three names, and a script in the pilot.
+pub fn with_pilot() -> FileSystem {
+  var fs = with_folders(["/cast", "/cast/otter", "/finale", "/pilot", "/redrawn"])
+  fs.write_file("/cast/otter/walk", "left")
+  fs.write_file("/pilot/script", "hello")
+  fs.write_file("/redrawn/walk", "right")
+  for episode in ["/pilot", "/finale"] { fs.link("/cast/otter", "{episode}/otter") }
+  expect fs.free_blocks() == 53
+  fs
+}
+
 pub fn report(folders: Size, files: Size, bytes: Size, blocks: Size) -> Usage {
   Usage { folders, files, bytes, blocks }
 }
