@@ -227,6 +227,7 @@ pub fn FileSystem.move_over(
 ) fails Problem {
   claim if succeeds { @owns(base) and @owns(new_base) }
   claim if fails { @is_unchanged_from(old self) }
+  claim if succeeds { ends_in_a_name(new_path) }
   claim if (old self).split(path, base) returns (parent, name)
       and (old self).split(new_path, new_base else base) returns (new_parent, new_name)
       and (old @volume).find(parent, name) returns some(place)
@@ -274,6 +275,7 @@ pub fn FileSystem.move_over(
 pub fn FileSystem.unlink(edit self, path: Str, base: Handle? = none) fails Problem {
   claim if succeeds { @owns(base) }
   claim if fails { @is_unchanged_from(old self) }
+  claim ends_in_a_name(path) or fails :bad_path
   claim if (old self).split(path, base) returns (parent, name)
       and (old @volume).find(parent, name) returns some(place) {
     succeeds and @volume.has_one_less_link(parent.node, place.node, old @volume)

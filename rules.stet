@@ -89,6 +89,13 @@ spec fn FileSystem.is_new_name(self, path: Str, base: Handle?) -> Bool {
   @split(path, base) returns (parent, name) and @volume.is_new_name(parent, name)
 }
 
+// Whether what comes after a path's last slash is a name. Only such a path can throw a thing away,
+// so one that was built from an empty name never takes the folder with it.
+spec fn ends_in_a_name(path: [u8]) -> Bool {
+  start = path.find_last_where(byte => byte == '/').map(slash => slash + 1) else 0
+  not name.is_reserved(path[start..])
+}
+
 // Returns where a path leads without its last name.
 spec fn FileSystem.parent_of(self, path: [u8], base: Handle?) -> Place fails Problem {
   if name.is_reserved(walk.last_name(path)) { fail :bad_path }

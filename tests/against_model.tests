@@ -133,14 +133,21 @@ fn random_place(edit rng: Rng, model: Model, names: [Text], base: Int?, is_new: 
   place
 }
 
+// Does what `random_place` does, and sometimes adds slashes at the end.
+fn sloppy_place(edit rng: Rng, model: Model, names: [Text], base: Int?, is_new: Bool) -> Place {
+  var place = random_place(edit rng, model, names, base, is_new)
+  while rng.chance(0.1) { place.path += "/" }
+  place
+}
+
 fn random_handle(edit rng: Rng, model: Model) -> Int? {
   if model.handles.is_empty() or rng.chance(0.4) { none } else { rng.below(model.handles.size) }
 }
 
 fn random_call(edit rng: Rng, model: Model, names: [Text]) -> Call {
   handle = random_handle(edit rng, model)
-  place = random_place(edit rng, model, names, handle, false)
-  new_place = random_place(edit rng, model, names, random_handle(edit rng, model), true)
+  place = sloppy_place(edit rng, model, names, handle, false)
+  new_place = sloppy_place(edit rng, model, names, random_handle(edit rng, model), true)
   contents = rng.bytes(rng.below(700))
   match (rng.below(62), handle) {
     (0..=7, _) => :make_folder(new_place)
@@ -159,7 +166,7 @@ fn random_call(edit rng: Rng, model: Model, names: [Text]) -> Call {
     (49..=52, _) => :sharing(place)
     (53..=56, _) => :make_private(place)
     (57..=58, _) => :move_over(place, new_place)
-    (59..=61, _) => :move_over(place, random_place(edit rng, model, names, new_place.base, false))
+    (59..=61, _) => :move_over(place, sloppy_place(edit rng, model, names, new_place.base, false))
     else => :open(place)
   }
 }

@@ -53,6 +53,7 @@ pub fn Model.follow(self, place: Place) -> Route fails Problem {
 
 fn Model.parent_and_name(self, place: Place) -> (Int, Text) fails Problem {
   var parts = place.path.split('/').list()
+  while parts.size > 1 and parts.last() == "" { parts.pop() }
   name = parts.pop() else ""
   if name is "" | "." | ".." { fail :bad_path }
   parts.push(".")
@@ -121,6 +122,7 @@ pub fn Model.move(edit self, place: Place, new_place: Place) fails Problem {
 
 pub fn Model.move_over(edit self, place: Place, new_place: Place) fails Problem {
   (parent, name) = @parent_and_name(place)
+  if new_place.path.ends_with("/") and @named(parent, name) is not none { fail :bad_path }
   (new_parent, new_name) = @parent_and_name(new_place)
   moved = @named(parent, name) else fail :missing
   if @named(new_parent, new_name) is some(replaced) {
@@ -138,6 +140,11 @@ pub fn Model.move_over(edit self, place: Place, new_place: Place) fails Problem 
 }
 
 pub fn Model.unlink(edit self, place: Place) fails Problem {
+  if place.path.ends_with("/") { fail :bad_path }
+  @remove_name(place)
+}
+
+fn Model.remove_name(edit self, place: Place) fails Problem {
   (parent, name) = @parent_and_name(place)
   if @named(parent, name) is none { fail :missing }
   @nodes[parent].names.swap_remove(name)
@@ -146,7 +153,7 @@ pub fn Model.unlink(edit self, place: Place) fails Problem {
 // Returns the things at or under a name that are its own, and those that are shared.
 pub fn Model.split(self, place: Place) -> (Set<Int>, Set<Int>) fails Problem {
   var without = copy self
-  without.unlink(place)
+  without.remove_name(place)
   under = @reach([end_of(@follow(place))])
 
   // What's alive and has no name is the root, or is only kept by a handle.
