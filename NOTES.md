@@ -1,7 +1,9 @@
 # Notes
 
 ## Open questions
-None.
+- Should moving a missing thing over "/pilot/" fail with `:bad_path`, as it does over "/pilot/."? The ticket
+  says that the two are refused alike, "whatever is or isn't there", but its first case has `:missing`. The
+  program follows the case.
 
 ## Rules that must always hold
 1. A link or a move is refused for looping exactly when it would put a folder inside itself.
@@ -22,6 +24,7 @@ None.
 11. A copy that doesn't fit changes nothing.
 12. Once `move_over` succeeds, the new name leads to the thing that was moved, and still does after a mount.
 13. Taking over a name needs no free block, so it's never refused for lack of room.
+14. A path that ends in a slash never makes an unlink or a move over throw away what it names.
 
 ## Other rules
 - A character's first link may need a search of that character's own folders.
@@ -34,8 +37,9 @@ None.
 - A folder may have several names in one parent.
 - A name is any text without a "/", apart from "", "." and "..". It has no limit on its length, and
   names are compared and listed by their bytes.
-- Repeated and trailing slashes are ignored. ".." at the root stays there, and ".." after a file goes to
-  the folder that it was reached by.
+- Extra slashes are ignored, except at the end of the path to `unlink` or of `move_over`'s new path. There
+  they fail with `:bad_path`, even if the move would loop. A fault in what's to be moved is reported first.
+- ".." at the root stays there, and ".." after a file goes to the folder that it was reached by.
 - A route has the names as they were when the handle passed, so its text may no longer be a valid path.
 - A folder that only a handle keeps can still be read, changed and linked back. The root may be linked
   into such a folder, since that's no loop.

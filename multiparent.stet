@@ -217,7 +217,7 @@ pub fn FileSystem.move(
 
 // Does what `move` does, but takes over the name at `new_path` if there is one, which needs no free
 // block. What that led to loses the one name, as it would by `unlink`. A file only replaces a file,
-// and a folder only a folder.
+// and a folder only a folder. `new_path` can't end in a slash, which would read as "into".
 pub fn FileSystem.move_over(
   edit self,
   path: Str,
@@ -228,7 +228,8 @@ pub fn FileSystem.move_over(
   claim if succeeds { @owns(base) and @owns(new_base) }
   claim if fails { @is_unchanged_from(old self) }
   claim if succeeds { ends_in_a_name(new_path) }
-  claim if (old self).split(path, base) returns (parent, name)
+  claim if not new_path.ends_with("/")
+      and (old self).split(path, base) returns (parent, name)
       and (old self).split(new_path, new_base else base) returns (new_parent, new_name)
       and (old @volume).find(parent, name) returns some(place)
       and (old @volume).find(new_parent, new_name) returns found {
@@ -255,6 +256,9 @@ pub fn FileSystem.move_over(
 
   @prefetch(new_path, new_base else base)
   (parent, name) = @parent_and_name(path, base)
+
+  // If there's nothing to move, that's reported instead.
+  if new_path.ends_with("/") and @volume.find(parent, name) is not none { fail Problem.bad_path }
   (new_parent, new_name) = @split(new_path, new_base else base)
   place = @volume.find(parent, name) else fail Problem.missing
   replaced = @volume.find(new_parent, new_name) else {
@@ -271,12 +275,13 @@ pub fn FileSystem.move_over(
 }
 
 // Removes one name. A folder that has no name and no handle left is freed, with all that only it
-// held.
+// held. The path can't end in a slash, since the name after that may just have been empty.
 pub fn FileSystem.unlink(edit self, path: Str, base: Handle? = none) fails Problem {
   claim if succeeds { @owns(base) }
   claim if fails { @is_unchanged_from(old self) }
   claim ends_in_a_name(path) or fails :bad_path
-  claim if (old self).split(path, base) returns (parent, name)
+  claim if not path.ends_with("/")
+      and (old self).split(path, base) returns (parent, name)
       and (old @volume).find(parent, name) returns some(place) {
     succeeds and @volume.has_one_less_link(parent.node, place.node, old @volume)
   } else {
@@ -284,12 +289,14 @@ pub fn FileSystem.unlink(edit self, path: Str, base: Handle? = none) fails Probl
   }
 
   // What's freed is just what `sharing` calls the name's own, unless a handle keeps some of it.
-  claim if (old self).split(path, base) returns (parent, name)
+  claim if succeeds
+      and (old self).split(path, base) returns (parent, name)
       and (old @volume).find_link(parent, name) returns link
       and (old self).has_no_handle_on_own(link) {
     sharing.has_freed_own(@volume, old @volume, link)
   }
 
+  if path.ends_with("/") { fail Problem.bad_path }
   (parent, name) = @parent_and_name(path, base)
   place = @volume.find(parent, name) else fail Problem.missing
   hold_routes(edit @volume, edit @routes)

@@ -56,7 +56,7 @@ test "a name goes if it's moved over another for the same thing, but not over it
 
   image = copy fs.image()
   fs.move_over("/draft", "/draft")
-  fs.move_over("/cast", "/pilot/../cast/")
+  fs.move_over("/cast", "/pilot/../cast")
   fs.move_over("/cast/otter/walk", "/finale/otter/walk")
   expect fs.image() == image and text_of(fs, "/cast/otter/walk") == "left"
 }
