@@ -1,6 +1,7 @@
 // How many of a studio's links need a search, however it goes about its work.
 
 import multiparent { FileSystem }
+import random { Rng }
 import ./helpers { with_folders }
 
 const orders_of_three = [[0, 1, 2], [0, 2, 1], [1, 0, 2], [1, 2, 0], [2, 0, 1], [2, 1, 0]]
@@ -46,4 +47,135 @@ test "few links search when scenes are moved in from the drafts" {
   cost = fs.loop_checks()
   expect cost.checks == 6000 and cost.searches <= 1500 and cost.links_followed <= 25_000
   expect fs.link("/episodes/999", "/cast/3/7/episode") fails :would_loop
+}
+
+type Habit =
+  | copies_a_template
+  | drafts_episodes
+  | drafts_scenes
+  | files_by_season
+  | files_by_week
+  | files_by_director
+  | files_after_casting
+  | links_each_episode_into_the_last
+  | makes_episodes_ahead
+  | works_backward
+  | has_guests
+  | shares_props
+
+const episode_count = 100
+
+type Tally { checks: Int = 0, searches: Int = 0 }
+
+// `casting` counts the links of the characters that are in every episode, and `filing` those that
+// put a new episode or scene in its place.
+type Studio {
+  fs: FileSystem,
+  habits: Set<Habit>,
+  scenes: Int,
+  characters: Int,
+  casting: Tally = Tally {},
+  filing: Tally = Tally {},
+}
+
+fn Tally.count<E>(edit self, edit fs: FileSystem, work: fn(edit FileSystem) fails E) {
+  before = fs.loop_checks()
+  work(edit fs)
+  @checks += fs.loop_checks().checks - before.checks
+  @searches += fs.loop_checks().searches - before.searches
+}
+
+fn Studio.new(edit rng: Rng) -> Studio {
+  habits = Set.of(Habit.all.filter(_ => rng.chance(0.4)))
+  var tops = "cast directors drafts episodes props seasons template weeks".words().list()
+  rng.shuffle(edit tops)
+  var fs = with_folders(tops, blocks: 4096)
+  (scenes, characters) = (rng.between(1, 6), rng.between(1, 6))
+  for scene in 0..scenes { fs.make_folder("/template/{scene}") }
+  fs.make_folder("/props/hat")
+  for character in 0..characters {
+    home = "/cast/{character}"
+    fs.make_folder(home)
+    has_files = rng.chance(0.5)
+    for pose in 0..rng.below(200) {
+      if has_files { fs.write_file("{home}/{pose}", "") } else { fs.make_folder("{home}/{pose}") }
+    }
+
+    if habits.has(:shares_props) { fs.link("/props/hat", "{home}/hat") }
+  }
+
+  Studio { fs, habits, scenes, characters }
+}
+
+fn Studio.make_folder(edit self, path: Str, is_drafted: Bool) {
+  if not is_drafted { return @fs.make_folder(path) }
+  @fs.make_folder("/drafts/new")
+  @filing.count(edit @fs, (edit fs) => fs.move("/drafts/new", path))
+}
+
+fn Studio.make_episode(edit self, episode: Int) {
+  path = "/episodes/{episode}"
+  if @habits.has(:copies_a_template) {
+    @filing.count(edit @fs, (edit fs) => fs.link("/template", path))
+    @fs.make_private(path)
+  } else {
+    @make_folder(path, @habits.has(:drafts_episodes))
+    for scene in 0..@scenes { @make_folder("{path}/{scene}", @habits.has(:drafts_scenes)) }
+  }
+}
+
+fn Studio.file_under(edit self, shelf: Str, episode: Int) {
+  @fs.make_folder(shelf) catch :name_taken {}
+  @filing.count(edit @fs, (edit fs) => fs.link("/episodes/{episode}", "{shelf}/{episode}"))
+}
+
+fn Studio.file(edit self, episode: Int, last: Int?) {
+  if @habits.has(:files_by_season) { @file_under("/seasons/{episode / 6}", episode) }
+  if @habits.has(:files_by_week) { @file_under("/weeks/{episode / 2}", episode) }
+  if @habits.has(:files_by_director) { @file_under("/directors/{episode % 3}", episode) }
+  if @habits.has(:links_each_episode_into_the_last) and last is some(earlier) {
+    @fs.link("/episodes/{episode}", "/episodes/{earlier}/next")
+  }
+}
+
+fn Studio.cast(edit self, edit rng: Rng, episode: Int) {
+  if @habits.has(:has_guests) {
+    @fs.make_folder("/cast/guest {episode}")
+    @fs.link("/cast/guest {episode}", "/episodes/{episode}/0/guest")
+  }
+
+  for character in 0..@characters {
+    role = "/episodes/{episode}/{rng.below(@scenes)}/{character}"
+    @casting.count(edit @fs, (edit fs) => fs.link("/cast/{character}", role))
+  }
+}
+
+fn Studio.work(edit self, edit rng: Rng) {
+  var episodes = List.filled_by(episode_count, episode => episode), last: Int? = none
+  if @habits.has(:makes_episodes_ahead) {
+    for episode in episodes { @make_episode(episode) }
+  }
+
+  if @habits.has(:works_backward) { episodes.reverse() }
+  for episode in episodes {
+    if not @habits.has(:makes_episodes_ahead) { @make_episode(episode) }
+    if not @habits.has(:files_after_casting) { @file(episode, last) }
+    @cast(edit rng, episode)
+    if @habits.has(:files_after_casting) { @file(episode, last) }
+    last = episode
+  }
+}
+
+// README.md allows two searches for each drafted episode that takes drafted scenes.
+fn Studio.allowed_searches(self) -> Int {
+  if @habits.has(:drafts_episodes) and @habits.has(:drafts_scenes) { 2 * episode_count } else { 0 }
+}
+
+// A guest's one link may search, and so may each link in a chain of episodes. Those aren't counted.
+test "few links search, whatever a studio's habits" (seed: u32) {
+  set_time_limit(120s)
+  var rng = random.new(seed), studio = Studio.new(edit rng)
+  studio.work(edit rng)
+  expect studio.casting.searches <= studio.casting.checks / 5
+  expect studio.filing.searches <= episode_count / 5 + studio.allowed_searches()
 }
