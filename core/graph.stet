@@ -23,6 +23,11 @@ const batch_size = 32
 // A link up costs about as much to follow as this many links down.
 const up_cost = 4
 
+// A folder is in demand once linking it has taken this many searches, or it has twice as many
+// names. Names count for less, since an episode that's filed has several too, but they outlast a
+// mount.
+const high_demand = 4
+
 // Link 0 is never used, so that this can end a list.
 const no_link: u32 = 0
 
@@ -30,11 +35,12 @@ const no_link: u32 = 0
 type Direction = down | up
 
 // `gaps` counts the children that have been removed. `found_by` is only set during a check.
-// `misses` counts the searches from here that didn't finish. See `allowance`.
+// `misses` counts the searches from here that didn't finish. See `allowance` and `high_demand`.
 type Vertex {
   children: Children = Children.new(),
   gaps: u32 = 0,
   misses: u16 = 0,
+  demand: u8 = 0,
   found_by: Direction? = none,
 }
 
@@ -97,7 +103,7 @@ type Search {
   // link that was followed.
   cursor: u32 = 0,
   links_followed: Int = 0,
-  // The nearest folder beyond the goal that one of `found` is linked with.
+  // The folder beyond the goal that `found` stops at, such as the nearest that it's linked with.
   barrier: u32 = ends,
   // For the proofs, this has the far end of each link that has been followed.
   reached: ProofOnly<List<u32>> = proof_only([]),
@@ -300,8 +306,8 @@ fn Graph.list_parents(self) -> Parents {
 }
 
 // Returns none if `parent` is `child` or is inside it. The plan holds until the order
-// changes or another link is added.
-pub inline fn Graph.plan_link(edit self, parent: u32, child: u32) -> Plan? {
+// changes or another link is added. `names` is how many the child has, and only guides the repair.
+pub inline fn Graph.plan_link(edit self, parent: u32, child: u32, names: u32 = 1) -> Plan? {
   proved require @is_sound() and @has_folder(parent) and @has_folder(child)
   claim @is_sound() and @has_same_links(old self)
   claim (result is none) == is_inside(@links, parent, child)
@@ -311,10 +317,10 @@ pub inline fn Graph.plan_link(edit self, parent: u32, child: u32) -> Plan? {
   proof inside_is_later(@order, @links, parent, child)
   @loop_checks.checks += 1
   if @is_in_order(parent, child) { return no_repairs(parent, child) }
-  if parent == child { none } else { @search(parent, child) }
+  if parent == child { none } else { @search(parent, child, names) }
 }
 
-fn Graph.search(edit self, parent: u32, child: u32) -> Plan? {
+fn Graph.search(edit self, parent: u32, child: u32, names: u32) -> Plan? {
   proved require @is_sound()
     and @has_folder(child)
     and @order.rank_of(child) < @order.rank_of(parent)
@@ -322,6 +328,7 @@ fn Graph.search(edit self, parent: u32, child: u32) -> Plan? {
   claim (result is none) == is_inside(@links, parent, child)
   claim if result is some(plan) { @can_follow(plan) and plan.is_for(parent, child) }
 
+  @count_demand(child, names)
   var down = @start_search(:down, child, parent), up = @start_search(:up, parent, child)
   proof links.is_inside_itself(@links, parent)
   proof links.is_inside_itself(@links, child)
@@ -334,10 +341,32 @@ fn Graph.search(edit self, parent: u32, child: u32) -> Plan? {
   if have_met { return none }
 
   var repairs = List<Search>()
-  if down.is_finished() { repairs.push(down) }
+  if down.is_finished() {
+    if not @is_in_demand(child) { @stop_after_goal(edit down) }
+    repairs.push(down)
+  }
+
   if up.is_finished() { repairs.push(up) }
   Plan { repairs, parent: proof_only(parent), child: proof_only(child) }
 }
+
+// Has what a search down found go no further than it must. A new episode that went as far as it
+// could would pass its characters, and each of those would then need a search.
+fn Graph.stop_after_goal(self, edit down: Search) {
+  proved require @order.is_sound() and down.direction is :down and can_move(@order, @links, down)
+  proved require every id in down.found { @rank_of(id) < @rank_of(down.goal) }
+  claim can_move(@order, @links, down)
+  claim identical(down, Search { ..old down, barrier: down.barrier })
+
+  down.barrier = @order.next(down.goal)
+}
+
+inline fn Graph.count_demand(edit self, id: u32, names: u32) {
+  edit demand = @vertices[id].demand
+  demand = u8(min(max(Int(demand) + 1, names / 2), high_demand))
+}
+
+fn Graph.is_in_demand(self, id: u32) -> Bool { @vertices[id].demand == high_demand }
 
 fn Graph.start_search(edit self, direction: Direction, start: u32, goal: u32) -> Search {
   claim @has_same_links(old self) and identical(@parents, old @parents)
@@ -388,7 +417,7 @@ fn Graph.extend_search(edit self, edit slower: Search) {
 
   edit misses = @vertices[slower.found[0]].misses
   misses +%= 1  // The count only spaces out the longer searches, so it may start again.
-  limit = slower.links_followed + allowance(slower.direction, misses)
+  limit = slower.links_followed + allowance(slower.direction, misses) + @glance(slower)
   while not slower.is_finished() and slower.links_followed < limit {
     if @advance(edit slower) { panic("the other search would have found the loop") }
   }
@@ -404,6 +433,16 @@ fn allowance(direction: Direction, misses: u16) -> Int {
   // A search up waits longer, since it may have to list all the links up first.
   fewest = if direction is :up { 8 } else { 1 }
   if misses >= fewest and misses.is_power_of_two() { 128 * Int(misses) } else { 0 }
+}
+
+// Returns how many more links a search up may follow, though its folder has had few misses.
+//
+// A new season never has many, but if /seasons moves up once, no later episode needs a search to be
+// filed. So a folder's second miss gets a short look up, and so do some of all the searches. Those
+// come in runs, so that no habit falls between them, and a lone one doesn't list the links up.
+fn Graph.glance(self, search: Search) -> Int {
+  is_due = @vertices[search.found[0]].misses == 2 or 0 < @loop_checks.searches % 1024 < 32
+  if search.direction is :up and is_due { 16 } else { 0 }
 }
 
 // Follows a few more links, and returns true if that meets the other search.
@@ -573,8 +612,8 @@ pub inline fn Graph.make_way(edit self, take plan: Plan, ranked: fn(u32, Int)) {
   }
 }
 
-// Moves what a search found as far as it can go, and not just past the goal, so that the next link
-// to or from those folders is likely to agree with the order.
+// Moves what a search found up to its barrier, and not just past the goal, so that the next link to
+// or from those folders is likely to agree with the order.
 fn Graph.move_to_barrier(edit self, take search: Search, ranked: fn(u32, Int)) {
   proved require @is_sound() and can_move(@order, @links, search)
   claim @is_sound() and @links == old @links and @has_same_folders(old self)

@@ -201,8 +201,18 @@ test "a folder a little larger than a batch moves at its first search, once the 
   var pair = folders(200)
   pair.nest(1, 100)
   pair.graph.parents = pair.graph.list_parents()
-  for parent in 101..=200 { expect pair.link(parent, 1) }
-  expect pair.graph.loop_checks.searches == 1
+  expect pair.link(101, 1) and pair.graph.loop_checks.folders_reordered == 101
+
+  for parent in 102..=200 { expect pair.link(parent, 1) }
+  expect pair.graph.loop_checks.searches == high_demand
+}
+
+test "a folder goes just past its new parent, unless it has many names" {
+  (names, follows) = each((1, 2), (7, 2), (8, 3))
+  var graph = folders(3).graph
+  plan = graph.plan_link(2, 1, u32(names)) else panic("there are no links")
+  graph.make_way(plan, (_, _) => {})
+  expect graph.order.previous(1) == follows
 }
 
 test "a deep folder that keeps taking links soon needs no more searches" {

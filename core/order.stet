@@ -58,6 +58,16 @@ pub fn Order.previous(self, id: u32) -> u32 {
   @slots[id].previous
 }
 
+pub fn Order.next(self, id: u32) -> u32 {
+  claim if @is_sound() and @has(id) {
+    @has(result) and (result == ends or @rank_of(id) < @rank_of(result)) and every other: u32 {
+      if @rank_of(id) < @rank_of(other) { result != ends and @rank_of(result) <= @rank_of(other) }
+    }
+  }
+
+  @slots[id].next
+}
+
 pub fn Order.remove(edit self, id: u32) {
   require id != ends
   proved require @is_sound() and @has(id)

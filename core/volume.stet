@@ -327,7 +327,7 @@ inline fn Volume.plan_link(edit self, parent: Place, place: Place) -> Plan {
   @confirm(parent)
   @confirm(place)
   if not place.is_folder() { return graph.no_repairs(parent.node, place.node) }
-  @graph.plan_link(parent.node, place.node) else fail Problem.would_loop
+  @graph.plan_link(parent.node, place.node, @nodes[place.node].links) else fail Problem.would_loop
 }
 
 inline fn Volume.make_way(edit self, take plan: Plan) {

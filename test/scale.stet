@@ -70,6 +70,27 @@ fn studio() {
   check(fs.usage("/").folders == 51_002, "the characters outlive the episodes")
 }
 
+fn seasons(tops: Str) {
+  Console.print("10,000 episodes filed by season, under {tops}")
+  var fs = FileSystem.format(200_000)
+  for top in tops.words() { fs.make_folder(top) }
+  for character in 0..5 { make_with_parts(edit fs, "/cast/{character}", 900) }
+  timed(10_000, "made, filed and cast", () => {
+    for episode in 0..10_000 {
+      fs.make_folder("/episodes/{episode}")
+      if episode % 6 == 0 { fs.make_folder("/seasons/{episode / 6}") }
+      fs.link("/episodes/{episode}", "/seasons/{episode / 6}/{episode}")
+      for character in 0..5 {
+        fs.link("/cast/{character}", "/episodes/{episode}/{character}")
+      }
+    }
+  })
+
+  print_checks(fs)
+  cost = fs.loop_checks()
+  check(cost.searches <= 15_000 and cost.links_followed <= 1_000_000, "few of the links search")
+}
+
 fn deep() {
   Console.print("A million folders, each inside the last")
   var fs = FileSystem.format(1_010_000)
@@ -276,6 +297,10 @@ fn drafts() {
 
 fn main() {
   studio()
+  for (a, b) in [("cast", "episodes"), ("episodes", "cast")] {
+    for tops in ["seasons {a} {b}", "{a} seasons {b}", "{a} {b} seasons"] { seasons(tops) }
+  }
+
   deep()
   deep_copy()
   wide()
