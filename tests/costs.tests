@@ -171,3 +171,24 @@ test "moving over a name costs about as much as an unlink and a move" {
   together = steps_to_replace(otters, (edit fs, path, new_path) => fs.move_over(path, new_path))
   expect 4 * together < 5 * apart
 }
+
+// Returns the cost of writing files with a report of the whole disk after each, once a new walk has
+// been moved over the old one.
+fn steps_to_write_and_report(is_old_walk_open: Bool) -> Int {
+  var fs = FileSystem.format(4096)
+  fs.write_file("/walk", "left")
+  walk = fs.open("/walk")
+  fs.write_file("/new", "hop")
+  fs.move_over("/new", "/walk")
+  if not is_old_walk_open { fs.close(walk) }
+  steps_of(() => {
+    for n in 0..2000 {
+      fs.write_file("/{n}", "x")
+      expect fs.usage("/").files == n + 2
+    }
+  })
+}
+
+test "an open old version doesn't slow reports of the whole disk" {
+  expect steps_to_write_and_report(true) < 2 * steps_to_write_and_report(false)
+}

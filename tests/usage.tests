@@ -1,5 +1,5 @@
 import multiparent { Usage }
-import ./helpers { filler, with_folders }
+import ./helpers { filler, report, with_folders, with_pilot }
 
 test "what's shared counts once in each report that it's part of" {
   var fs = with_folders(["/one", "/one/bo", "/two"])
@@ -24,6 +24,22 @@ test "a report of the whole disk leaves out what only a handle keeps" {
   expect fs.usage("/") == Usage { folders: 2, files: 0, bytes: 0, blocks: 2 }
   fs.link(".", "/kept/bo", bo)
   expect fs.usage("/") == whole
+}
+
+test "a report of the whole disk follows a folder that's unlinked, holds the root and comes back" {
+  var fs = with_pilot()
+  pilot = fs.open("/pilot")
+  fs.unlink("/pilot")
+  expect fs.usage("/") == report(5, 2, 9, 7)
+  fs.link("/", "home", new_base: pilot)
+  expect fs.usage("/") == report(5, 2, 9, 7)
+
+  for path in ["/cast", "/finale"] { fs.unlink(path) }
+  expect fs.usage("/") == report(2, 1, 5, 3)
+
+  fs.unlink("home", pilot)
+  fs.link(".", "/pilot", pilot)
+  expect fs.usage("/") == report(4, 3, 14, 7) and fs.free_blocks() == 55
 }
 
 test "equal files that aren't linked each count" {
