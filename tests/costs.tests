@@ -192,3 +192,31 @@ fn steps_to_write_and_report(is_old_walk_open: Bool) -> Int {
 test "an open old version doesn't slow reports of the whole disk" {
   expect steps_to_write_and_report(true) < 2 * steps_to_write_and_report(false)
 }
+
+// What a handle may be the only one to keep.
+type Kept = nothing | file | folder | folder_holding_the_root | folder_sharing_the_clutter
+
+fn steps_to_report(kept: Kept, clutter: Clutter?) -> Int {
+  var fs = FileSystem.format(2 * clutter_count)
+  for path in ["/work", "/draft", "/draft/scene"] { fs.make_folder(path) }
+  fs.write_file("/draft/scene/walk", "left")
+  if clutter is some(kind) { add_clutter(edit fs, kind) }
+  if kept is :folder_sharing_the_clutter {
+    for path in ["/work", "/in", "/0"] {
+      fs.link(path, "/draft{path}") catch :missing {}
+    }
+  }
+
+  handle = fs.open(if kept is :file { "/draft/scene/walk" } else { "/draft" })
+  if kept is :nothing { fs.close(handle) }
+  fs.unlink(if kept is :file { "/draft/scene/walk" } else { "/draft" })
+  if kept is :folder_holding_the_root { fs.link("/", "home", new_base: handle) }
+  steps_of(() => { _ = fs.usage("/") })
+}
+
+test "a report of the whole disk takes time only for what handles keep" {
+  set_time_limit(120s)
+  kept = each(Kept.all)
+  clutter = each(Clutter.files, :nested_folders, :links, :handles, :freed_folders)
+  expect steps_to_report(kept, clutter) <= 2 * steps_to_report(kept, none)
+}
