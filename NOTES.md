@@ -25,6 +25,7 @@
 12. Once `move_over` succeeds, the new name leads to the thing that was moved, and still does after a mount.
 13. Taking over a name needs no free block, so it's never refused for lack of room.
 14. A path that ends in a slash never makes an unlink or a move over throw away what it names.
+15. A report of the whole disk counts exactly what the root leads to, each thing once, whatever handles keep.
 
 ## Other rules
 - A full disk may be slow. A name that fits is accepted, even if its whole folder has to be written again.

@@ -51,7 +51,7 @@ pub fn Volume.mount(take image: List<u8>) -> Volume {
 // Nothing is proved about the survey, so this also checks that the tables have all that it found.
 fn Tables.add_up(self, from: BlockDisk) -> Totals {
   proved require @is_counted()
-  claim result.adds_up(@nodes) and result.orphans == 0
+  claim result.adds_up(@nodes)
   claim from.used() == @nodes.sum(node => node.share(:blocks))
   claim every id: u32 {
     if 0 < id < @nodes.size { @is_restored(id) }
@@ -59,7 +59,7 @@ fn Tables.add_up(self, from: BlockDisk) -> Totals {
 
   var totals = Totals {}, blocks = 0
   for id in Int(root.node)..@nodes.size {
-    invariant totals.adds_up(@nodes[..id]) and totals.orphans == 0
+    invariant totals.adds_up(@nodes[..id])
     invariant blocks == @nodes[..id].sum(node => node.share(:blocks))
     invariant every earlier: u32 {
       if 0 < earlier < id { @is_restored(earlier) }

@@ -3,10 +3,11 @@
 part usage_rules
 
 import ./children { gap }
+import ./graph
 import ./index { Place }
 import ./links { Links, has_link, is_inside, name_count, times_held }
 import ./order { are_distinct }
-import ./volume { Measure, Node, Volume, has_no_loops, is_inside_the_root, root }
+import ./volume { Measure, Node, Volume, has_no_loops, links_are_live, root }
 
 // How far ahead in the queue nodes are fetched. Their lists of children follow at half of that.
 const lookahead = 32
@@ -89,14 +90,7 @@ pub fn measure(volume: Volume, place: Place) -> Usage {
 
   volume.confirm(place)
   top = place.node
-
-  // There are no loops, so going up from any node ends at the root or at an orphan.
-  totals = volume.totals
-  if top == root.node and totals.orphans == 0 {
-    proof totals_are_the_roots(volume)
-    blocks = volume.disk.used_count()
-    return Usage { folders: totals.folders, files: totals.files, bytes: totals.file_bytes, blocks }
-  }
+  if top == root.node { return measure_root(volume) }
 
   var usage = Usage {}, seen = Seen { node_count: volume.nodes.size }
   var queue = List<u32>(), next = 0, fetched = 0
@@ -139,4 +133,63 @@ pub fn measure(volume: Volume, place: Place) -> Usage {
 
   proof search_ends(volume, top, counted, queue)
   usage
+}
+
+// Takes what only handles keep away from the running totals.
+fn measure_root(volume: Volume) -> Usage {
+  proved require volume.is_sound()
+  claim is_report_of(result, volume, root.node)
+
+  ids = outside_the_root(volume)
+  outside = add_up(volume, ids)
+  proof adds_up_to_total(outside, volume, ids, id => is_outside(volume, id))
+  proof totals_are_split(volume)
+  Usage {
+    folders: volume.totals.folders - outside.folders,
+    files: volume.totals.files - outside.files,
+    bytes: volume.totals.file_bytes - outside.bytes,
+    blocks: volume.disk.used_count() - outside.blocks,
+  }
+}
+
+// Returns what only handles keep. There are no loops, so that's the orphans, and each thing whose
+// names are all in folders that have been found. Nothing that the root leads to is entered.
+fn outside_the_root(volume: Volume) -> List<u32> {
+  proved require volume.is_sound()
+  claim are_distinct(result) and every id: u32 { result.has(id) == is_outside(volume, id) }
+
+  var found = volume.held_orphans.keys(), names_seen = Map<u32, Int>(), next = 0
+  spec var passed: List<u32> = []
+  proof links_are_live(volume)
+  while next < found.size {
+    invariant 0 <= next <= found.size and are_children_of(volume, found[..next], passed)
+    invariant has_all_names_of(volume, passed, found) and has_counted(volume, passed, names_seen)
+
+    parent = found[next]
+    spec (earlier, done) = (passed, found[..next + 1])
+    proof no_name_is_passed_twice(volume, done)
+    for at, child in volume.graph.children(parent) {
+      invariant passed == earlier + volume.graph.links[parent][..at] and done.is_prefix_of(found)
+      invariant has_all_names_of(volume, passed, found) and has_counted(volume, passed, names_seen)
+
+      spec passed += [child]
+      if child == gap or child == root.node { continue }
+      names = volume.nodes[child].links
+      if names > 1 {
+        edit seen = names_seen.get_or_insert(child, 0)
+        seen += 1
+        if seen < names { continue }
+      }
+
+      found.push(child)
+    }
+
+    next += 1
+  }
+
+  prove every id: u32 { found.has(id) == is_outside(volume, id) } by {
+    counting_finds_the_outside(volume, found, passed, id)
+  }
+
+  found
 }

@@ -162,15 +162,77 @@ pub proof fn adds_up_to_total(usage: Usage, volume: Volume, ids: [u32], test: fn
   }
 }
 
-proof fn totals_are_the_roots(volume: Volume) {
-  require volume.is_sound(), volume.totals.orphans == 0
+// Whether only handles keep a thing.
+spec fn is_outside(volume: Volume, id: u32) -> Bool {
+  volume.is_live(id) and not is_inside(volume.graph.links, id, root.node)
+}
+
+// Whether `passed` has each thing as often as these folders hold it.
+spec fn are_children_of(volume: Volume, folders: [u32], passed: [u32]) -> Bool {
+  every id: u32 {
+    passed.count_of(id) == folders.sum(parent => times_held(volume.graph.links, parent, id))
+  }
+}
+
+// Whether, apart from the root, just the things that have been passed by all their names are found.
+spec fn has_all_names_of(volume: Volume, passed: [u32], found: [u32]) -> Bool {
+  are_distinct(found) and every id: u32 {
+    found.has(id)
+      == (volume.is_live(id) and id != root.node and passed.count_of(id) == volume.nodes[id].links)
+  }
+}
+
+spec fn has_counted(volume: Volume, passed: [u32], counts: Map<u32, Int>) -> Bool {
+  every id: u32 {
+    id == gap
+      or id == root.node
+      or not is_shared(volume, id)
+      or (counts.get(id) else 0) == passed.count_of(id)
+  }
+}
+
+proof fn no_name_is_passed_twice(volume: Volume, folders: [u32]) {
+  require volume.is_sound(), are_distinct(folders)
+  claim every id: u32 {
+    if volume.is_live(id) {
+      folders.sum(parent => times_held(volume.graph.links, parent, id)) <= volume.nodes[id].links
+    }
+  } by {
+    links.hold_every_name(volume.graph.links, folders, id)
+  }
+}
+
+// A thing is found exactly when all of its parents are, and the same goes for being outside.
+proof fn counting_finds_the_outside(volume: Volume, found: [u32], passed: [u32], id: u32) {
+  require volume.is_sound(), are_children_of(volume, found, passed)
+  require has_all_names_of(volume, passed, found)
+  decreases volume.graph.turn_of(id)
+  claim found.has(id) == is_outside(volume, id)
+
+  all = volume.graph.links
+  graph.parents_come_first(volume.graph)
+  links_are_live(volume)
+  links.has_a_parent_inside(all, id, root.node)
+  if volume.is_live(id) { links.hold_every_name(all, found, id) }
+  prove every parent: u32 {
+    if has_link(all, parent, id) { found.has(parent) == is_outside(volume, parent) }
+  } by {
+    counting_finds_the_outside(volume, found, passed, parent)
+  }
+}
+
+proof fn totals_are_split(volume: Volume) {
+  require volume.is_sound()
   claim every measure: Measure {
-    volume.nodes.sum(node => node.share(measure)) == total_inside(volume, root.node, measure)
+    volume.nodes.sum(node => node.share(measure))
+      == total_inside(volume, root.node, measure)
+        + total_where(volume, measure, id => is_outside(volume, id))
   } by {
     prove every id: u32 {
-      if volume.is_live(id) { is_inside(volume.graph.links, id, root.node) }
+      if is_inside(volume.graph.links, id, root.node) { volume.is_live(id) }
     } by {
-      is_inside_the_root(volume, id)
+      links_are_live(volume)
+      links.has_a_parent_inside(volume.graph.links, id, root.node)
     }
   }
 }

@@ -35,9 +35,8 @@ pub fn Node.is_folder(self) -> Bool { @key != no_key }
 // One of a folder's names, as the graph has it.
 pub data Link { parent: u32, position: u32, child: u32 }
 
-// Counts of all the nodes on the disk. An orphan has no name, and only handles keep it. The root is
-// never one.
-pub data Totals { folders: Size = 0, files: Size = 0, file_bytes: Size = 0, orphans: Size = 0 }
+// Counts of all the nodes on the disk.
+pub data Totals { folders: Size = 0, files: Size = 0, file_bytes: Size = 0 }
 
 fn Totals.count(edit self, node: Node, change: Int) {
   if node.is_folder() {
@@ -50,7 +49,7 @@ fn Totals.count(edit self, node: Node, change: Int) {
 
 // A node's id is its index in `nodes`, and is its id in the graph too. The order keeps id 0 for
 // itself. `vacant` lists the ids of freed nodes, and `holds` counts the steps of handles' routes
-// that refer to each node.
+// that refer to each node. An orphan is a node that has no name, and isn't the root.
 pub type Volume {
   pub readonly disk: BlockDisk,
   pub readonly graph: Graph = Graph.new(),
@@ -59,6 +58,7 @@ pub type Volume {
   pub readonly nodes: List<Node> = [no_node()],
   vacant: List<u32> = [],
   holds: List<Size> = [],
+  pub readonly held_orphans: Set<u32> = Set(),
   pub readonly totals: Totals = Totals {},
 }
   claim every method { @disk.bytes.size == old @disk.bytes.size }
@@ -170,7 +170,6 @@ fn Volume.add_node(edit self, node: Node) -> u32 {
   proof names_are_links(old @graph.links, id)
   @nodes[id] = node
   @totals.count(node, 1)
-  @totals.orphans += Int(@is_orphan(id))
   id
 }
 
@@ -233,7 +232,7 @@ inline fn Volume.link_record(edit self, parent: Place, name: Name, place: Place)
 }
 
 inline fn Volume.count_link(edit self, id: u32) {
-  @totals.orphans -= Int(@is_orphan(id))
+  if @is_orphan(id) and @is_held(id) { @held_orphans.swap_remove(id) }
   @nodes[id].links += 1
 }
 
@@ -252,7 +251,7 @@ fn Volume.remove_name(edit self, parent: Place, name: Name, place: Place) {
 
 inline fn Volume.drop_link(edit self, id: u32) {
   @nodes[id].links -= 1
-  @totals.orphans += Int(@is_orphan(id))
+  if @is_orphan(id) and @is_held(id) { @held_orphans.add(id) }
 }
 
 fn Volume.compact(edit self, place: Place) {
@@ -571,12 +570,13 @@ pub fn Volume.release(edit self, id: u32) {
   }
 
   @holds[id] -= 1
+  if @is_unused(id) { @held_orphans.swap_remove(id) }
   @free_if_unused(id)
 }
 
-fn Volume.is_unused(self, id: u32) -> Bool {
-  @is_orphan(id) and (id >= @holds.size or @holds[id] == 0)
-}
+fn Volume.is_held(self, id: u32) -> Bool { id < @holds.size and @holds[id] > 0 }
+
+fn Volume.is_unused(self, id: u32) -> Bool { @is_orphan(id) and not @is_held(id) }
 
 // Frees a node if nothing refers to it, and then all that only it referred to. Counting is enough
 // for that, since there are no loops.
@@ -620,7 +620,6 @@ inline fn Volume.free(edit self, id: u32) -> Children {
   node = @nodes[id]
   @nodes[id].is_live = proof_only(false)
   @totals.count(node, -1)
-  @totals.orphans -= 1
   @disk.destroy(node.chain)
   @vacant.push(id)
   if not node.is_folder() { return Children.new() }

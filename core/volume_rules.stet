@@ -96,13 +96,14 @@ spec fn Volume.has_right_links(self, dropped: [u32]) -> Bool {
 }
 
 // Whether the totals add up the live nodes, and the disk has just `new_blocks` in use besides
-// theirs.
+// theirs. The set of held orphans has to be right too.
 spec fn Volume.has_right_totals(self, new_blocks: Int) -> Bool {
-  is_root_nameless = @is_live(root.node) and @nodes[root.node].links == 0
   @totals.adds_up(@nodes)
     and @disk.used() == @nodes.sum(node => node.share(:blocks)) + new_blocks
-    and @totals.orphans + Int(is_root_nameless)
-      == @nodes.count(node => node.is_live and node.links == 0)
+    and every id: u32 {
+      @held_orphans.has(id)
+        == (@hold_count(id) > 0 and id != root.node and id < @nodes.size and @nodes[id].links == 0)
+    }
 }
 
 spec fn Totals.adds_up(self, nodes: [Node]) -> Bool {
@@ -389,6 +390,7 @@ pub spec fn Volume.has_same_contents(self, other: Volume) -> Bool {
     and identical(@index, other.index)
     and identical(@folders, other.folders)
     and identical(@holds, other.holds)
+    and identical(@held_orphans, other.held_orphans)
     and @graph.has_same_links(other.graph)
     and @totals == other.totals
 }
@@ -398,27 +400,6 @@ pub proof fn has_no_loops(volume: Volume, parent: u32, child: u32) {
   claim not is_inside(volume.graph.links, parent, child)
 
   graph.has_no_loops(volume.graph, parent, child)
-}
-
-// There are no loops, so going up from any node ends at the root or at an orphan.
-pub proof fn is_inside_the_root(volume: Volume, id: u32) {
-  require volume.is_sound(), volume.totals.orphans == 0, volume.is_live(id)
-  decreases (Int(not volume.graph.has_folder(id)), volume.graph.rank_of(id))
-  claim is_inside(volume.graph.links, id, root.node)
-
-  all = volume.graph.links
-  if id == root.node {
-    links.is_inside_itself(all, id)
-  } else {
-    names_are_links(all, id)
-    prove every parent: u32 {
-      if has_link(all, parent, id) { is_inside(all, id, root.node) }
-    } by {
-      is_inside_the_root(volume, parent)
-      links.link_is_inside(all, parent, id)
-      links.inside_is_transitive(all, id, parent, root.node)
-    }
-  }
 }
 
 // Whatever a folder holds is live, and so is the folder.

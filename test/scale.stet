@@ -112,6 +112,7 @@ fn deep() {
   })
 
   fs.unlink("/in")
+  timed(1, "report that leaves them out", () => check(fs.usage("/").folders == 1, "the root alone"))
   timed(500_000, "steps up", () => for _ in 0..500_000 { fs.up(handle) })
   check(fs.free_blocks() == free - 1_000_000, "a handle keeps its route")
   timed(1, "close that frees them all", () => fs.close(handle))
@@ -221,6 +222,24 @@ fn new_versions() {
   check(fs.free_blocks() == free, "the folders' blocks come back")
 }
 
+fn reports() {
+  Console.print("100,000 files, while an old version is open")
+  var fs = FileSystem.format(300_000)
+  fs.write_file("/walk", "left")
+  walk = fs.open("/walk")
+  fs.write_file("/new", "hop")
+  fs.move_over("/new", "/walk")
+  timed(100_000, "written, with a report of the whole disk", () => {
+    for n in 0..100_000 {
+      fs.write_file("/{n}", "x")
+      usage = fs.usage("/")
+      check((usage.folders, usage.files, usage.bytes) == (1, n + 2, n + 4), "the disk's size")
+    }
+  })
+
+  check(fs.read(walk, 0, 9) == "left".bytes, "the old version")
+}
+
 // With no pattern to learn, the order can only be right about half of the time.
 fn tangle() {
   Console.print("20,000 folders linked at random")
@@ -306,6 +325,7 @@ fn main() {
   wide()
   wide_copy()
   new_versions()
+  reports()
   tangle()
   large_file()
   tiny()
