@@ -49,6 +49,24 @@ test "few links search when scenes are moved in from the drafts" {
   expect fs.link("/episodes/999", "/cast/3/7/episode") fails :would_loop
 }
 
+test "few of a large character's links search, in episodes that are copied from a template" {
+  set_time_limit(120s)
+  (files, mounts) = each((2000, true), (20_000, false))
+  var fs = with_folders(["/template", "/otter", "/episodes"], blocks: 32_768), tally = Tally {}
+  for scene in 0..3 { fs.make_folder("/template/{scene}") }
+  for frame in 0..files { fs.write_file("/otter/{frame}", "x") }
+  for episode in 0..200 {
+    if mounts { fs = FileSystem.mount(fs.image()) }
+    tally.count(edit fs, (edit disk) => {
+      disk.link("/template", "/episodes/{episode}")
+      disk.make_private("/episodes/{episode}")
+      for scene in 0..3 { disk.link("/otter", "/episodes/{episode}/{scene}/otter") }
+    })
+  }
+
+  expect tally.checks == 800 and tally.searches <= 200
+}
+
 type Habit =
   | copies_a_template
   | drafts_episodes
