@@ -80,6 +80,8 @@ type Habit =
   | works_backward
   | has_guests
   | shares_props
+  | has_large_characters
+  | mounts_for_each_episode
 
 const episode_count = 100
 
@@ -107,7 +109,8 @@ fn Studio.new(edit rng: Rng) -> Studio {
   habits = Set.of(Habit.all.filter(_ => rng.chance(0.4)))
   var tops = "cast directors drafts episodes props seasons template weeks".words().list()
   rng.shuffle(edit tops)
-  var fs = with_folders(tops, blocks: 4096)
+  most_poses = if habits.has(:has_large_characters) { 3000 } else { 200 }
+  var fs = with_folders(tops, blocks: 2048 + 7 * most_poses)
   (scenes, characters) = (rng.between(1, 6), rng.between(1, 6))
   for scene in 0..scenes { fs.make_folder("/template/{scene}") }
   fs.make_folder("/props/hat")
@@ -115,7 +118,7 @@ fn Studio.new(edit rng: Rng) -> Studio {
     home = "/cast/{character}"
     fs.make_folder(home)
     has_files = rng.chance(0.5)
-    for pose in 0..rng.below(200) {
+    for pose in 0..rng.below(most_poses) {
       if has_files { fs.write_file("{home}/{pose}", "") } else { fs.make_folder("{home}/{pose}") }
     }
 
@@ -176,6 +179,7 @@ fn Studio.work(edit self, edit rng: Rng) {
 
   if @habits.has(:works_backward) { episodes.reverse() }
   for episode in episodes {
+    if @habits.has(:mounts_for_each_episode) { @fs = FileSystem.mount(@fs.image()) }
     if not @habits.has(:makes_episodes_ahead) { @make_episode(episode) }
     if not @habits.has(:files_after_casting) { @file(episode, last) }
     @cast(edit rng, episode)
@@ -184,9 +188,11 @@ fn Studio.work(edit self, edit rng: Rng) {
   }
 }
 
-// README.md allows two searches for each drafted episode that takes drafted scenes.
+// README.md allows two searches for each drafted episode that takes drafted scenes, and one after
+// each mount.
 fn Studio.allowed_searches(self) -> Int {
-  if @habits.has(:drafts_episodes) and @habits.has(:drafts_scenes) { 2 * episode_count } else { 0 }
+  drafts_both = @habits.has(:drafts_episodes) and @habits.has(:drafts_scenes)
+  episode_count * (2 * Int(drafts_both) + Int(@habits.has(:mounts_for_each_episode)))
 }
 
 // A guest's one link may search, and so may each link in a chain of episodes. Those aren't counted.
