@@ -15,7 +15,7 @@
 6. A call that's refused changes nothing, in this file system or in one whose handle it was given. Only
    `loop_checks` goes up, if a link or a move was checked for a loop before it was refused.
 7. Most new links need no walk through the folders, in a studio that uses its characters in many
-   episodes, also when episodes are filed, drafted or copied.
+   episodes, also when episodes are filed, drafted or copied, and across mounts.
 8. A handle never reads, changes, moves or closes anything in a file system that didn't open it.
 9. Just after a name is made private, all that's under it reads as before and none of it is shared. So a
    write there shows nowhere outside, and a write outside doesn't show there.

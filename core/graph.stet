@@ -28,6 +28,9 @@ const up_cost = 4
 // mount.
 const high_demand = 4
 
+// How many links a search may follow on credit, for each link that has been made or mounted.
+const credit_per_link = 2
+
 // Link 0 is never used, so that this can end a list.
 const no_link: u32 = 0
 
@@ -70,12 +73,13 @@ pub data LoopChecks {
 }
 
 // Files have ids here too, but aren't in the order. `links` is for the proofs, and has just the
-// vertices' children.
+// vertices' children. See `extend_search` for `credit`.
 pub type Graph {
   order: Order = Order.new(),
   vertices: List<Vertex> = [],
   pub readonly links: ProofOnly<Links> = proof_only([]),
   parents: Parents? = none,
+  credit: Int = 0,
   pub readonly loop_checks: LoopChecks = LoopChecks {},
 }
 
@@ -212,6 +216,7 @@ pub fn Graph.add_link(edit self, parent: u32, child: u32) -> u32 {
   @vertices[parent].children.push(child)
   @links = proof_only(@links.with_item_at(parent, @links[parent] + [child]))
   @add_link_up(parent, position, child)
+  @credit += credit_per_link
   position
 }
 
@@ -258,6 +263,7 @@ pub fn Graph.add_gap(edit self, parent: u32) {
 
   @vertices[parent].children.push(gap)
   @vertices[parent].gaps += 1
+  @credit += credit_per_link
   @links = proof_only(@links.with_item_at(parent, @links[parent] + [gap]))
 }
 
@@ -411,16 +417,23 @@ fn Graph.race(edit self, edit down: Search, edit up: Search) -> Bool {
 }
 
 // Lets the slower search go on for a while, after the other has finished.
+//
+// A large character would need many misses to earn its move, and a mount forgets them. So a folder
+// that's in demand may spend the credit too, which making or mounting it has earned.
 fn Graph.extend_search(edit self, edit slower: Search) {
   proved require @is_searching(slower)
   claim @is_searching(slower) and @only_advances(slower, old slower, old self)
 
+  has_credit = slower.direction is :down and @is_in_demand(slower.found[0])
   edit misses = @vertices[slower.found[0]].misses
   misses +%= 1  // The count only spaces out the longer searches, so it may start again.
+  credit = if has_credit and misses.is_power_of_two() { @credit } else { 0 }
   limit = slower.links_followed + allowance(slower.direction, misses) + @glance(slower)
-  while not slower.is_finished() and slower.links_followed < limit {
+  while not slower.is_finished() and slower.links_followed < limit + credit {
     if @advance(edit slower) { panic("the other search would have found the loop") }
   }
+
+  @credit -= (slower.links_followed - limit).clamp(0, credit)
 }
 
 // Returns how many more links a search may follow, after the other one has finished.

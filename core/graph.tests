@@ -207,6 +207,17 @@ test "a folder a little larger than a batch moves at its first search, once the 
   expect pair.graph.loop_checks.searches == high_demand
 }
 
+test "the credit is spent only on a folder that's in demand" {
+  var pair = folders(3010)
+  pair.nest(1, 3000)
+  credit = pair.graph.credit
+  for parent in 3001..3000 + high_demand { expect pair.link(parent, 1) }
+  expect pair.graph.credit > credit
+
+  expect pair.link(3005, 1) and pair.graph.is_in_order(3010, 1)
+  expect pair.graph.credit < credit - 2000
+}
+
 test "a folder goes just past its new parent, unless it has many names" {
   (names, follows) = each((1, 2), (7, 2), (8, 3))
   var graph = folders(3).graph

@@ -51,7 +51,8 @@ test "few links search when scenes are moved in from the drafts" {
 
 test "few of a large character's links search, in episodes that are copied from a template" {
   set_time_limit(120s)
-  (files, mounts) = each((2000, true), (20_000, false))
+  files = each(2000, 20_000)
+  mounts = each(true, false)
   var fs = with_folders(["/template", "/otter", "/episodes"], blocks: 32_768), tally = Tally {}
   for scene in 0..3 { fs.make_folder("/template/{scene}") }
   for frame in 0..files { fs.write_file("/otter/{frame}", "x") }
