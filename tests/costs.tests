@@ -220,3 +220,41 @@ test "a report of the whole disk takes time only for what handles keep" {
   clutter = each(Clutter.files, :nested_folders, :links, :handles, :freed_folders)
   expect steps_to_report(kept, clutter) <= 2 * steps_to_report(kept, none)
 }
+
+// Gives each of these folders more files than a search down follows before one up starts.
+fn with_large_folders(tops: [Str]) -> FileSystem {
+  var fs = FileSystem.format(16_384)
+  for top in tops {
+    fs.make_folder(top)
+    for n in 0..4000 { fs.write_file("{top}/{n}", "") }
+  }
+
+  fs
+}
+
+// Returns how many links the checks follow in the first 100 rounds, and the most in any later 100.
+fn links_early_and_late(
+  edit fs: FileSystem,
+  round: fn(edit FileSystem) fails Problem,
+) -> (Int, Int) {
+  var followed = List<Int>()
+  for _ in 0..12 {
+    before = fs.loop_checks().links_followed
+    for _ in 0..100 { round(edit fs) }
+    followed.push(fs.loop_checks().links_followed - before)
+  }
+
+  (followed[0], followed[1..].max() else panic("there are twelve"))
+}
+
+test "moving two large folders into each other and back doesn't get slower" {
+  var fs = with_large_folders(["/a", "/b"])
+  (early, late) = links_early_and_late(edit fs, (edit disk) => {
+    for (inner, outer) in [("/a", "/b"), ("/b", "/a")] {
+      disk.move(inner, outer + inner)
+      disk.move(outer + inner, inner)
+    }
+  })
+
+  expect late <= 2 * early
+}
