@@ -148,6 +148,38 @@ test "a search up follows a link to its new child, and not to its old one" {
   expect not pair.link(1199, 1) and pair.link(1198, 1)
 }
 
+test "a search up follows each link once, whatever has come and gone" (seed: u32) {
+  var rng = random.new(seed), pair = folders(6)
+  pair.graph.parents = pair.graph.list_parents()
+  if edit pair.graph.parents is some(parents) { parents.limit = 10_000 }
+
+  // Each link is to a later folder, so the order stays as it is.
+  for _ in 0..200 {
+    parent = rng.between(1, 5)
+    child = rng.between(parent + 1, 6)
+    match (rng.below(6), pair.links.find_where(link => link.parent == parent)) {
+      (0..=1, some(index)) => pair.unlink(index, rng.chance(0.5))
+      (2, some(index)) => {
+        pair.links[index].child = u32(child)
+        pair.graph.replace_link(u32(parent), pair.links[index].position, u32(child))
+      }
+      (3, _) if pair.links.all(link => link.child != parent) => {
+        _ = pair.graph.remove_folder(u32(parent))
+        pair.links.retain(link => link.parent != parent)
+        pair.graph.add_folder(u32(parent), u32(parent - 1), (_, _) => {})
+      }
+      else => expect pair.link(parent, child)
+    }
+  }
+
+  // The goal comes before them all, so the search finds all that holds the last one.
+  pair.graph.grow_to(8)
+  pair.graph.add_folder(7, ends, (_, _) => {})
+  var up = pair.graph.start_search(:up, 6, 7)
+  while not up.is_finished() { expect not pair.graph.advance(edit up) }
+  expect up.links_followed == pair.links.count(link => plainly_inside(pair.links, 6, link.child))
+}
+
 test "stale links up don't pile up" {
   var pair = folders(2)
   pair.graph.parents = pair.graph.list_parents()
