@@ -56,8 +56,9 @@ type UpLink {
 }
 
 // Each folder's links up, as a linked list that starts in `first`. Removing a link doesn't touch
-// them, so one only counts while the parent has the child at that position. They're thrown away
-// when there are `limit` of them, since most may be stale by then.
+// them, so one only counts while the parent has the child at that position, and is listed twice if
+// the child comes back there. They're thrown away when there are `limit` of them, since most may be
+// stale by then.
 type Parents { first: List<u32>, links: List<UpLink> = [UpLink {}], limit: Size = 0 }
 
 // What the checks for loops have cost, since the disk was formatted or mounted.
@@ -107,6 +108,8 @@ type Search {
   // link that was followed.
   cursor: u32 = 0,
   links_followed: Int = 0,
+  // Going up, this has the link that was followed for each parent and position.
+  taken: Map<(u32, u32), u32> = Map(),
   // The folder beyond the goal that `found` stops at, such as the nearest that it's linked with.
   barrier: u32 = ends,
   // For the proofs, this has the far end of each link that has been followed.
@@ -571,11 +574,11 @@ fn Graph.next_children(self, edit search: Search, edit batch: [u32]) -> Size {
   count
 }
 
-// Returns how much of the batch it filled, and unlinks the stale links that it passes.
+// Returns how much of the batch it filled, and unlinks the stale and repeated links that it passes.
 fn Graph.next_parents(edit self, edit search: Search, edit batch: [u32]) -> Size {
   proved require @is_searchable() and search.direction is :up and @has_followed(search)
-  proved require every id in search.found { @has_folder(id) }
-  claim @is_searchable() and result <= batch.size and @has_followed(search)
+  proved require @has_taken(search) and every id in search.found { @has_folder(id) }
+  claim @is_searchable() and result <= batch.size and @has_followed(search) and @has_taken(search)
   claim search.has_fetched(batch[..result], old search, @links)
   claim identical(self, Graph { ..old self, parents: @parents })
 
@@ -585,6 +588,7 @@ fn Graph.next_parents(edit self, edit search: Search, edit batch: [u32]) -> Size
   while count < batch.size and not search.is_finished() {
     invariant parents.is_linked() and parents.lists_all(@links, @order)
     invariant search.has_followed_done(@links) and parents.has_followed(search)
+    invariant parents.has_taken(search, @links)
 
     child = search.found[search.done]
     id = parents.after(child, search.cursor)
@@ -592,7 +596,8 @@ fn Graph.next_parents(edit self, edit search: Search, edit batch: [u32]) -> Size
     if id == no_link {
       search.done += 1
       search.cursor = no_link
-    } else if @vertices[link.parent].children.ids().get(link.position) == child {
+    } else if @vertices[link.parent].children.ids().get(link.position) == child
+        and search.taken.get_or_insert((link.parent, link.position), id) == id {
       batch[count] = link.parent
       count += 1
       search.cursor = id

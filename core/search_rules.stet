@@ -93,11 +93,27 @@ spec fn Parents.has_followed(self, search: Search) -> Bool {
   }
 }
 
+spec fn Graph.has_taken(self, search: Search) -> Bool {
+  if @parents is some(parents) { parents.has_taken(search, @links) } else { search.taken.size == 0 }
+}
+
+// Whether each link that a search has taken is still listed, so that its repeats needn't be.
+spec fn Parents.has_taken(self, search: Search, links: Links) -> Bool {
+  every (parent, position), at in search.taken {
+    at < @links.size
+      and @links[at].parent == parent
+      and @links[at].position == position
+      and parent < links.size
+      and links[parent].get(position) == @links[at].child
+  }
+}
+
 spec fn Graph.is_searching(self, search: Search) -> Bool {
   @is_searchable()
     and @has_marked(search)
     and @is_on_track(search)
     and @has_followed(search)
+    and (search.direction is :down or @has_taken(search))
     and every id in search.reached { has_settled(@order, search, id) }
 }
 
@@ -115,7 +131,10 @@ spec fn Search.continues(self, before: Search) -> Bool {
 }
 
 spec fn Search.only_found_more(self, before: Search) -> Bool {
-  @done == before.done and @cursor == before.cursor and @reached == before.reached
+  @done == before.done
+    and @cursor == before.cursor
+    and @reached == before.reached
+    and identical(@taken, before.taken)
 }
 
 // Whether a search has just moved its cursor over links that end at the ids in `batch`.

@@ -240,6 +240,34 @@ fn reports() {
   check(fs.read(walk, 0, 9) == "left".bytes, "the old version")
 }
 
+fn back_and_forth(by_links: Bool) {
+  Console.print(
+    "Two folders of 100,000 files, {if by_links { "linked" } else { "moved" }} into each other"
+  )
+  var fs = FileSystem.format(500_000)
+  for top in ["/a", "/b"] {
+    fs.make_folder(top)
+    for n in 0..100_000 { fs.write_file("{top}/{n}", "") }
+  }
+
+  timed(25_000, "rounds", () => {
+    for _ in 0..25_000 {
+      for (inner, inside) in [("/a", "/b/a"), ("/b", "/a/b")] {
+        if by_links { fs.link(inner, inside) } else { fs.move(inner, inside) }
+        if by_links { fs.unlink(inside) } else { fs.move(inside, inner) }
+      }
+
+      if by_links {
+        fs.write_file("/new", "")
+        fs.move_over("/new", "/log")
+      }
+    }
+  })
+
+  print_checks(fs)
+  check(fs.loop_checks().links_followed <= 150_000_000, "late rounds cost what early ones do")
+}
+
 // With no pattern to learn, the order can only be right about half of the time.
 fn tangle() {
   Console.print("20,000 folders linked at random")
@@ -326,6 +354,7 @@ fn main() {
   wide_copy()
   new_versions()
   reports()
+  for by_links in [false, true] { back_and_forth(by_links) }
   tangle()
   large_file()
   tiny()
