@@ -22,7 +22,8 @@
 10. Own and shared add up to the size report. Own is exactly what unlinking the name would free, with no
     handle on any of it.
 11. A copy that doesn't fit changes nothing.
-12. Once `move_over` succeeds, the new name leads to the thing that was moved, and still does after a mount.
+12. Once `move_over` succeeds, the new name leads to the thing that was moved, and still does after a mount,
+    unless it's in a folder that only a handle keeps.
 13. Taking over a name needs no free block, so it's never refused for lack of room.
 14. A path that ends in a slash never makes an unlink or a move over throw away what it names.
 15. A report of the whole disk counts exactly what the root leads to, each thing once, whatever handles keep.
@@ -37,8 +38,8 @@
 - A folder may have several names in one parent.
 - A name is any text without a "/", apart from "", "." and "..". It has no limit on its length, and
   names are compared and listed by their bytes.
-- Extra slashes are ignored, except at the end of the path to `unlink` or of `move_over`'s new path. There
-  they fail with `:bad_path`, even if the move would loop. A fault in what's to be moved is reported first.
+- A slash at the end of `move_over`'s new path is reported before a loop, but after a fault in what's to be
+  moved.
 - ".." at the root stays there, and ".." after a file goes to the folder that it was reached by.
 - A route has the names as they were when the handle passed, so its text may no longer be a valid path.
 - A folder that only a handle keeps can still be read, changed and linked back. The root may be linked
@@ -48,7 +49,7 @@
   exists. As a base or a new base, it's refused even if the path starts with "/". If a path is at fault
   too, that may be reported instead.
 - Handles from different file systems are never equal.
-- Freed blocks aren't wiped. No file can read them, but `image` may still have what was removed.
+- No file can read what's left in a freed block.
 - An id says only whether two things are the same. Which id a new thing gets isn't promised, and
   neither is what a check for a loop costs.
 - Names are counted in 32 bits, so one folder can hold, and one thing can have, about four billion.
@@ -72,4 +73,4 @@
   handle's route.
 - A thing may be moved over a folder that it's inside. It's kept, even if that folder is thrown away.
 - Two paths are the same name if they end in the same text in the same folder, by whatever routes.
-- A name in a folder that only a handle keeps can be taken over too. A mount frees that folder as usual.
+- A name in a folder that only a handle keeps can be taken over too.

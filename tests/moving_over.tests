@@ -135,6 +135,23 @@ test "a handle keeps the old version, and goes up the way that it came" {
   expect fs.free_blocks() == 55
 }
 
+test "what's moved into a folder that only a handle keeps goes with it, unless it's linked back" {
+  var fs = with_redrawn_otter()
+  pilot = fs.open("/pilot")
+  fs.move_over("/redrawn", "/pilot")
+  fs.write_file("notes", "", pilot)
+  fs.move_over("/draft", "notes", new_base: pilot)
+  is_linked_back = each(false, true)
+  if is_linked_back { fs.link(".", "/old", pilot) }
+
+  mounted = FileSystem.mount(fs.image())
+  fs.close(pilot)
+  for each_fs in [mounted, fs] {
+    expect each_fs.usage("/").bytes == if is_linked_back { 12 } else { 9 }
+    expect each_fs.free_blocks() == if is_linked_back { 53 } else { 55 }
+  }
+}
+
 test "the root outlasts a name of its own that's taken over" {
   var fs = with_folders(["/attic", "/otter", "/pilot"])
   attic = fs.open("/attic")
