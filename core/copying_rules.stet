@@ -153,7 +153,6 @@ proof fn lists_the_private_side(
   claim before.is_live(link.parent) and not is_private(before, link, copies, link.parent)
 
   has_no_loops(before, link.parent, link.child)
-  prove every i in 0..copies.size { copies.get(copies.key_at(i)) == some(copies.value_at(i)) }
 }
 
 proof fn is_private_already(volume: Volume, link: Link) {
@@ -216,7 +215,6 @@ proof fn private_has_a_name(
     }
   } by {
     links.has_a_parent_inside(before.graph.links, original, link.child)
-    prove volume.graph.row(link.parent)[link.position] == stand_in(copies, link.child)
     prove every parent: u32 {
       if has_link(before.graph.links, parent, original)
           and is_inside(before.graph.links, parent, link.child) {
@@ -247,8 +245,6 @@ proof fn outside_keeps_links(
     has_link(links_without(volume, new_link(link, copies)), folder, child)
       == has_link(links_without(before, link), folder, child)
   }
-
-  prove volume.graph.row(link.parent)[link.position] == stand_in(copies, link.child)
 }
 
 // Links from the private side stay there, and no link but the name leads to it.

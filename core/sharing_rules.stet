@@ -140,7 +140,6 @@ proof fn counting_finds_own(volume: Volume, link: Link, ids: [u32], at: Int, own
     lacks_one_link(volume, link, parent, id)
   }
 
-  sum_same(own, parent => times_held(all, parent, id), parent => times_held(rest, parent, id))
   links.hold_every_name(rest, own, id)
   prove every parent: u32 {
     if has_link(rest, parent, id) { own.has(parent) != is_reached_without(volume, link, parent) }

@@ -106,8 +106,6 @@ proof fn is_queued_once(volume: Volume, top: u32, counted: [u32], queue: [u32], 
       sum_of_distinct(counted, all.size, parent => times_held(all, parent, id))
       prove counted.sum(parent => times_held(all, parent, id)) <= name_count(all, id)
     }
-
-    prove queue.count_of(id) == queue[..at].count_of(id) + 1 + queue[at + 1..].count_of(id)
   }
 }
 

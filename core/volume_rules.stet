@@ -452,7 +452,6 @@ proof fn moved_is_kept(volume: Volume, relinked: Volume, before: Volume, link: L
   claim volume.has_taken_over(link, taken, before)
 
   all = before.graph.links
-  links_are_live(before)
   links_are_live(relinked)
   links_are_live(volume)
   has_no_loops(before, taken.parent, taken.child)
