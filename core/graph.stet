@@ -10,6 +10,7 @@
 
 part graph_rules, search_rules
 
+import bitset { BitSet }
 import ./children { Children, gap }
 import ./links { Links, has_link, inside_is_transitive, is_inside, is_passed_down, link_is_inside }
 import ./order { Order, are_distinct, ends }
@@ -57,9 +58,14 @@ type UpLink {
 
 // Each folder's links up, as a linked list that starts in `first`. Removing a link doesn't touch
 // them, so one only counts while the parent has the child at that position, and is listed twice if
-// the child comes back there. They're thrown away when there are `limit` of them, since most may be
-// stale by then.
-type Parents { first: List<u32>, links: List<UpLink> = [UpLink {}], limit: Size = 0 }
+// the child comes back there. That only happens in the parents that are in `reused`. They're thrown
+// away when there are `limit` of them, since most may be stale by then.
+type Parents {
+  first: List<u32>,
+  links: List<UpLink> = [UpLink {}],
+  reused: BitSet = BitSet.new(),
+  limit: Size = 0,
+}
 
 // What the checks for loops have cost, since the disk was formatted or mounted.
 pub data LoopChecks {
@@ -108,7 +114,7 @@ type Search {
   // link that was followed.
   cursor: u32 = 0,
   links_followed: Int = 0,
-  // Going up, this has the link that was followed for each parent and position.
+  // Going up, this has the link that was followed for each position of a reused parent.
   taken: Map<(u32, u32), u32> = Map(),
   // The folder beyond the goal that `found` stops at, such as the nearest that it's linked with.
   barrier: u32 = ends,
@@ -171,6 +177,7 @@ pub fn Graph.remove_folder(edit self, id: u32) -> Children {
   }
 
   @order.remove(id)
+  @reuse_positions(id)
   @links = proof_only(@links.with_item_at(id, []))
   replace(edit @vertices[id], Vertex {}).children
 }
@@ -233,6 +240,7 @@ pub fn Graph.replace_link(edit self, parent: u32, position: u32, child: u32) {
   claim @links
     == (old @links).with_item_at(parent, (old @links)[parent].with_item_at(position, child))
 
+  @reuse_positions(parent)
   @vertices[parent].children.ids()[position] = child
   @links = proof_only(@links.with_item_at(parent, @links[parent].with_item_at(position, child)))
   @add_link_up(parent, position, child)
@@ -243,6 +251,10 @@ inline fn Graph.add_link_up(edit self, parent: u32, position: u32, child: u32) {
     parents.add(parent, position, child)
     if parents.links.size >= parents.limit { @parents = none }
   }
+}
+
+inline fn Graph.reuse_positions(edit self, parent: u32) {
+  if edit @parents is some(parents) { parents.reused.add(parent) }
 }
 
 pub fn Graph.remove_link(edit self, parent: u32, position: u32, child: u32) {
@@ -276,6 +288,7 @@ pub fn Graph.close_gaps(edit self, parent: u32) {
   claim @is_sound() and @has_same_order(old self)
   claim @links == (old @links).with_item_at(parent, (old @links)[parent].filter(id => id != gap))
 
+  @reuse_positions(parent)
   children = replace(edit @vertices[parent].children, Children.new())
   @vertices[parent].gaps = 0
   @links = proof_only(@links.with_item_at(parent, []))
@@ -597,7 +610,8 @@ fn Graph.next_parents(edit self, edit search: Search, edit batch: [u32]) -> Size
       search.done += 1
       search.cursor = no_link
     } else if @vertices[link.parent].children.ids().get(link.position) == child
-        and search.taken.get_or_insert((link.parent, link.position), id) == id {
+        and (not parents.reused.has(link.parent)
+          or search.taken.get_or_insert((link.parent, link.position), id) == id) {
       batch[count] = link.parent
       count += 1
       search.cursor = id
