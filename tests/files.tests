@@ -1,5 +1,5 @@
 import multiparent { Entry, FileSystem }
-import ./helpers { filler, names, text_of, with_folders }
+import ./helpers { filler, names, text_of, with_folders, with_pilot }
 
 test "a file reads back what was last written" {
   var fs = with_folders(["/art"])
@@ -93,4 +93,17 @@ test "a folder's bytes can't be reached through a handle" {
   expect fs.read(root, 0, 1) fails :not_a_file
   expect fs.write(root, 0, each("", "x")) fails :not_a_file
   expect fs.resize(root, 0) fails :not_a_file
+}
+
+test "a file can't read what's left in a freed block" {
+  var fs = with_pilot()
+  fs.write_file("/secret", filler(2000))
+  expect fs.free_blocks() == 49
+  fs.unlink("/secret")
+
+  fs.write_file("/blank", "")
+  blank = fs.open("/blank")
+  fs.resize(blank, 1000)
+  fs.write(blank, 1999, "!")
+  expect text_of(fs, "/blank") == "\u{0}".repeat(1999) + "!" and fs.free_blocks() == 49
 }

@@ -1,5 +1,5 @@
-import multiparent { FileSystem }
-import ./helpers { filler, names, with_folders }
+import multiparent { FileSystem, Sharing, Usage }
+import ./helpers { filler, names, report, with_folders, with_pilot }
 
 test "a folder keeps its blocks until its last parent is gone" {
   var fs = with_folders(["/one", "/one/bo", "/two"])
@@ -98,4 +98,21 @@ test "the root can be linked into a folder that it no longer holds, and outlives
 
   fs.close(handle)
   expect names(fs, "/") == "kept" and fs.info("/").links == 0
+}
+
+test "a long name's block comes back when it's unlinked, but too late for a move to use" {
+  var fs = with_pilot()
+  name = "n".repeat(600)
+  fs.link("/pilot/script", "/finale/{name}")
+  expect fs.free_blocks() == 52
+  fs.write_file("/fill", filler(26_608))
+  expect fs.free_blocks() == 0
+
+  image = copy fs.image()
+  expect fs.move("/finale/{name}", "/redrawn/{name}") fails :disk_full
+  expect fs.image() == image
+
+  expect fs.sharing("/finale/{name}") == Sharing { own: Usage {}, shared: report(0, 1, 5, 1) }
+  fs.unlink("/finale/{name}")
+  expect fs.free_blocks() == 1
 }

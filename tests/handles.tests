@@ -1,5 +1,5 @@
 import multiparent { FileSystem }
-import ./helpers { names, with_folders }
+import ./helpers { names, with_folders, with_pilot }
 
 fn two_episodes() -> FileSystem {
   var fs = with_folders(["/one", "/one/bo", "/one/bo/poses", "/two"])
@@ -80,4 +80,18 @@ test "a handle from before a mount isn't mistaken for a new one" {
     for _ in 0..3 { _ = fs.open("/two") }
     expect fs.list(".", stale) fails :closed_handle
   }
+}
+
+test "going up from a file retraces its route, which keeps the names that it had" {
+  var fs = with_pilot()
+  expect names(fs, "/pilot/script/..") == "otter script"
+  expect names(fs, "/finale/otter/walk/../..") == "otter"
+
+  walk = fs.open("/finale/otter/walk")
+  fs.move("/finale", "/ending")
+  expect fs.route(walk) == "/finale/otter/walk"
+  expect fs.open("/finale/otter/walk") fails :missing
+
+  for _ in 0..2 { fs.up(walk) }
+  expect fs.route(walk) == "/finale" and fs.info(".", walk) == fs.info("/ending")
 }

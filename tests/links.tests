@@ -1,5 +1,5 @@
 import multiparent { FileSystem }
-import ./helpers { names, text_of, with_folders }
+import ./helpers { names, text_of, with_folders, with_pilot }
 
 test "a linked folder is the same folder by either name" {
   var fs = with_folders(["/bo", "/one", "/two"])
@@ -120,4 +120,17 @@ test "a full disk allows a rename that fits" {
   expect fs.move("a".repeat(491), "b".repeat(492)) fails :disk_full
   fs.move("a".repeat(491), "b".repeat(491))
   expect names(fs, "/") == "b".repeat(491)
+}
+
+test "a refused link counts as a check, a private copy doesn't, and a mount starts again" {
+  var fs = with_pilot()
+  checks = fs.loop_checks().checks
+  fs.link("/pilot/script", "/finale/script")
+  fs.make_private("/pilot")
+  expect fs.free_blocks() == 50 and fs.loop_checks().checks == checks
+
+  image = copy fs.image()
+  expect fs.link("/redrawn", "/finale/otter") fails :name_taken
+  expect fs.loop_checks().checks == checks + 1 and fs.image() == image
+  expect FileSystem.mount(image).loop_checks().checks == 0
 }

@@ -1,7 +1,7 @@
 // Which of a folder's names lead to a thing.
 
 import multiparent { Entry, FileSystem, Handle }
-import ./helpers { with_studio }
+import ./helpers { with_pilot, with_studio }
 
 fn users(
   fs: FileSystem,
@@ -65,4 +65,10 @@ test "asking for users refuses bad paths and handles" {
   fs.close(closed)
   expect fs.users("/cast", "/", closed) fails :closed_handle
   expect fs.users("/cast", "/", folder_base: closed) fails :closed_handle
+}
+
+test "a fault in the thing's path is reported before one in the folder's" {
+  fs = with_pilot()
+  expect fs.users("/gone", "") fails :missing
+  expect fs.users("", "/gone") fails :bad_path
 }
