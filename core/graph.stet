@@ -1,7 +1,7 @@
 // What each folder holds, and an order in which every folder comes before all that's inside it.
 //
-// This file keeps each folder's children. parents.stet lists the links up, and search.stet checks a
-// new link for a loop and repairs the order.
+// This file keeps each folder's children. parents.stet lists the links up, search.stet checks a new
+// link for a loop and repairs the order, and policy.stet decides how much work that's worth.
 
 part graph_rules, parents, search, search_rules
 
@@ -9,25 +9,24 @@ import bitset { BitSet }
 import ./children { Children, gap }
 import ./links { Links, has_link, inside_is_transitive, is_inside, is_passed_down, link_is_inside }
 import ./order { Order, are_distinct, ends }
+import ./policy { History, Policy, up_cost }
 
 // `gaps` counts the children that have been removed. `found_by` is only set during a check.
-// `misses` counts the searches from here that didn't finish. See `allowance` and `high_demand`.
 type Vertex {
   children: Children = Children.new(),
   gaps: u32 = 0,
-  misses: u16 = 0,
-  demand: u8 = 0,
+  history: History = History.new(),
   found_by: Direction? = none,
 }
 
 // Files have ids here too, but aren't in the order. `links` is for the proofs, and has just the
-// vertices' children. See `extend_search` for `credit`.
+// vertices' children.
 pub type Graph {
   order: Order = Order.new(),
   vertices: List<Vertex> = [],
   pub readonly links: ProofOnly<Links> = proof_only([]),
   parents: Parents? = none,
-  credit: Int = 0,
+  policy: Policy = Policy.new(),
   pub readonly loop_checks: LoopChecks = LoopChecks {},
 }
 
@@ -133,7 +132,7 @@ pub fn Graph.add_link(edit self, parent: u32, child: u32) -> u32 {
   @vertices[parent].children.push(child)
   @links = proof_only(@links.with_item_at(parent, @links[parent] + [child]))
   @add_link_up(parent, position, child)
-  @credit += credit_per_link
+  @policy.earn_credit()
   position
 }
 
@@ -174,7 +173,7 @@ pub fn Graph.add_gap(edit self, parent: u32) {
 
   @vertices[parent].children.push(gap)
   @vertices[parent].gaps += 1
-  @credit += credit_per_link
+  @policy.earn_credit()
   @links = proof_only(@links.with_item_at(parent, @links[parent] + [gap]))
 }
 

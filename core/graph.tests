@@ -30,7 +30,7 @@ fn plainly_inside(links: [PlainLink], inner: u32, outer: u32) -> Bool {
 }
 
 fn Pair.link(edit self, parent: Int, child: Int) -> Bool {
-  plan = @graph.plan_link(u32(parent), u32(child)) else return false
+  plan = @graph.plan_link(u32(parent), u32(child), names: 1) else return false
   @graph.make_way(plan, (_, _) => {})
   position = @graph.add_link(u32(parent), u32(child))
   @links.push(PlainLink { parent: u32(parent), child: u32(child), position })
@@ -236,18 +236,18 @@ test "a folder a little larger than a batch moves at its first search, once the 
   expect pair.link(101, 1) and pair.graph.loop_checks.folders_reordered == 101
 
   for parent in 102..=200 { expect pair.link(parent, 1) }
-  expect pair.graph.loop_checks.searches == high_demand
+  expect pair.graph.loop_checks.searches == policy.high_demand
 }
 
 test "the credit is spent only on a folder that's in demand" {
   var pair = folders(3010)
   pair.nest(1, 3000)
-  credit = pair.graph.credit
-  for parent in 3001..3000 + high_demand { expect pair.link(parent, 1) }
-  expect pair.graph.credit > credit
+  credit = pair.graph.policy.credit
+  for parent in 3001..3000 + policy.high_demand { expect pair.link(parent, 1) }
+  expect pair.graph.policy.credit > credit
 
   expect pair.link(3005, 1) and pair.graph.is_in_order(3010, 1)
-  expect pair.graph.credit < credit - 2000
+  expect pair.graph.policy.credit < credit - 2000
 }
 
 test "a folder goes just past its new parent, unless it has many names" {

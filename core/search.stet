@@ -6,25 +6,12 @@
 // found is moved past the link's other end.
 //
 // The search down goes first, and nearly always runs out before the other starts.
+// policy.stet decides how long each goes on, and how far what it found is moved.
 
 part of graph
 
-// How many links the search down follows before it's worth listing the links up.
-const head_start = 1024
-
 // A search follows this many links at once, so that it waits for memory once for all of them.
 const batch_size = 32
-
-// A link up costs about as much to follow as this many links down.
-const up_cost = 4
-
-// A folder is in demand once linking it has taken this many searches, or it has twice as many
-// names. Names count for less, since an episode that's filed has several too, but they outlast a
-// mount.
-const high_demand = 4
-
-// How many links a search may follow on credit, for each link that has been made or mounted.
-const credit_per_link = 2
 
 // A search goes down from the link's child, and up from its parent.
 type Direction = down | up
@@ -67,7 +54,8 @@ type Search {
   links_followed: Int = 0,
   // Going up, this has the link that was followed for each position of a reused parent.
   taken: Map<(u32, u32), u32> = Map(),
-  // The folder beyond the goal that `found` stops at, such as the nearest that it's linked with.
+  // The folder beyond the goal that `found` will be moved up to. That's the nearest one that it's
+  // linked with, unless `stop_after_goal` pulls it in.
   barrier: u32 = ends,
   // For the proofs, this has the far end of each link that has been followed.
   reached: ProofOnly<List<u32>> = proof_only([]),
@@ -77,7 +65,7 @@ fn Search.is_finished(self) -> Bool { @done == @found.size }
 
 // Returns none if `parent` is `child` or is inside it. The plan holds until the order
 // changes or another link is added. `names` is how many the child has, and only guides the repair.
-pub inline fn Graph.plan_link(edit self, parent: u32, child: u32, names: u32 = 1) -> Plan? {
+pub inline fn Graph.plan_link(edit self, parent: u32, child: u32, names: u32) -> Plan? {
   proved require @is_sound() and @has_folder(parent) and @has_folder(child)
   claim @is_sound() and @has_same_links(old self)
   claim (result is none) == is_inside(@links, parent, child)
@@ -98,7 +86,7 @@ fn Graph.search(edit self, parent: u32, child: u32, names: u32) -> Plan? {
   claim (result is none) == is_inside(@links, parent, child)
   claim if result is some(plan) { @can_follow(plan) and plan.is_for(parent, child) }
 
-  @count_demand(child, names)
+  @policy.count_search(edit @vertices[child].history, names)
   var down = @start_search(:down, child, parent), up = @start_search(:up, parent, child)
   proof links.is_inside_itself(@links, parent)
   proof links.is_inside_itself(@links, child)
@@ -112,7 +100,7 @@ fn Graph.search(edit self, parent: u32, child: u32, names: u32) -> Plan? {
 
   var repairs = List<Search>()
   if down.is_finished() {
-    if not @is_in_demand(child) { @stop_after_goal(edit down) }
+    if not @vertices[child].history.is_in_demand() { @stop_after_goal(edit down) }
     repairs.push(down)
   }
 
@@ -120,8 +108,7 @@ fn Graph.search(edit self, parent: u32, child: u32, names: u32) -> Plan? {
   Plan { repairs, parent: proof_only(parent), child: proof_only(child) }
 }
 
-// Has what a search down found go no further than it must. A new episode that went as far as it
-// could would pass its characters, and each of those would then need a search.
+// Pulls a barrier in, so that what a search down found goes just past its goal.
 fn Graph.stop_after_goal(self, edit down: Search) {
   proved require @order.is_sound() and down.direction is :down and can_move(@order, @links, down)
   proved require every id in down.found { @rank_of(id) < @rank_of(down.goal) }
@@ -130,13 +117,6 @@ fn Graph.stop_after_goal(self, edit down: Search) {
 
   down.barrier = @order.next(down.goal)
 }
-
-inline fn Graph.count_demand(edit self, id: u32, names: u32) {
-  edit demand = @vertices[id].demand
-  demand = u8(min(max(Int(demand) + 1, names / 2), high_demand))
-}
-
-fn Graph.is_in_demand(self, id: u32) -> Bool { @vertices[id].demand == high_demand }
 
 fn Graph.start_search(edit self, direction: Direction, start: u32, goal: u32) -> Search {
   claim @has_same_links(old self) and identical(@parents, old @parents)
@@ -168,11 +148,11 @@ fn Graph.race(edit self, edit down: Search, edit up: Search) -> Bool {
     @is_racing(down, up) and (down.is_finished() or up.is_finished())
   }
 
-  lead = if @parents is none { head_start } else { batch_size }
+  are_parents_listed = @parents is not none
   while not down.is_finished() and not up.is_finished() {
     invariant @is_racing(down, up) and @has_same_links(old self)
 
-    is_down_next = down.links_followed < lead + up_cost * up.links_followed
+    is_down_next = policy.is_down_next(down.links_followed, up.links_followed, are_parents_listed)
     if (if is_down_next { @advance(edit down) } else { @advance(edit up) }) { return true }
   }
 
@@ -181,45 +161,23 @@ fn Graph.race(edit self, edit down: Search, edit up: Search) -> Bool {
 }
 
 // Lets the slower search go on for a while, after the other has finished.
-//
-// A large character would need many misses to earn its move, and a mount forgets them. So a folder
-// that's in demand may spend the credit too, which making or mounting it has earned.
 fn Graph.extend_search(edit self, edit slower: Search) {
   proved require @is_searching(slower)
   claim @is_searching(slower) and @only_advances(slower, old slower, old self)
 
-  has_credit = slower.direction is :down and @is_in_demand(slower.found[0])
-  edit misses = @vertices[slower.found[0]].misses
-  misses +%= 1  // The count only spaces out the longer searches, so it may start again.
-  credit = if has_credit and misses.is_power_of_two() { @credit } else { 0 }
-  limit = slower.links_followed + allowance(slower.direction, misses) + @glance(slower)
-  while not slower.is_finished() and slower.links_followed < limit + credit {
+  edit history = @vertices[slower.found[0]].history
+  extension = match slower.direction {
+    :down => @policy.extend_down(edit history)
+    :up => @policy.extend_up(edit history)
+  }
+
+  start = slower.links_followed
+  limit = start + extension.free + extension.on_credit
+  while not slower.is_finished() and slower.links_followed < limit {
     if @advance(edit slower) { panic("the other search would have found the loop") }
   }
 
-  @credit -= (slower.links_followed - limit).clamp(0, credit)
-}
-
-// Returns how many more links a search may follow, after the other one has finished.
-//
-// Moving either side repairs the order, but sometimes it pays to move both. If only an episode
-// moves up, the next episode that links the same character needs a search too, and so does every
-// one after it. So a folder that keeps being left in place gets a longer search each time its count
-// doubles. It then moves before long, and each miss pays for a fixed number of links.
-fn allowance(direction: Direction, misses: u16) -> Int {
-  // A search up waits longer, since it may have to list all the links up first.
-  fewest = if direction is :up { 8 } else { 1 }
-  if misses >= fewest and misses.is_power_of_two() { 128 * Int(misses) } else { 0 }
-}
-
-// Returns how many more links a search up may follow, though its folder has had few misses.
-//
-// A new season never has many, but if /seasons moves up once, no later episode needs a search to be
-// filed. So a folder's second miss gets a short look up, and so do some of all the searches. Those
-// come in runs, so that no habit falls between them, and a lone one doesn't list the links up.
-fn Graph.glance(self, search: Search) -> Int {
-  is_due = @vertices[search.found[0]].misses == 2 or 0 < @loop_checks.searches % 1024 < 32
-  if search.direction is :up and is_due { 16 } else { 0 }
+  @policy.pay(extension, slower.links_followed - start)
 }
 
 // Follows a few more links, and returns true if that meets the other search.
@@ -387,8 +345,7 @@ pub inline fn Graph.make_way(edit self, take plan: Plan, ranked: fn(u32, Int)) {
   }
 }
 
-// Moves what a search found up to its barrier, and not just past the goal, so that the next link to
-// or from those folders is likely to agree with the order.
+// Moves what a search found up to its barrier, which takes it past its goal.
 fn Graph.move_to_barrier(edit self, take search: Search, ranked: fn(u32, Int)) {
   proved require @is_sound() and can_move(@order, @links, search)
   claim @is_sound() and @links == old @links and @has_same_folders(old self)
