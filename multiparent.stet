@@ -217,7 +217,7 @@ pub fn FileSystem.move(
 
 // Does what `move` does, but takes over the name at `new_path` if there is one, which needs no free
 // block. What that led to loses the one name, as it would by `unlink`. A file only replaces a file,
-// and a folder only a folder. `new_path` can't end in a slash, which would read as "into".
+// and a folder only a folder. `new_path` can't end in a slash.
 pub fn FileSystem.move_over(
   edit self,
   path: Str,
@@ -228,7 +228,7 @@ pub fn FileSystem.move_over(
   claim if succeeds { @owns(base) and @owns(new_base) }
   claim if fails { @is_unchanged_from(old self) }
   claim if succeeds { ends_in_a_name(new_path) }
-  claim if not new_path.ends_with("/")
+  claim if ends_in_a_name(new_path)
       and (old self).split(path, base) returns (parent, name)
       and (old self).split(new_path, new_base else base) returns (new_parent, new_name)
       and (old @volume).find(parent, name) returns some(place)
@@ -256,31 +256,22 @@ pub fn FileSystem.move_over(
 
   @prefetch(new_path, new_base else base)
   (parent, name) = @parent_and_name(path, base)
-
-  // If there's nothing to move, that's reported instead.
-  if new_path.ends_with("/") and @volume.find(parent, name) is not none { fail Problem.bad_path }
-  (new_parent, new_name) = @split(new_path, new_base else base)
-  place = @volume.find(parent, name) else fail Problem.missing
-  replaced = @volume.find(new_parent, new_name) else {
-    @volume.move(parent, name, new_parent, new_name)
-    return
+  check_last_slash(new_path) catch problem {
+    // If there's nothing to move, that's reported instead.
+    if @volume.find(parent, name) is not none { fail problem }
   }
 
-  plan = @volume.plan_takeover(place, new_parent, replaced)
-  (link, taken) = (@volume.find_link(parent, name), @volume.find_link(new_parent, new_name))
-  if link == taken { return }
-
-  hold_routes(edit @volume, edit @routes)
-  @volume.take_over(plan, name, link, new_name, taken)
+  (new_parent, new_name) = @split(new_path, new_base else base)
+  @volume.move_over(parent, name, new_parent, new_name, edit @routes)
 }
 
 // Removes one name. A folder that has no name and no handle left is freed, with all that only it
-// held. The path can't end in a slash, since the name after that may just have been empty.
+// held. The path can't end in a slash.
 pub fn FileSystem.unlink(edit self, path: Str, base: Handle? = none) fails Problem {
   claim if succeeds { @owns(base) }
   claim if fails { @is_unchanged_from(old self) }
   claim ends_in_a_name(path) or fails :bad_path
-  claim if not path.ends_with("/")
+  claim if ends_in_a_name(path)
       and (old self).split(path, base) returns (parent, name)
       and (old @volume).find(parent, name) returns some(place) {
     succeeds and @volume.has_one_less_link(parent.node, place.node, old @volume)
@@ -296,10 +287,10 @@ pub fn FileSystem.unlink(edit self, path: Str, base: Handle? = none) fails Probl
     sharing.has_freed_own(@volume, old @volume, link)
   }
 
-  if path.ends_with("/") { fail Problem.bad_path }
+  check_last_slash(path)
   (parent, name) = @parent_and_name(path, base)
   place = @volume.find(parent, name) else fail Problem.missing
-  hold_routes(edit @volume, edit @routes)
+  @volume.hold_routes(edit @routes)
   @volume.unlink(parent, name, place)
   proof own_is_freed(@volume, @routes, old self, parent.node, place.node)
 }
@@ -496,25 +487,10 @@ pub fn FileSystem.close(edit self, handle: Handle) fails Problem {
   release(edit @volume, edit @routes, dropped)
 }
 
-// Has every handle hold all of its route. This has to come before anything that may free a node.
-fn hold_routes(edit volume: Volume, edit routes: Routes) {
-  proved require volume.is_sound() and routes.is_sound(root_route)
-  claim volume.is_sound() and routes.is_sound(root_route) and routes.has_same_routes(old routes)
-  claim identical(volume.nodes, old volume.nodes) and identical(volume.graph, old volume.graph)
-  claim every id: u32 {
-    volume.hold_count(id) - (old volume).hold_count(id)
-        == routes.hold_count(id) - (old routes).hold_count(id)
-      and (routes.hold_count(id) > 0 or not routes.is_on_a_route(id))
-  }
-
-  nodes = routes.take_hold()
-  for at, id in nodes {
-    invariant every other: u32 {
-      volume.hold_count(other) == (old volume).hold_count(other) + nodes[..at].count_of(other)
-    }
-
-    volume.hold(id)
-  }
+// Refuses a slash at the end of a path whose last name would be thrown away. It reads as "into",
+// and the name after it may just have been empty.
+inline fn check_last_slash(path: Str) {
+  if path.ends_with("/") { fail Problem.bad_path }
 }
 
 // Lets go of the nodes that dropped steps held, and frees what's then unused.
@@ -530,7 +506,7 @@ inline fn release(edit volume: Volume, edit routes: Routes, nodes: [u32]) {
 
   if nodes.is_empty() { return }
 
-  hold_routes(edit volume, edit routes)
+  volume.hold_routes(edit routes)
   for at, id in nodes {
     invariant volume.is_sound()
       and are_in_step(volume, routes, nodes[at..])

@@ -16,6 +16,7 @@ import ./links { has_link, is_inside, name_count, names_are_links }
 import ./name { Name }
 import ./order
 import ./problem { Damage, Problem }
+import ./routes { Routes, root_route }
 
 pub const root = Place { node: 1, key: 1 }
 
@@ -74,8 +75,12 @@ pub fn Volume.format(blocks: BlockCount) -> Volume {
 
 // Returns what has this name in a folder.
 pub inline fn Volume.find(self, parent: Place, name: Name) -> Place? {
+  @find_entry(parent, name)?.place
+}
+
+inline fn Volume.find_entry(self, parent: Place, name: Name) -> Entry? {
   if not parent.is_folder() { fail Problem.not_a_folder }
-  @index.find(parent.key, name)?.place
+  @index.find(parent.key, name)
 }
 
 // Nothing is proved about the table of names, so a place that it gave is checked before it's used.
@@ -87,7 +92,7 @@ pub inline fn Volume.confirm(self, place: Place) {
   }
 }
 
-// Returns the link that a name stands for, after checking the table's word for it.
+// Returns the link that a name stands for.
 pub fn Volume.find_link(self, parent: Place, name: Name) -> Link {
   claim succeeds == (@find(parent, name) returns some(_))
   claim if succeeds and @is_sound() { @has_link_at(result) }
@@ -95,8 +100,12 @@ pub fn Volume.find_link(self, parent: Place, name: Name) -> Link {
     result.parent == parent.node and @find(parent, name)?.node == result.child
   }
 
-  if not parent.is_folder() { fail Problem.not_a_folder }
-  Entry { place, position } = @index.find(parent.key, name) else fail Problem.missing
+  @link_of(parent, @find_entry(parent, name) else fail Problem.missing)
+}
+
+// Returns the link of one of a folder's entries, after checking the table's word for it.
+inline fn Volume.link_of(self, parent: Place, entry: Entry) -> Link {
+  Entry { place, position } = entry
   if place.node == gap or @graph.children(parent.node)[position] != place.node {
     panic("a name doesn't have the link that the table says")
   }
@@ -387,8 +396,30 @@ pub fn Volume.move(edit self, parent: Place, name: Name, new_parent: Place, new_
   @add_name(new_parent, new_name, place)
 }
 
+// Does what `move` does, but takes over the new name if it's there. What that led to may be freed,
+// unless it's on one of the routes.
+pub inline fn Volume.move_over(
+  edit self,
+  parent: Place,
+  name: Name,
+  new_parent: Place,
+  new_name: Name,
+  edit routes: Routes,
+) {
+  proved require @is_sound() and routes.is_sound(root_route)
+
+  moved = @find_entry(parent, name) else fail Problem.missing
+  replaced = @find_entry(new_parent, new_name) else return @move(parent, name, new_parent, new_name)
+  plan = @plan_takeover(moved.place, new_parent, replaced.place)
+  (link, taken) = (@link_of(parent, moved), @link_of(new_parent, replaced))
+  if link == taken { return }
+
+  @hold_routes(edit routes)
+  @take_over(plan, name, link, new_name, taken)
+}
+
 // Fails unless `place` can take over a name in `parent` that leads to `replaced`.
-pub fn Volume.plan_takeover(edit self, place: Place, parent: Place, replaced: Place) -> Plan {
+fn Volume.plan_takeover(edit self, place: Place, parent: Place, replaced: Place) -> Plan {
   proved require @is_sound()
   claim @is_sound() and @has_same_contents(old self)
   claim if not parent.is_folder() {
@@ -413,7 +444,7 @@ pub fn Volume.plan_takeover(edit self, place: Place, parent: Place, replaced: Pl
 
 // Moves a name over another one, and frees all that's then unused. The other's record is changed
 // where it lies, so this takes no room.
-pub fn Volume.take_over(
+fn Volume.take_over(
   edit self,
   take plan: Plan,
   name: Name,
@@ -549,8 +580,29 @@ fn Volume.place_of(self, id: u32) -> Place { Place { node: id, key: @nodes[id].k
 
 fn Volume.is_orphan(self, id: u32) -> Bool { @nodes[id].links == 0 and id != root.node }
 
+// Has every handle hold all of its route. This has to come before anything that may free a node.
+pub fn Volume.hold_routes(edit self, edit routes: Routes) {
+  proved require @is_sound() and routes.is_sound(root_route)
+  claim @is_sound() and routes.is_sound(root_route) and routes.has_same_routes(old routes)
+  claim identical(@nodes, old @nodes) and identical(@graph, old @graph)
+  claim every id: u32 {
+    @hold_count(id) - (old self).hold_count(id)
+        == routes.hold_count(id) - (old routes).hold_count(id)
+      and (routes.hold_count(id) > 0 or not routes.is_on_a_route(id))
+  }
+
+  nodes = routes.take_hold()
+  for at, id in nodes {
+    invariant every other: u32 {
+      @hold_count(other) == (old self).hold_count(other) + nodes[..at].count_of(other)
+    }
+
+    @hold(id)
+  }
+}
+
 // Keeps a node from being freed, until it's released.
-pub fn Volume.hold(edit self, id: u32) {
+fn Volume.hold(edit self, id: u32) {
   proved require @is_sound()
   claim @is_sound() and identical(@nodes, old @nodes) and identical(@graph, old @graph)
   claim every other: u32 {
