@@ -124,7 +124,7 @@ pub fn FileSystem.loop_checks(self) -> LoopChecks { @volume.graph.loop_checks }
 pub fn FileSystem.make_folder(edit self, path: Str, base: Handle? = none) fails Problem {
   claim if succeeds { @owns(base) }
   claim if fails { @is_unchanged_from(old self) } else { (old self).is_new_name(path, base) }
-  claim if succeeds and (old self).split(path, base) returns (parent, _) {
+  claim if succeeds and (old self).parent_and_name(path, base) returns (parent, _) {
     @volume.has_new_folder(parent.node, old @volume)
   }
 
@@ -138,7 +138,7 @@ pub fn FileSystem.write_file(edit self, path: Str, contents: [u8], base: Handle?
   claim if succeeds { @owns(base) }
   claim if fails { @is_unchanged_from(old self) }
   claim if succeeds {
-    (old self).split(path, base) returns (parent, name)
+    (old self).parent_and_name(path, base) returns (parent, name)
       and @volume.has_written(parent, name, contents.size, old @volume)
   }
 
@@ -166,20 +166,21 @@ pub fn FileSystem.link(
   claim if fails { @is_unchanged_from(old self) }
   claim if succeeds { (old self).is_new_name(new_path, new_base else base) }
   claim if (old self).find(path, base) returns place
-      and (old self).split(new_path, new_base else base) returns (parent, name) {
+      and (old self).parent_and_name(new_path, new_base else base) returns (parent, name) {
     (fails :would_loop) == (old @volume).would_loop(place, parent)
       and (succeeds or not (old @volume).can_link(place, parent, name))
       and (fails or @volume.has_one_more_link(parent.node, place.node, old @volume))
   }
 
   claim if succeeds or fails :would_loop {
-    (old self).find(path, base) succeeds and (old self).split(new_path, new_base else base) succeeds
+    (old self).find(path, base) succeeds
+      and (old self).parent_and_name(new_path, new_base else base) succeeds
   }
 
   @prefetch(new_path, new_base else base)
   place = @find(path, base)
   @volume.prefetch_child(place)
-  (parent, name) = @split(new_path, new_base else base)
+  (parent, name) = @prefetched_parent_and_name(new_path, new_base else base)
   @volume.link(place, parent, name)
 }
 
@@ -195,8 +196,8 @@ pub fn FileSystem.move(
   claim if succeeds { @owns(base) and @owns(new_base) }
   claim if fails { @is_unchanged_from(old self) }
   claim if succeeds { (old self).is_new_name(new_path, new_base else base) }
-  claim if (old self).split(path, base) returns (parent, name)
-      and (old self).split(new_path, new_base else base) returns (new_parent, new_name)
+  claim if (old self).parent_and_name(path, base) returns (parent, name)
+      and (old self).parent_and_name(new_path, new_base else base) returns (new_parent, new_name)
       and (old @volume).find(parent, name) returns some(place) {
     (fails :would_loop) == (old @volume).would_loop(place, new_parent)
       and (succeeds or not (old @volume).can_link(place, new_parent, new_name))
@@ -204,14 +205,14 @@ pub fn FileSystem.move(
   }
 
   claim if succeeds or fails :would_loop {
-    (old self).split(new_path, new_base else base) succeeds
-      and (old self).split(path, base) returns (parent, name)
+    (old self).parent_and_name(new_path, new_base else base) succeeds
+      and (old self).parent_and_name(path, base) returns (parent, name)
       and (old @volume).find(parent, name) returns some(_)
   }
 
   @prefetch(new_path, new_base else base)
   (parent, name) = @parent_and_name(path, base)
-  (new_parent, new_name) = @split(new_path, new_base else base)
+  (new_parent, new_name) = @prefetched_parent_and_name(new_path, new_base else base)
   @volume.move(parent, name, new_parent, new_name)
 }
 
@@ -229,8 +230,8 @@ pub fn FileSystem.move_over(
   claim if fails { @is_unchanged_from(old self) }
   claim if succeeds { ends_in_a_name(new_path) }
   claim if ends_in_a_name(new_path)
-      and (old self).split(path, base) returns (parent, name)
-      and (old self).split(new_path, new_base else base) returns (new_parent, new_name)
+      and (old self).parent_and_name(path, base) returns (parent, name)
+      and (old self).parent_and_name(new_path, new_base else base) returns (new_parent, new_name)
       and (old @volume).find(parent, name) returns some(place)
       and (old @volume).find(new_parent, new_name) returns found {
     (fails :would_loop) == (old @volume).would_loop(place, new_parent) and match found {
@@ -261,7 +262,7 @@ pub fn FileSystem.move_over(
     if @volume.find(parent, name) is not none { fail problem }
   }
 
-  (new_parent, new_name) = @split(new_path, new_base else base)
+  (new_parent, new_name) = @prefetched_parent_and_name(new_path, new_base else base)
   @volume.move_over(parent, name, new_parent, new_name, edit @routes)
 }
 
@@ -272,7 +273,7 @@ pub fn FileSystem.unlink(edit self, path: Str, base: Handle? = none) fails Probl
   claim if fails { @is_unchanged_from(old self) }
   claim ends_in_a_name(path) or fails :bad_path
   claim if ends_in_a_name(path)
-      and (old self).split(path, base) returns (parent, name)
+      and (old self).parent_and_name(path, base) returns (parent, name)
       and (old @volume).find(parent, name) returns some(place) {
     succeeds and @volume.has_one_less_link(parent.node, place.node, old @volume)
   } else {
@@ -281,7 +282,7 @@ pub fn FileSystem.unlink(edit self, path: Str, base: Handle? = none) fails Probl
 
   // What's freed is just what `sharing` calls the name's own, unless a handle keeps some of it.
   claim if succeeds
-      and (old self).split(path, base) returns (parent, name)
+      and (old self).parent_and_name(path, base) returns (parent, name)
       and (old @volume).find_link(parent, name) returns link
       and (old self).has_no_handle_on_own(link) {
     sharing.has_freed_own(@volume, old @volume, link)
@@ -302,7 +303,7 @@ pub fn FileSystem.make_private(edit self, path: Str, base: Handle? = none) fails
   claim if succeeds { @owns(base) }
   claim if fails { @is_unchanged_from(old self) }
   claim @volume.keeps_nodes(old @volume)
-  claim if (old self).split(path, base) returns (parent, name)
+  claim if (old self).parent_and_name(path, base) returns (parent, name)
       and (old @volume).find_link(parent, name) returns link {
     (if copying.shared_blocks(old @volume, link) > (old self).free_blocks() {
       fails :disk_full
@@ -338,7 +339,7 @@ pub fn FileSystem.usage(self, path: Str, base: Handle? = none) -> Usage fails Pr
 // Splits the size report of a path's last name into what's that name's own and what's shared.
 pub fn FileSystem.sharing(self, path: Str, base: Handle? = none) -> Sharing fails Problem {
   claim if succeeds { @owns(base) }
-  claim if @split(path, base) returns (parent, name)
+  claim if @parent_and_name(path, base) returns (parent, name)
       and @volume.find_link(parent, name) returns link {
     succeeds
       and sharing.is_report_of(result, @volume, link)
@@ -565,15 +566,16 @@ inline fn FileSystem.find(self, path: Str, base: Handle?) -> Place {
   walk.find(@volume, @routes, @start_of(path, base), path)
 }
 
+// Returns where a path leads without its last name, and that name.
 inline fn FileSystem.parent_and_name(self, path: Str, base: Handle?) -> (Place, Name) {
   from path
 
   @prefetch(path, base)
-  @split(path, base)
+  @prefetched_parent_and_name(path, base)
 }
 
-// Does what `parent_and_name` does, for a path that's already being fetched.
-inline fn FileSystem.split(self, path: Str, base: Handle?) -> (Place, Name) {
+// Does what `parent_and_name` does, for a path that `prefetch` has already been given.
+inline fn FileSystem.prefetched_parent_and_name(self, path: Str, base: Handle?) -> (Place, Name) {
   from path
   claim if @parent_of(path, base) fails problem {
     fails problem

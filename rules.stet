@@ -86,7 +86,7 @@ pub spec fn FileSystem.route_to(self, path: [u8], base: Handle?) -> [Hop] fails 
 
 // Whether a path's last name could be added, since it's in a folder that doesn't have it yet.
 spec fn FileSystem.is_new_name(self, path: Str, base: Handle?) -> Bool {
-  @split(path, base) returns (parent, name) and @volume.is_new_name(parent, name)
+  @parent_and_name(path, base) returns (parent, name) and @volume.is_new_name(parent, name)
 }
 
 // Whether what comes after a path's last slash is a name. Only such a path can throw a thing away,
