@@ -20,6 +20,8 @@ pub fn list(volume: Volume, top: u32) -> List<u32> {
   ids
 }
 
+// `usage.measure` has a walk of its own, and says why. This one's Set is its queue and its answer
+// too.
 fn find_all(volume: Volume, top: u32) -> Set<u32> {
   proved require volume.is_sound() and volume.is_live(top)
   claim every id: u32 { result.has(id) == is_inside(volume.graph.links, id, top) }

@@ -7,6 +7,7 @@ import ./graph
 import ./index { Place }
 import ./links { Links, has_link, is_inside, name_count, times_held }
 import ./order { are_distinct }
+import ./seen { Seen }
 import ./volume { Measure, Node, Volume, has_no_loops, links_are_live, root }
 
 // How far ahead in the queue nodes are fetched. Their lists of children follow at half of that.
@@ -48,42 +49,10 @@ inline fn Usage.count(edit self, node: Node) {
   }
 }
 
-// A set of node ids. It starts as `few`, so that a small report on a large disk doesn't have to
-// clear a bit for every node.
-type Seen { node_count: Size, few: Set<u32> = Set(), bits: List<u64> = [] }
-
-// Returns false if the id was there already.
-inline fn Seen.add(edit self, id: u32) -> Bool {
-  claim result == not (old self).has(id)
-  claim every other: u32 { @has(other) == (other == id or (old self).has(other)) }
-
-  if @bits.is_empty() {
-    if @few.size < @node_count >> 15 { return @few.add(id) }
-    @switch_to_bits()
-  }
-
-  is_new = not has_bit(@bits[id / 64], id)
-  set_bit(edit @bits, id)
-  is_new
-}
-
-fn Seen.switch_to_bits(edit self) {
-  claim @bits.size > 0 and every id: u32 { @has(id) == (old @few).has(id) }
-
-  @bits = List.filled(@node_count / 64 + 1, u64(0))
-  for id in @few { set_bit(edit @bits, id) }
-}
-
-inline fn has_bit(word: u64, id: u32) -> Bool { (word >> (id % 64)) & 1 == 1 }
-
-inline fn set_bit(edit bits: [u64], id: u32) {
-  claim every other: u32 {
-    is_set(bits, other) == (other == id or is_set(old bits, other))
-  }
-
-  bits[id / 64] |= u64(1) << (id % 64)
-}
-
+// This visits what `contents.find_all` does, but speed needs both shapes. A report needs no list of
+// what it has counted, so it only remembers what has several names. It was 10 to 30% slower on a
+// walk that both could use, and that made `sharing` of a few dozen things on a large disk twice as
+// slow, since `Seen` clears its bits.
 pub fn measure(volume: Volume, place: Place) -> Usage {
   proved require volume.is_sound()
   claim is_report_of(result, volume, place.node)
@@ -92,7 +61,7 @@ pub fn measure(volume: Volume, place: Place) -> Usage {
   top = place.node
   if top == root.node { return measure_root(volume) }
 
-  var usage = Usage {}, seen = Seen { node_count: volume.nodes.size }
+  var usage = Usage {}, seen = Seen.new(volume.nodes.size)
   var queue = List<u32>(), next = 0, fetched = 0
   queue.reserve(4 * lookahead)
   queue.push(top)
@@ -101,7 +70,10 @@ pub fn measure(volume: Volume, place: Place) -> Usage {
   while next < queue.size {
     invariant 0 <= next <= queue.size and is_queue_for(volume, top, counted, queue)
     invariant every id: u32 { counted.has(id) == (id != gap and queue[..next].has(id)) }
-    invariant every id: u32 { seen.has(id) == (counted.has(id) and is_shared(volume, id)) }
+    invariant every id: u32 {
+      seen.has(id) == (counted.has(id) and has_several_names(volume, id))
+    }
+
     invariant usage.adds_up(volume, counted)
 
     while fetched < min(queue.size, next + lookahead) {
@@ -113,7 +85,7 @@ pub fn measure(volume: Volume, place: Place) -> Usage {
     id = queue[next]
     next += 1
 
-    // A node with one name can only be reached once, so only the shared ones are remembered.
+    // A node with one name can only be reached once, so only the others are remembered.
     node = volume.nodes[id]
     proof is_queued_once(volume, top, counted, queue, next - 1)
     if id == gap or (node.links > 1 and not seen.add(id)) { continue }

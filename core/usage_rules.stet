@@ -40,15 +40,7 @@ internal spec fn Usage.adds_up(self, volume: Volume, ids: [u32]) -> Bool {
     and @blocks == ids.sum(id => share_of(volume, id, :blocks))
 }
 
-spec fn Seen.has(self, id: u32) -> Bool {
-  if @bits.is_empty() { @few.has(id) } else { is_set(@bits, id) }
-}
-
-spec fn is_set(bits: [u64], id: u32) -> Bool {
-  id / 64 < bits.size and (bits[id / 64] >> (id % 64)) & 1 == 1
-}
-
-spec fn is_shared(volume: Volume, id: u32) -> Bool {
+spec fn has_several_names(volume: Volume, id: u32) -> Bool {
   id < volume.nodes.size and volume.nodes[id].links > 1
 }
 
@@ -93,7 +85,7 @@ proof fn search_goes_on(volume: Volume, top: u32, counted: [u32], queue: [u32], 
 // loops.
 proof fn is_queued_once(volume: Volume, top: u32, counted: [u32], queue: [u32], at: Int) {
   require volume.is_sound(), is_queue_for(volume, top, counted, queue), 0 <= at < queue.size
-  claim queue[at] == gap or is_shared(volume, queue[at]) or not queue[..at].has(queue[at])
+  claim queue[at] == gap or has_several_names(volume, queue[at]) or not queue[..at].has(queue[at])
 
   id = queue[at]
   all = volume.graph.links
@@ -184,7 +176,7 @@ spec fn has_counted(volume: Volume, passed: [u32], counts: Map<u32, Int>) -> Boo
   every id: u32 {
     id == gap
       or id == root.node
-      or not is_shared(volume, id)
+      or not has_several_names(volume, id)
       or (counts.get(id) else 0) == passed.count_of(id)
   }
 }

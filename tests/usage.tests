@@ -62,7 +62,7 @@ test "a file with 2^100 paths is counted once, and quickly" {
 }
 
 test "a small report on a disk of many things counts what's shared once" {
-  // With this many nodes, a report remembers its first two shared things in a set.
+  // With this many nodes, a report remembers the first two things with several names in a Set.
   var fs = with_folders(["/extras", "/one", "/one/a"], blocks: 70_000)
   for n in 0..1 << 16 { fs.write_file("/extras/{n}", "") }
 
