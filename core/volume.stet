@@ -51,6 +51,9 @@ fn Totals.count(edit self, node: Node, change: Int) {
 // A node's id is its index in `nodes`, and is its id in the graph too. The order keeps id 0 for
 // itself. `vacant` lists the ids of freed nodes, and `holds` counts the steps of handles' routes
 // that refer to each node. An orphan is a node that has no name, and isn't the root.
+//
+// `held_orphans` has those that a route still holds. All that only handles keep is one of them or
+// is inside one, so a report of the whole disk starts there to find what it has to leave out.
 pub type Volume {
   pub readonly disk: BlockDisk,
   pub readonly graph: Graph = Graph.new(),
@@ -159,8 +162,11 @@ fn Volume.add_node(edit self, node: Node) -> u32 {
   proved require @has_right_ids()
     and @has_right_links([])
     and @has_right_totals(node.chain.blocks())
-  proved require node.is_live and node.links == 0
-  claim @has_right_ids() and @has_right_links([]) and @has_right_totals(0)
+  proved require @has_right_held_orphans() and node.is_live and node.links == 0
+  claim @has_right_ids()
+    and @has_right_links([])
+    and @has_right_totals(0)
+    and @has_right_held_orphans()
   claim @graph.has_same_folders(old @graph) and @has_added(result, old self)
   claim every other: u32 {
     @graph.rank_of(other) == (old @graph).rank_of(other)
@@ -186,7 +192,8 @@ fn Volume.add_node(edit self, node: Node) -> u32 {
 // order.
 fn Volume.add_folder(edit self, chain: Chain, anchor: u32, wanted_key: u32) -> Place {
   proved require @has_right_ids() and @has_right_links([]) and @has_right_totals(chain.blocks())
-  proved require @has_right_folders() and (anchor == order.ends or @graph.has_folder(anchor))
+  proved require @has_right_folders() and @has_right_held_orphans()
+  proved require anchor == order.ends or @graph.has_folder(anchor)
   claim @is_counted([]) and @has_added(result.node, old self) and @graph.has_folder(result.node)
   claim anchor == order.ends or @graph.agrees_with(anchor, result.node)
   claim @graph.keeps_order(old @graph) and @graph.is_next_after(result.node, anchor, old @graph)

@@ -61,7 +61,11 @@ pub spec fn Volume.is_sound(self) -> Bool {
 
 // Whether every count is right, given that the links to `dropped` are gone but are still counted.
 pub spec fn Volume.is_counted(self, dropped: [u32]) -> Bool {
-  @has_right_ids() and @has_right_links(dropped) and @has_right_totals(0) and @has_right_folders()
+  @has_right_ids()
+    and @has_right_links(dropped)
+    and @has_right_totals(0)
+    and @has_right_folders()
+    and @has_right_held_orphans()
 }
 
 spec fn Volume.has_right_folders(self) -> Bool {
@@ -96,14 +100,17 @@ spec fn Volume.has_right_links(self, dropped: [u32]) -> Bool {
 }
 
 // Whether the totals add up the live nodes, and the disk has just `new_blocks` in use besides
-// theirs. The set of held orphans has to be right too.
+// theirs.
 spec fn Volume.has_right_totals(self, new_blocks: Int) -> Bool {
-  @totals.adds_up(@nodes)
-    and @disk.used() == @nodes.sum(node => node.share(:blocks)) + new_blocks
-    and every id: u32 {
-      @held_orphans.has(id)
-        == (@hold_count(id) > 0 and id != root.node and id < @nodes.size and @nodes[id].links == 0)
-    }
+  @totals.adds_up(@nodes) and @disk.used() == @nodes.sum(node => node.share(:blocks)) + new_blocks
+}
+
+// Whether the set has just the orphans that a route holds.
+spec fn Volume.has_right_held_orphans(self) -> Bool {
+  every id: u32 {
+    @held_orphans.has(id)
+      == (@hold_count(id) > 0 and id != root.node and id < @nodes.size and @nodes[id].links == 0)
+  }
 }
 
 spec fn Totals.adds_up(self, nodes: [Node]) -> Bool {
