@@ -10,19 +10,23 @@ import ./problem { Problem }
 import ./volume { Volume, links_are_live }
 
 // Returns a thing and all that's inside it, with each folder before all that it holds.
-pub fn list(volume: Volume, top: u32) -> List<u32> {
+fn list(volume: Volume, top: u32) -> List<u32> {
   proved require volume.is_sound() and volume.is_live(top)
   claim is_list_of(result, volume, top)
 
-  var ids = find_all(volume, top).into_list()
-  ids.sort_by_int(id => volume.graph.turn(id))
   proof graph.parents_come_first(volume.graph)
+  parents_first(volume, find_all(volume, top).into_list())
+}
+
+// Puts the folders in their order, and the files after them.
+pub inline fn parents_first(volume: Volume, take ids: List<u32>) -> List<u32> {
+  ids.sort_by_int(id => volume.graph.turn(id))
   ids
 }
 
-// `usage.measure` has a walk of its own, and says why. This one's Set is its queue and its answer
-// too.
-fn find_all(volume: Volume, top: u32) -> Set<u32> {
+// Returns a thing and all that's inside it, breadth first. `usage.measure` has a walk of its own,
+// and says why. This one's Set is its queue and its answer too.
+pub fn find_all(volume: Volume, top: u32) -> Set<u32> {
   proved require volume.is_sound() and volume.is_live(top)
   claim every id: u32 { result.has(id) == is_inside(volume.graph.links, id, top) }
   claim every id in result { volume.is_live(id) }
@@ -110,7 +114,7 @@ pub fn holders(volume: Volume, thing: Place, folder: Place) -> Set<u32> {
 }
 
 // Whether `ids` has each thing at or inside `top` once, and none after a thing that it holds.
-pub spec fn is_list_of(ids: [u32], volume: Volume, top: u32) -> Bool {
+spec fn is_list_of(ids: [u32], volume: Volume, top: u32) -> Bool {
   are_distinct(ids)
     and (every id: u32 { ids.has(id) == is_inside(volume.graph.links, id, top) })
     and (every id in ids { volume.is_live(id) })

@@ -6,6 +6,7 @@
 
 part copying_rules
 
+import ./contents
 import ./graph
 import ./links { has_link, is_inside }
 import ./name { Name }
@@ -23,7 +24,9 @@ pub fn make_private(edit volume: Volume, name: Name, link: Link) {
   claim if succeeds { is_made_private(volume, old volume, link) } else { fails :disk_full }
   claim if fails or shares_nothing(old volume, link) { identical(volume, old volume) }
 
-  parts = sharing.split(volume, link)
+  // Things are copied and redirected with their parents first. That decides the copies' ids.
+  var parts = sharing.split(volume, link)
+  parts.shared = contents.parents_first(volume, take parts.shared)
   needed = usage.add_up(volume, parts.shared)
   proof usage.adds_up_to_total(needed, volume, parts.shared, id => is_shared(volume, link, id))
   prove needed.blocks == needed.amount(:blocks)
@@ -34,6 +37,7 @@ pub fn make_private(edit volume: Volume, name: Name, link: Link) {
   }
 
   prove is_shared(volume, link, parts.shared[0])
+  parts.own = contents.parents_first(volume, take parts.own)
   copies = duplicate_each(edit volume, parts.shared)
   proof lists_the_private_side(volume, old volume, link, copies, parts.own)
   redirect_each(edit volume, parts.own + copies.values(), copies)

@@ -1,12 +1,13 @@
 // Which of the things under a name are its own, and which are shared.
 //
-// There are no loops, so a thing is a name's own exactly when each of its names is that one, or is
-// in one of that name's own folders. Counting those takes no look at the rest of the disk.
+// If a name is the only one that a thing has, then that thing and all that only it holds are the
+// name's own. The rest of what's under a name is shared.
 
 part sharing_rules
 
 import ./children { gap }
 import ./contents
+import ./counting
 import ./graph
 import ./links { Links, has_link, is_inside, name_count, times_held }
 import ./order { are_distinct }
@@ -22,44 +23,53 @@ pub data Sharing {
 }
 
 // The ids of the things at or under a name.
-pub data Split { own: List<u32> = [], shared: List<u32> = [] }
+pub data Split { own: List<u32>, shared: List<u32> }
 
 pub fn split(volume: Volume, link: Link) -> Split {
   proved require volume.is_sound() and volume.has_link_at(link)
   claim result.is_split_of(volume, link)
 
-  spec all = volume.graph.links
   proof links_are_live(volume)
-  ids = contents.list(volume, link.child)
-  var parts = Split {}, own_names = Map<u32, Int>()
-  own_names[link.child] = 1
-  for at, id in ids {
-    invariant parts.has_placed(ids[..at], volume, link)
-    invariant every other: u32 {
-      (own_names.get(other) else 0)
-        == Int(other == link.child) + parts.own.sum(parent => times_held(all, parent, other))
-    }
-
-    proof counting_finds_own(volume, link, ids, at, parts.own)
-
-    // The root can be reached without any name.
-    if id != root.node and own_names.get(id) == Int(volume.nodes[id].links) {
-      parts.own.push(id)
-      count_each(edit own_names, volume.graph.children(id))
-    } else {
-      parts.shared.push(id)
-    }
-  }
-
-  parts
+  own = find_own(volume, link)
+  Split { own, shared: without(contents.find_all(volume, link.child), own) }
 }
 
-fn count_each(edit counts: Map<u32, Int>, ids: [u32]) {
-  claim every id: u32 {
-    (counts.get(id) else 0) == ((old counts).get(id) else 0) + ids.count_of(id)
+// Returns the rest of a set's ids, in its order. Striking them out takes just one lookup for each.
+fn without(all: Set<u32>, unwanted: [u32]) -> List<u32> {
+  proved require not all.has(gap)
+  claim are_distinct(result)
+  claim every id: u32 { result.has(id) == (all.has(id) and not unwanted.has(id)) }
+
+  var rest = all.keys()
+  for at, id in unwanted {
+    invariant rest.size == all.size and every i in 0..rest.size {
+      rest[i] == if unwanted[..at].has(all.key_at(i)) { gap } else { all.key_at(i) }
+    }
+
+    if all.position(id) is some(position) { rest[position] = gap }
   }
 
-  for id in ids { counts.get_or_insert(id, 0) += 1 }
+  rest.retain(id => id != gap)
+  rest
+}
+
+fn find_own(volume: Volume, link: Link) -> List<u32> {
+  proved require volume.is_sound() and volume.has_link_at(link)
+  claim are_distinct(result) and every id: u32 { result.has(id) == is_own(volume, link, id) }
+
+  proof links_are_live(volume)
+  proof graph.parents_come_first(volume.graph)
+
+  // The root can be reached without any name.
+  var tops = List<u32>()
+  if link.child != root.node and volume.nodes[link.child].links == 1 { tops.push(link.child) }
+  spec starts = tops
+  own = counting.with_all_they_keep(volume, tops)
+  prove every id: u32 { own.has(id) == is_own(volume, link, id) } by {
+    counting_finds_own(volume, link, starts, own, id)
+  }
+
+  own
 }
 
 pub fn measure(volume: Volume, link: Link) -> Sharing {

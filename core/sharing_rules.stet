@@ -54,18 +54,6 @@ pub spec fn Split.is_split_of(self, volume: Volume, link: Link) -> Bool {
     }
 }
 
-// Whether just these ids are in the lists, each once and in the right one.
-spec fn Split.has_placed(self, ids: [u32], volume: Volume, link: Link) -> Bool {
-  are_distinct(@own)
-    and are_distinct(@shared)
-    and (every id: u32 {
-      @own.has(id) == (ids.has(id) and not is_reached_without(volume, link, id))
-    })
-    and every id: u32 {
-      @shared.has(id) == (ids.has(id) and is_reached_without(volume, link, id))
-    }
-}
-
 pub proof fn lacks_one_link(volume: Volume, link: Link, parent: u32, child: u32) {
   require volume.has_link_at(link), child != gap
   claim times_held(links_without(volume, link), parent, child)
@@ -116,38 +104,53 @@ pub proof fn outside_is_reached(volume: Volume, link: Link, id: u32) {
   }
 }
 
-// By a thing's turn, each of its parents that's the link's own has been found.
-proof fn counting_finds_own(volume: Volume, link: Link, ids: [u32], at: Int, own: [u32]) {
-  require volume.is_sound(), volume.has_link_at(link), contents.is_list_of(ids, volume, link.child)
-  require 0 <= at < ids.size, are_distinct(own)
-  require every id: u32 {
-    own.has(id) == (ids[..at].has(id) and not is_reached_without(volume, link, id))
+// Under the link's end, a thing is its own exactly when all of its parents are.
+proof fn counting_finds_own(volume: Volume, link: Link, tops: [u32], own: [u32], id: u32) {
+  require volume.is_sound(), volume.has_link_at(link)
+  require are_distinct(own), counting.is_counted_off(volume, tops, own)
+  require every top: u32 {
+    tops.has(top) == (top == link.child and top != root.node and volume.nodes[top].links == 1)
   }
 
-  claim volume.nodes[ids[at]].links > 0
-  claim is_reached_without(volume, link, ids[at])
-    == (ids[at] == root.node
-      or volume.nodes[ids[at]].links
-        != Int(ids[at] == link.child)
-          + own.sum(parent => times_held(volume.graph.links, parent, ids[at])))
+  decreases volume.graph.turn_of(id)
+  claim own.has(id) == is_own(volume, link, id)
 
-  (id, all, rest) = (ids[at], volume.graph.links, links_without(volume, link))
+  (all, rest) = (volume.graph.links, links_without(volume, link))
+  graph.parents_come_first(volume.graph)
   links_are_live(volume)
   links.has_a_parent_inside(all, id, link.child)
-  has_no_loops(volume, link.parent, link.child)
-  prove volume.nodes[id].links == name_count(rest, id) + Int(id == link.child)
-  prove every parent in own { times_held(all, parent, id) == times_held(rest, parent, id) } by {
-    lacks_one_link(volume, link, parent, id)
-  }
-
-  links.hold_every_name(rest, own, id)
-  prove every parent: u32 {
-    if has_link(rest, parent, id) { own.has(parent) != is_reached_without(volume, link, parent) }
-  } by {
-    if not ids.has(parent) { outside_is_reached(volume, link, parent) }
-  }
-
+  counting.is_found_with_its_parents(volume, tops, own, id)
   is_reached_by_a_parent(volume, link, id)
+  if volume.is_live(id) { links.names_are_links(all, id) }
+  prove every parent: u32 {
+    if has_link(all, parent, id) {
+      own.has(parent) == is_own(volume, link, parent)
+        and own.has(parent) != is_reached_without(volume, link, parent)
+    }
+  } by {
+    counting_finds_own(volume, link, tops, own, parent)
+    if not is_inside(all, parent, link.child) { outside_is_reached(volume, link, parent) }
+  }
+
+  if id == link.child {
+    prove volume.nodes[id].links == name_count(rest, id) + 1
+    links.names_are_links(rest, id)
+    prove every parent: u32 {
+      if has_link(all, parent, id) { not own.has(parent) }
+    } by {
+      has_no_loops(volume, parent, id)
+    }
+  }
+
+  prove every parent: u32 {
+    if id == link.child {
+      has_link(all, parent, id) or not has_link(rest, parent, id)
+    } else {
+      has_link(rest, parent, id) == has_link(all, parent, id)
+    }
+  } by {
+    if id != gap { lacks_one_link(volume, link, parent, id) }
+  }
 }
 
 // Whether just what was a link's own has been freed since `before`.

@@ -3,6 +3,7 @@
 part usage_rules
 
 import ./children { gap }
+import ./counting
 import ./graph
 import ./index { Place }
 import ./links { Links, has_link, is_inside, name_count, times_held }
@@ -49,10 +50,10 @@ inline fn Usage.count(edit self, node: Node) {
   }
 }
 
-// This visits what `contents.find_all` does, but speed needs both shapes. A report needs no list of
-// what it has counted, so it only remembers what has several names. It was 10 to 30% slower on a
-// walk that both could use, and that made `sharing` of a few dozen things on a large disk twice as
-// slow, since `Seen` clears its bits.
+// This visits what `contents.find_all` does, but speed needs both shapes. A report keeps no list of
+// what it has counted, so it only has to remember what has several names. On a walk that both could
+// use, reports were 10 to 30% slower. And listing a few dozen things on a large disk took twice as
+// long, since `Seen` had to clear its bits.
 pub fn measure(volume: Volume, place: Place) -> Usage {
   proved require volume.is_sound()
   claim is_report_of(result, volume, place.node)
@@ -124,43 +125,15 @@ fn measure_root(volume: Volume) -> Usage {
   }
 }
 
-// Returns what only handles keep. There are no loops, so that's the orphans, and each thing whose
-// names are all in folders that have been found. Nothing that the root leads to is entered.
+// Returns what only handles keep, which is the orphans and all that only they hold.
 fn outside_the_root(volume: Volume) -> List<u32> {
   proved require volume.is_sound()
   claim are_distinct(result) and every id: u32 { result.has(id) == is_outside(volume, id) }
 
-  var found = volume.held_orphans.keys(), names_seen = Map<u32, Int>(), next = 0
-  spec var passed: List<u32> = []
   proof links_are_live(volume)
-  while next < found.size {
-    invariant 0 <= next <= found.size and are_children_of(volume, found[..next], passed)
-    invariant has_all_names_of(volume, passed, found) and has_counted(volume, passed, names_seen)
-
-    parent = found[next]
-    spec (earlier, done) = (passed, found[..next + 1])
-    proof no_name_is_passed_twice(volume, done)
-    for at, child in volume.graph.children(parent) {
-      invariant passed == earlier + volume.graph.links[parent][..at] and done.is_prefix_of(found)
-      invariant has_all_names_of(volume, passed, found) and has_counted(volume, passed, names_seen)
-
-      spec passed += [child]
-      if child == gap or child == root.node { continue }
-      names = volume.nodes[child].links
-      if names > 1 {
-        edit seen = names_seen.get_or_insert(child, 0)
-        seen += 1
-        if seen < names { continue }
-      }
-
-      found.push(child)
-    }
-
-    next += 1
-  }
-
+  found = counting.with_all_they_keep(volume, volume.held_orphans.keys())
   prove every id: u32 { found.has(id) == is_outside(volume, id) } by {
-    counting_finds_the_outside(volume, found, passed, id)
+    counting_finds_the_outside(volume, found, id)
   }
 
   found

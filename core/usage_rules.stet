@@ -157,45 +157,10 @@ spec fn is_outside(volume: Volume, id: u32) -> Bool {
   volume.is_live(id) and not is_inside(volume.graph.links, id, root.node)
 }
 
-// Whether `passed` has each thing as often as these folders hold it.
-spec fn are_children_of(volume: Volume, folders: [u32], passed: [u32]) -> Bool {
-  every id: u32 {
-    passed.count_of(id) == folders.sum(parent => times_held(volume.graph.links, parent, id))
-  }
-}
-
-// Whether, apart from the root, just the things that have been passed by all their names are found.
-spec fn has_all_names_of(volume: Volume, passed: [u32], found: [u32]) -> Bool {
-  are_distinct(found) and every id: u32 {
-    found.has(id)
-      == (volume.is_live(id) and id != root.node and passed.count_of(id) == volume.nodes[id].links)
-  }
-}
-
-spec fn has_counted(volume: Volume, passed: [u32], counts: Map<u32, Int>) -> Bool {
-  every id: u32 {
-    id == gap
-      or id == root.node
-      or not has_several_names(volume, id)
-      or (counts.get(id) else 0) == passed.count_of(id)
-  }
-}
-
-proof fn no_name_is_passed_twice(volume: Volume, folders: [u32]) {
-  require volume.is_sound(), are_distinct(folders)
-  claim every id: u32 {
-    if volume.is_live(id) {
-      folders.sum(parent => times_held(volume.graph.links, parent, id)) <= volume.nodes[id].links
-    }
-  } by {
-    links.hold_every_name(volume.graph.links, folders, id)
-  }
-}
-
 // A thing is found exactly when all of its parents are, and the same goes for being outside.
-proof fn counting_finds_the_outside(volume: Volume, found: [u32], passed: [u32], id: u32) {
-  require volume.is_sound(), are_children_of(volume, found, passed)
-  require has_all_names_of(volume, passed, found)
+proof fn counting_finds_the_outside(volume: Volume, found: [u32], id: u32) {
+  require volume.is_sound(), are_distinct(found)
+  require counting.is_counted_off(volume, volume.held_orphans.keys(), found)
   decreases volume.graph.turn_of(id)
   claim found.has(id) == is_outside(volume, id)
 
@@ -203,11 +168,12 @@ proof fn counting_finds_the_outside(volume: Volume, found: [u32], passed: [u32],
   graph.parents_come_first(volume.graph)
   links_are_live(volume)
   links.has_a_parent_inside(all, id, root.node)
-  if volume.is_live(id) { links.hold_every_name(all, found, id) }
+  if volume.is_live(id) { links.names_are_links(all, id) }
+  counting.is_found_with_its_parents(volume, volume.held_orphans.keys(), found, id)
   prove every parent: u32 {
     if has_link(all, parent, id) { found.has(parent) == is_outside(volume, parent) }
   } by {
-    counting_finds_the_outside(volume, found, passed, parent)
+    counting_finds_the_outside(volume, found, parent)
   }
 }
 
