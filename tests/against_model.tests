@@ -187,12 +187,10 @@ fn compare(real: Real, model: Model, links: Map<Int, Int>, place: Place, edit id
   expect info.links == (links.get(id) else 0) and info.kind == kind_of(node)
   expect info.size == if node.is_folder { node.names.size } else { node.contents.size }
 
-  inside = model.reach([id]).map(each_id => model.nodes[each_id])
+  inside = model.reach([id])
   usage = real.fs.usage(place.path, real.base(place))
-  expect usage.folders == inside.count(item => item.is_folder)
-  expect usage.files == inside.count(item => not item.is_folder)
-  expect usage.bytes == inside.sum(item => item.contents.size)
-  expect is_right_block_count(inside, usage.blocks)
+  expect (usage.folders, usage.files, usage.bytes) == counts_of(model, inside)
+  expect is_right_block_count(model, inside, usage.blocks)
 
   if not node.is_folder {
     expect real.fs.read_file(place.path, real.base(place)) == node.contents
@@ -224,7 +222,8 @@ fn compare_reads(real: Real, model: Model, id: Int) {
 
 // Removed names may double a folder's bytes. With short names that's never a block, so this is
 // exact.
-fn is_right_block_count(nodes: [Node], blocks: Int) -> Bool {
+fn is_right_block_count(model: Model, ids: Set<Int>, blocks: Int) -> Bool {
+  nodes = ids.map(id => model.nodes[id])
   nodes.sum(node => blocks_of(node, 1)) <= blocks <= nodes.sum(node => blocks_of(node, 2))
 }
 
@@ -246,8 +245,7 @@ fn compare_all(real: Real, model: Model, capacity: Int) {
     }
   }
 
-  alive = model.alive().map(id => model.nodes[id])
-  expect is_right_block_count(alive, capacity - real.fs.free_blocks())
+  expect is_right_block_count(model, model.alive(), capacity - real.fs.free_blocks())
 }
 
 data Outcome { problem: Problem? = none, bytes: List<u8> = [] }
@@ -257,36 +255,18 @@ fn outcome_of(action: fn() -> List<u8> fails Problem) -> Outcome {
   Outcome { bytes }
 }
 
+// Makes random calls on a disk that may fill, and then empties it.
 fn run(seed: u32, blocks: multiparent.BlockCount, names: [Text]) {
-  var rng = random.new(seed), model = Model {}, real = Real { fs: FileSystem.format(blocks) }
-  capacity = real.fs.free_blocks() + 1
+  var rng = random.new(seed), pair = Pair.new(blocks, may_fill: true)
   for _ in 0..120 {
-    call = random_call(edit rng, model, names)
-    before = copy real.fs.image()
-    var next = copy model
-    expected = outcome_of(() => call_model(edit next, call))
-    outcome = outcome_of(() => real.call(call))
-
-    // The model has no disk, so it only checks that what was asked for needed more than was free.
-    if outcome.problem == :disk_full {
-      needed = if call is :make_private(place) {
-        real.shared_blocks(place)
-      } else {
-        blocks_added(model, next)
-      }
-
-      expect expected.problem is none and needed > real.fs.free_blocks()
-    } else {
-      expect outcome == expected
-    }
-
-    if outcome.problem is none { model = next } else { expect real.fs.image() == before }
-    compare_all(real, model, capacity)
+    pair.call(random_call(edit rng, pair.model, names))
+    pair.compare_all()
   }
 
-  for handle in real.handles { real.fs.close(handle) }
-  for entry in real.fs.list("/") { real.fs.unlink(entry.name) }
-  expect real.fs.free_blocks() == capacity - 1
+  edit fs = pair.real.fs
+  for handle in pair.real.handles { fs.close(handle) }
+  for entry in fs.list("/") { fs.unlink(entry.name) }
+  expect fs.free_blocks() == pair.capacity - 1
 }
 
 // Adds up the growth of each node that grew.
@@ -342,18 +322,38 @@ test "a large folder agrees with a plain map, as its names come and go" (seed: u
   }
 }
 
-// A disk that never fills, so that the model needn't be copied and a run can be long.
-type Pair { real: Real, model: Model = Model {}, capacity: Int }
+// A FileSystem beside its model. Unless it's one that may fill, no call may be refused for room,
+// and nothing is copied for each call, so that a run can be long.
+type Pair { real: Real, model: Model = Model {}, capacity: Int, may_fill: Bool = false }
 
-fn Pair.new(blocks: multiparent.BlockCount) -> Pair {
+fn Pair.new(blocks: multiparent.BlockCount, may_fill: Bool = false) -> Pair {
   fs = FileSystem.format(blocks)
-  Pair { capacity: fs.free_blocks() + 1, real: Real { fs } }
+  Pair { capacity: fs.free_blocks() + 1, real: Real { fs }, may_fill }
 }
 
+// Makes a call on both, and returns why it was refused, if it was.
 fn Pair.call(edit self, call: Call) -> ignorable Problem? {
+  image: List<u8>? = if @may_fill { copy @real.fs.image() } else { none }
   outcome = outcome_of(() => @real.call(call))
-  expect outcome == outcome_of(() => call_model(edit @model, call))
+  if @may_fill and outcome.problem == :disk_full {
+    expect @blocks_needed(call) > @real.fs.free_blocks()
+  } else {
+    expect outcome == outcome_of(() => call_model(edit @model, call))
+  }
+
+  if outcome.problem is not none and image is some(before) { expect @real.fs.image() == before }
   outcome.problem
+}
+
+// The model has no disk, so it only says that a call has no other fault, and how much it would add.
+fn Pair.blocks_needed(self, call: Call) -> Int {
+  var after = copy @model
+  expect call_model(edit after, call) succeeds
+  if call is :make_private(place) {
+    @real.shared_blocks(place)
+  } else {
+    blocks_added(@model, after)
+  }
 }
 
 fn Pair.compare_all(self) { compare_all(@real, @model, @capacity) }
@@ -633,17 +633,17 @@ test "file systems refuse each other's handles, however they were made" (seed: u
   var backups = List<Backup>()
 
   // These were open when their file systems were dropped.
-  var orphans = List<Handle>()
+  var abandoned = List<Handle>()
   for _ in 0..120 {
     turn = rng.below(pairs.size)
     if rng.chance(0.1) {
       backups.push(pairs[rng.below(pairs.size)].backup())
       backup = backups[rng.below(backups.size)]
-      orphans.extend(pairs[turn].real.handles)
+      abandoned.extend(pairs[turn].real.handles)
       pairs[turn] = if rng.chance(0.3) { Pair.new(256) } else { backup.restore(rng.chance(0.5)) }
     }
 
-    var foreign = copy orphans
+    var foreign = copy abandoned
     for other, pair in pairs {
       if other != turn { foreign.extend(pair.real.handles) }
     }
@@ -654,7 +654,7 @@ test "file systems refuse each other's handles, however they were made" (seed: u
     for handle in foreign { pair.refuse(call, handle) }
     expect pair.real.fs.image() == image and pair.real.fs.loop_checks() == loop_checks
 
-    if call is :remount { orphans.extend(pair.real.handles) }
+    if call is :remount { abandoned.extend(pair.real.handles) }
     pair.call(call)
     for each_pair in pairs { each_pair.compare_all() }
   }
