@@ -144,30 +144,67 @@ fn random_handle(edit rng: Rng, model: Model) -> Int? {
   if model.handles.is_empty() or rng.chance(0.4) { none } else { rng.below(model.handles.size) }
 }
 
+// How often each kind of call is drawn, against the others.
+table CallKind           | weight: Int {
+  make_folder            | 8
+  write_file             | 3
+  link                   | 8
+  move                   | 5
+  unlink                 | 5
+  go                     | 2
+  up                     | 2
+  write                  | 2
+  close                  | 3
+  remount                | 1
+  resize                 | 2
+  open                   | 1
+  read                   | 3
+  users                  | 4
+  sharing                | 4
+  make_private           | 4
+  move_over_any_name     | 2
+  move_over_a_taken_name | 3
+}
+
+fn random_kind(edit rng: Rng) -> CallKind {
+  var left = rng.below(CallKind.all.sum(kind => kind.weight))
+  for kind in CallKind.all {
+    left -= kind.weight
+    if left < 0 { return kind }
+  }
+
+  panic("the weights add up to more than was drawn")
+}
+
 fn random_call(edit rng: Rng, model: Model, names: [Text]) -> Call {
   handle = random_handle(edit rng, model)
   place = sloppy_place(edit rng, model, names, handle, false)
   new_place = sloppy_place(edit rng, model, names, random_handle(edit rng, model), true)
   contents = rng.bytes(rng.below(700))
-  match (rng.below(62), handle) {
-    (0..=7, _) => :make_folder(new_place)
-    (8..=10, _) => :write_file(new_place, contents)
-    (11..=18, _) => :link(place, new_place)
-    (19..=23, _) => :move(place, new_place)
-    (24..=28, _) => :unlink(place)
-    (29..=30, some(i)) => :go(i, place.path)
-    (31..=32, some(i)) => :up(i)
-    (33..=34, some(i)) => :write(i, rng.below(700), contents)
-    (35..=37, some(i)) => :close(i)
-    (38, none) => :remount
-    (39..=40, some(i)) => :resize(i, rng.below(2600))
-    (42..=44, some(i)) => :read(i, rng.below(1200), rng.below(1200))
-    (45..=48, _) => :users(place, Place { ..new_place, path: new_place.path.cut_last('/').0 })
-    (49..=52, _) => :sharing(place)
-    (53..=56, _) => :make_private(place)
-    (57..=58, _) => :move_over(place, new_place)
-    (59..=61, _) => :move_over(place, sloppy_place(edit rng, model, names, new_place.base, false))
-    else => :open(place)
+  match (random_kind(edit rng), handle) {
+    (:make_folder, _) => :make_folder(new_place)
+    (:write_file, _) => :write_file(new_place, contents)
+    (:link, _) => :link(place, new_place)
+    (:move, _) => :move(place, new_place)
+    (:move_over_any_name, _) => :move_over(place, new_place)
+    (:move_over_a_taken_name, _) => {
+      :move_over(place, sloppy_place(edit rng, model, names, new_place.base, false))
+    }
+    (:unlink, _) => :unlink(place)
+    (:users, _) => :users(place, Place { ..new_place, path: new_place.path.cut_last('/').0 })
+    (:sharing, _) => :sharing(place)
+    (:make_private, _) => :make_private(place)
+    (:open, _) => :open(place)
+    (:go, some(i)) => :go(i, place.path)
+    (:up, some(i)) => :up(i)
+    (:read, some(i)) => :read(i, rng.below(1200), rng.below(1200))
+    (:write, some(i)) => :write(i, rng.below(700), contents)
+    (:resize, some(i)) => :resize(i, rng.below(2600))
+    (:close, some(i)) => :close(i)
+    (:remount, none) => :remount
+
+    // A call that needs a handle opens one instead, and a mount doesn't drop one that was drawn.
+    (:go | :up | :read | :write | :resize | :close, none) | (:remount, some(_)) => :open(place)
   }
 }
 
