@@ -1,4 +1,5 @@
 import multiparent { Entry, FileSystem }
+import random
 import ./helpers { filler, names, text_of, with_folders, with_pilot }
 
 test "a file reads back what was last written" {
@@ -106,4 +107,29 @@ test "a file can't read what's left in a freed block" {
   fs.resize(blank, 1000)
   fs.write(blank, 1999, "!")
   expect text_of(fs, "/blank") == "\u{0}".repeat(1999) + "!" and fs.free_blocks() == 49
+}
+
+test "a large folder agrees with a plain map, as its names come and go" (seed: u32) {
+  var rng = random.new(seed), fs = FileSystem.format(256), plain = Map<Text, Text>()
+  for turn in 0..400 {
+    (name, other) = ("drawing number {rng.below(120)}", "drawing number {rng.below(120)}")
+    if not plain.has(name) {
+      fs.write_file(name, "{turn}")
+      plain[name] = "{turn}"
+    } else if plain.has(other) and rng.chance(0.7) {
+      fs.unlink(name)
+      plain.swap_remove(name)
+    } else {
+      if plain.has(other) { fs.move_over(name, other) } else { fs.move(name, other) }
+      plain[other] = plain.swap_remove(name) else panic("it's there")
+    }
+
+    if rng.chance(0.01) { fs = FileSystem.mount(fs.image()) }
+  }
+
+  for mounted in [FileSystem.mount(fs.image()), fs] {
+    expect mounted.list("/").map(entry => entry.name) == plain.keys().sorted()
+    expect mounted.info("/").size == plain.size
+    for name, text in plain { expect mounted.read_file(name) == text.bytes }
+  }
 }

@@ -1,7 +1,12 @@
 // A handle works only with the file system that opened it.
 
 import multiparent { FileSystem, Handle, Problem }
+import random
+import ./calls { Call }
 import ./helpers { text_of, with_folders }
+import ./model { Place, foreign_handle }
+import ./pair { Backup, Pair }
+import ./random_calls { random_call }
 
 // Makes a disk with one file, and opens that.
 fn with_open_file(path: Str, contents: Str) -> (FileSystem, Handle) {
@@ -97,4 +102,77 @@ test "the same calls give the same image, on different file systems" {
   (a, b) = (with_shared_otter(), with_shared_otter())
   expect a.image() == b.image()
   expect FileSystem.mount(a.image()).image() == FileSystem.mount(b.image()).image()
+}
+
+fn from_foreign(place: Place) -> Place { Place { ..place, base: foreign_handle } }
+
+// Returns each way to make a call with another file system's handle.
+fn foreign_versions(call: Call) -> List<Call> {
+  match call {
+    :make_folder(a) => [:make_folder(from_foreign(a))]
+    :write_file(a, contents) => [:write_file(from_foreign(a), contents)]
+    :link(a, b) => [:link(from_foreign(a), b), :link(a, from_foreign(b))]
+    :move(a, b) => [:move(from_foreign(a), b), :move(a, from_foreign(b))]
+    :move_over(a, b) => [:move_over(from_foreign(a), b), :move_over(a, from_foreign(b))]
+    :unlink(a) => [:unlink(from_foreign(a))]
+    :users(a, b) => [:users(from_foreign(a), b), :users(a, from_foreign(b))]
+    :sharing(a) => [:sharing(from_foreign(a))]
+    :make_private(a) => [:make_private(from_foreign(a))]
+    :open(a) => [:open(from_foreign(a))]
+    :go(_, path) => [:go(foreign_handle, path)]
+    :up(_) => [:up(foreign_handle)]
+    :read(_, offset, limit) => [:read(foreign_handle, offset, limit)]
+    :write(_, offset, contents) => [:write(foreign_handle, offset, contents)]
+    :resize(_, size) => [:resize(foreign_handle, size)]
+    :close(_) => [:close(foreign_handle)]
+    :remount => []
+  }
+}
+
+// Tries another file system's handle in a call, and in each of those that only look.
+fn Pair.refuse(edit self, call: Call, foreign: Handle) {
+  @real.foreign = foreign
+  for version in foreign_versions(call) { expect @call(version) is not none }
+  for path in [".", "/"] {
+    expect @real.fs.read_file(path, foreign) fails :closed_handle
+    expect @real.fs.list(path, foreign) fails :closed_handle
+    expect @real.fs.info(path, foreign) fails :closed_handle
+    expect @real.fs.usage(path, foreign) fails :closed_handle
+  }
+
+  expect @real.fs.route(foreign) fails :closed_handle
+  expect not @real.handles.has(foreign)
+}
+
+test "file systems refuse each other's handles, however they were made" (seed: u32) {
+  set_time_limit(120s)
+  var rng = random.new(seed), pairs = List.filled_by(3, _ => Pair.new(256))
+  var backups = List<Backup>()
+
+  // These were open when their file systems were dropped.
+  var abandoned = List<Handle>()
+  for _ in 0..120 {
+    turn = rng.below(pairs.size)
+    if rng.chance(0.1) {
+      backups.push(pairs[rng.below(pairs.size)].backup())
+      backup = backups[rng.below(backups.size)]
+      abandoned.extend(pairs[turn].real.handles)
+      pairs[turn] = if rng.chance(0.3) { Pair.new(256) } else { backup.restore(rng.chance(0.5)) }
+    }
+
+    var foreign = copy abandoned
+    for other, pair in pairs {
+      if other != turn { foreign.extend(pair.real.handles) }
+    }
+
+    edit pair = pairs[turn]
+    call = random_call(edit rng, pair.model, ["a", "b", "c"])
+    (image, loop_checks) = (copy pair.real.fs.image(), pair.real.fs.loop_checks())
+    for handle in foreign { pair.refuse(call, handle) }
+    expect pair.real.fs.image() == image and pair.real.fs.loop_checks() == loop_checks
+
+    if call is :remount { abandoned.extend(pair.real.handles) }
+    pair.call(call)
+    for each_pair in pairs { each_pair.compare_all() }
+  }
 }
