@@ -1,6 +1,7 @@
 // Each call as a value, and how to make it on a FileSystem and on the plain model.
 
 import multiparent { FileSystem, Handle, Problem, Sharing }
+import ./helpers { names_of }
 import ./model { Model, Node, Place, foreign_handle }
 
 pub fn at(path: Str) -> Place { Place { path, base: none } }
@@ -45,7 +46,7 @@ pub fn Real.call(edit self, call: Call) -> List<u8> fails Problem {
     :unlink(a) => @fs.unlink(a.path, @base(a))
     :users(a, b) => {
       users = @fs.users(a.path, b.path, @base(a), @base(b))
-      return users.map(entry => entry.name).join("/").into_bytes()
+      return names_of(users).join("/").into_bytes()
     }
     :sharing(a) => {
       Sharing { own, shared } = @fs.sharing(a.path, @base(a))

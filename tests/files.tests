@@ -1,6 +1,6 @@
 import multiparent { Entry, FileSystem }
 import random
-import ./helpers { filler, names, text_of, with_folders, with_pilot }
+import ./helpers { filler, names, names_of, text_of, with_folders, with_pilot }
 
 test "a file reads back what was last written" {
   var fs = with_folders(["/art"])
@@ -128,7 +128,7 @@ test "a large folder agrees with a plain map, as its names come and go" (seed: u
   }
 
   for mounted in [FileSystem.mount(fs.image()), fs] {
-    expect mounted.list("/").map(entry => entry.name) == plain.keys().sorted()
+    expect names_of(mounted.list("/")) == plain.keys().sorted()
     expect mounted.info("/").size == plain.size
     for name, text in plain { expect mounted.read_file(name) == text.bytes }
   }

@@ -1,4 +1,6 @@
-import multiparent { FileSystem, Usage }
+// The disks that the example tests start from, and short ways to look at them.
+
+import multiparent { Entry, FileSystem, Usage }
 
 // Makes a disk with these folders, in this order.
 pub fn with_folders(paths: [Str], blocks: multiparent.BlockCount = 64) -> FileSystem {
@@ -25,22 +27,27 @@ pub fn with_studio() -> FileSystem {
   fs
 }
 
-// Makes a disk that has 53 free blocks, one otter with three names, and a script in the pilot.
-pub fn with_pilot() -> FileSystem {
+// Makes a disk that has 53 free blocks, one otter with three names, a redrawn otter and one more
+// file.
+pub fn with_otters(file: Str, contents: Str) -> FileSystem {
   var fs = with_folders(["/cast", "/cast/otter", "/finale", "/pilot", "/redrawn"])
   fs.write_file("/cast/otter/walk", "left")
-  fs.write_file("/pilot/script", "hello")
+  fs.write_file(file, contents)
   fs.write_file("/redrawn/walk", "right")
   for episode in ["/pilot", "/finale"] { fs.link("/cast/otter", "{episode}/otter") }
   expect fs.free_blocks() == 53
   fs
 }
 
+pub fn with_pilot() -> FileSystem { with_otters("/pilot/script", "hello") }
+
 pub fn report(folders: Size, files: Size, bytes: Size, blocks: Size) -> Usage {
   Usage { folders, files, bytes, blocks }
 }
 
-pub fn names(fs: FileSystem, path: Str) -> Text { fs.list(path).map(entry => entry.name).join(" ") }
+pub fn names_of(entries: [Entry]) -> List<Text> { entries.map(entry => entry.name) }
+
+pub fn names(fs: FileSystem, path: Str) -> Text { names_of(fs.list(path)).join(" ") }
 
 pub fn text_of(fs: FileSystem, path: Str) -> Text { fs.read_file(path).utf8_lossy() }
 

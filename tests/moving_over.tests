@@ -1,21 +1,12 @@
 // Moving a new version over the old one.
 
 import multiparent { FileSystem }
-import ./helpers { filler, names, text_of, with_folders }
+import ./helpers { filler, names, names_of, text_of, with_folders, with_otters }
 
-// Makes a disk that has 53 free blocks, one otter with three names, and new versions beside it.
-fn with_redrawn_otter() -> FileSystem {
-  var fs = with_folders(["/cast", "/cast/otter", "/finale", "/pilot", "/redrawn"])
-  fs.write_file("/cast/otter/walk", "left")
-  fs.write_file("/redrawn/walk", "right")
-  fs.write_file("/draft", "hop")
-  for episode in ["/pilot", "/finale"] { fs.link("/cast/otter", "{episode}/otter") }
-  expect fs.free_blocks() == 53
-  fs
-}
+fn with_draft() -> FileSystem { with_otters("/draft", "hop") }
 
 test "a file takes over a name in a shared folder, and keeps its id" {
-  var fs = with_redrawn_otter()
+  var fs = with_draft()
   draft = fs.info("/draft").id
   fs.move_over("/draft", "/cast/otter/walk")
   for each_fs in [FileSystem.mount(fs.image()), fs] {
@@ -29,19 +20,19 @@ test "a file takes over a name in a shared folder, and keeps its id" {
 }
 
 test "a replaced folder loses just the one name" {
-  var fs = with_redrawn_otter()
+  var fs = with_draft()
   fs.move_over("/redrawn", "/finale/otter")
   for each_fs in [FileSystem.mount(fs.image()), fs] {
     expect text_of(each_fs, "/finale/otter/walk") == "right"
     expect text_of(each_fs, "/pilot/otter/walk") == "left"
     expect each_fs.info("/cast/otter").links == 2
-    expect each_fs.users("/cast/otter", "/").map(entry => entry.name) == ["cast", "pilot"]
+    expect names_of(each_fs.users("/cast/otter", "/")) == ["cast", "pilot"]
     expect names(each_fs, "/") == "cast draft finale pilot" and each_fs.free_blocks() == 53
   }
 }
 
 test "a replaced folder with no other name is thrown away" {
-  var fs = with_redrawn_otter()
+  var fs = with_draft()
   for episode in ["/pilot", "/finale"] { fs.unlink("{episode}/otter") }
   fs.move_over("/redrawn", "/cast/otter")
   usage = fs.usage("/")
@@ -50,7 +41,7 @@ test "a replaced folder with no other name is thrown away" {
 }
 
 test "a name goes if it's moved over another for the same thing, but not over itself" {
-  var fs = with_redrawn_otter()
+  var fs = with_draft()
   fs.move_over("/pilot/otter", "/finale/otter")
   expect names(fs, "/pilot") == "" and fs.info("/cast/otter").links == 2 and fs.free_blocks() == 53
 
@@ -62,7 +53,7 @@ test "a name goes if it's moved over another for the same thing, but not over it
 }
 
 test "a slip is refused, and changes nothing" {
-  var fs = with_redrawn_otter()
+  var fs = with_draft()
   image = copy fs.image()
   expect fs.move_over("/draft", "/pilot/otter") fails :not_a_file
   expect fs.move_over("/redrawn", "/draft") fails :not_a_folder
@@ -73,7 +64,7 @@ test "a slip is refused, and changes nothing" {
 }
 
 test "a full disk lets a name be taken over" {
-  var fs = with_redrawn_otter()
+  var fs = with_draft()
   fs.write_file("/fill", filler(27_120))
   expect fs.free_blocks() == 0
   fs.move_over("/redrawn", "/finale/otter")
@@ -84,7 +75,7 @@ test "a full disk lets a name be taken over" {
 }
 
 test "the paths start from their bases, and a free name makes it an ordinary move" {
-  var fs = with_redrawn_otter()
+  var fs = with_draft()
   pilot = fs.open("/pilot")
   fs.move_over("draft", "notes", new_base: pilot)
   expect text_of(fs, "/pilot/notes") == "hop" and fs.free_blocks() == 53
@@ -95,7 +86,7 @@ test "the paths start from their bases, and a free name makes it an ordinary mov
 }
 
 test "a loop is refused, whatever the name leads to" {
-  var fs = with_redrawn_otter()
+  var fs = with_draft()
   fs.make_folder("/cast/otter/poses")
   image = copy fs.image()
   expect fs.move_over("/pilot", "/finale/otter/" + each("poses", "walk", "new")) fails :would_loop
@@ -123,7 +114,7 @@ test "a folder can replace one that it has inside" {
 }
 
 test "a handle keeps the old version, and goes up the way that it came" {
-  var fs = with_redrawn_otter()
+  var fs = with_draft()
   walk = fs.open("/redrawn/walk")
   fs.move_over("/cast/otter", "/redrawn")
   expect text_of(fs, "/redrawn/walk") == "left" and fs.read(walk, 0, 9) == "right".bytes
@@ -136,7 +127,7 @@ test "a handle keeps the old version, and goes up the way that it came" {
 }
 
 test "what's moved into a folder that only a handle keeps goes with it, unless it's linked back" {
-  var fs = with_redrawn_otter()
+  var fs = with_draft()
   pilot = fs.open("/pilot")
   fs.move_over("/redrawn", "/pilot")
   fs.write_file("notes", "", pilot)

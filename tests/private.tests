@@ -1,7 +1,7 @@
 // Giving a name its own copy of what it shares.
 
 import multiparent { FileSystem, Sharing, Usage }
-import ./helpers { filler, names, report, text_of, with_folders, with_studio }
+import ./helpers { filler, names, names_of, report, text_of, with_folders, with_studio }
 
 fn ids(fs: FileSystem, paths: [Str]) -> List<Int> { paths.map(path => fs.info(path).id) }
 
@@ -30,7 +30,7 @@ test "a private pilot has one new otter, in both of its scenes" {
     }
 
     for user in ["/cast", "/episodes/pilot/s1"] { expect each_fs.info("{user}/otter").links == 2 }
-    expect each_fs.users("/cast/otter", "/episodes").map(entry => entry.name) == ["finale"]
+    expect names_of(each_fs.users("/cast/otter", "/episodes")) == ["finale"]
     expect text_of(each_fs, "/episodes/pilot/script") == "hello" and each_fs.free_blocks() == 49
   }
 }
@@ -95,7 +95,7 @@ test "a chain with 2^99 routes is copied once, and loops through the copy are ju
 
   fs.link("/x", "/y")
   free = fs.free_blocks()
-  expect fs.users(".", "/", last).map(entry => entry.name) == ["x", "y"]
+  expect names_of(fs.users(".", "/", last)) == ["x", "y"]
   expect fs.sharing("/y") == Sharing { own: Usage {}, shared: report(100, 0, 0, 100) }
   fs.make_private("/y")
   expect fs.free_blocks() == free - 100
@@ -137,18 +137,4 @@ test "the root can be copied, from a folder that only a handle keeps" {
   fs.move("backup", "/backup", extra)
   fs.write_file("/cast/otter/walk", "right")
   expect text_of(fs, "/backup/episodes/finale/otter/walk") == "left"
-}
-
-test "making a name private refuses bad paths and handles" {
-  var fs = with_studio()
-  for path in ["/", "", "/cast/.", "/cast/otter/.."] {
-    expect fs.make_private(path) fails :bad_path
-  }
-
-  expect fs.make_private("/cast/seal") fails :missing
-  expect fs.make_private("/episodes/pilot/script/page") fails :not_a_folder
-
-  closed = fs.open("/cast")
-  fs.close(closed)
-  expect fs.make_private("/cast", closed) fails :closed_handle
 }

@@ -1,6 +1,6 @@
 // What's a name's own, and what it shares.
 
-import multiparent { Sharing, Usage }
+import multiparent { Handle, Problem, Sharing, Usage }
 import ./helpers { report, with_studio }
 
 const nothing = Usage {}
@@ -60,13 +60,22 @@ test "the root is shared, even by its only name" {
   expect fs.sharing("backup", extra) == Sharing { own: report(1, 0, 0, 1), shared: fs.usage("/") }
 }
 
-test "asking what's shared refuses bad paths and handles" {
+test "asking what's shared and making a name private both refuse bad paths and handles" {
   var fs = with_studio()
-  for path in ["/", "", "/cast/.", "/cast/otter/.."] { expect fs.sharing(path) fails :bad_path }
-  expect fs.sharing("/cast/seal") fails :missing
-  expect fs.sharing("/episodes/pilot/script/page") fails :not_a_folder
-
   closed = fs.open("/cast")
   fs.close(closed)
-  expect fs.sharing("/cast", closed) fails :closed_handle
+  faults: List<(Str, Handle?, Problem)> = [
+    ("/", none, :bad_path),
+    ("", none, :bad_path),
+    ("/cast/.", none, :bad_path),
+    ("/cast/otter/..", none, :bad_path),
+    ("/cast/seal", none, :missing),
+    ("/episodes/pilot/script/page", none, :not_a_folder),
+    ("/cast", closed, :closed_handle),
+  ]
+
+  for (path, base, problem) in faults {
+    expect fs.sharing(path, base) fails problem
+    expect fs.make_private(path, base) fails problem
+  }
 }

@@ -1,7 +1,7 @@
 // Which of a folder's names lead to a thing.
 
 import multiparent { Entry, FileSystem, Handle }
-import ./helpers { with_pilot, with_studio }
+import ./helpers { names_of, with_pilot, with_studio }
 
 fn users(
   fs: FileSystem,
@@ -10,7 +10,7 @@ fn users(
   base: Handle? = none,
   folder_base: Handle? = none,
 ) -> Text {
-  fs.users(path, folder, base, folder_base).map(entry => entry.name).join(" ")
+  names_of(fs.users(path, folder, base, folder_base)).join(" ")
 }
 
 test "a thing's users are the names that lead to it, at any depth" {
