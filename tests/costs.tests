@@ -1,7 +1,7 @@
 // What calls cost, counted in the test runner's steps so that it's the same on every machine.
+// What the checks for loops cost is in loop_costs.tests.
 
 import multiparent { FileSystem, Problem }
-import random
 import runtime
 import ../core/index { likely_key }
 import ../core/name { name_at }
@@ -220,91 +220,4 @@ test "a report of the whole disk takes time only for what handles keep" {
   kept = each(Kept.all)
   clutter = each(Clutter.files, :nested_folders, :links, :handles, :freed_folders)
   expect steps_to_report(kept, clutter) <= 2 * steps_to_report(kept, none)
-}
-
-// Gives each of these folders more files than a search down follows before one up starts.
-fn with_large_folders(tops: [Str]) -> FileSystem {
-  var fs = FileSystem.format(16_384)
-  for top in tops {
-    fs.make_folder(top)
-    for n in 0..4000 { fs.write_file("{top}/{n}", "") }
-  }
-
-  fs
-}
-
-// Returns how many links the checks follow in the first 100 rounds, and the most in any later 100.
-fn links_early_and_late(
-  edit fs: FileSystem,
-  round: fn(edit FileSystem) fails Problem,
-) -> (Int, Int) {
-  var followed = List<Int>()
-  for _ in 0..12 {
-    before = fs.loop_checks().links_followed
-    for _ in 0..100 { round(edit fs) }
-    followed.push(fs.loop_checks().links_followed - before)
-  }
-
-  (followed[0], followed[1..].max() else panic("there are twelve"))
-}
-
-test "moving two large folders into each other and back doesn't get slower" {
-  var fs = with_large_folders(["/a", "/b"])
-  (early, late) = links_early_and_late(edit fs, (edit disk) => {
-    for (inner, outer) in [("/a", "/b"), ("/b", "/a")] {
-      disk.move(inner, outer + inner)
-      disk.move(outer + inner, inner)
-    }
-  })
-
-  expect late <= 2 * early
-}
-
-// Ways to put one folder inside another for a moment, or to change the root around them.
-type Errand = move_in | link_in | link_by_a_draft | move_over_a_folder | save_a_file
-
-fn run_errand(edit fs: FileSystem, errand: Errand, inner: Str, outer: Str) {
-  match errand {
-    :move_in => {
-      fs.move(inner, "{outer}/in")
-      fs.move("{outer}/in", inner)
-    }
-    :link_in => {
-      fs.link(inner, "{outer}/in")
-      fs.unlink("{outer}/in")
-    }
-    :link_by_a_draft => {
-      fs.make_folder("{outer}/draft")
-      fs.link(inner, "{outer}/draft/in")
-      fs.unlink("{outer}/draft")
-    }
-    :move_over_a_folder => {
-      fs.make_folder("{outer}/in")
-      fs.move_over(inner, "{outer}/in")
-      fs.make_folder(inner)
-      fs.move_over("{outer}/in", inner)
-    }
-    :save_a_file => {
-      fs.write_file("/new", "")
-      fs.move_over("/new", "/log")
-    }
-  }
-}
-
-test "late rounds follow about as many links as early ones, whatever a round does" (seed: u32) {
-  set_time_limit(120s)
-  var rng = random.new(seed), tops = ["/a", "/b", "/c"].list()
-  tops.truncate(rng.between(2, 3))
-  var fs = with_large_folders(tops)
-  var errands = List<(Errand, Str, Str)>()
-  for _ in 0..rng.between(2, 6) {
-    rng.shuffle(edit tops)
-    errands.push((Errand.all[rng.below(Errand.all.size)], tops[0], tops[1]))
-  }
-
-  (early, late) = links_early_and_late(edit fs, (edit disk) => {
-    for (errand, inner, outer) in errands { run_errand(edit disk, errand, inner, outer) }
-  })
-
-  expect late <= 2 * early
 }

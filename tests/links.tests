@@ -53,41 +53,6 @@ test "a path's .. undoes the step before it" {
   expect names(fs, "/one/bo/..") == "bo" and names(fs, "/two/hero/..") == "hero"
 }
 
-test "few of a studio's links need a search, whichever folders were made first" {
-  casts_first = each(false, true)
-  tops: List<Str> = if each(false, true) { ["/cast", "/shows"] } else { ["/shows", "/cast"] }
-  var fs = with_folders(tops, blocks: 4096)
-  for is_cast in [casts_first, not casts_first] {
-    for n in 0..(if is_cast { 20 } else { 100 }) {
-      folder = if is_cast { "/cast/{n}" } else { "/shows/{n}" }
-      fs.make_folder(folder)
-      for part in 0..10 { fs.make_folder("{folder}/{part}") }
-    }
-  }
-
-  for episode in 0..100 {
-    for role in 0..10 {
-      fs.link("/cast/{(episode * 7 + role * 3) % 20}", "/shows/{episode}/{role}/star")
-    }
-  }
-
-  expect fs.loop_checks().checks == 1000 and fs.loop_checks().searches <= 20
-}
-
-test "a new character needs at most one search, which only follows its own links" {
-  tops: List<Str> = if each(false, true) { ["/cast", "/shows"] } else { ["/shows", "/cast"] }
-  appearances = each(1, 2, 10)
-  var fs = with_folders(tops, blocks: 4096)
-  for n in 0..100 {
-    for folder in ["/shows/{n}", "/cast/{n}", "/cast/{n}/poses"] { fs.make_folder(folder) }
-    for guest in max(n + 1 - appearances, 0)..=n {
-      fs.link("/cast/{guest}", "/shows/{n}/guest {guest}")
-    }
-  }
-
-  expect fs.loop_checks().searches <= 100 and fs.loop_checks().links_followed <= 100
-}
-
 test "a move changes one of a folder's parents and keeps the rest" {
   var fs = with_folders(["/one", "/one/bo", "/two", "/three"])
   fs.link("/one/bo", "/two/bo")

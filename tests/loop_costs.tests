@@ -1,8 +1,44 @@
-// How many of a studio's links need a search, however it goes about its work.
+// What the checks for loops cost, as `loop_checks` counts it. Few of a studio's links should need a
+// search, however it goes about its work, and the searches shouldn't get longer with use.
 
-import multiparent { FileSystem }
+import multiparent { FileSystem, Problem }
 import random { Rng }
 import ./helpers { with_folders }
+
+test "few of a studio's links need a search, whichever folders were made first" {
+  casts_first = each(false, true)
+  tops: List<Str> = if each(false, true) { ["/cast", "/shows"] } else { ["/shows", "/cast"] }
+  var fs = with_folders(tops, blocks: 4096)
+  for is_cast in [casts_first, not casts_first] {
+    for n in 0..(if is_cast { 20 } else { 100 }) {
+      folder = if is_cast { "/cast/{n}" } else { "/shows/{n}" }
+      fs.make_folder(folder)
+      for part in 0..10 { fs.make_folder("{folder}/{part}") }
+    }
+  }
+
+  for episode in 0..100 {
+    for role in 0..10 {
+      fs.link("/cast/{(episode * 7 + role * 3) % 20}", "/shows/{episode}/{role}/star")
+    }
+  }
+
+  expect fs.loop_checks().checks == 1000 and fs.loop_checks().searches <= 20
+}
+
+test "a new character needs at most one search, which only follows its own links" {
+  tops: List<Str> = if each(false, true) { ["/cast", "/shows"] } else { ["/shows", "/cast"] }
+  appearances = each(1, 2, 10)
+  var fs = with_folders(tops, blocks: 4096)
+  for n in 0..100 {
+    for folder in ["/shows/{n}", "/cast/{n}", "/cast/{n}/poses"] { fs.make_folder(folder) }
+    for guest in max(n + 1 - appearances, 0)..=n {
+      fs.link("/cast/{guest}", "/shows/{n}/guest {guest}")
+    }
+  }
+
+  expect fs.loop_checks().searches <= 100 and fs.loop_checks().links_followed <= 100
+}
 
 const orders_of_three = [[0, 1, 2], [0, 2, 1], [1, 0, 2], [1, 2, 0], [2, 0, 1], [2, 1, 0]]
 
@@ -203,4 +239,91 @@ test "few links search, whatever a studio's habits" (seed: u32) {
   studio.work(edit rng)
   expect studio.casting.searches <= studio.casting.checks / 5
   expect studio.filing.searches <= episode_count / 5 + studio.allowed_searches()
+}
+
+// Gives each of these folders more files than a search down follows before one up starts.
+fn with_large_folders(tops: [Str]) -> FileSystem {
+  var fs = FileSystem.format(16_384)
+  for top in tops {
+    fs.make_folder(top)
+    for n in 0..4000 { fs.write_file("{top}/{n}", "") }
+  }
+
+  fs
+}
+
+// Returns how many links the checks follow in the first 100 rounds, and the most in any later 100.
+fn links_early_and_late(
+  edit fs: FileSystem,
+  round: fn(edit FileSystem) fails Problem,
+) -> (Int, Int) {
+  var followed = List<Int>()
+  for _ in 0..12 {
+    before = fs.loop_checks().links_followed
+    for _ in 0..100 { round(edit fs) }
+    followed.push(fs.loop_checks().links_followed - before)
+  }
+
+  (followed[0], followed[1..].max() else panic("there are twelve"))
+}
+
+test "moving two large folders into each other and back doesn't get slower" {
+  var fs = with_large_folders(["/a", "/b"])
+  (early, late) = links_early_and_late(edit fs, (edit disk) => {
+    for (inner, outer) in [("/a", "/b"), ("/b", "/a")] {
+      disk.move(inner, outer + inner)
+      disk.move(outer + inner, inner)
+    }
+  })
+
+  expect late <= 2 * early
+}
+
+// Ways to put one folder inside another for a moment, or to change the root around them.
+type Errand = move_in | link_in | link_by_a_draft | move_over_a_folder | save_a_file
+
+fn run_errand(edit fs: FileSystem, errand: Errand, inner: Str, outer: Str) {
+  match errand {
+    :move_in => {
+      fs.move(inner, "{outer}/in")
+      fs.move("{outer}/in", inner)
+    }
+    :link_in => {
+      fs.link(inner, "{outer}/in")
+      fs.unlink("{outer}/in")
+    }
+    :link_by_a_draft => {
+      fs.make_folder("{outer}/draft")
+      fs.link(inner, "{outer}/draft/in")
+      fs.unlink("{outer}/draft")
+    }
+    :move_over_a_folder => {
+      fs.make_folder("{outer}/in")
+      fs.move_over(inner, "{outer}/in")
+      fs.make_folder(inner)
+      fs.move_over("{outer}/in", inner)
+    }
+    :save_a_file => {
+      fs.write_file("/new", "")
+      fs.move_over("/new", "/log")
+    }
+  }
+}
+
+test "late rounds follow about as many links as early ones, whatever a round does" (seed: u32) {
+  set_time_limit(120s)
+  var rng = random.new(seed), tops = ["/a", "/b", "/c"].list()
+  tops.truncate(rng.between(2, 3))
+  var fs = with_large_folders(tops)
+  var errands = List<(Errand, Str, Str)>()
+  for _ in 0..rng.between(2, 6) {
+    rng.shuffle(edit tops)
+    errands.push((Errand.all[rng.below(Errand.all.size)], tops[0], tops[1]))
+  }
+
+  (early, late) = links_early_and_late(edit fs, (edit disk) => {
+    for (errand, inner, outer) in errands { run_errand(edit disk, errand, inner, outer) }
+  })
+
+  expect late <= 2 * early
 }
