@@ -40,6 +40,22 @@ test "a new character needs at most one search, which only follows its own links
   expect fs.loop_checks().searches <= 100 and fs.loop_checks().links_followed <= 100
 }
 
+// README.md gives these numbers. Each episode is ranked later than the last, which is the worst
+// case.
+test "a character's links search four times, or up to eight with mounts between them" {
+  (links_per_mount, searches) = each<(Int?, Int)>((none, 4), (1, 8), (2, 8))
+  frames = each(0, 200, 3000)
+  var fs = with_folders(["/episodes", "/otter"], blocks: 4096), tally = Tally {}
+  for frame in 0..frames { fs.write_file("/otter/{frame}", "") }
+  for episode in reverse 0..30 { fs.make_folder("/episodes/{episode}") }
+  for episode in 0..30 {
+    if links_per_mount is some(n) and episode % n == 0 { fs = FileSystem.mount(fs.image()) }
+    tally.count(edit fs, (edit disk) => disk.link("/otter", "/episodes/{episode}/otter"))
+  }
+
+  expect tally.searches == searches
+}
+
 const orders_of_three = [[0, 1, 2], [0, 2, 1], [1, 0, 2], [1, 2, 0], [2, 0, 1], [2, 1, 0]]
 
 // Makes /cast, /episodes and one more top folder in this order, and five characters of 50 folders.
