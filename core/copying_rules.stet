@@ -220,12 +220,6 @@ proof fn private_has_a_name(
           and is_inside(before.graph.links, parent, link.child) {
         has_link(volume.graph.links, stand_in(copies, parent), id)
       }
-    } by {
-      prove is_redirected(
-        volume.graph.row(stand_in(copies, parent)),
-        before.graph.row(parent),
-        copies,
-      )
     }
   }
 }

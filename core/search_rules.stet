@@ -270,7 +270,7 @@ proof fn leads_on(links: Links, direction: Direction, from: u32, middle: u32, to
   } else {
     // Going up, the same argument runs the other way.
     if has_link(links, to, middle) { link_is_inside(links, to, middle) }
-    inside_is_transitive(links, from, middle, to)
+    inside_is_transitive(links, from, middle, to)  // This mirrors the step going down.
   }
 }
 

@@ -29,7 +29,6 @@ pub fn split(volume: Volume, link: Link) -> Split {
   proved require volume.is_sound() and volume.has_link_at(link)
   claim result.is_split_of(volume, link)
 
-  proof links_are_live(volume)
   own = find_own(volume, link)
   Split { own, shared: without(contents.find_all(volume, link.child), own) }
 }
@@ -57,7 +56,6 @@ fn find_own(volume: Volume, link: Link) -> List<u32> {
   proved require volume.is_sound() and volume.has_link_at(link)
   claim are_distinct(result) and every id: u32 { result.has(id) == is_own(volume, link, id) }
 
-  proof links_are_live(volume)
   proof graph.parents_come_first(volume.graph)
 
   // The root can be reached without any name.

@@ -148,8 +148,6 @@ proof fn counting_finds_own(volume: Volume, link: Link, tops: [u32], own: [u32],
     } else {
       has_link(rest, parent, id) == has_link(all, parent, id)
     }
-  } by {
-    if id != gap { lacks_one_link(volume, link, parent, id) }
   }
 }
 

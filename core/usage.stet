@@ -130,7 +130,6 @@ fn outside_the_root(volume: Volume) -> List<u32> {
   proved require volume.is_sound()
   claim are_distinct(result) and every id: u32 { result.has(id) == is_outside(volume, id) }
 
-  proof links_are_live(volume)
   found = counting.with_all_they_keep(volume, volume.held_orphans.keys())
   prove every id: u32 { found.has(id) == is_outside(volume, id) } by {
     counting_finds_the_outside(volume, found, id)

@@ -459,7 +459,6 @@ proof fn moved_is_kept(volume: Volume, relinked: Volume, before: Volume, link: L
   claim volume.has_taken_over(link, taken, before)
 
   all = before.graph.links
-  links_are_live(relinked)
   links_are_live(volume)
   has_no_loops(before, taken.parent, taken.child)
 
@@ -469,6 +468,7 @@ proof fn moved_is_kept(volume: Volume, relinked: Volume, before: Volume, link: L
     outside_is_kept(volume, relinked, all, taken.child, id)
   }
 
+  // The new folder is outside what was replaced.
   prove volume.is_live(taken.parent)
 
   // If both names were in that folder, they were at different positions, so one is left.
