@@ -78,9 +78,12 @@ pub fn Volume.format(blocks: BlockCount) -> Volume {
 
 // Returns what has this name in a folder.
 pub inline fn Volume.find(self, parent: Place, name: Name) -> Place? {
-  @find_entry(parent, name)?.place
+  if not parent.is_folder() { fail Problem.not_a_folder }
+  @index.find(parent.key, name)?.place
 }
 
+// Does what `find` does, and gives the name's position too. If `find` calls this, the proof of
+// `walk.follow` needs a longer search.
 inline fn Volume.find_entry(self, parent: Place, name: Name) -> Entry? {
   if not parent.is_folder() { fail Problem.not_a_folder }
   @index.find(parent.key, name)
